@@ -46,3 +46,12 @@ pub fn neighbor(tile: Tile, side: Side) -> Tile? {
   row = row_of(tile) + down
   tile_at(diagonal_of(tile) + across + row / 2, row)
 }
+
+// Whether a wanted tile is at most `range` steps from the center.
+pub fn any_within(center: Tile, range: Int, is_wanted: fn(Tile) -> Bool) -> Bool {
+  for tile in 0..tile_count {
+    if is_wanted(tile) and steps(center, tile) <= range { return true }
+  }
+
+  false
+}

@@ -1,0 +1,85 @@
+// Counts what a marsh has to offer the starlings: safe perches, and food that they can reach.
+import ./grid { Tile, steps, steps_to_outside, tile_count }
+import ./marsh { Marsh, PerTile }
+
+// A stoat will go one step from dry land, so starlings sleep at least two steps in.
+pub const safe_depth = 2
+
+// How many steps from a roost the starlings will go to feed.
+pub const feeding_range = 3
+
+// How many birds a tile of pasture feeds. Beside open water the ground is damp, and full of grubs.
+pub const dry_pasture_food = 80
+pub const damp_pasture_food = 160
+
+pub const most_perches = 180
+
+pub type Perches = Int where 0 <= it <= most_perches
+pub type Food = Int where 0 <= it <= damp_pasture_food
+
+pub table perches_at_depth(depth: Int) -> Perches {
+  ..=1 => 0
+  2    => 60
+  3    => 120
+  else => most_perches
+}
+
+// What was found on each tile. A tile that has any perches is a roost.
+pub type Survey {
+  pub readonly depths: PerTile<Int>,
+  pub readonly perches: PerTile<Perches>,
+  pub readonly food: PerTile<Food>,
+}
+
+pub fn Survey.new(marsh: Marsh) -> Survey {
+  claim every tile in 0..tile_count { result.depths[tile] == marsh.depth(tile) }
+
+  // The roosts are just those reeds that touch neither dry land nor the fence.
+  claim every tile in 0..tile_count { (result.perches[tile] > 0) == is_safe(marsh, tile) }
+
+  // There's food on just those pastures that are in range of a roost.
+  claim every tile in 0..tile_count {
+    (result.food[tile] > 0)
+      == (marsh.ground[tile] == :pasture and any roost in 0..tile_count {
+        result.perches[roost] > 0 and steps(tile, roost) <= feeding_range
+      })
+  }
+
+  depths = List.filled_by(tile_count, tile => marsh.depth(tile))
+  perches: PerTile<Perches> = List.filled_by(tile_count, tile => {
+    if marsh.ground[tile] == :reeds { perches_at_depth(depths[tile]) } else { 0 }
+  })
+
+  food: PerTile<Food> = List.filled_by(tile_count, tile => reachable_food(marsh, perches, tile))
+  Survey { depths, perches, food }
+}
+
+// What a sleeping bird needs, said without any counting of depths.
+pub spec fn is_safe(marsh: Marsh, tile: Tile) -> Bool {
+  marsh.ground[tile] == :reeds
+    and steps_to_outside(tile) > 1
+    and every other in 0..tile_count { marsh.ground[other].is_wet or steps(tile, other) > 1 }
+}
+
+fn reachable_food(marsh: Marsh, perches: PerTile<Perches>, tile: Tile) -> Food {
+  if marsh.ground[tile] != :pasture { return 0 }
+  if not grid.any_within(tile, feeding_range, other => perches[other] > 0) { return 0 }
+  if is_beside_water(marsh, tile) { damp_pasture_food } else { dry_pasture_food }
+}
+
+pub fn is_beside_water(marsh: Marsh, tile: Tile) -> Bool {
+  grid.any_within(tile, 1, other => marsh.ground[other] == :water)
+}
+
+pub fn Survey.total_perches(self) -> Int { @perches.sum(perches => Int(perches)) }
+
+pub fn Survey.total_food(self) -> Int { @food.sum(food => Int(food)) }
+
+// How many starlings come at dusk.
+pub fn Survey.birds(self) -> Int {
+  // None goes hungry or without a perch, and none stays away while there's both for it.
+  claim 0 <= result <= @total_food() and result <= @total_perches()
+  claim result == @total_food() or result == @total_perches()
+
+  min(@total_food(), @total_perches())
+}
