@@ -1,0 +1,62 @@
+// Decides where each of the evening's birds sleeps.
+import ./grid { Tile, tile_count }
+import ./survey { Survey }
+
+// A tile's seats are numbered from 0.
+pub data Perch { tile: Tile, seat: Int }
+
+pub spec fn exists(survey: Survey, perch: Perch) -> Bool {
+  0 <= perch.seat < survey.perches[perch.tile]
+}
+
+// Gives a perch for each bird in the flock.
+pub fn settle(survey: Survey) -> List<Perch> {
+  claim result.size == survey.birds()
+
+  // Each bird's perch exists, and is its own.
+  claim every perch in result { exists(survey, perch) }
+  claim every later in 0..result.size {
+    every earlier in 0..later { result[earlier] != result[later] }
+  }
+
+  // No perch is left empty that's farther from dry land than one that's taken.
+  claim every taken in result {
+    every perch: Perch {
+      is_deeper = survey.depths[perch.tile] > survey.depths[taken.tile]
+      if is_deeper and exists(survey, perch) { result.has(perch) }
+    }
+  }
+
+  // Going by the seat next spreads the birds over all the roosts that are equally deep.
+  var perches = all_perches(survey)
+  perches.sort_by(perch => (-survey.depths[perch.tile], perch.seat))
+  perches.truncate(survey.birds())
+  perches
+}
+
+fn all_perches(survey: Survey) -> List<Perch> {
+  claim result.size == survey.total_perches()
+  claim every perch: Perch { result.has(perch) == exists(survey, perch) }
+
+  claim every later in 0..result.size {
+    every earlier in 0..later { result[earlier] != result[later] }
+  }
+
+  var perches = List<Perch>()
+  for tile in 0..tile_count {
+    invariant every perch: Perch {
+      perches.has(perch) == (perch.tile < tile and exists(survey, perch))
+    }
+
+    for seat in 0..survey.perches[tile] {
+      invariant every perch: Perch {
+        is_listed = perch.tile < tile or (perch.tile == tile and perch.seat < seat)
+        perches.has(perch) == (is_listed and exists(survey, perch))
+      }
+
+      perches.push(Perch { tile, seat })
+    }
+  }
+
+  perches
+}
