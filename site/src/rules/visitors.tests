@@ -1,0 +1,45 @@
+// Four tiles of the path are beside the bed.
+fn reserve() -> Marsh {
+  Marsh.from_map("""
+    g g ~ ~ ~ ~ g
+     g ~ r r r ~ g
+    g ~ r r r r r r
+     g r r r r r r
+    . . r r r r r
+     . = = = = . . .
+    . =
+     H
+    """)
+}
+
+fn volunteers_at(marsh: Marsh) -> Int { volunteers(marsh, Survey(marsh)) }
+
+test "a lookout is a path that's near a roost, and three volunteers is the most" {
+  var marsh = reserve()
+  marsh.ground[19] = :water
+  marsh.ground[20] = :water
+  marsh.ground[46] = :water
+  marsh.ground[59] = :water
+  expect Survey(marsh).birds() >= 4 * birds_per_volunteer
+  expect lookouts(marsh, Survey(marsh)) == [66, 67, 68, 69]
+  expect volunteers_at(marsh) == 3
+}
+
+test "nobody gets past a gap in the path" {
+  var marsh = reserve()
+  marsh.ground[68] = :pasture
+  expect volunteers_at(marsh) == 2
+  marsh.ground[79] = :water
+  expect volunteers_at(marsh) == 0
+}
+
+test "it takes 200 birds to bring each volunteer" {
+  var marsh = reserve(), found = List<(Int, Int)>()
+  for tile in [0, 1, 6] { marsh.ground[tile] = :drained }
+  for tile in [13, 19, 26] {
+    marsh.ground[tile] = :drained
+    found.push((Survey(marsh).birds(), volunteers_at(marsh)))
+  }
+
+  expect found == [(480, 2), (320, 1), (160, 0)]
+}
