@@ -1,0 +1,112 @@
+// A season is twelve days on one site. Each day has a few tiles to lay, and then one dusk.
+import ./grid { Tile, tile_count }
+import ./marsh { Ground, Marsh }
+import ./sites { Site }
+import ./survey { Survey }
+import ./visitors { Volunteers }
+
+pub const season_length = 12
+pub const tiles_per_day = 5
+
+// What the player can lay.
+pub table Piece | ground: Ground {
+  reeds         | :reeds
+  water         | :water
+  pasture       | :pasture
+  path          | :path
+}
+
+pub type Refusal = season_over | out_of_tiles | fixed | already_there
+
+pub data Evening { food: Size, perches: Size, volunteers: Volunteers }
+
+pub fn Evening.birds(self) -> Int { min(@food, @perches) }
+
+// The evening that this marsh would have.
+pub fn forecast(marsh: Marsh) -> Evening {
+  claim result.birds() == Survey(marsh).birds()
+
+  survey = Survey(marsh)
+  Evening {
+    food: survey.total_food(),
+    perches: survey.total_perches(),
+    volunteers: visitors.volunteers(marsh, survey),
+  }
+}
+
+pub type Season {
+  pub readonly site: Site,
+  pub readonly marsh: Marsh,
+  pub readonly laid_today: Int,
+  pub readonly evenings: List<Evening>,
+}
+  claim 0 <= @laid_today <= tiles_after(@evenings)
+  claim @evenings.size <= season_length
+
+// Each of last night's volunteers lays one more tile.
+fn tiles_after(evenings: [Evening]) -> Int { tiles_per_day + (evenings.last()?.volunteers else 0) }
+
+pub fn Season.new(site: Site) -> Season {
+  Season { site, marsh: site.first_marsh(), laid_today: 0, evenings: [] }
+}
+
+pub fn Season.is_over(self) -> Bool { @evenings.size == season_length }
+
+pub fn Season.has_begun(self) -> Bool { @laid_today > 0 or not @evenings.is_empty() }
+
+pub fn Season.tiles_today(self) -> Int { tiles_after(@evenings) }
+
+pub fn Season.tiles_left(self) -> Int { @tiles_today() - @laid_today }
+
+pub fn Season.is_dusk_due(self) -> Bool { not @is_over() and @tiles_left() == 0 }
+
+pub fn Season.best_flock(self) -> Int { @evenings.map(evening => evening.birds()).max() else 0 }
+
+// Why this piece can't be laid there now, or none if it can.
+pub fn Season.refusal(self, piece: Piece, tile: Tile) -> Refusal? {
+  if @is_over() { return :season_over }
+  if @tiles_left() == 0 { return :out_of_tiles }
+  if @marsh.ground[tile].is_fixed { return :fixed }
+  if @marsh.ground[tile] == piece.ground { return :already_there }
+  none
+}
+
+pub fn Season.lay(edit self, piece: Piece, tile: Tile) {
+  claim succeeds == (old @refusal(piece, tile) is none)
+  claim if fails { identical(self, old self) }
+  claim if succeeds {
+    @marsh.ground[tile] == piece.ground and @laid_today == old @laid_today + 1
+  }
+
+  claim @evenings == old @evenings
+
+  // No other tile changes, and nor does an oak or the gate.
+  claim every other in 0..tile_count {
+    was = (old @marsh).ground[other]
+    if other != tile or was.is_fixed { @marsh.ground[other] == was }
+  }
+
+  if @refusal(piece, tile) is some(refusal) { fail refusal }
+  @marsh.ground[tile] = piece.ground
+  @laid_today += 1
+}
+
+// Counts the evening's flock and starts the next day. It does nothing until the day's tiles are
+// laid.
+pub fn Season.end_day(edit self) -> Bool {
+  claim result == old @is_dusk_due()
+  claim if not result { identical(self, old self) }
+  claim if result {
+    @evenings == old @evenings + [forecast(@marsh)] and @laid_today == 0
+  }
+
+  claim @marsh == old @marsh
+
+  // One day never has two dusks.
+  claim not @is_dusk_due()
+
+  if not @is_dusk_due() { return false }
+  @evenings.push(forecast(@marsh))
+  @laid_today = 0
+  true
+}

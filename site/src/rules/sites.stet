@@ -1,0 +1,63 @@
+// The fields that can be restored, and the flocks to aim for on each.
+import ./marsh { Marsh }
+
+// A site gives one star for each `birds_per_star` in a single flock.
+pub table Site | title: Str      | birds_per_star: Int | summary: Str {
+  meadow       | "Long Meadow"   | 1000                | "Open ground, and one last tuft of the old marsh."
+  dike         | "Miller's Dike" | 800                 | "A drain cuts across it, and the water is free."
+  oaks         | "Six Oaks"      | 700                 | "An oak holds the middle. One bed, or two?"
+}
+
+pub const most_stars = 3
+
+pub fn Site.stars(self, birds: Int) -> Int { min(birds / @birds_per_star, most_stars) }
+
+// The flock that would earn another star, unless they've all been earned.
+pub fn Site.next_goal(self, birds: Int) -> Int? {
+  if @stars(birds) == most_stars { return none }
+  (@stars(birds) + 1) * @birds_per_star
+}
+
+pub fn Site.first_marsh(self) -> Marsh {
+  Marsh.from_map(match self {
+    :meadow => meadow_map
+    :dike => dike_map
+    :oaks => oaks_map
+  })
+}
+
+const meadow_map = """
+  . . . . . . . . . . . T .
+   T . . . . . . . . . . . .
+  . . . . . . . . . . . . .
+   . . . . . r r . . . . . .
+  . . . . . r r r . . . . .
+   . . . . g ~ ~ . . . . . .
+  . . . . . . . . . . . . .
+   . . . . . . . . . = . . .
+  . . . . . . . . . . H . .
+  """
+
+const dike_map = """
+  . . T . . . . . ~ . . . .
+   . . . . . . . ~ . . . . .
+  . . . . . . . ~ . . . T .
+   . . . . . r ~ . . . . . .
+  . T . . . ~ r . . . . . .
+   . . . . ~ . . . . . . . .
+  . . . . ~ . . . T . . . .
+   . . . ~ . . . . . . . . .
+  . . . ~ . . H . . . . . .
+  """
+
+const oaks_map = """
+  . . . . . . T . . . . . .
+   . . . . . T T . . . . . .
+  . . . . . . . . . . . . .
+   . . ~ . . . . . . ~ . . .
+  . . ~ r . . T . . r ~ . .
+   . . . . . . . . . . . . .
+  . . . . . . . . . . . . .
+   T . . . . . = . . . . . T
+  . . . . . . H . . . . . .
+  """
