@@ -1,0 +1,54 @@
+// Puts each frame together from its layers.
+import browser
+import ../rules/marsh { Marsh }
+import ./camera { Camera }
+import ./ground { draw_ground }
+import ./light { Color, Light }
+import ./pen { Pen, hidden_pen, prepare }
+import ./sky { draw_sky }
+
+// All that a frame shows.
+pub data Picture { camera: Camera, pixel_ratio: F64, light: Light, seconds: F64, marsh: Marsh }
+
+pub type Painter {
+  screen: Pen,
+  // The land has a layer of its own, so that nightfall can darken it and leave the water bright.
+  land: Pen,
+  // The ground is only drawn again when what it was drawn for has changed.
+  ground: Pen,
+  ground_drawn_for: (Camera, F64, Marsh)? = none,
+}
+
+pub fn Painter.new(screen: Pen) -> Painter {
+  Painter { screen, land: hidden_pen(), ground: hidden_pen() }
+}
+
+pub fn Painter.paint(edit self, picture: Picture) {
+  camera = picture.camera
+  @refresh_ground(picture)
+  @paint_land(picture)
+  prepare(@screen, camera.width, camera.height, picture.pixel_ratio)
+  draw_sky(@screen, camera, picture.light, picture.seconds)
+  @screen.draw_image(@land.canvas, 0, 0, camera.width, camera.height)
+}
+
+fn Painter.refresh_ground(edit self, picture: Picture) {
+  level = picture.camera.looking_up(0.0)
+  wanted = (level, picture.pixel_ratio, picture.marsh)
+  if @ground_drawn_for == wanted { return }
+  prepare(@ground, level.width, level.height, picture.pixel_ratio)
+  draw_ground(@ground, level, picture.marsh)
+  @ground_drawn_for = wanted
+}
+
+fn Painter.paint_land(self, picture: Picture) {
+  (pen, camera) = (@land, picture.camera)
+  prepare(pen, camera.width, camera.height, picture.pixel_ratio)
+  height = camera.height * camera.land_scale
+  pen.draw_image(@ground.canvas, 0, camera.height - height, camera.width, height)
+
+  pen.global_composite_operation = :source_atop
+  pen.fill_style = Color(0x2a1b3d).css(picture.light.darkness * 0.6)
+  pen.fill_rect(0, 0, camera.width, camera.height)
+  pen.global_composite_operation = :source_over
+}
