@@ -1,12 +1,15 @@
 // The canvas, and the loop that keeps it painted.
 import browser
 import ./rules/sites { Site }
+import ./rules/survey { Survey }
 import ./scene/camera { Camera }
 import ./scene/light
-import ./scene/painter { Painter, Picture }
+import ./scene/painter { Painter }
+import ./scene/picture { Picture }
 
 fn animate(canvas: HTMLCanvasElement) {
   var painter = Painter(canvas.get_context("2d") else return)
+  marsh = Site.meadow.first_marsh()
   loop {
     now = await Window.next_frame()
     painter.paint(Picture {
@@ -14,7 +17,9 @@ fn animate(canvas: HTMLCanvasElement) {
       pixel_ratio: min(window.device_pixel_ratio, 2.0),
       light: light.morning,
       seconds: now / 1000.0,
-      marsh: Site.meadow.first_marsh(),
+      marsh,
+      survey: Survey(marsh),
+      watchers: [],
     })
   }
 }

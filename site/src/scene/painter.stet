@@ -3,12 +3,12 @@ import browser
 import ../rules/marsh { Marsh }
 import ./camera { Camera }
 import ./ground { draw_ground }
-import ./light { Color, Light }
+import ./light { Color }
 import ./pen { Pen, hidden_pen, prepare }
+import ./picture { Picture }
+import ./reeds { ReedSheet }
 import ./sky { draw_sky }
-
-// All that a frame shows.
-pub data Picture { camera: Camera, pixel_ratio: F64, light: Light, seconds: F64, marsh: Marsh }
+import ./standing { draw_standing }
 
 pub type Painter {
   screen: Pen,
@@ -17,15 +17,17 @@ pub type Painter {
   // The ground is only drawn again when what it was drawn for has changed.
   ground: Pen,
   ground_drawn_for: (Camera, F64, Marsh)? = none,
+  reeds: ReedSheet,
 }
 
 pub fn Painter.new(screen: Pen) -> Painter {
-  Painter { screen, land: hidden_pen(), ground: hidden_pen() }
+  Painter { screen, land: hidden_pen(), ground: hidden_pen(), reeds: ReedSheet() }
 }
 
 pub fn Painter.paint(edit self, picture: Picture) {
   camera = picture.camera
   @refresh_ground(picture)
+  @reeds.fit(camera.unit * picture.pixel_ratio * 0.75)
   @paint_land(picture)
   prepare(@screen, camera.width, camera.height, picture.pixel_ratio)
   draw_sky(@screen, camera, picture.light, picture.seconds)
@@ -46,6 +48,7 @@ fn Painter.paint_land(self, picture: Picture) {
   prepare(pen, camera.width, camera.height, picture.pixel_ratio)
   height = camera.height * camera.land_scale
   pen.draw_image(@ground.canvas, 0, camera.height - height, camera.width, height)
+  draw_standing(pen, @reeds, picture)
 
   pen.global_composite_operation = :source_atop
   pen.fill_style = Color(0x2a1b3d).css(picture.light.darkness * 0.6)

@@ -1,0 +1,50 @@
+// Draws all that stands up from the ground, from the back of the field to the front.
+import browser
+import ../rules/grid { Tile }
+import ./pen { Pen, draw_at }
+import ./picture { Picture }
+import ./props
+import ./reedbed { Clump, clump_at, clumps_per_tile }
+import ./reeds { ReedSheet, Tone }
+import ./space { center_of, noise }
+
+pub fn draw_standing(pen: Pen, sheet: ReedSheet, picture: Picture) {
+  camera = picture.camera
+  for tile in grid.all_tiles.sorted_by(it => camera.project(center_of(it)).y) {
+    match picture.marsh.ground[tile] {
+      :drained => continue
+      :reeds => draw_reeds(pen, sheet, picture, tile)
+      else => {
+        spot = center_of(tile)
+        draw_at(
+          pen,
+          camera.project(spot),
+          camera.scale_at(spot),
+          () => draw_prop(pen, picture, tile),
+        )
+      }
+    }
+  }
+}
+
+fn draw_reeds(pen: Pen, sheet: ReedSheet, picture: Picture, tile: Tile) {
+  tone: Tone = if picture.survey.perches[tile] > 0 { :golden } else { :green }
+  clumps = List.filled_by(clumps_per_tile, index => {
+    clump_at(picture.camera, picture.survey, tile, index, picture.seconds)
+  })
+
+  for clump in clumps.sorted_by(it => it.foot.y) { sheet.draw(pen, clump, tone) }
+}
+
+fn draw_prop(pen: Pen, picture: Picture, tile: Tile) {
+  seconds = picture.seconds
+  match picture.marsh.ground[tile] {
+    :oak => props.draw_oak(pen, tile, seconds)
+    :gate => props.draw_gate(pen)
+    :pasture if noise(tile, 11) < 0.4 => props.draw_sheep(pen, tile, seconds)
+    :path if picture.watchers.has(tile) => props.draw_watcher(pen, tile)
+    :water if noise(tile, 12) < 0.12 => props.draw_swan(pen, tile, seconds)
+    :water => props.draw_ripples(pen, tile, seconds)
+    else => {}
+  }
+}
