@@ -5,6 +5,10 @@
 :root {
   --font-heading: "Iowan Old Style", "Palatino Linotype", Palatino, Georgia, serif;
   --radius: 0.7rem;
+  --night: #191c30;
+  --ink: #1c2b3a;
+  --cream: #f6eedc;
+  --gold: #e9b457;
 }
 
 .game {
@@ -20,4 +24,19 @@ canvas {
   inset: 0;
   width: 100%;
   height: 100%;
+}
+
+/* The words in the sky lie over the canvas, and let the pointer through to it. */
+.sky {
+  position: relative;
+  z-index: 1;
+  padding: 1rem 1.25rem;
+  color: var(--ink);
+  pointer-events: none;
+}
+
+.toasts { --toasts-inset: 4rem 1rem auto auto }
+
+@keyframes appear {
+  from { opacity: 0 }
 }

@@ -1,9 +1,53 @@
-import test_tabs { css, open_tab, wait }
+import test_tabs { css, wait }
+import ./player { canvas, figures, ground_color, lay, open_meadow, text_of }
 
-test "the canvas shows a blue sky over a brown field" with test_tabs {
-  tab = open_tab("/")
-  wait(100ms)
-  (sky, soil) =
-    (tab.color_at(css("canvas"), 400.0, 20.0), tab.color_at(css("canvas"), 300.0, 600.0))
-  expect sky.b > sky.g > sky.r and soil.r > soil.g > soil.b
+with test_tabs
+
+test "the forecast is the smaller of food and perches, and says which is short" {
+  tab = open_meadow()
+  expect figures(tab) == ["60 starlings", "160", "60"]
+  expect text_of(tab, ".advice") == "There's food for 100 more. Deepen the reedbed."
+
+  lay(tab, "Reeds", [46, 60, 72, 32, 33])
+  expect figures(tab) == ["160 starlings", "160", "180"]
+  expect text_of(tab, ".advice") == "There's room for 20 more. Add pasture."
+  expect tab.attribute(css(".perches .used"), "style") == "width: 88%;"
+  expect tab.attribute(css(".perches .spare"), "style") == "width: 100%;"
+}
+
+test "a path that cuts into the bed leaves nowhere to sleep" {
+  tab = open_meadow()
+  lay(tab, "Path", [59])
+  expect figures(tab) == ["No starlings", "0", "0"]
+  expect tab.has_text(css(".advice"), "Nowhere is safe.")
+}
+
+test "a tile is drawn where it's laid, and goes when it's undone" {
+  tab = open_meadow()
+  lay(tab, "Pasture", [82])
+  lay(tab, "Water", [80])
+  (grass, water) = (ground_color(tab, 82), ground_color(tab, 80))
+  expect grass.g > grass.r > grass.b and water.b > water.g > water.r
+  expect tab.is_visible("3 tiles until dusk")
+
+  tab.click("Undo")
+  soil = ground_color(tab, 80)
+  expect soil.r > soil.g > soil.b
+  tab.click("Undo")
+  expect tab.is_visible("5 tiles until dusk") and tab.is_disabled("Undo")
+}
+
+test "a mistake costs no tile, and is explained" {
+  tab = open_meadow()
+  lay(tab, "Reeds", [13, 58])
+  expect tab.is_visible("The oaks and the gate stay where they are.")
+  expect tab.is_visible("That's there already.")
+  tab.point_at(canvas(), 300.0, 180.0)
+  tab.pointer_down()
+  tab.pointer_up()
+  expect tab.is_visible("5 tiles until dusk")
+
+  lay(tab, "Path", [0, 1, 2, 3, 4, 58])
+  expect tab.is_visible("Today's tiles are all laid. Watch the dusk, or undo one.")
+  expect figures(tab) == ["60 starlings", "160", "60"]
 }

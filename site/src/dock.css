@@ -1,0 +1,53 @@
+/* The rows have fixed heights, so that the marsh never moves under the pointer. */
+.dock {
+  display: grid;
+  grid-template: "hint hint hint" 1.4rem "left pieces actions" 3.1rem / 1fr auto 1fr;
+  gap: 0.45rem 1rem;
+  align-items: center;
+  padding: 0.55rem 1.25rem 0.8rem;
+  background: var(--night);
+  color: var(--cream);
+}
+
+.hint { grid-area: hint; font-size: 0.88rem; line-height: 1.25; text-align: center; opacity: 0.85 }
+.tiles-left { grid-area: left; display: grid; gap: 0.25rem; font-size: 0.85rem }
+.pieces { grid-area: pieces; display: flex; gap: 0.5rem }
+.actions { grid-area: actions; display: flex; gap: 0.5rem; justify-content: end }
+.actions button { height: 2.75rem; white-space: nowrap }
+
+.hexagon {
+  display: grid;
+  place-items: center;
+  aspect-ratio: 0.866;
+  clip-path: polygon(50% 0, 100% 25%, 100% 75%, 50% 100%, 0 75%, 0 25%);
+}
+
+.pips { display: flex; gap: 0.2rem }
+.pips span { width: 0.9rem; background: var(--gold); transition: background 0.3s }
+.pips .spent { background: rgb(255 255 255 / 0.15) }
+
+.piece { height: 3.1rem; padding-inline: 0.7rem 1rem; border: 2px solid transparent; background: rgb(255 255 255 / 0.06) }
+.piece:hover { background: rgb(255 255 255 / 0.13) }
+.piece[aria-pressed="true"] { border-color: var(--gold); background: rgb(233 180 87 / 0.16); color: inherit }
+.piece .hexagon { flex: none; width: 1.8rem; color: var(--night) }
+.reeds { background: #e2bd66 }
+.water { background: #86b9d3 }
+.pasture { background: #97c162 }
+.path { background: #e0d0a8 }
+
+@media (width < 60rem) {
+  .piece { flex: 1; flex-direction: column; gap: 0; padding: 0 0.7rem; font-size: 0.78rem }
+  .piece .hexagon { width: 1.4rem }
+}
+
+@media (width < 44rem) {
+  .dock {
+    grid-template: "hint hint" 2.2rem "pieces pieces" 3.1rem "left actions" 2.75rem / 1fr auto;
+    column-gap: 0.25rem;
+    padding-inline: 0.7rem;
+  }
+
+  .hint, .tiles-left { font-size: 0.8rem }
+  .pips span { width: 0.65rem }
+  .actions { gap: 0.1rem }
+}

@@ -1,0 +1,24 @@
+.forecast {
+  display: grid;
+  justify-items: center;
+  gap: 0.3rem;
+  text-align: center;
+  animation: appear 0.8s both;
+}
+
+h2 { font-size: clamp(1.5rem, 5vmin, 2.6rem); font-weight: 500; line-height: 1.1 }
+
+.eyebrow { font-size: 0.72rem; letter-spacing: 0.18em; text-transform: uppercase }
+.advice { font: italic 1.05rem / 1.25 var(--font-heading) }
+
+.balance { display: block; width: min(21rem, 100%); font-size: 0.88rem }
+.balance > div { display: grid; grid-template-columns: 3.8rem 1fr 3.8rem; gap: 0.6rem; align-items: center }
+.balance dt { color: inherit; text-align: end }
+.amount { font-weight: 700; text-align: start }
+.food { --bar: #58962f }
+.perches { --bar: #c98a1b }
+
+.bar { position: relative; height: 0.6rem; border-radius: 1rem; background: rgb(255 255 255 / 0.4) }
+.bar span { position: absolute; inset-block: 0; left: 0; border-radius: inherit; transition: width 0.35s }
+.used { background: var(--bar) }
+.spare { background: repeating-linear-gradient(-55deg, var(--bar) 0 2px, transparent 2px 5px) }

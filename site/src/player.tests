@@ -1,0 +1,48 @@
+// The steps and questions that the page's tests share.
+import test_tabs { BrowserTab, TestColor, css, open_blank_tab, wait }
+import ./rules/grid { Tile }
+import ./scene/camera { Camera }
+import ./scene/space { Point, center_of }
+
+pub fn canvas() -> Text { css("canvas") }
+
+// Opens the page on the first morning at Long Meadow.
+pub fn open_meadow() -> BrowserTab {
+  tab = open_blank_tab()
+  tab.set_frame_rate(2)
+  tab.visit("/")
+  tab
+}
+
+pub fn camera_of(tab: BrowserTab) -> Camera {
+  box = tab.bounding_box(canvas())
+  Camera(box.width, box.height)
+}
+
+pub fn point_at_tile(tab: BrowserTab, tile: Tile) {
+  pixel = camera_of(tab).project(center_of(tile))
+  tab.point_at(canvas(), pixel.x, pixel.y)
+}
+
+pub fn click_tile(tab: BrowserTab, tile: Tile) {
+  point_at_tile(tab, tile)
+  tab.pointer_down()
+  tab.pointer_up()
+}
+
+pub fn lay(tab: BrowserTab, piece: Str, tiles: [Tile]) {
+  tab.click(piece)
+  for tile in tiles { click_tile(tab, tile) }
+}
+
+// The color near a tile's front edge, clear of its label.
+pub fn ground_color(tab: BrowserTab, tile: Tile) -> TestColor {
+  wait(1s)
+  pixel = camera_of(tab).project(center_of(tile).moved(0.1, 0.38))
+  tab.color_at(canvas(), pixel.x, pixel.y)
+}
+
+// The flock, the food and the perches.
+pub fn figures(tab: BrowserTab) -> List<Text> { tab.texts(css(".forecast h2, .amount")) }
+
+pub fn text_of(tab: BrowserTab, selector: Str) -> Text { tab.texts(css(selector)).join(" | ") }
