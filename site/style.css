@@ -35,6 +35,10 @@ canvas {
   pointer-events: none;
 }
 
+.sky :is(h1, h2, p, dl, dt, dd, section) { margin: 0 }
+
+h1, h2 { font-family: var(--font-heading) }
+
 .toasts { --toasts-inset: 4rem 1rem auto auto }
 
 @keyframes appear {

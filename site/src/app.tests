@@ -1,5 +1,5 @@
 import test_tabs { css, wait }
-import ./player { canvas, figures, ground_color, lay, open_meadow, text_of }
+import ./player { canvas, figures, ground_color, lay, open_meadow, point_at_tile, text_of }
 
 with test_tabs
 
@@ -50,4 +50,23 @@ test "a mistake costs no tile, and is explained" {
   lay(tab, "Path", [0, 1, 2, 3, 4, 58])
   expect tab.is_visible("Today's tiles are all laid. Watch the dusk, or undo one.")
   expect figures(tab) == ["60 starlings", "160", "60"]
+}
+
+test "pointing at a tile says what it is, and what a move there would do" {
+  tab = open_meadow()
+  tab.click("Pasture")
+  for (tile, hint) in [
+    (58, "Reeds 2 steps from dry land, with 60 perches. Pasture here: −60 perches, −160 food."),
+    (69, "Pasture that feeds 160."),
+    (100, "A path, too far from a roost for a view. Pasture here: no change yet."),
+    (13, "An oak, on dry land."),
+    (60, "Drained field. Pasture here: +80 food."),
+  ] {
+    point_at_tile(tab, tile)
+    expect text_of(tab, ".hint") == hint
+  }
+
+  expect figures(tab) == ["60 starlings", "160", "60"]
+  lay(tab, "Pasture", [60])
+  expect figures(tab) == ["60 starlings", "240", "60"]
 }

@@ -1,12 +1,12 @@
 // The controls below the marsh.
 import icons { Icon }
 import ./game
-import ./rules/season { Piece }
+import ./rules/season { Piece, forecast }
 import ./words
 
 pub view Dock() {
   <footer class="dock">
-    <p class="hint">{words.piece_use(game.piece)}</p>
+    <p class="hint" role="status">{hint()}</p>
     <TilesLeft/>
     <div class="pieces" role="group" aria-label="Tile to lay">
       for piece in Piece.all { <PieceButton piece={piece}/> }
@@ -17,6 +17,13 @@ pub view Dock() {
       </button>
     </div>
   </footer>
+}
+
+fn hint() -> Text {
+  tile = game.cursor else return words.piece_use(game.piece)
+  there = words.describe_tile(game.season.marsh, game.survey, tile)
+  planned = game.planned_marsh else return there
+  "{there} {words.describe_move(game.piece, game.tonight, forecast(planned))}"
 }
 
 view TilesLeft() {

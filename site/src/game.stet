@@ -5,10 +5,13 @@ import ./rules/grid { Tile }
 import ./rules/season { Piece, Season, forecast }
 import ./rules/survey { Survey }
 import ./rules/visitors { lookouts }
+import ./scene/picture { FreshTile }
 import ./words
 
 pub var season = Season(:meadow)
 pub var piece = Piece.reeds
+pub var cursor: Tile? = none
+pub var fresh: FreshTile? = none
 
 var history = undo.History<Season>.new()
 
@@ -17,7 +20,16 @@ pub live tonight = forecast(@season.marsh)
 pub live watchers: List<Tile> = lookouts(@season.marsh, @survey)[..@tonight.volunteers]
 pub live can_undo = @history.can_undo()
 
+// The marsh as it would be with the chosen piece at the cursor, if it can be laid there.
+pub live planned_marsh = if @cursor is some(tile) {
+  @season.marsh_after(@piece, tile)
+} else {
+  none
+}
+
 pub fn choose(piece: Piece) { @piece = piece }
+
+pub fn point_at(tile: Tile?) { @cursor = tile }
 
 pub fn lay(tile: Tile) {
   var next = @season
@@ -28,9 +40,17 @@ pub fn lay(tile: Tile) {
 
   @history.record(@season)
   @season = next
+  @fresh = FreshTile { tile }
 }
 
 pub fn take_back() {
   var earlier = @season
   if @history.undo(edit earlier) { @season = earlier }
+}
+
+pub fn pass_time(seconds: F64) {
+  if @fresh is some(fresh) {
+    growth = fresh.growth + seconds * 2.0
+    @fresh = if growth < 1.0 { FreshTile { ..fresh, growth } } else { none }
+  }
 }

@@ -2,11 +2,15 @@
 import browser
 import ./game
 import ./rules/grid { Tile }
+import ./rules/survey { Survey }
 import ./scene/camera { Camera }
+import ./scene/labels { labels_for }
 import ./scene/light { Light }
 import ./scene/painter { Painter }
 import ./scene/picture { Picture }
 import ./scene/space { Point, tile_under }
+
+live labels = labels_for(game.survey, Survey(game.planned_marsh else game.season.marsh))
 
 fn animate(canvas: HTMLCanvasElement) {
   var painter = Painter(canvas.get_context("2d") else return)
@@ -21,6 +25,10 @@ fn animate(canvas: HTMLCanvasElement) {
       marsh: game.season.marsh,
       survey: game.survey,
       watchers: game.watchers,
+      labels: @labels,
+      cursor: game.cursor,
+      planned_piece: game.planned_marsh.map(_ => game.piece),
+      fresh: game.fresh,
     })
 
     // A hidden tab gets no frames, and shouldn't leap ahead when it comes back.
@@ -28,6 +36,7 @@ fn animate(canvas: HTMLCanvasElement) {
     passed = min(now - last_frame, 500.0) / 1000.0
     last_frame = now
     seconds += passed
+    game.pass_time(passed)
     shown_light = shown_light.toward(wanted_light(), 1.0 - (-2.5 * passed).exp())
   }
 }
@@ -50,6 +59,8 @@ pub view Stage() {
     role="img"
     aria-label="The marsh"
     on.mount={await animate(element)}
+    on.pointermove={game.point_at(tile_at_pointer(event))}
+    on.pointerleave={game.point_at(none)}
     on.click={if tile_at_pointer(event) is some(tile) { game.lay(tile) }}
   ></canvas>
 }

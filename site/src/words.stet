@@ -1,5 +1,9 @@
 // What the page says about the marsh.
+import ./rules/grid { Tile }
+import ./rules/marsh { Marsh }
 import ./rules/season { Evening, Piece, Refusal }
+import ./rules/survey { Survey }
+import ./rules/visitors { joined_paths, lookouts }
 
 pub table piece_name(piece: Piece) -> Str {
   :reeds   => "Reeds"
@@ -46,4 +50,38 @@ pub fn advice(evening: Evening) -> Text {
 
 pub fn starlings(count: Int) -> Text {
   if count == 0 { "No starlings" } else { "{count.with_commas()} starlings" }
+}
+
+pub fn describe_tile(marsh: Marsh, survey: Survey, tile: Tile) -> Text {
+  match marsh.ground[tile] {
+    :drained => "Drained field."
+    :reeds if survey.perches[tile] == 0 => "Reeds, too near dry land to sleep in."
+    :reeds =>
+      "Reeds {survey.depths[tile]} steps from dry land, with {survey.perches[tile]} perches."
+    :water => "Open water."
+    :pasture if survey.food[tile] == 0 => "Pasture, too far from any roost."
+    :pasture => "Pasture that feeds {survey.food[tile]}."
+    :path if lookouts(marsh, survey).has(tile) => "A path with a view of the roost."
+    :path if joined_paths(marsh).has(tile) => "A path, too far from a roost for a view."
+    :path => "A path that isn't joined to the gate."
+    :gate => "The gate, where visitors come in."
+    :oak => "An oak, on dry land."
+  }
+}
+
+// Says what laying a piece would change.
+pub fn describe_move(piece: Piece, now: Evening, planned: Evening) -> Text {
+  changes = [
+    (planned.perches - now.perches, "perch", "perches"),
+    (planned.food - now.food, "food", "food"),
+    (planned.volunteers - now.volunteers, "volunteer", "volunteers"),
+  ]
+  var said = List<Text>()
+  for (change, one, many) in changes {
+    if change > 0 { said.push("+{change.with_noun(one, many)}") }
+    if change < 0 { said.push("−{change.abs().with_noun(one, many)}") }
+  }
+
+  if said.is_empty() { said.push("no change yet") }
+  "{piece_name(piece)} here: {said.join(", ")}."
 }

@@ -91,6 +91,13 @@ pub fn Season.lay(edit self, piece: Piece, tile: Tile) {
   @laid_today += 1
 }
 
+// The marsh that a move would leave, or none if the move would be refused.
+pub fn Season.marsh_after(self, piece: Piece, tile: Tile) -> Marsh? {
+  var trial = copy self
+  trial.lay(piece, tile) catch _ { return none }
+  trial.marsh
+}
+
 // Counts the evening's flock and starts the next day. It does nothing until the day's tiles are
 // laid.
 pub fn Season.end_day(edit self) -> Bool {

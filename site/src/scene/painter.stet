@@ -4,6 +4,7 @@ import ../rules/marsh { Marsh }
 import ./camera { Camera }
 import ./ground { draw_ground }
 import ./light { Color }
+import ./marks { draw_marks }
 import ./pen { Pen, hidden_pen, prepare }
 import ./picture { Picture }
 import ./reeds { ReedSheet }
@@ -32,6 +33,7 @@ pub fn Painter.paint(edit self, picture: Picture) {
   prepare(@screen, camera.width, camera.height, picture.pixel_ratio)
   draw_sky(@screen, camera, picture.light, picture.seconds)
   @screen.draw_image(@land.canvas, 0, 0, camera.width, camera.height)
+  draw_marks(@screen, picture)
 }
 
 fn Painter.refresh_ground(edit self, picture: Picture) {

@@ -1,8 +1,13 @@
 import ../rules/grid { Tile }
 import ../rules/marsh { Marsh }
+import ../rules/season { Piece }
 import ../rules/survey { Survey }
 import ./camera { Camera }
+import ./labels { Label }
 import ./light { Light }
+
+// A tile that has just been laid. Its growth goes from 0 to 1.
+pub data FreshTile { tile: Tile, growth: F64 = 0.0 }
 
 // All that one frame shows.
 pub data Picture {
@@ -14,4 +19,9 @@ pub data Picture {
   marsh: Marsh,
   survey: Survey,
   watchers: List<Tile>,
+  labels: List<Label>,
+  cursor: Tile?,
+  // The piece that would be laid at the cursor, if one can be.
+  planned_piece: Piece?,
+  fresh: FreshTile?,
 }

@@ -33,7 +33,10 @@ fn draw_reeds(pen: Pen, sheet: ReedSheet, picture: Picture, tile: Tile) {
     clump_at(picture.camera, picture.survey, tile, index, picture.seconds)
   })
 
-  for clump in clumps.sorted_by(it => it.foot.y) { sheet.draw(pen, clump, tone) }
+  growth = if picture.fresh is some(fresh) and fresh.tile == tile { fresh.growth } else { 1.0 }
+  for clump in clumps.sorted_by(it => it.foot.y) {
+    sheet.draw(pen, Clump { ..clump, height: clump.height * growth.sqrt() }, tone)
+  }
 }
 
 fn draw_prop(pen: Pen, picture: Picture, tile: Tile) {
