@@ -33,11 +33,26 @@ canvas {
   padding: 1rem 1.25rem;
   color: var(--ink);
   pointer-events: none;
+  transition: color 0.8s;
 }
 
+.sky:not(.at-day) { color: var(--cream) }
 .sky :is(h1, h2, p, dl, dt, dd, section) { margin: 0 }
 
 h1, h2 { font-family: var(--font-heading) }
+
+.bulletin {
+  display: grid;
+  justify-items: center;
+  gap: 0.3rem;
+  text-align: center;
+  animation: appear 0.8s both;
+}
+
+.bulletin h2 { font-size: clamp(1.5rem, 5vmin, 2.6rem); font-weight: 500; line-height: 1.1 }
+
+.eyebrow { font-size: 0.72rem; letter-spacing: 0.18em; text-transform: uppercase }
+.advice { font: italic 1.05rem / 1.25 var(--font-heading) }
 
 .toasts { --toasts-inset: 4rem 1rem auto auto }
 

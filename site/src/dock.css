@@ -9,9 +9,12 @@
   color: var(--cream);
 }
 
+p { margin: 0 }
+
 .hint { grid-area: hint; font-size: 0.88rem; line-height: 1.25; text-align: center; opacity: 0.85 }
 .tiles-left { grid-area: left; display: grid; gap: 0.25rem; font-size: 0.85rem }
-.pieces { grid-area: pieces; display: flex; gap: 0.5rem }
+.landed, .again { grid-area: left; justify-self: start; font-variant-numeric: tabular-nums }
+.pieces { grid-area: pieces; display: flex; gap: 0.5rem; justify-content: center }
 .actions { grid-area: actions; display: flex; gap: 0.5rem; justify-content: end }
 .actions button { height: 2.75rem; white-space: nowrap }
 

@@ -4,19 +4,58 @@ import ./game
 import ./rules/season { Piece, forecast }
 import ./words
 
+// No button is replaced by another in the same spot, so a double click can't miss the display.
 pub view Dock() {
   <footer class="dock">
-    <p class="hint" role="status">{hint()}</p>
-    <TilesLeft/>
-    <div class="pieces" role="group" aria-label="Tile to lay">
-      for piece in Piece.all { <PieceButton piece={piece}/> }
-    </div>
-    <div class="actions">
-      <button class="ghost" disabled={not game.can_undo} on.click={game.take_back()}>
-        <Icon name={icons.undo_2}/>"Undo"
-      </button>
-    </div>
+    match game.phase {
+      :day => <DayControls/>
+      :dusk => <DuskControls/>
+      :night => <NightControls/>
+    }
   </footer>
+}
+
+view DayControls() {
+  <p class="hint" role="status">{hint()}</p>
+  <TilesLeft/>
+  <div class="pieces" role="group" aria-label="Tile to lay">
+    for piece in Piece.all { <PieceButton piece={piece}/> }
+  </div>
+  <div class="actions">
+    <button class="ghost" disabled={not game.can_undo} on.click={game.take_back()}>
+      <Icon name={icons.undo_2}/>"Undo"
+    </button>
+    <button class="primary" disabled={not game.season.is_dusk_due()} on.click={game.call_dusk()}>
+      <Icon name={icons.sunset}/>"Watch the dusk"
+    </button>
+  </div>
+}
+
+view DuskControls() {
+  live landed = game.flight.landed(game.display_time)
+  live caption = words.caption(game.flight.birds.size, game.flight.act(game.display_time))
+
+  <p class="hint" role="status">{@caption}</p>
+  <p class="landed">
+    "{@landed.with_commas()} of {game.flight.birds.size.with_commas()} have landed"
+  </p>
+  <div class="pieces">
+    <button class="ghost" autofocus on.click={game.enter(:night)}>
+      <Icon name={icons.fast_forward}/>"Skip to nightfall"
+    </button>
+  </div>
+}
+
+view NightControls() {
+  <p class="hint" role="status">{words.tomorrow(game.season)}</p>
+  <button class="ghost again" on.click={game.enter(:dusk)}>
+    <Icon name={icons.rotate_ccw}/>"Watch again"
+  </button>
+  <div class="actions">
+    <button class="primary" autofocus on.click={game.enter(:day)}>
+      <Icon name={icons.sunrise}/>"Next morning"
+    </button>
+  </div>
 }
 
 fn hint() -> Text {

@@ -1,16 +1,3 @@
-.forecast {
-  display: grid;
-  justify-items: center;
-  gap: 0.3rem;
-  text-align: center;
-  animation: appear 0.8s both;
-}
-
-h2 { font-size: clamp(1.5rem, 5vmin, 2.6rem); font-weight: 500; line-height: 1.1 }
-
-.eyebrow { font-size: 0.72rem; letter-spacing: 0.18em; text-transform: uppercase }
-.advice { font: italic 1.05rem / 1.25 var(--font-heading) }
-
 .balance { display: block; width: min(21rem, 100%); font-size: 0.88rem }
 .balance > div { display: grid; grid-template-columns: 3.8rem 1fr 3.8rem; gap: 0.6rem; align-items: center }
 .balance dt { color: inherit; text-align: end }

@@ -4,7 +4,7 @@ import ./rules/season { Evening }
 import ./words
 
 pub view Forecast() {
-  <section class="forecast" aria-label="Tonight's flock">
+  <section class="bulletin" aria-label="Tonight's flock">
     <p class="eyebrow">"Tonight"</p>
     <h2 aria-live="polite">{words.starlings(game.tonight.birds())}</h2>
     <Balance evening={game.tonight}/>

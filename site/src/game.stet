@@ -5,10 +5,16 @@ import ./rules/grid { Tile }
 import ./rules/season { Piece, Season, forecast }
 import ./rules/survey { Survey }
 import ./rules/visitors { lookouts }
+import ./scene/flight { Flight }
 import ./scene/picture { FreshTile }
 import ./words
 
+// An evening is counted as dusk begins, so the dusk and the night only show what's already decided.
+pub type Phase = day | dusk | night
+
 pub var season = Season(:meadow)
+pub var phase = Phase.day
+pub var display_time = 0.0
 pub var piece = Piece.reeds
 pub var cursor: Tile? = none
 pub var fresh: FreshTile? = none
@@ -18,6 +24,7 @@ var history = undo.History<Season>.new()
 pub live survey = Survey(@season.marsh)
 pub live tonight = forecast(@season.marsh)
 pub live watchers: List<Tile> = lookouts(@season.marsh, @survey)[..@tonight.volunteers]
+pub live flight = Flight(@survey)
 pub live can_undo = @history.can_undo()
 
 // The marsh as it would be with the chosen piece at the cursor, if it can be laid there.
@@ -29,9 +36,12 @@ pub live planned_marsh = if @cursor is some(tile) {
 
 pub fn choose(piece: Piece) { @piece = piece }
 
-pub fn point_at(tile: Tile?) { @cursor = tile }
+pub fn point_at(tile: Tile?) {
+  if @phase == :day { @cursor = tile }
+}
 
 pub fn lay(tile: Tile) {
+  if @phase != :day { return }
   var next = @season
   next.lay(@piece, tile) catch refusal {
     toasts.show(words.refusal(refusal), duration: 3s)
@@ -48,7 +58,26 @@ pub fn take_back() {
   if @history.undo(edit earlier) { @season = earlier }
 }
 
+pub fn call_dusk() {
+  var next = @season
+  if not next.end_day() { return }
+  @season = next
+  @history.clear()
+  enter(:dusk)
+}
+
+pub fn enter(phase: Phase) {
+  @phase = phase
+  @cursor = none
+  @display_time = if phase == :night { @flight.ends } else { 0.0 }
+}
+
 pub fn pass_time(seconds: F64) {
+  if @phase == :dusk {
+    @display_time += seconds
+    if @display_time >= @flight.ends { enter(:night) }
+  }
+
   if @fresh is some(fresh) {
     growth = fresh.growth + seconds * 2.0
     @fresh = if growth < 1.0 { FreshTile { ..fresh, growth } } else { none }

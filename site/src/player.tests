@@ -43,6 +43,6 @@ pub fn ground_color(tab: BrowserTab, tile: Tile) -> TestColor {
 }
 
 // The flock, the food and the perches.
-pub fn figures(tab: BrowserTab) -> List<Text> { tab.texts(css(".forecast h2, .amount")) }
+pub fn figures(tab: BrowserTab) -> List<Text> { tab.texts(css(".bulletin h2, .amount")) }
 
 pub fn text_of(tab: BrowserTab, selector: Str) -> Text { tab.texts(css(selector)).join(" | ") }

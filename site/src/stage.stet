@@ -5,31 +5,61 @@ import ./rules/grid { Tile }
 import ./rules/survey { Survey }
 import ./scene/camera { Camera }
 import ./scene/labels { labels_for }
-import ./scene/light { Light }
+import ./scene/light { Light, afterglow, afternoon, morning, night, sunset }
 import ./scene/painter { Painter }
 import ./scene/picture { Picture }
-import ./scene/space { Point, tile_under }
+import ./scene/space { Point, ramp, tile_under }
 
 live labels = labels_for(game.survey, Survey(game.planned_marsh else game.season.marsh))
 
+// The parts of the scene that drift toward the game's state, and never jump to it.
+data Mood { light: Light, upward_gaze: F64 }
+
+fn wanted_mood() -> Mood {
+  light = match game.phase {
+    // The sun sinks a little with each tile that's laid.
+    :day => morning.toward(afternoon, F64(game.season.laid_today) / F64(game.season.tiles_today()))
+    :dusk => sunset.toward(afterglow, game.display_time / game.flight.ends)
+    :night => night
+  }
+
+  Mood { light, upward_gaze: if game.phase == :day { 0.0 } else { 1.0 } }
+}
+
+fn Mood.drift(edit self, wanted: Mood, seconds: F64) {
+  @light = @light.toward(wanted.light, 1.0 - (-1.8 * seconds).exp())
+  @upward_gaze += (wanted.upward_gaze - @upward_gaze).clamp(-seconds / 0.8, seconds / 2.5)
+}
+
+var mood = wanted_mood()
+
+fn camera_for(width: F64, height: F64) -> Camera {
+  Camera(max(width, 1.0), max(height, 1.0)).looking_up(ramp(@mood.upward_gaze, 0.0, 1.0))
+}
+
+fn picture_for(canvas: HTMLCanvasElement, seconds: F64) -> Picture {
+  Picture {
+    camera: camera_for(F64(canvas.client_width), F64(canvas.client_height)),
+    pixel_ratio: min(window.device_pixel_ratio, 2.0),
+    light: @mood.light,
+    seconds,
+    display_time: game.display_time,
+    marsh: game.season.marsh,
+    survey: game.survey,
+    watchers: game.watchers,
+    labels: if game.phase == :day { @labels } else { [] },
+    cursor: game.cursor,
+    planned_piece: game.planned_marsh.map(_ => game.piece),
+    fresh: game.fresh,
+  }
+}
+
 fn animate(canvas: HTMLCanvasElement) {
   var painter = Painter(canvas.get_context("2d") else return)
-  var shown_light = wanted_light(), seconds = 0.0
+  var seconds = 0.0
   var last_frame = await Window.next_frame()
   loop {
-    painter.paint(Picture {
-      camera: Camera(F64(max(canvas.client_width, 1)), F64(max(canvas.client_height, 1))),
-      pixel_ratio: min(window.device_pixel_ratio, 2.0),
-      light: shown_light,
-      seconds,
-      marsh: game.season.marsh,
-      survey: game.survey,
-      watchers: game.watchers,
-      labels: @labels,
-      cursor: game.cursor,
-      planned_piece: game.planned_marsh.map(_ => game.piece),
-      fresh: game.fresh,
-    })
+    painter.paint(picture_for(canvas, seconds), game.flight)
 
     // A hidden tab gets no frames, and shouldn't leap ahead when it comes back.
     now = await Window.next_frame()
@@ -37,20 +67,12 @@ fn animate(canvas: HTMLCanvasElement) {
     last_frame = now
     seconds += passed
     game.pass_time(passed)
-    shown_light = shown_light.toward(wanted_light(), 1.0 - (-2.5 * passed).exp())
+    @mood.drift(wanted_mood(), passed)
   }
 }
 
-// The sun sinks a little with each tile that's laid.
-fn wanted_light() -> Light {
-  light.morning.toward(
-    light.afternoon,
-    F64(game.season.laid_today) / F64(game.season.tiles_today()),
-  )
-}
-
 fn tile_at_pointer(event: PointerEvent) -> Tile? {
-  tile_under(try Camera(event.width, event.height).ground_at(Point(event.x, event.y)))
+  tile_under(try camera_for(event.width, event.height).ground_at(Point(event.x, event.y)))
 }
 
 pub view Stage() {

@@ -1,9 +1,10 @@
 // What the page says about the marsh.
 import ./rules/grid { Tile }
 import ./rules/marsh { Marsh }
-import ./rules/season { Evening, Piece, Refusal }
+import ./rules/season { Evening, Piece, Refusal, Season }
 import ./rules/survey { Survey }
-import ./rules/visitors { joined_paths, lookouts }
+import ./rules/visitors { birds_per_volunteer, joined_paths, lookouts }
+import ./scene/flight { Act }
 
 pub table piece_name(piece: Piece) -> Str {
   :reeds   => "Reeds"
@@ -84,4 +85,34 @@ pub fn describe_move(piece: Piece, now: Evening, planned: Evening) -> Text {
 
   if said.is_empty() { said.push("no change yet") }
   "{piece_name(piece)} here: {said.join(", ")}."
+}
+
+pub table caption(birds: Int, act: Act) -> Str {
+  0 | _         => "The sky stays empty."
+  _ | :rising   => "Flocks rise from the grass."
+  _ | :merging  => "They find each other."
+  _ | :swirling => "One cloud turns over the marsh."
+  _ | :dropping => "Down they pour, into the deepest reeds first."
+}
+
+// Compares the latest flock with the one before.
+pub fn trend(evenings: [Evening]) -> Text {
+  [.., before, latest] = evenings else return "That was the season's first evening."
+  change = latest.birds() - before.birds()
+  if change == 0 { return "That's the same as last night." }
+  direction = if change > 0 { "more" } else { "fewer" }
+  "That's {change.abs().with_commas()} {direction} than last night."
+}
+
+// Says who will come to help, or why nobody will.
+pub fn tomorrow(season: Season) -> Text {
+  volunteers = season.evenings.last()?.volunteers else 0
+  if volunteers > 0 {
+    helpers = volunteers.with_noun("volunteer", "volunteers")
+    "With {helpers}, you can lay {season.tiles_today()} tiles tomorrow."
+  } else if lookouts(season.marsh, Survey(season.marsh)).is_empty() {
+    "Nobody came to watch. Lay a path from the gate to the bed, and volunteers will help."
+  } else {
+    "The path is ready, but it takes {birds_per_volunteer} starlings to bring a volunteer."
+  }
 }

@@ -41,8 +41,8 @@ pub fn Light.new(high: Int, middle: Int, low: Int, sun_height: F64, darkness: F6
 
 pub const morning = Light(0x8fbcd9, 0xc3dce4, 0xf1efdc, 0.62, 0.0)
 pub const afternoon = Light(0x93aed0, 0xdfd3c4, 0xffdca0, 0.3, 0.1)
-pub const sunset = Light(0x5f6aa8, 0xe79f98, 0xffc070, 0.06, 0.55)
-pub const afterglow = Light(0x434a8c, 0xb9809f, 0xf99a68, -0.08, 0.75)
+pub const sunset = Light(0x5f6aa8, 0xe79f98, 0xffc070, 0.13, 0.55)
+pub const afterglow = Light(0x434a8c, 0xb9809f, 0xf99a68, 0.0, 0.75)
 pub const night = Light(0x121838, 0x31376b, 0xa5667a, -0.4, 1.0)
 
 pub fn Light.toward(self, other: Light, share: F64) -> Light {

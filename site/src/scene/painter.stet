@@ -1,7 +1,9 @@
 // Puts each frame together from its layers.
 import browser
 import ../rules/marsh { Marsh }
+import ./birds { BirdSheet }
 import ./camera { Camera }
+import ./flight { Flight }
 import ./ground { draw_ground }
 import ./light { Color }
 import ./marks { draw_marks }
@@ -19,13 +21,20 @@ pub type Painter {
   ground: Pen,
   ground_drawn_for: (Camera, F64, Marsh)? = none,
   reeds: ReedSheet,
+  birds: BirdSheet,
 }
 
 pub fn Painter.new(screen: Pen) -> Painter {
-  Painter { screen, land: hidden_pen(), ground: hidden_pen(), reeds: ReedSheet() }
+  Painter {
+    screen,
+    land: hidden_pen(),
+    ground: hidden_pen(),
+    reeds: ReedSheet(),
+    birds: BirdSheet(),
+  }
 }
 
-pub fn Painter.paint(edit self, picture: Picture) {
+pub fn Painter.paint(edit self, picture: Picture, flight: Flight) {
   camera = picture.camera
   @refresh_ground(picture)
   @reeds.fit(camera.unit * picture.pixel_ratio * 0.75)
@@ -33,6 +42,7 @@ pub fn Painter.paint(edit self, picture: Picture) {
   prepare(@screen, camera.width, camera.height, picture.pixel_ratio)
   draw_sky(@screen, camera, picture.light, picture.seconds)
   @screen.draw_image(@land.canvas, 0, 0, camera.width, camera.height)
+  @birds.draw(@screen, picture, flight)
   draw_marks(@screen, picture)
 }
 
@@ -53,7 +63,7 @@ fn Painter.paint_land(self, picture: Picture) {
   draw_standing(pen, @reeds, picture)
 
   pen.global_composite_operation = :source_atop
-  pen.fill_style = Color(0x2a1b3d).css(picture.light.darkness * 0.6)
+  pen.fill_style = Color(0x2b1230).css(picture.light.darkness.pow(0.8) * 0.58)
   pen.fill_rect(0, 0, camera.width, camera.height)
   pen.global_composite_operation = :source_over
 }

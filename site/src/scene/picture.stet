@@ -16,6 +16,8 @@ pub data Picture {
   light: Light,
   // The clock that the wind, the water and the clouds move by.
   seconds: F64,
+  // How far the display has got. It's 0 by day, while the birds feed.
+  display_time: F64,
   marsh: Marsh,
   survey: Survey,
   watchers: List<Tile>,

@@ -7,7 +7,7 @@ import ./space { Point, noise, ramp }
 
 pub fn draw_sky(pen: Pen, camera: Camera, light: Light, seconds: F64) {
   horizon = camera.horizon() / camera.height
-  peat = Color(0x2f7390).toward(light.low_sky, light.darkness * 0.55)
+  peat = Color(0x2f7390).toward(light.low_sky, light.darkness.sqrt())
   wash = pen.create_linear_gradient(0, 0, 0, camera.height)
   wash.add_color_stop(0, light.high_sky.css())
   wash.add_color_stop(horizon * 0.6, light.middle_sky.css())
@@ -64,8 +64,8 @@ fn draw_clouds(pen: Pen, camera: Camera, light: Light, seconds: F64) {
 
 fn draw_skyline(pen: Pen, camera: Camera, light: Light, seconds: F64) {
   ink = Color(0x4f6f68).toward(Color(0x1d1a36), light.darkness)
-  draw_woods(pen, camera, ink.toward(light.low_sky, 0.68).css(), 0.2, 6)
-  near = ink.toward(light.low_sky, 0.35).css()
+  draw_woods(pen, camera, ink.toward(light.low_sky, 0.68 - 0.15 * light.darkness).css(), 0.2, 6)
+  near = ink.toward(light.low_sky, 0.35 - 0.22 * light.darkness).css()
   draw_woods(pen, camera, near, 0.11, 7)
   foot = Point(camera.width * 0.13, camera.horizon())
   draw_at(pen, foot, camera.unit * 0.62, () => draw_windpump(pen, near, seconds))

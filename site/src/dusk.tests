@@ -1,0 +1,73 @@
+import test_tabs { BrowserTab, css, wait }
+import ./player { camera_of, canvas, click_tile, figures, lay, open_meadow, text_of }
+
+with test_tabs
+
+// This has 180 perches, and food for 160.
+fn ready_for_dusk() -> BrowserTab {
+  tab = open_meadow()
+  lay(tab, "Reeds", [46, 60, 72, 32])
+  expect tab.is_disabled("Watch the dusk")
+  click_tile(tab, 33)
+  tab
+}
+
+test "the flock that was forecast flies, lands and is reported" {
+  tab = ready_for_dusk()
+  tab.click("Watch the dusk")
+  expect tab.is_visible("Flocks rise from the grass.")
+  wait(7s)
+  expect tab.is_visible("They find each other.") and tab.is_visible("0 of 160 have landed")
+  wait(9s)
+  expect tab.is_visible("Down they pour, into the deepest reeds first.")
+  expect not tab.is_visible("0 of 160 have landed")
+  wait(3s)
+  expect tab.is_visible("That was the season's first evening.")
+  expect figures(tab) == ["160 starlings", "160", "180"]
+
+  tab.click("Next morning")
+  expect tab.is_visible("5 tiles until dusk") and tab.is_disabled("Undo")
+}
+
+test "a double click, a stray click or a second viewing changes nothing" {
+  tab = ready_for_dusk()
+  tab.double_click("Watch the dusk")
+  click_tile(tab, 97)
+  tab.double_click("Skip to nightfall")
+  tab.double_click("Watch again")
+  expect tab.is_visible("0 of 160 have landed")
+  tab.click("Skip to nightfall")
+  expect tab.is_visible("That was the season's first evening.")
+  tab.double_click("Next morning")
+  expect tab.is_visible("5 tiles until dusk")
+}
+
+test "the display waits while the tab is hidden" {
+  tab = ready_for_dusk()
+  tab.click("Watch the dusk")
+  tab.hide()
+  wait(1m)
+  tab.show()
+  wait(1s)
+  expect tab.is_visible("Flocks rise from the grass.")
+}
+
+test "a path to the bed brings a volunteer, who lays a sixth tile" {
+  tab = ready_for_dusk()
+  tab.click("Watch the dusk")
+  tab.click("Skip to nightfall")
+  expect tab.has_text(css(".hint"), "Nobody came to watch.")
+  tab.click("Next morning")
+  wait(2s)
+
+  lay(tab, "Path", [87, 73])
+  lay(tab, "Water", [34, 47])
+  lay(tab, "Pasture", [35])
+  tab.click("Watch the dusk")
+  tab.click("Skip to nightfall")
+  expect figures(tab) == ["240 starlings", "320", "240"]
+  expect tab.is_visible("That's 80 more than last night.")
+  expect text_of(tab, ".hint") == "With 1 volunteer, you can lay 6 tiles tomorrow."
+  tab.click("Next morning")
+  expect tab.is_visible("6 tiles until dusk") and tab.count(css(".pips span")) == 6
+}
