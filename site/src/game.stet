@@ -1,7 +1,9 @@
 // The game's state, and all that the player can do to it.
+import storage
 import extra/undo
 import widgets/toasts
 import ./rules/grid { Tile }
+import ./rules/progress { Progress }
 import ./rules/season { Piece, Season, forecast }
 import ./rules/survey { Survey }
 import ./rules/visitors { lookouts }
@@ -12,7 +14,11 @@ import ./words
 // An evening is counted as dusk begins, so the dusk and the night only show what's already decided.
 pub type Phase = day | dusk | night
 
-pub var season = Season(:meadow)
+live saved = storage.slot("progress", Progress(), on.outside_change: follow_other_tab())
+
+pub live progress = @saved.value
+pub live season = @progress.season else Season(:meadow)
+
 pub var phase = Phase.day
 pub var display_time = 0.0
 pub var piece = Piece.reeds
@@ -34,6 +40,14 @@ pub live planned_marsh = if @cursor is some(tile) {
   none
 }
 
+fn save(season: Season) { @saved.change(it => it.keep(season)) }
+
+// Neither Undo nor the display belongs to the marsh that another tab has saved.
+fn follow_other_tab() {
+  @history.clear()
+  enter(:day)
+}
+
 pub fn choose(piece: Piece) { @piece = piece }
 
 pub fn point_at(tile: Tile?) {
@@ -42,26 +56,26 @@ pub fn point_at(tile: Tile?) {
 
 pub fn lay(tile: Tile) {
   if @phase != :day { return }
-  var next = @season
+  var next = copy @season
   next.lay(@piece, tile) catch refusal {
     toasts.show(words.refusal(refusal), duration: 3s)
     return
   }
 
   @history.record(@season)
-  @season = next
+  save(next)
   @fresh = FreshTile { tile }
 }
 
 pub fn take_back() {
-  var earlier = @season
-  if @history.undo(edit earlier) { @season = earlier }
+  var earlier = copy @season
+  if @history.undo(edit earlier) { save(earlier) }
 }
 
 pub fn call_dusk() {
-  var next = @season
+  var next = copy @season
   if not next.end_day() { return }
-  @season = next
+  save(next)
   @history.clear()
   enter(:dusk)
 }

@@ -1,4 +1,5 @@
 // What covers each tile, and how far each one is from dry land.
+import json { Json }
 import ./grid { Tile, steps, steps_to_outside, tile_count }
 
 pub table Ground | symbol: Char | is_wet: Bool | is_fixed: Bool {
@@ -11,9 +12,12 @@ pub table Ground | symbol: Char | is_wet: Bool | is_fixed: Bool {
   oak            | 'T'          | false        | true
 }
 
+pub Ground is Json
+
 pub type PerTile<T> = List<T> where it.size == tile_count
 
 pub data Marsh { ground: PerTile<Ground> }
+pub Marsh is Json
 
 // Reads a map that's written in the source, with a symbol for each tile. Spaces are skipped, and
 // whatever the map leaves out is drained.

@@ -1,4 +1,5 @@
 // A season is twelve days on one site. Each day has a few tiles to lay, and then one dusk.
+import json { Json }
 import ./grid { Tile, tile_count }
 import ./marsh { Ground, Marsh }
 import ./sites { Site }
@@ -19,6 +20,7 @@ pub table Piece | ground: Ground {
 pub type Refusal = season_over | out_of_tiles | fixed | already_there
 
 pub data Evening { food: Size, perches: Size, volunteers: Volunteers }
+pub Evening is Json
 
 pub fn Evening.birds(self) -> Int { min(@food, @perches) }
 
@@ -42,6 +44,8 @@ pub type Season {
 }
   claim 0 <= @laid_today <= tiles_after(@evenings)
   claim @evenings.size <= season_length
+
+pub Season is Json
 
 // Each of last night's volunteers lays one more tile.
 fn tiles_after(evenings: [Evening]) -> Int { tiles_per_day + (evenings.last()?.volunteers else 0) }

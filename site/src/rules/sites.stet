@@ -1,4 +1,5 @@
 // The fields that can be restored, and the flocks to aim for on each.
+import json { Json }
 import ./marsh { Marsh }
 
 // A site gives one star for each `birds_per_star` in a single flock.
@@ -7,6 +8,8 @@ pub table Site | title: Str      | birds_per_star: Int | summary: Str {
   dike         | "Miller's Dike" | 800                 | "A drain cuts across it, and the water is free."
   oaks         | "Six Oaks"      | 700                 | "An oak holds the middle. One bed, or two?"
 }
+
+pub Site is Json
 
 pub const most_stars = 3
 
