@@ -52,6 +52,8 @@ h1, h2 { font-family: var(--font-heading) }
 .bulletin h2 { font-size: clamp(1.5rem, 5vmin, 2.6rem); font-weight: 500; line-height: 1.1 }
 
 .eyebrow { font-size: 0.72rem; letter-spacing: 0.18em; text-transform: uppercase }
+.award { padding-top: 0.8rem; font-size: 2.2rem }
+.award svg { width: 1em; height: 1em }
 .advice { font: italic 1.05rem / 1.25 var(--font-heading) }
 
 .toasts { --toasts-inset: 4rem 1rem auto auto }

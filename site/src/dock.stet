@@ -2,17 +2,17 @@
 import icons { Icon }
 import ./game
 import ./rules/season { Piece, forecast }
+import ./welcome { SitePicker }
 import ./words
 
 // No button is replaced by another in the same spot, so a double click can't miss the display.
 pub view Dock() {
-  <footer class="dock">
-    match game.phase {
-      :day => <DayControls/>
-      :dusk => <DuskControls/>
-      :night => <NightControls/>
-    }
-  </footer>
+  match game.phase {
+    :welcome => <SitePicker/>
+    :day => <footer class="dock"><DayControls/></footer>
+    :dusk => <footer class="dock"><DuskControls/></footer>
+    :night => <footer class="dock"><NightControls/></footer>
+  }
 }
 
 view DayControls() {
@@ -52,15 +52,21 @@ view NightControls() {
     <Icon name={icons.rotate_ccw}/>"Watch again"
   </button>
   <div class="actions">
-    <button class="primary" autofocus on.click={game.enter(:day)}>
-      <Icon name={icons.sunrise}/>"Next morning"
-    </button>
+    if game.season.is_over() {
+      <button class="primary" autofocus on.click={game.enter(:welcome)}>
+        <Icon name={icons.map}/>"Another field"
+      </button>
+    } else {
+      <button class="primary" autofocus on.click={game.enter(:day)}>
+        <Icon name={icons.sunrise}/>"Next morning"
+      </button>
+    }
   </div>
 }
 
 fn hint() -> Text {
   tile = game.cursor else return words.piece_use(game.piece)
-  there = words.describe_tile(game.season.marsh, game.survey, tile)
+  there = words.describe_tile(game.marsh, game.survey, tile)
   planned = game.planned_marsh else return there
   "{there} {words.describe_move(game.piece, game.tonight, forecast(planned))}"
 }

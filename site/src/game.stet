@@ -5,33 +5,49 @@ import widgets/toasts
 import ./rules/grid { Tile }
 import ./rules/progress { Progress }
 import ./rules/season { Piece, Season, forecast }
+import ./rules/sites { Site, restored_marsh }
 import ./rules/survey { Survey }
 import ./rules/visitors { lookouts }
-import ./scene/flight { Flight }
+import ./scene/flight { Flight, merge_ends }
 import ./scene/picture { FreshTile }
 import ./words
 
 // An evening is counted as dusk begins, so the dusk and the night only show what's already decided.
-pub type Phase = day | dusk | night
+pub type Phase = welcome | day | dusk | night
+
+// Behind the title, the cloud swirls for a day before it lands.
+const welcome_encore = 86_400.0
 
 live saved = storage.slot("progress", Progress(), on.outside_change: follow_other_tab())
 
 pub live progress = @saved.value
 pub live season = @progress.season else Season(:meadow)
 
-pub var phase = Phase.day
-pub var display_time = 0.0
+pub var phase = resting_phase()
 pub var piece = Piece.reeds
 pub var cursor: Tile? = none
 pub var fresh: FreshTile? = none
 
+var time_in_phase = 0.0
 var history = undo.History<Season>.new()
 
-pub live survey = Survey(@season.marsh)
-pub live tonight = forecast(@season.marsh)
-pub live watchers: List<Tile> = lookouts(@season.marsh, @survey)[..@tonight.volunteers]
-pub live flight = Flight(@survey)
+pub live day = @season.evenings.size + (if @phase is :dusk | :night { 0 } else { 1 })
+pub live is_under_way = @season.has_begun() and not @season.is_over()
 pub live can_undo = @history.can_undo()
+
+pub live marsh = if @phase == :welcome { restored_marsh } else { @season.marsh }
+pub live survey = Survey(@marsh)
+pub live tonight = forecast(@marsh)
+pub live watchers: List<Tile> = lookouts(@marsh, @survey)[..@tonight.volunteers]
+
+pub live flight = Flight(@survey, encore: if @phase == :welcome { welcome_encore } else { 0.0 })
+
+pub live display_time = match @phase {
+  :welcome => merge_ends + @time_in_phase
+  :day => 0.0
+  :dusk => @time_in_phase
+  :night => @flight.ends
+}
 
 // The marsh as it would be with the chosen piece at the cursor, if it can be laid there.
 pub live planned_marsh = if @cursor is some(tile) {
@@ -45,6 +61,17 @@ fn save(season: Season) { @saved.change(it => it.keep(season)) }
 // Neither Undo nor the display belongs to the marsh that another tab has saved.
 fn follow_other_tab() {
   @history.clear()
+  if @phase != :welcome { enter(resting_phase()) }
+}
+
+fn resting_phase() -> Phase {
+  if @progress.season is none { :welcome } else if @season.is_over() { :night } else { :day }
+}
+
+pub fn start(site: Site) {
+  save(Season(site))
+  @history.clear()
+  @piece = :reeds
   enter(:day)
 }
 
@@ -83,14 +110,12 @@ pub fn call_dusk() {
 pub fn enter(phase: Phase) {
   @phase = phase
   @cursor = none
-  @display_time = if phase == :night { @flight.ends } else { 0.0 }
+  @time_in_phase = 0.0
 }
 
 pub fn pass_time(seconds: F64) {
-  if @phase == :dusk {
-    @display_time += seconds
-    if @display_time >= @flight.ends { enter(:night) }
-  }
+  @time_in_phase += seconds
+  if @phase == :dusk and @time_in_phase >= @flight.ends { enter(:night) }
 
   if @fresh is some(fresh) {
     growth = fresh.growth + seconds * 2.0

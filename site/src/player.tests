@@ -1,14 +1,26 @@
 // The steps and questions that the page's tests share.
+import json
 import test_tabs { BrowserTab, TestColor, css, open_blank_tab, wait }
 import ./rules/grid { Tile }
+import ./rules/progress { Progress }
+import ./rules/season { Season }
 import ./scene/camera { Camera }
 import ./scene/space { Point, center_of }
 
 pub fn canvas() -> Text { css("canvas") }
 
 // Opens the page on the first morning at Long Meadow.
-pub fn open_meadow() -> BrowserTab {
+pub fn open_meadow() -> BrowserTab { open_with(Season(:meadow)) }
+
+// Opens the page with a season saved already, or else as it's found.
+pub fn open_with(season: Season?) -> BrowserTab {
   tab = open_blank_tab()
+  if season is some(saved) {
+    var progress = Progress()
+    progress.keep(saved)
+    tab.store(:local, "progress", json.encode(progress))
+  }
+
   tab.set_frame_rate(2)
   tab.visit("/")
   tab

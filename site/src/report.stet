@@ -1,6 +1,7 @@
 // What the sky says once the birds have settled.
 import ./forecast { Balance }
 import ./game
+import ./welcome { Stars }
 import ./words
 
 pub view Report() {
@@ -11,5 +12,8 @@ pub view Report() {
     <h2>{words.starlings(evening.birds())}</h2>
     <Balance evening={evening}/>
     <p class="advice">{words.trend(game.season.evenings)}</p>
+    if game.season.is_over() {
+      <p class="award"><Stars count={game.season.site.stars(game.season.best_flock())}/></p>
+    }
   </section>
 }

@@ -31,6 +31,7 @@ test "a save that breaks the rules is set aside" {
   expect saved.contains(`"laid_today":1`)
   tab.store(:local, "progress", saved.replace(`"laid_today":1`, `"laid_today":-50`))
   tab.reload()
+  tab.click("Long Meadow")
   expect tab.is_visible("5 tiles until dusk")
 }
 

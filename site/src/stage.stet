@@ -10,13 +10,14 @@ import ./scene/painter { Painter }
 import ./scene/picture { Picture }
 import ./scene/space { Point, ramp, tile_under }
 
-live labels = labels_for(game.survey, Survey(game.planned_marsh else game.season.marsh))
+live labels = labels_for(game.survey, Survey(game.planned_marsh else game.marsh))
 
 // The parts of the scene that drift toward the game's state, and never jump to it.
 data Mood { light: Light, upward_gaze: F64 }
 
 fn wanted_mood() -> Mood {
   light = match game.phase {
+    :welcome => sunset
     // The sun sinks a little with each tile that's laid.
     :day => morning.toward(afternoon, F64(game.season.laid_today) / F64(game.season.tiles_today()))
     :dusk => sunset.toward(afterglow, game.display_time / game.flight.ends)
@@ -44,7 +45,7 @@ fn picture_for(canvas: HTMLCanvasElement, seconds: F64) -> Picture {
     light: @mood.light,
     seconds,
     display_time: game.display_time,
-    marsh: game.season.marsh,
+    marsh: game.marsh,
     survey: game.survey,
     watchers: game.watchers,
     labels: if game.phase == :day { @labels } else { [] },

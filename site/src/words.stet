@@ -106,6 +106,10 @@ pub fn trend(evenings: [Evening]) -> Text {
 
 // Says who will come to help, or why nobody will.
 pub fn tomorrow(season: Season) -> Text {
+  if season.is_over() {
+    return "The season is over. Its largest flock was {season.best_flock().with_commas()}."
+  }
+
   volunteers = season.evenings.last()?.volunteers else 0
   if volunteers > 0 {
     helpers = volunteers.with_noun("volunteer", "volunteers")
@@ -115,4 +119,10 @@ pub fn tomorrow(season: Season) -> Text {
   } else {
     "The path is ready, but it takes {birds_per_volunteer} starlings to bring a volunteer."
   }
+}
+
+pub fn goal(season: Season) -> Text {
+  wanted = season.site.next_goal(season.best_flock()) else return "All three stars won"
+  ordinal = ["First", "Second", "Third"][season.site.stars(season.best_flock())]
+  "{ordinal} star at {wanted.with_commas()}"
 }

@@ -64,3 +64,16 @@ const oaks_map = """
    T . . . . . = . . . . . T
   . . . . . . H . . . . . .
   """
+
+// What a field can become. The first screen shows it.
+pub const restored_marsh = Marsh.from_map("""
+  g g g g ~ ~ ~ r r g g T g
+   T g g ~ r r r r ~ ~ g g g
+  g g ~ ~ r r r r r r ~ g g
+   g ~ r r r r r r r r ~ g g
+  g ~ ~ r r r r r r r ~ ~ g
+   g ~ r r r r r r r r ~ g g
+  g g ~ ~ r r r r r ~ ~ g g
+   g g ~ ~ ~ ~ ~ ~ = = g g g
+  g g g g ~ ~ ~ ~ g g H g g
+  """)

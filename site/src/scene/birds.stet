@@ -63,5 +63,5 @@ pub fn BirdSheet.draw(edit self, pen: Pen, picture: Picture, flight: Flight) {
 
 fn pose_of(bird: Bird, index: Int, time: F64) -> Int {
   if not (bird.takes_off < time < bird.lands) { return resting_pose }
-  ((time * 24.0).to_int_clamped(0, 100_000) + index) % wing_tips.size
+  ((time * 24.0).to_int_clamped(0, 1_000_000_000) + index) % wing_tips.size
 }

@@ -34,7 +34,8 @@ pub type Flight {
 
 pub type Act = rising | merging | swirling | dropping
 
-pub fn Flight.new(survey: Survey) -> Flight {
+// The cloud swirls for `encore` seconds more than usual.
+pub fn Flight.new(survey: Survey, encore: F64 = 0.0) -> Flight {
   // The display has just the birds that were counted, and each is bound for a perch of its own.
   claim result.birds.size == survey.birds()
   claim every index in 0..result.birds.size { result.birds[index].perch == settle(survey)[index] }
@@ -48,7 +49,7 @@ pub fn Flight.new(survey: Survey) -> Flight {
 
   // A larger flock puts on a longer show.
   grandeur = min(F64(count) / 2500.0, 1.0).sqrt()
-  first_dive = merge_ends + mix(1.0, 9.0, grandeur)
+  first_dive = merge_ends + mix(1.0, 9.0, grandeur) + encore
   ends = if count == 0 { 3.0 } else { first_dive + dive_time + mix(1.5, 4.5, grandeur) }
   flock_count = min(2 + count / 400, 5)
 

@@ -1,0 +1,26 @@
+// The corners of the sky: where and when we are, and the buttons that aren't moves.
+import icons { Icon }
+import ./game
+import ./rules/season { season_length }
+import ./welcome
+import ./words
+
+pub view Banner() {
+  <header>
+    <div class="whereabouts">
+      <h1>{game.season.site.title}</h1>
+      <p>"Day {game.day} of {season_length}"</p>
+      <p class="goal">{words.goal(game.season)}</p>
+    </div>
+    <div class="tools">
+      <Tool label="Start again" on.click={welcome.start_season(game.season.site)}>
+        <Icon name={icons.refresh_cw}/>
+      </Tool>
+      <Tool label="Choose a field" on.click={game.enter(:welcome)}><Icon name={icons.map}/></Tool>
+    </div>
+  </header>
+}
+
+view Tool(label: Str, children: view(), ...button) {
+  <button class="ghost icon" aria-label={label} data-tip={label} ...>children()</button>
+}

@@ -1,0 +1,74 @@
+// The first screen: a title over a restored marsh, and the sites to choose from.
+import icons { Icon }
+import widgets/dialog
+import ./game
+import ./rules/season { season_length }
+import ./rules/sites { Site, most_stars }
+
+pub view Title() {
+  <hgroup>
+    <h1>"Reeds " <em>"for the"</em> " Starlings"</h1>
+    <p>"Give a drained field back to the birds, and see who comes home at dusk."</p>
+  </hgroup>
+}
+
+pub view SitePicker() {
+  <nav aria-label="Sites">
+    <p>"Choose a field. You have {season_length} days."</p>
+    for site in Site.all { <SiteCard site={site}/> }
+  </nav>
+}
+
+view SiteCard(site: Site) {
+  record = game.progress.record(site)
+  is_under_way = game.is_under_way and game.season.site == site
+
+  <button
+    class="plain site"
+    class.current={is_under_way}
+    aria-label={site.title}
+    aria-describedby="about-{site.name}"
+    on.click={
+      // The second half of a double click was meant for the button that brought us here.
+      if event.click_count > 1 { return }
+      if is_under_way { game.enter(:day) } else { start_season(site) }
+    }
+  >
+    <strong>{site.title}</strong>
+    <Stars count={site.stars(record)}/>
+    <small id="about-{site.name}">
+      if is_under_way {
+        "Carry on from day {game.day}."
+      } else if record > 0 {
+        "Your best is {record.with_commas()} starlings."
+      } else {
+        {site.summary}
+      }
+    </small>
+  </button>
+}
+
+pub view Stars(count: Int) {
+  <span class="stars" role="img" aria-label="{count} of {most_stars} stars">
+    for star in 0..most_stars {
+      <span class.earned={star < count}><Icon name={icons.star}/></span>
+    }
+  </span>
+}
+
+pub action start_season(site: Site) {
+  skip if running
+
+  if game.is_under_way {
+    detail = "Your marsh at {game.season.site.title} will be lost. Your best flocks are kept."
+    is_sure = await dialog.confirm(
+      "Start a new season?",
+      detail: detail,
+      accept: "Start",
+      is_destructive: true,
+    )
+    if not is_sure { return }
+  }
+
+  game.start(site)
+}

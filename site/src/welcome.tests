@@ -1,0 +1,42 @@
+import test_tabs { css }
+import ./player { figures, lay, open_meadow, open_with, text_of }
+import ./rules/samples { played, winning_moves }
+
+with test_tabs
+
+test "a first visit offers the sites, and choosing one starts its season" {
+  tab = open_with(none)
+  expect text_of(tab, "h1") == "Reeds for the Starlings"
+  tab.click("Six Oaks")
+  expect text_of(tab, ".whereabouts > *") == "Six Oaks | Day 1 of 12 | First star at 700"
+  expect figures(tab) == ["No starlings", "0", "0"]
+}
+
+test "a season that's under way is only given up after asking" {
+  tab = open_meadow()
+  lay(tab, "Reeds", [46])
+  tab.click("Choose a field")
+  tab.click("Miller's Dike")
+  tab.click("Cancel")
+  expect tab.is_visible("Carry on from day 1.")
+  tab.click("Long Meadow")
+  expect tab.is_visible("4 tiles until dusk")
+
+  tab.click("Start again")
+  tab.click("Start")
+  expect tab.is_visible("5 tiles until dusk") and tab.is_disabled("Undo")
+}
+
+test "a finished season shows its stars, and its record outlasts the next season" {
+  tab = open_with(played(:meadow, winning_moves(:meadow).lines()))
+  expect text_of(tab, ".whereabouts p") == "Day 12 of 12 | All three stars won"
+  expect tab.is_visible("The season is over. Its largest flock was 3,780.")
+  expect tab.name_of(css(".stars")) == "3 of 3 stars"
+
+  tab.double_click("Another field")
+  tab.click("Long Meadow")
+  expect text_of(tab, ".whereabouts p") == "Day 1 of 12 | First star at 1,000"
+  tab.click("Choose a field")
+  expect text_of(tab, "#about-meadow") == "Your best is 3,780 starlings."
+  expect tab.count(css(".earned")) == 3
+}
