@@ -26,6 +26,8 @@ canvas {
   height: 100%;
 }
 
+canvas:focus-visible { outline: 1px solid rgb(255 253 244 / 0.6); outline-offset: -1px }
+
 /* The words in the sky lie over the canvas, and let the pointer through to it. */
 .sky {
   position: relative;
@@ -37,7 +39,7 @@ canvas {
 }
 
 .sky:not(.at-day) { color: var(--cream) }
-.sky :is(h1, h2, p, dl, dt, dd, section) { margin: 0 }
+.bulletin, :is(.bulletin, .whereabouts, hgroup) * { margin: 0 }
 
 h1, h2 { font-family: var(--font-heading) }
 
@@ -55,6 +57,11 @@ h1, h2 { font-family: var(--font-heading) }
 .award { padding-top: 0.8rem; font-size: 2.2rem }
 .award svg { width: 1em; height: 1em }
 .advice { font: italic 1.05rem / 1.25 var(--font-heading) }
+
+dialog { pointer-events: auto }
+dialog h2 { font-size: 1.6rem; font-weight: 500 }
+dialog.roomy { width: min(38rem, 100vw - 1.5rem) }
+dialog.roomy > .primary { margin-top: 1rem }
 
 .toasts { --toasts-inset: 4rem 1rem auto auto }
 

@@ -1,11 +1,14 @@
 // The corners of the sky: where and when we are, and the buttons that aren't moves.
 import icons { Icon }
 import ./game
+import ./help { Help }
 import ./rules/season { season_length }
 import ./welcome
 import ./words
 
 pub view Banner() {
+  var is_help_open = false
+
   <header>
     <div class="whereabouts">
       <h1>{game.season.site.title}</h1>
@@ -13,12 +16,16 @@ pub view Banner() {
       <p class="goal">{words.goal(game.season)}</p>
     </div>
     <div class="tools">
+      <Tool label="How to play" on.click={@is_help_open = true}>
+        <Icon name={icons.circle_question_mark}/>
+      </Tool>
       <Tool label="Start again" on.click={welcome.start_season(game.season.site)}>
         <Icon name={icons.refresh_cw}/>
       </Tool>
       <Tool label="Choose a field" on.click={game.enter(:welcome)}><Icon name={icons.map}/></Tool>
     </div>
   </header>
+  if @is_help_open { <Help on.close={@is_help_open = false}/> }
 }
 
 view Tool(label: Str, children: view(), ...button) {

@@ -85,7 +85,13 @@ view TilesLeft() {
 }
 
 view PieceButton(piece: Piece) {
-  <button class="piece" aria-pressed={game.piece == piece} on.click={game.choose(piece)}>
+  <button
+    class="piece"
+    data-tip={words.piece_use(piece)}
+    data-tip-keys="{Int(piece) + 1}"
+    aria-pressed={game.piece == piece}
+    on.click={game.choose(piece)}
+  >
     <span class="hexagon {piece.name}">
       match piece {
         :reeds => <Icon name={icons.wheat}/>

@@ -9,6 +9,7 @@ import ./scene/light { Light, afterglow, afternoon, morning, night, sunset }
 import ./scene/painter { Painter }
 import ./scene/picture { Picture }
 import ./scene/space { Point, ramp, tile_under }
+import ./keys
 
 live labels = labels_for(game.survey, Survey(game.planned_marsh else game.marsh))
 
@@ -33,6 +34,7 @@ fn Mood.drift(edit self, wanted: Mood, seconds: F64) {
 }
 
 var mood = wanted_mood()
+var is_turned = false
 
 fn camera_for(width: F64, height: F64) -> Camera {
   Camera(max(width, 1.0), max(height, 1.0)).looking_up(ramp(@mood.upward_gaze, 0.0, 1.0))
@@ -60,7 +62,9 @@ fn animate(canvas: HTMLCanvasElement) {
   var seconds = 0.0
   var last_frame = await Window.next_frame()
   loop {
-    painter.paint(picture_for(canvas, seconds), game.flight)
+    picture = picture_for(canvas, seconds)
+    painter.paint(picture, game.flight)
+    @is_turned = picture.camera.is_turned
 
     // A hidden tab gets no frames, and shouldn't leap ahead when it comes back.
     now = await Window.next_frame()
@@ -79,9 +83,12 @@ fn tile_at_pointer(event: PointerEvent) -> Tile? {
 pub view Stage() {
   <canvas
     id="marsh"
-    role="img"
+    role="application"
+    tabindex="0"
+    autofocus={game.phase == :day}
     aria-label="The marsh"
     on.mount={await animate(element)}
+    on.keydown={keys.press_on_marsh(event, @is_turned)}
     on.pointermove={game.point_at(tile_at_pointer(event))}
     on.pointerleave={game.point_at(none)}
     on.click={if tile_at_pointer(event) is some(tile) { game.lay(tile) }}

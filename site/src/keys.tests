@@ -1,0 +1,44 @@
+import test_tabs
+import ./player { figures, open_meadow, text_of }
+
+with test_tabs
+
+test "a whole day can be played from the keyboard" {
+  tab = open_meadow()
+  for key in [
+    "right", "right", "right", "enter", "up", "left", "enter", "down", "down", "2", "space",
+  ] {
+    tab.press(key)
+  }
+
+  expect figures(tab) == ["120 starlings", "160", "120"]
+  tab.press("d")
+  expect tab.is_visible("2 tiles until dusk")
+
+  for key in ["3", "right", "enter", "ctrl+z", "enter", "right", "enter", "d", "enter"] {
+    tab.press(key)
+  }
+
+  expect figures(tab) == ["120 starlings", "400", "120"]
+  for key in ["ctrl+z", "enter", "up"] { tab.press(key) }
+  expect tab.is_visible("Day 2 of 12") and tab.is_visible("5 tiles until dusk")
+  expect tab.is_focused("The marsh")
+}
+
+test "the arrows follow the screen when the field is turned" {
+  tab = open_meadow()
+  tab.resize(390, 800)
+  test_tabs.wait(1s)
+  for key in ["left", "left"] { tab.press(key) }
+  expect text_of(tab, ".hint") == "Open water. Reeds here: no change yet."
+}
+
+test "the help can be read and closed, and keys pressed over it make no moves" {
+  tab = open_meadow()
+  for key in ["up", "2", "enter"] { tab.press(key) }
+  tab.click("How to play")
+  expect text_of(tab, ".slice span") == "dry | 0 | 60 | 120 | 180 | 120 | 60 | 0 | dry"
+  tab.press("ctrl+z")
+  tab.click("Back to the marsh")
+  expect tab.is_visible("4 tiles until dusk")
+}
