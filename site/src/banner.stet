@@ -2,12 +2,14 @@
 import icons { Icon }
 import ./game
 import ./help { Help }
+import ./journal { Journal }
 import ./rules/season { season_length }
 import ./welcome
 import ./words
 
 pub view Banner() {
   var is_help_open = false
+  var is_journal_open = false
 
   <header>
     <div class="whereabouts">
@@ -19,12 +21,14 @@ pub view Banner() {
       <Tool label="How to play" on.click={@is_help_open = true}>
         <Icon name={icons.circle_question_mark}/>
       </Tool>
+      <Tool label="Journal" on.click={@is_journal_open = true}><Icon name={icons.book_open}/></Tool>
       <Tool label="Start again" on.click={welcome.start_season(game.season.site)}>
         <Icon name={icons.refresh_cw}/>
       </Tool>
       <Tool label="Choose a field" on.click={game.enter(:welcome)}><Icon name={icons.map}/></Tool>
     </div>
   </header>
+  if @is_journal_open { <Journal on.close={@is_journal_open = false}/> }
   if @is_help_open { <Help on.close={@is_help_open = false}/> }
 }
 

@@ -1,0 +1,17 @@
+import test_tabs { css }
+import ./player { open_meadow, open_with }
+import ./rules/samples { played }
+
+with test_tabs
+
+test "the journal is empty until the first dusk" {
+  tab = open_meadow()
+  tab.click("Journal")
+  expect tab.is_visible("The first entry comes at dusk.")
+}
+
+test "the journal lists each evening" {
+  tab = open_with(played(:meadow, ["r46 r60 r72 r32 r33", "=87 =73 ~34 ~47 g35"]))
+  tab.click("Journal")
+  expect tab.texts(css("tbody tr")) == ["1 160 160 180 0", "2 240 320 240 1"]
+}
