@@ -14,7 +14,7 @@ import ./keys
 live labels = labels_for(game.survey, Survey(game.planned_marsh else game.marsh))
 
 // The parts of the scene that drift toward the game's state, and never jump to it.
-data Mood { light: Light, upward_gaze: F64 }
+data Mood { light: Light, upward_gaze: F64, sky_clock: F64 = 0.0, wind_clock: F64 = 0.0 }
 
 fn wanted_mood() -> Mood {
   light = match game.phase {
@@ -31,6 +31,8 @@ fn wanted_mood() -> Mood {
 fn Mood.drift(edit self, wanted: Mood, seconds: F64) {
   @light = @light.toward(wanted.light, 1.0 - (-1.8 * seconds).exp())
   @upward_gaze += (wanted.upward_gaze - @upward_gaze).clamp(-seconds / 0.8, seconds / 2.5)
+  @sky_clock += seconds
+  @wind_clock += seconds * (1.0 - @upward_gaze)
 }
 
 var mood = wanted_mood()
@@ -40,12 +42,13 @@ fn camera_for(width: F64, height: F64) -> Camera {
   Camera(max(width, 1.0), max(height, 1.0)).looking_up(ramp(@mood.upward_gaze, 0.0, 1.0))
 }
 
-fn picture_for(canvas: HTMLCanvasElement, seconds: F64) -> Picture {
+fn picture_for(canvas: HTMLCanvasElement) -> Picture {
   Picture {
     camera: camera_for(F64(canvas.client_width), F64(canvas.client_height)),
     pixel_ratio: min(window.device_pixel_ratio, 2.0),
     light: @mood.light,
-    seconds,
+    sky_clock: @mood.sky_clock,
+    wind_clock: @mood.wind_clock,
     display_time: game.display_time,
     marsh: game.marsh,
     survey: game.survey,
@@ -59,10 +62,9 @@ fn picture_for(canvas: HTMLCanvasElement, seconds: F64) -> Picture {
 
 fn animate(canvas: HTMLCanvasElement) {
   var painter = Painter(canvas.get_context("2d") else return)
-  var seconds = 0.0
   var last_frame = await Window.next_frame()
   loop {
-    picture = picture_for(canvas, seconds)
+    picture = picture_for(canvas)
     painter.paint(picture, game.flight)
     @is_turned = picture.camera.is_turned
 
@@ -70,7 +72,6 @@ fn animate(canvas: HTMLCanvasElement) {
     now = await Window.next_frame()
     passed = min(now - last_frame, 500.0) / 1000.0
     last_frame = now
-    seconds += passed
     game.pass_time(passed)
     @mood.drift(wanted_mood(), passed)
   }

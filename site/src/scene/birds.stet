@@ -1,67 +1,56 @@
-// Draws the starlings. As with the reeds, each pose is drawn once and then copied.
+// Draws the starlings.
 import browser
-import ./flight { Bird, Flight }
+import ./flight { Flight }
 import ./murmuration { Airspace }
-import ./pen { Pen, add_line, add_polygon, draw_at, fill_oval, fill_path, prepare, stroke_path }
+import ./pen { Pen }
 import ./picture { Picture }
-import ./space { Point }
-
-const ink = "#14101f"
-
-// The sheet has a cell for each height of the wing tips, and then one for a bird at rest.
-const wing_tips = [-0.36, -0.18, 0.08, 0.26, 0.08, -0.18]
-const resting_pose = wing_tips.size
+import ./space { Point, mix }
 
 // A pasture would be black with all its birds, so most stay out of sight in the grass.
 const one_seen_feeding_in = 9
 
-pub type BirdSheet { pen: Pen, cell: F64 = 0.0 }
+// In a flock of more than this, a bird is just a speck, which is several times quicker to draw.
+const most_with_wings = 1200
 
-pub fn BirdSheet.new() -> BirdSheet { BirdSheet { pen: pen.hidden_pen() } }
-
-fn BirdSheet.fit(edit self, pixels: F64) {
-  cell = pixels.ceil()
-  if cell == @cell { return }
-  @cell = cell
-  prepare(@pen, cell * F64(resting_pose + 1), cell, 1.0)
-  for pose in 0..=resting_pose {
-    draw_at(@pen, Point((F64(pose) + 0.5) * cell, cell / 2.0), cell * 0.9, () => {
-      if wing_tips.get(pose) is some(tip) { draw_flying(@pen, tip) } else { draw_resting(@pen) }
-    })
-  }
-}
-
-fn draw_flying(pen: Pen, tip: F64) {
-  wings = [Point(-0.5, tip), Point(0.0, -0.07), Point(0.5, tip), Point(0.0, 0.17)]
-  fill_path(pen, ink, () => add_polygon(pen, wings))
-  fill_oval(pen, ink, Point(0.0, 0.05), 0.12, 0.16)
-}
-
-fn draw_resting(pen: Pen) {
-  fill_oval(pen, ink, Point(0.0, 0.0), 0.15, 0.19)
-  fill_oval(pen, ink, Point(0.09, -0.2), 0.11, 0.09)
-  stroke_path(pen, ink, 0.1, () => add_line(pen, Point(0.0, 0.0), Point(-0.17, 0.26)))
-}
-
-pub fn BirdSheet.draw(edit self, pen: Pen, picture: Picture, flight: Flight) {
+pub fn draw_birds(pen: Pen, picture: Picture, flight: Flight) {
   // The larger the flock, the farther off it flies.
   distance = min(F64(flight.birds.size) / 2500.0, 1.0).sqrt()
-  span = (2.5 + picture.camera.unit * 0.09) * space.mix(1.1, 0.66, distance)
-  @fit(span * picture.pixel_ratio * 1.5)
+  span = (1.5 + picture.camera.unit * 0.09) * mix(1.15, 0.66, distance)
 
   time = picture.display_time
-  air = Airspace(flight, picture.camera, time, picture.seconds)
+  air = Airspace(flight, picture.camera, time, picture.wind_clock)
+  pen.fill_style = "#14101f"
   for index, bird in flight.birds {
     if time <= bird.takes_off and index % one_seen_feeding_in != 0 { continue }
     spot = air.position(bird, picture.survey)
     size = span * (1.0 + 0.25 * bird.place.z)
-    (left, top) = (spot.x - size / 2.0, spot.y - size / 2.0)
-    pose = pose_of(bird, index, time)
-    pen.draw_image(@pen.canvas, F64(pose) * @cell, 0, @cell, @cell, left, top, size, size)
+    flap = (time * 24.0 + F64(index)).sin()
+    if not (bird.takes_off < time < bird.lands) {
+      draw_resting(pen, spot, size)
+    } else if flight.birds.size > most_with_wings {
+      draw_speck(pen, spot, size, flap)
+    } else {
+      draw_winged(pen, spot, size, flap)
+    }
   }
 }
 
-fn pose_of(bird: Bird, index: Int, time: F64) -> Int {
-  if not (bird.takes_off < time < bird.lands) { return resting_pose }
-  ((time * 24.0).to_int_clamped(0, 1_000_000_000) + index) % wing_tips.size
+fn draw_winged(pen: Pen, spot: Point, size: F64, flap: F64) {
+  tips = spot.y + (flap * 0.3 - 0.06) * size
+  pen.begin_path()
+  pen.move_to(spot.x - size * 0.5, tips)
+  pen.line_to(spot.x, spot.y - size * 0.11)
+  pen.line_to(spot.x + size * 0.5, tips)
+  pen.line_to(spot.x, spot.y + size * 0.21)
+  pen.fill()
+}
+
+fn draw_speck(pen: Pen, spot: Point, size: F64, flap: F64) {
+  (width, height) = (size * (0.52 + 0.16 * flap), size * (0.29 - 0.07 * flap))
+  pen.fill_rect(spot.x - width / 2.0, spot.y - height / 2.0, width, height)
+}
+
+fn draw_resting(pen: Pen, spot: Point, size: F64) {
+  pen.fill_rect(spot.x - size * 0.15, spot.y - size * 0.18, size * 0.3, size * 0.38)
+  pen.fill_rect(spot.x, spot.y - size * 0.32, size * 0.24, size * 0.16)
 }

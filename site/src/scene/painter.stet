@@ -1,48 +1,45 @@
 // Puts each frame together from its layers.
 import browser
 import ../rules/marsh { Marsh }
-import ./birds { BirdSheet }
+import ./birds { draw_birds }
 import ./camera { Camera }
 import ./flight { Flight }
 import ./ground { draw_ground }
 import ./light { Color }
 import ./marks { draw_marks }
 import ./pen { Pen, hidden_pen, prepare }
-import ./picture { Picture }
+import ./picture { FreshTile, Picture }
 import ./reeds { ReedSheet }
 import ./sky { draw_sky }
 import ./standing { draw_standing }
 
+data LandState { camera: Camera, wind_clock: F64, darkness: F64, fresh: FreshTile? }
+
+// A layer is only drawn again when what it was drawn for has changed. The land lies still during
+// the display, which leaves each frame's time to the birds.
 pub type Painter {
   screen: Pen,
   // The land has a layer of its own, so that nightfall can darken it and leave the water bright.
   land: Pen,
-  // The ground is only drawn again when what it was drawn for has changed.
+  land_drawn_for: LandState? = none,
   ground: Pen,
   ground_drawn_for: (Camera, F64, Marsh)? = none,
   reeds: ReedSheet,
-  birds: BirdSheet,
 }
 
 pub fn Painter.new(screen: Pen) -> Painter {
-  Painter {
-    screen,
-    land: hidden_pen(),
-    ground: hidden_pen(),
-    reeds: ReedSheet(),
-    birds: BirdSheet(),
-  }
+  Painter { screen, land: hidden_pen(), ground: hidden_pen(), reeds: ReedSheet() }
 }
 
 pub fn Painter.paint(edit self, picture: Picture, flight: Flight) {
   camera = picture.camera
   @refresh_ground(picture)
   @reeds.fit(camera.unit * picture.pixel_ratio * 0.75)
-  @paint_land(picture)
+  @refresh_land(picture)
   prepare(@screen, camera.width, camera.height, picture.pixel_ratio)
-  draw_sky(@screen, camera, picture.light, picture.seconds)
+  draw_sky(@screen, camera, picture.light, picture.sky_clock)
   @screen.draw_image(@land.canvas, 0, 0, camera.width, camera.height)
-  @birds.draw(@screen, picture, flight)
+  draw_birds(@screen, picture, flight)
   draw_marks(@screen, picture)
 }
 
@@ -53,17 +50,22 @@ fn Painter.refresh_ground(edit self, picture: Picture) {
   prepare(@ground, level.width, level.height, picture.pixel_ratio)
   draw_ground(@ground, level, picture.marsh)
   @ground_drawn_for = wanted
+  @land_drawn_for = none
 }
 
-fn Painter.paint_land(self, picture: Picture) {
-  (pen, camera) = (@land, picture.camera)
+fn Painter.refresh_land(edit self, picture: Picture) {
+  (pen, camera, darkness) = (@land, picture.camera, picture.light.darkness.round_to(2))
+  wanted = LandState { camera, wind_clock: picture.wind_clock, darkness, fresh: picture.fresh }
+  if @land_drawn_for == wanted { return }
+  @land_drawn_for = wanted
+
   prepare(pen, camera.width, camera.height, picture.pixel_ratio)
   height = camera.height * camera.land_scale
   pen.draw_image(@ground.canvas, 0, camera.height - height, camera.width, height)
   draw_standing(pen, @reeds, picture)
 
   pen.global_composite_operation = :source_atop
-  pen.fill_style = Color(0x2b1230).css(picture.light.darkness.pow(0.8) * 0.58)
+  pen.fill_style = Color(0x2b1230).css(darkness.pow(0.8) * 0.58)
   pen.fill_rect(0, 0, camera.width, camera.height)
   pen.global_composite_operation = :source_over
 }

@@ -14,8 +14,9 @@ pub data Picture {
   camera: Camera,
   pixel_ratio: F64,
   light: Light,
-  // The clock that the wind, the water and the clouds move by.
-  seconds: F64,
+  // These count seconds. All that moves on the land goes by the wind's, which stops at dusk.
+  sky_clock: F64,
+  wind_clock: F64,
   // How far the display has got. It's 0 by day, while the birds feed.
   display_time: F64,
   marsh: Marsh,

@@ -30,7 +30,7 @@ pub fn draw_standing(pen: Pen, sheet: ReedSheet, picture: Picture) {
 fn draw_reeds(pen: Pen, sheet: ReedSheet, picture: Picture, tile: Tile) {
   tone: Tone = if picture.survey.perches[tile] > 0 { :golden } else { :green }
   clumps = List.filled_by(clumps_per_tile, index => {
-    clump_at(picture.camera, picture.survey, tile, index, picture.seconds)
+    clump_at(picture.camera, picture.survey, tile, index, picture.wind_clock)
   })
 
   growth = if picture.fresh is some(fresh) and fresh.tile == tile { fresh.growth } else { 1.0 }
@@ -40,7 +40,7 @@ fn draw_reeds(pen: Pen, sheet: ReedSheet, picture: Picture, tile: Tile) {
 }
 
 fn draw_prop(pen: Pen, picture: Picture, tile: Tile) {
-  seconds = picture.seconds
+  seconds = picture.wind_clock
   match picture.marsh.ground[tile] {
     :oak => props.draw_oak(pen, tile, seconds)
     :gate => props.draw_gate(pen)
