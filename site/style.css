@@ -53,12 +53,14 @@ h1, h2 { font-family: var(--font-heading) }
 
 .bulletin h2 { font-size: clamp(1.5rem, 5vmin, 2.6rem); font-weight: 500; line-height: 1.1 }
 
+.at-night .bulletin { padding-top: 5vh }
+
 .eyebrow { font-size: 0.72rem; letter-spacing: 0.18em; text-transform: uppercase }
 .award { padding-top: 0.8rem; font-size: 2.2rem }
 .award svg { width: 1em; height: 1em }
 .advice { font: italic 1.05rem / 1.25 var(--font-heading) }
 
-dialog { pointer-events: auto }
+dialog { --popover: var(--night); background: var(--night); pointer-events: auto }
 dialog h2 { font-size: 1.6rem; font-weight: 500 }
 dialog.roomy { width: min(38rem, 100vw - 1.5rem) }
 dialog.roomy > .primary { margin-top: 1rem }
@@ -67,4 +69,18 @@ dialog.roomy > .primary { margin-top: 1rem }
 
 @keyframes appear {
   from { opacity: 0 }
+}
+
+/* The forecast has to end above the horizon, so it shrinks with the sky. */
+@media (width < 44rem), (height < 38rem) {
+  .sky { padding: 0.5rem 0.75rem }
+  .at-day .bulletin { gap: 0.15rem }
+  .at-day .eyebrow { display: none }
+  .at-day .bulletin h2::after { content: " tonight" }
+  .advice { font-size: 0.92rem }
+}
+
+@media (height < 30rem) {
+  .at-day .bulletin h2 { font-size: 1.25rem }
+  .at-day .advice { display: none }
 }

@@ -1,5 +1,8 @@
 import test_tabs { css, wait }
-import ./player { canvas, figures, ground_color, lay, open_meadow, point_at_tile, text_of }
+import ./scene/space { center_of }
+import ./player {
+  camera_of, canvas, figures, ground_color, lay, open_meadow, point_at_tile, text_of,
+}
 
 with test_tabs
 
@@ -69,4 +72,21 @@ test "pointing at a tile says what it is, and what a move there would do" {
   expect figures(tab) == ["60 starlings", "160", "60"]
   lay(tab, "Pasture", [60])
   expect figures(tab) == ["60 starlings", "240", "60"]
+}
+
+test "on a phone a tap lays a tile, an interrupted touch doesn't, and nothing is cut off" {
+  tab = open_meadow()
+  tab.resize(360, 700)
+  pixel = camera_of(tab).project(center_of(60))
+  tab.tap("Pasture")
+  tab.finger_down(canvas(), pixel.x, pixel.y)
+  tab.cancel_touch()
+  expect tab.is_visible("5 tiles until dusk")
+  tab.finger_down(canvas(), pixel.x, pixel.y)
+  tab.finger_up()
+  expect figures(tab) == ["60 starlings", "240", "60"]
+
+  forecast = tab.bounding_box(css(".bulletin"))
+  expect forecast.y + forecast.height < camera_of(tab).horizon()
+  expect not tab.overflows_horizontally(css("html, .dock"))
 }

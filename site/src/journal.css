@@ -1,7 +1,11 @@
-.flock { display: inline-grid; grid-template-columns: 2.8rem 7rem; gap: 0.5rem; align-items: center }
+.flock { display: inline-grid; grid-template-columns: 8rem 2.8rem; gap: 0.5rem; align-items: center }
+.roomy :global(:is(table, thead, tr, th, td)) { background: none }
 .flock strong { text-align: end }
 .flock span { height: 0.5rem; border-radius: 1rem; background: var(--gold) }
 
 @media (width < 44rem) {
   .flock { grid-template-columns: 2.8rem }
+  .flock span { display: none }
+  .roomy { padding-inline: 0.75rem }
+  .roomy :global(:is(th, td)) { padding-inline: 0.1rem }
 }

@@ -53,7 +53,7 @@ pub view Journal(on.close) {
 
 view FlockBar(birds: Int) {
   <span class="flock">
+    <span style.width="{birds * 100 / max(game.season.best_flock(), 1)}%"></span>
     <strong>{birds.with_commas()}</strong>
-    <span class="wide-only" style.width="{birds * 100 / max(game.season.best_flock(), 1)}%"></span>
   </span>
 }

@@ -12,8 +12,7 @@ pub view Report() {
     <h2>{words.starlings(evening.birds())}</h2>
     <Balance evening={evening}/>
     <p class="advice">{words.trend(game.season.evenings)}</p>
-    if game.season.is_over() {
-      <p class="award"><Stars count={game.season.site.stars(game.season.best_flock())}/></p>
-    }
+    <p class="award"><Stars count={game.season.site.stars(game.season.best_flock())}/></p>
+    <p>{words.goal(game.season)}</p>
   </section>
 }

@@ -72,8 +72,18 @@ fn animate(canvas: HTMLCanvasElement) {
     now = await Window.next_frame()
     passed = min(now - last_frame, 500.0) / 1000.0
     last_frame = now
-    game.pass_time(passed)
-    @mood.drift(wanted_mood(), passed)
+    pass_time(passed)
+  }
+}
+
+// For someone who has asked for less motion, the birds only fly when they're called.
+fn pass_time(seconds: F64) {
+  if Window.matches_media("(prefers-reduced-motion: reduce)") {
+    if game.phase != :welcome { game.pass_time(seconds) }
+    @mood = wanted_mood()
+  } else {
+    game.pass_time(seconds)
+    @mood.drift(wanted_mood(), seconds)
   }
 }
 

@@ -1,4 +1,4 @@
-import test_tabs { css }
+import test_tabs { BrowserTab, TestColor, css, wait }
 import ./player { figures, lay, open_meadow, open_with, text_of }
 import ./rules/samples { played, winning_moves }
 
@@ -39,4 +39,22 @@ test "a finished season shows its stars, and its record outlasts the next season
   tab.click("Choose a field")
   expect text_of(tab, "#about-meadow") == "Your best is 3,780 starlings."
   expect tab.count(css(".earned")) == 3
+}
+
+test "the cloud behind the title swirls, unless less motion is asked for" {
+  tab = open_with(none)
+  wait(1s)
+  moving = sky_sample(tab)
+  wait(1s)
+  expect sky_sample(tab) != moving
+
+  tab.set_reduced_motion(true)
+  wait(1s)
+  still = sky_sample(tab)
+  wait(1s)
+  expect sky_sample(tab) == still
+}
+
+fn sky_sample(tab: BrowserTab) -> List<TestColor> {
+  List.filled_by(20, step => tab.color_at(css("canvas"), 340.0 + 30.0 * F64(step), 215.0))
 }

@@ -46,7 +46,7 @@ fn draw_winged(pen: Pen, spot: Point, size: F64, flap: F64) {
 }
 
 fn draw_speck(pen: Pen, spot: Point, size: F64, flap: F64) {
-  (width, height) = (size * (0.52 + 0.16 * flap), size * (0.29 - 0.07 * flap))
+  (width, height) = (size * (0.42 + 0.12 * flap), size * (0.25 - 0.06 * flap))
   pen.fill_rect(spot.x - width / 2.0, spot.y - height / 2.0, width, height)
 }
 

@@ -11,6 +11,7 @@ import ./pen { Pen, hidden_pen, prepare }
 import ./picture { FreshTile, Picture }
 import ./reeds { ReedSheet }
 import ./sky { draw_sky }
+import ./space { ramp }
 import ./standing { draw_standing }
 
 data LandState { camera: Camera, wind_clock: F64, darkness: F64, fresh: FreshTile? }
@@ -65,7 +66,8 @@ fn Painter.refresh_land(edit self, picture: Picture) {
   draw_standing(pen, @reeds, picture)
 
   pen.global_composite_operation = :source_atop
-  pen.fill_style = Color(0x2b1230).css(darkness.pow(0.8) * 0.58)
+  shade = Color(0x2b1230).toward(Color(0x101446), ramp(darkness, 0.7, 1.0))
+  pen.fill_style = shade.css(darkness.pow(0.8) * 0.58)
   pen.fill_rect(0, 0, camera.width, camera.height)
   pen.global_composite_operation = :source_over
 }

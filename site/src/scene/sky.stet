@@ -1,5 +1,6 @@
 // Draws the sky, the far skyline, and the reflection that shows through wherever there's water.
 import browser
+import math { pi }
 import ./camera { Camera }
 import ./light { Color, Light }
 import ./pen { Pen, add_line, add_polygon, draw_at, fill_oval, fill_path, stroke_path }
@@ -13,11 +14,13 @@ pub fn draw_sky(pen: Pen, camera: Camera, light: Light, seconds: F64) {
   wash.add_color_stop(horizon * 0.6, light.middle_sky.css())
   wash.add_color_stop(horizon, light.low_sky.css())
   wash.add_color_stop(space.mix(horizon, 1.0, 0.1), light.middle_sky.toward(peat, 0.3).css())
-  wash.add_color_stop(1, light.high_sky.toward(peat, 0.5).css())
+  wash.add_color_stop(1, light.high_sky.toward(peat, 0.5 + 0.2 * light.darkness).css())
   pen.fill_style = wash
   pen.fill_rect(0, 0, camera.width, camera.height)
 
-  draw_stars(pen, camera, ramp(light.darkness, 0.78, 1.0), seconds)
+  starlight = ramp(light.darkness, 0.78, 1.0)
+  draw_stars(pen, camera, starlight, seconds)
+  draw_moon(pen, camera, starlight)
   draw_sun(pen, camera, light)
   draw_clouds(pen, camera, light, seconds)
   draw_skyline(pen, camera, light, seconds)
@@ -31,6 +34,17 @@ fn draw_stars(pen: Pen, camera: Camera, brightness: F64, seconds: F64) {
     radius = 0.5 + noise(star, 3) * 0.8
     fill_oval(pen, Color(0xfff8e6).css(brightness * twinkle), spot, radius, radius)
   }
+}
+
+// The moon is a thin crescent, lit from the side where the sun went down.
+fn draw_moon(pen: Pen, camera: Camera, brightness: F64) {
+  middle = Point(camera.width * 0.2, camera.horizon() * 0.68)
+  draw_at(pen, middle, 8.0 + camera.unit * 0.14, () => {
+    fill_path(pen, Color(0xfff3d0).css(brightness), () => {
+      pen.ellipse(0, 0, 1, 1, 0.5, -pi / 2.0, pi / 2.0)
+      pen.ellipse(0, 0, 0.55, 1, 0.5, pi / 2.0, -pi / 2.0, true)
+    })
+  })
 }
 
 fn draw_sun(pen: Pen, camera: Camera, light: Light) {
