@@ -19,7 +19,7 @@
 
 .scene { position: relative }
 
-canvas {
+.stage, canvas {
   position: absolute;
   inset: 0;
   width: 100%;

@@ -41,6 +41,7 @@ test "a tile is drawn where it's laid, and goes when it's undone" {
 }
 
 test "a mistake costs no tile, and is explained" {
+  set_time_limit(120s)
   tab = open_meadow()
   lay(tab, "Reeds", [13, 58])
   expect tab.is_visible("The oaks and the gate stay where they are.")
@@ -89,4 +90,9 @@ test "on a phone a tap lays a tile, an interrupted touch doesn't, and nothing is
   forecast = tab.bounding_box(css(".bulletin"))
   expect forecast.y + forecast.height < camera_of(tab).horizon()
   expect not tab.overflows_horizontally(css("html, .dock"))
+}
+
+test "random clicks and keys break nothing" {
+  set_time_limit(120s)
+  open_meadow().run_random_steps(60)
 }

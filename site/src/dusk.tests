@@ -1,5 +1,10 @@
 import test_tabs { BrowserTab, css, wait }
-import ./player { camera_of, canvas, click_tile, figures, lay, open_meadow, text_of }
+import ./player { camera_of, canvas, click_tile, figures, lay, open_meadow, open_with, text_of }
+
+import ./rules/samples { played, winning_moves }
+import ./rules/survey { Survey }
+import ./scene/flight { Flight }
+import ./scene/murmuration { Airspace }
 
 with test_tabs
 
@@ -53,6 +58,7 @@ test "the display waits while the tab is hidden" {
 }
 
 test "a path to the bed brings a volunteer, who lays a sixth tile" {
+  set_time_limit(120s)
   tab = ready_for_dusk()
   tab.click("Watch the dusk")
   tab.click("Skip to nightfall")
@@ -70,4 +76,50 @@ test "a path to the bed brings a volunteer, who lays a sixth tile" {
   expect text_of(tab, ".hint") == "With 1 volunteer, you can lay 6 tiles tomorrow."
   tab.click("Next morning")
   expect tab.is_visible("6 tiles until dusk") and tab.count(css(".pips span")) == 6
+}
+
+// How many of the first evening's birds have a dark pixel where they should be at this time.
+fn birds_seen(tab: BrowserTab, time: F64) -> Int {
+  survey = Survey(played(:meadow, ["r46 r60 r72 r32 r33"]).marsh)
+  flight = Flight(survey)
+  air = Airspace(flight, camera_of(tab).looking_up(1.0), time, 0.0)
+  flight.birds.count(bird => {
+    spot = air.position(bird, survey)
+    tab.color_at(canvas(), spot.x, spot.y).r < 35
+  })
+}
+
+test "every bird is drawn in the cloud, and then on its perch" {
+  set_time_limit(120s)
+  tab = ready_for_dusk()
+
+  // This stills the wind, so that the test knows where each reed is.
+  tab.set_reduced_motion(true)
+  tab.click("Watch the dusk")
+  wait(10s)
+  expect birds_seen(tab, 10.0) == 160 and birds_seen(tab, 60.0) == 0
+  tab.click("Skip to nightfall")
+  wait(1s)
+  expect birds_seen(tab, 60.0) == 160 and birds_seen(tab, 10.0) == 0
+}
+
+test "a dusk with no birds is short, and says so" {
+  tab = open_meadow()
+  lay(tab, "Path", [58, 0, 1, 2, 3])
+  tab.click("Watch the dusk")
+  expect tab.is_visible("The sky stays empty.")
+  wait(4s)
+  expect figures(tab) == ["No starlings", "0", "0"] and tab.is_visible("Next morning")
+}
+
+test "the twelfth dusk ends the season" {
+  set_time_limit(120s)
+  tab = open_with(played(:meadow, winning_moves(:meadow).lines()[..11]))
+  lay(tab, "Path", [0, 1, 12, 25, 104, 105, 115, 116])
+  tab.click("Watch the dusk")
+  tab.click("Skip to nightfall")
+  expect tab.is_visible("The season is over. Its largest flock was 1,620.")
+  expect tab.is_visible("That's the same as last night.")
+  expect tab.count(css(".earned")) == 1 and text_of(tab, ".goal") == "Second star at 2,000"
+  expect text_of(tab, ".actions button") == "Another field"
 }

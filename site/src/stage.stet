@@ -92,16 +92,20 @@ fn tile_at_pointer(event: PointerEvent) -> Tile? {
 }
 
 pub view Stage() {
-  <canvas
-    id="marsh"
-    role="application"
-    tabindex="0"
-    autofocus={game.phase == :day}
-    aria-label="The marsh"
-    on.mount={await animate(element)}
-    on.keydown={keys.press_on_marsh(event, @is_turned)}
+  <div
+    class="stage"
+    role="presentation"
     on.pointermove={game.point_at(tile_at_pointer(event))}
     on.pointerleave={game.point_at(none)}
     on.click={if tile_at_pointer(event) is some(tile) { game.lay(tile) }}
-  ></canvas>
+  >
+    <canvas
+      role="application"
+      aria-label="The marsh"
+      tabindex="0"
+      autofocus={game.phase == :day}
+      on.mount={await animate(element)}
+      on.keydown={keys.press_on_marsh(event, @is_turned)}
+    ></canvas>
+  </div>
 }

@@ -76,7 +76,9 @@ pub fn Season.refusal(self, piece: Piece, tile: Tile) -> Refusal? {
 }
 
 pub fn Season.lay(edit self, piece: Piece, tile: Tile) {
-  claim succeeds == (old @refusal(piece, tile) is none)
+  spec there = (old @marsh).ground[tile]
+  spec has_tile = not old @is_over() and old @tiles_left() > 0
+  claim succeeds == (has_tile and not there.is_fixed and there != piece.ground)
   claim if fails { identical(self, old self) }
   claim if succeeds {
     @marsh.ground[tile] == piece.ground and @laid_today == old @laid_today + 1

@@ -39,7 +39,7 @@ fn draw_winged(pen: Pen, spot: Point, size: F64, flap: F64) {
   tips = spot.y + (flap * 0.3 - 0.06) * size
   pen.begin_path()
   pen.move_to(spot.x - size * 0.5, tips)
-  pen.line_to(spot.x, spot.y - size * 0.11)
+  pen.line_to(spot.x, spot.y - size * 0.17)
   pen.line_to(spot.x + size * 0.5, tips)
   pen.line_to(spot.x, spot.y + size * 0.21)
   pen.fill()
