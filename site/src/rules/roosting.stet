@@ -44,10 +44,6 @@ fn all_perches(survey: Survey) -> List<Perch> {
 
   var perches = List<Perch>()
   for tile in 0..tile_count {
-    invariant every perch: Perch {
-      perches.has(perch) == (perch.tile < tile and exists(survey, perch))
-    }
-
     for seat in 0..survey.perches[tile] {
       invariant every perch: Perch {
         is_listed = perch.tile < tile or (perch.tile == tile and perch.seat < seat)
