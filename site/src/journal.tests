@@ -14,4 +14,5 @@ test "the journal lists each evening" {
   tab = open_with(played(:meadow, ["r46 r60 r72 r32 r33", "=87 =73 ~34 ~47 g35"]))
   tab.click("Journal")
   expect tab.texts(css("tbody tr")) == ["1 160 160 180 0", "2 240 320 240 1"]
+  expect tab.bounding_boxes(css(".flock span")).map(bar => bar.width.round()) == [84.0, 128.0]
 }

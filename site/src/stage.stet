@@ -1,6 +1,7 @@
 // The canvas: the loop that keeps it painted, and the pointer on it.
 import browser
 import ./game
+import ./keys
 import ./rules/grid { Tile }
 import ./rules/survey { Survey }
 import ./scene/camera { Camera }
@@ -9,7 +10,6 @@ import ./scene/light { Light, afterglow, afternoon, morning, night, sunset }
 import ./scene/painter { Painter }
 import ./scene/picture { Picture }
 import ./scene/space { Point, ramp, tile_under }
-import ./keys
 
 live labels = labels_for(game.survey, Survey(game.planned_marsh else game.marsh))
 

@@ -1,0 +1,50 @@
+import test_tabs { BrowserTab, TestColor, wait }
+import ./player { camera_of, lay, open_meadow, open_with, point_at_tile }
+import ./rules/samples { played }
+import ./scene/space { center_of }
+
+with test_tabs
+
+// The color at some distance from a tile's middle, on the screen, in widths of that tile.
+fn color_near(tab: BrowserTab, tile: Tile, right: F64, up: F64) -> TestColor {
+  camera = camera_of(tab)
+  scale = camera.scale_at(center_of(tile))
+  pixel = camera.project(center_of(tile)).moved(right * scale, -up * scale)
+  tab.color_at(player.canvas(), pixel.x, pixel.y)
+}
+
+fn is_golden(tab: BrowserTab, tile: Tile) -> Bool {
+  colors = List.filled_by(9, step => color_near(tab, tile, 0.05 * F64(step - 4), 0.25))
+  colors.sum(color => color.r - color.g) > 0
+}
+
+test "reeds turn golden once they're safe" {
+  tab = open_meadow()
+  wait(1s)
+  expect is_golden(tab, 58) and not is_golden(tab, 59)
+  lay(tab, "Water", [46, 60, 72])
+  wait(1s)
+  expect is_golden(tab, 59)
+}
+
+test "a move's gains are labeled in white, and its losses in red" {
+  tab = open_meadow()
+  tab.click("Pasture")
+  point_at_tile(tab, 60)
+  wait(1s)
+  expect color_near(tab, 60, 0.0, 0.11) == TestColor { r: 255, g: 253, b: 244, a: 255 }
+  point_at_tile(tab, 59)
+  wait(1s)
+  expect color_near(tab, 58, 0.0, 0.11) == TestColor { r: 168, g: 44, b: 34, a: 255 }
+}
+
+test "a volunteer stands at the lookout, until the path is cut" {
+  blue_coat = TestColor { r: 53, g: 101, b: 154, a: 255 }
+  tab = open_with(played(:meadow, ["r46 r60 r72 r32 r33", "=87 =73 ~34 ~47 g35"]))
+  wait(1s)
+  expect color_near(tab, 73, 0.0, 0.2) == blue_coat
+  lay(tab, "Water", [100])
+  wait(1s)
+  ground = color_near(tab, 73, 0.0, 0.2)
+  expect ground.r > ground.b
+}
