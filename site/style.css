@@ -65,7 +65,7 @@ dialog h2 { font-size: 1.6rem; font-weight: 500 }
 dialog.roomy { width: min(38rem, 100vw - 1.5rem) }
 dialog.roomy > .primary { margin-top: 1rem }
 
-.toasts { --toasts-inset: 4rem 1rem auto auto }
+.toasts { --popover: var(--night); --toasts-inset: 4rem 1rem auto auto }
 
 @keyframes appear {
   from { opacity: 0 }

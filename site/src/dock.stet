@@ -65,6 +65,7 @@ view NightControls() {
 }
 
 fn hint() -> Text {
+  if game.cursor is none and not game.season.has_begun() { return words.first_move }
   tile = game.cursor else return words.piece_use(game.piece)
   there = words.describe_tile(game.marsh, game.survey, tile)
   planned = game.planned_marsh else return there

@@ -10,6 +10,7 @@ test "a first visit offers the sites, and choosing one starts its season" {
   tab.click("Six Oaks")
   expect text_of(tab, ".whereabouts > *") == "Six Oaks | Day 1 of 12 | First star at 700"
   expect figures(tab) == ["No starlings", "0", "0"]
+  expect tab.is_visible("Choose a tile below, and then a place for it in the field.")
 }
 
 test "a season that's under way is only given up after asking" {

@@ -6,6 +6,8 @@ import ./rules/survey { Survey }
 import ./rules/visitors { birds_per_volunteer, joined_paths, lookouts }
 import ./scene/flight { Act }
 
+pub const first_move = "Choose a tile below, and then a place for it in the field."
+
 pub table piece_name(piece: Piece) -> Str {
   :reeds   => "Reeds"
   :water   => "Water"
