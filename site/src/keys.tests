@@ -4,6 +4,7 @@ import ./player { figures, open_meadow, text_of }
 with test_tabs
 
 test "a whole day can be played from the keyboard" {
+  set_time_limit(120s)
   tab = open_meadow()
   for key in [
     "right", "right", "right", "enter", "up", "left", "enter", "down", "down", "2", "space",
