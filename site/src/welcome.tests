@@ -42,6 +42,20 @@ test "a finished season shows its stars, and its record outlasts the next season
   expect tab.count(css(".earned")) == 3
 }
 
+test "stars and the record go by the largest flock, though the last was smaller" {
+  days = winning_moves(:meadow).lines()[..11] + ["=29 =31 =33 =55 =57 =59 =61 =85"]
+  tab = open_with(played(:meadow, days))
+  expect figures(tab)[0] == "120 starlings"
+  expect tab.is_visible("That's 1,500 fewer than last night.")
+  expect tab.is_visible("The season is over. Its largest flock was 1,620.")
+  expect tab.name_of(css(".stars")) == "1 of 3 stars"
+  expect text_of(tab, ".goal") == "Second star at 2,000"
+
+  tab.click("Another field")
+  expect text_of(tab, "#about-meadow") == "Your best is 1,620 starlings."
+  expect tab.count(css(".earned")) == 1
+}
+
 test "the cloud behind the title swirls, unless less motion is asked for" {
   tab = open_with(none)
   wait(1s)

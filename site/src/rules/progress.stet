@@ -4,15 +4,30 @@ import ./season { Season }
 import ./sites { Site }
 
 pub type Progress { pub readonly season: Season? = none, records: Map<Site, Size> = Map() }
+  // Nothing ever lowers a record.
+  claim every method {
+    every site: Site { @record(site) >= old @record(site) }
+  }
+
 pub Progress is Json
 
-pub fn Progress.new() -> Progress { Progress {} }
+pub fn Progress.new() -> Progress {
+  claim result.season is none and every site: Site { result.record(site) == 0 }
+
+  Progress {}
+}
 
 // The largest flock that a site has had, in any season.
 pub fn Progress.record(self, site: Site) -> Int { @records.get(site) else 0 }
 
 pub fn Progress.keep(edit self, take season: Season) {
-  claim every site: Site { @record(site) >= old @record(site) }
+  claim @season == season
+
+  // The season's best flock becomes its site's record if it beats it, and no other record changes.
+  claim @record(season.site) == max(old @record(season.site), season.best_flock())
+  claim every site: Site {
+    if site != season.site { @record(site) == old @record(site) }
+  }
 
   @records[season.site] = max(@record(season.site), season.best_flock())
   @season = season

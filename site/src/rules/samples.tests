@@ -48,6 +48,11 @@ pub fn played(site: Site, days: [Str]) -> Season {
   season
 }
 
+// Its flocks are 160, 240 and then 60, once a path has been cut into the bed.
+pub fn spoiled_season() -> Season {
+  played(:meadow, ["r46 r60 r72 r32 r33", "=87 =73 ~34 ~47 g35", "=46 =0 =1 =2 =3 =4"])
+}
+
 pub fn winning_moves(site: Site) -> Str {
   match site {
     :meadow => """

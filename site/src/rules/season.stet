@@ -64,7 +64,17 @@ pub fn Season.tiles_left(self) -> Int { @tiles_today() - @laid_today }
 
 pub fn Season.is_dusk_due(self) -> Bool { not @is_over() and @tiles_left() == 0 }
 
-pub fn Season.best_flock(self) -> Int { @evenings.map(evening => evening.birds()).max() else 0 }
+pub fn Season.best_flock(self) -> Int {
+  // No evening had more birds than this, and one had just this many.
+  claim every evening in @evenings { evening.birds() <= result }
+  claim if @evenings.is_empty() {
+    result == 0
+  } else {
+    any evening in @evenings { evening.birds() == result }
+  }
+
+  @evenings.map(evening => evening.birds()).max() else 0
+}
 
 // Why this piece can't be laid there now, or none if it can.
 pub fn Season.refusal(self, piece: Piece, tile: Tile) -> Refusal? {

@@ -1,4 +1,4 @@
-import ./samples { played, winning_moves }
+import ./samples { played, spoiled_season, winning_moves }
 
 test "dusk comes after five tiles, and only once" {
   var season = Season(:meadow)
@@ -19,6 +19,13 @@ test "a tile that's refused isn't spent" {
   expect season.lay(:water, 114) fails Refusal.fixed
   expect season.lay(:reeds, 58) fails Refusal.already_there
   expect season == Season(:meadow)
+}
+
+test "the best flock is the largest, and needn't be the first or the last" {
+  season = spoiled_season()
+  expect season.evenings.map(evening => evening.birds()) == [160, 240, 60]
+  expect season.best_flock() == 240
+  expect Season(:meadow).best_flock() == 0
 }
 
 test "a star is earned by reaching its goal exactly" {
