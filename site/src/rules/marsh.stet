@@ -14,6 +14,10 @@ pub table Ground | symbol: Char | is_wet: Bool | is_fixed: Bool {
 
 pub Ground is Json
 
+// The other claims go by these columns, so they wouldn't notice a slip in the table.
+claim every ground: Ground { ground.is_wet == (ground is :reeds | :water) }
+claim every ground: Ground { ground.is_fixed == (ground is :gate | :oak) }
+
 pub type PerTile<T> = List<T> where it.size == tile_count
 
 pub data Marsh { ground: PerTile<Ground> }

@@ -1,6 +1,7 @@
 // Decides where each of the evening's birds sleeps.
 import ./grid { Tile, tile_count }
-import ./survey { Survey }
+import ./marsh { Marsh }
+import ./survey { Survey, is_safe }
 
 // A tile's seats are numbered from 0.
 pub data Perch { tile: Tile, seat: Int }
@@ -32,6 +33,11 @@ pub fn settle(survey: Survey) -> List<Perch> {
   perches.sort_by(perch => (-survey.depths[perch.tile], perch.seat))
   perches.truncate(survey.birds())
   perches
+}
+
+// However a marsh is laid out, no bird is put on water or grass, or where a stoat could get it.
+pub proof fn every_bird_sleeps_safely(marsh: Marsh) {
+  claim every perch in settle(Survey(marsh)) { is_safe(marsh, perch.tile) }
 }
 
 fn all_perches(survey: Survey) -> List<Perch> {

@@ -3,7 +3,7 @@ import json { Json }
 import ./grid { Tile, tile_count }
 import ./marsh { Ground, Marsh }
 import ./sites { Site }
-import ./survey { Survey }
+import ./survey { Survey, food_due, perches_due }
 import ./visitors { Volunteers }
 
 pub const season_length = 12
@@ -26,6 +26,8 @@ pub fn Evening.birds(self) -> Int { min(@food, @perches) }
 
 // The evening that this marsh would have.
 pub fn forecast(marsh: Marsh) -> Evening {
+  claim result.food == range_list(0, tile_count).sum(tile => food_due(marsh, tile))
+  claim result.perches == range_list(0, tile_count).sum(tile => perches_due(marsh, tile))
   claim result.birds() == Survey(marsh).birds()
 
   survey = Survey(marsh)

@@ -1,5 +1,5 @@
 // Counts what a marsh has to offer the starlings: safe perches, and food that they can reach.
-import ./grid { Tile, steps, steps_to_outside, tile_count }
+import ./grid { Tile, steps, tile_count, touches, touches_fence }
 import ./marsh { Marsh, PerTile }
 
 // A stoat will go one step from dry land, so starlings sleep at least two steps in.
@@ -45,6 +45,9 @@ pub fn Survey.new(marsh: Marsh) -> Survey {
       })
   }
 
+  claim every tile in 0..tile_count { result.perches[tile] == perches_due(marsh, tile) }
+  claim every tile in 0..tile_count { result.food[tile] == food_due(marsh, tile) }
+
   depths = List.filled_by(tile_count, tile => marsh.depth(tile))
   perches: PerTile<Perches> = List.filled_by(tile_count, tile => {
     if marsh.ground[tile] == :reeds { perches_at_depth(depths[tile]) } else { 0 }
@@ -54,11 +57,22 @@ pub fn Survey.new(marsh: Marsh) -> Survey {
   Survey { depths, perches, food }
 }
 
-// What a sleeping bird needs, said without any counting of depths.
+// What a sleeping bird needs, said without any counting of steps.
 pub spec fn is_safe(marsh: Marsh, tile: Tile) -> Bool {
   marsh.ground[tile] == :reeds
-    and steps_to_outside(tile) > 1
-    and every other in 0..tile_count { marsh.ground[other].is_wet or steps(tile, other) > 1 }
+    and not touches_fence(tile)
+    and every other in 0..tile_count { marsh.ground[other].is_wet or not touches(tile, other) }
+}
+
+// These two have the README's numbers written out, so that they don't share a slip with the code.
+pub spec fn perches_due(marsh: Marsh, tile: Tile) -> Int {
+  if is_safe(marsh, tile) { 60 * min(marsh.depth(tile) - 1, 3) } else { 0 }
+}
+
+pub spec fn food_due(marsh: Marsh, tile: Tile) -> Int {
+  is_in_range = any roost in 0..tile_count { is_safe(marsh, roost) and steps(tile, roost) <= 3 }
+  is_damp = any other in 0..tile_count { marsh.ground[other] == :water and touches(tile, other) }
+  if marsh.ground[tile] != :pasture or not is_in_range { 0 } else if is_damp { 160 } else { 80 }
 }
 
 fn reachable_food(marsh: Marsh, perches: PerTile<Perches>, tile: Tile) -> Food {
