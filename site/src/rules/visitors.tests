@@ -43,3 +43,17 @@ test "it takes 200 birds to bring each volunteer" {
 
   expect found == [(480, 2), (320, 1), (160, 0)]
 }
+
+test "a path can leave the gate on any side, and one that loops is walked only once" {
+  marsh = Marsh.from_map("""
+    . . = = . . =
+     . = H = . . =
+    . . = = . .
+    """)
+  expect joined_paths(marsh).sorted() == [2, 3, 14, 16, 28, 29]
+
+  var stub = Marsh.from_map(".\n. . H")
+  first_step = each(2, 3, 14, 16, 28, 29)
+  stub.ground[first_step] = :path
+  expect joined_paths(stub) == [first_step]
+}
