@@ -17,6 +17,8 @@ pub table Piece | ground: Ground {
   path          | :path
 }
 
+claim every piece: Piece { piece.ground.name == piece.name }
+
 pub type Refusal = season_over | out_of_tiles | fixed | already_there
 
 pub data Evening { food: Size, perches: Size, volunteers: Volunteers }
@@ -29,6 +31,7 @@ pub fn forecast(marsh: Marsh) -> Evening {
   claim result.food == range_list(0, tile_count).sum(tile => food_due(marsh, tile))
   claim result.perches == range_list(0, tile_count).sum(tile => perches_due(marsh, tile))
   claim result.birds() == Survey(marsh).birds()
+  claim result.volunteers == visitors.volunteers(marsh, Survey(marsh))
 
   survey = Survey(marsh)
   Evening {
@@ -53,16 +56,26 @@ pub Season is Json
 fn tiles_after(evenings: [Evening]) -> Int { tiles_per_day + (evenings.last()?.volunteers else 0) }
 
 pub fn Season.new(site: Site) -> Season {
+  claim result.site == site and result.evenings.is_empty() and result.tiles_left() == 5
+
   Season { site, marsh: site.first_marsh(), laid_today: 0, evenings: [] }
 }
 
-pub fn Season.is_over(self) -> Bool { @evenings.size == season_length }
+pub fn Season.is_over(self) -> Bool {
+  claim result == (@evenings.size >= 12)
+
+  @evenings.size == season_length
+}
 
 pub fn Season.has_begun(self) -> Bool { @laid_today > 0 or not @evenings.is_empty() }
 
 pub fn Season.tiles_today(self) -> Int { tiles_after(@evenings) }
 
-pub fn Season.tiles_left(self) -> Int { @tiles_today() - @laid_today }
+pub fn Season.tiles_left(self) -> Int {
+  claim result >= 0 and @laid_today + result == 5 + (@evenings.last()?.volunteers else 0)
+
+  @tiles_today() - @laid_today
+}
 
 pub fn Season.is_dusk_due(self) -> Bool { not @is_over() and @tiles_left() == 0 }
 
@@ -96,7 +109,7 @@ pub fn Season.lay(edit self, piece: Piece, tile: Tile) {
     @marsh.ground[tile] == piece.ground and @laid_today == old @laid_today + 1
   }
 
-  claim @evenings == old @evenings
+  claim @evenings == old @evenings and @site == old @site
 
   // No other tile changes, and nor does an oak or the gate.
   claim every other in 0..tile_count {
@@ -111,6 +124,11 @@ pub fn Season.lay(edit self, piece: Piece, tile: Tile) {
 
 // The marsh that a move would leave, or none if the move would be refused.
 pub fn Season.marsh_after(self, piece: Piece, tile: Tile) -> Marsh? {
+  claim (result is none) == (@refusal(piece, tile) is not none)
+  claim if result is some(after) {
+    after.ground == @marsh.ground.with_item_at(tile, piece.ground)
+  }
+
   var trial = copy self
   trial.lay(piece, tile) catch _ { return none }
   trial.marsh
@@ -120,12 +138,13 @@ pub fn Season.marsh_after(self, piece: Piece, tile: Tile) -> Marsh? {
 // laid.
 pub fn Season.end_day(edit self) -> Bool {
   claim result == old @is_dusk_due()
+  claim result == (not old @is_over() and old @tiles_left() == 0)
   claim if not result { identical(self, old self) }
   claim if result {
     @evenings == old @evenings + [forecast(@marsh)] and @laid_today == 0
   }
 
-  claim @marsh == old @marsh
+  claim @marsh == old @marsh and @site == old @site
 
   // One day never has two dusks.
   claim not @is_dusk_due()

@@ -33,6 +33,14 @@ test "a star is earned by reaching its goal exactly" {
   expect [0, 1000, 3000].map(birds => Site.meadow.next_goal(birds)) == [1000, 2000, none]
 }
 
+test "each site has its own goals, and starts with one gate and no stars" {
+  expect Site.all.map(site => site.next_goal(0)) == [1000, 800, 700]
+  expect Site.all.map(site => forecast(Season(site).marsh).birds()) == [60, 0, 0]
+  for site in Site.all {
+    expect Season(site).marsh.ground.count(it => it == :gate) == 1
+  }
+}
+
 test "three stars can be won on every site, and then the season is over" {
   site = each(Site.meadow, Site.dike, Site.oaks)
   var season = played(site, winning_moves(site).lines())

@@ -13,10 +13,19 @@ pub Site is Json
 
 pub const most_stars = 3
 
-pub fn Site.stars(self, birds: Int) -> Int { min(birds / @birds_per_star, most_stars) }
+pub fn Site.stars(self, birds: Int) -> Int {
+  claim every star in 0..=4 { if birds >= 0 { (result >= star) == (star <= 3 and birds >= star * @birds_per_star) } }
+
+  min(birds / @birds_per_star, most_stars)
+}
 
 // The flock that would earn another star, unless they've all been earned.
 pub fn Site.next_goal(self, birds: Int) -> Int? {
+  claim (result is none) == (@stars(birds) == 3)
+  claim if birds >= 0 and result is some(goal) {
+    @stars(goal - 1) == @stars(birds) and @stars(goal) == @stars(birds) + 1
+  }
+
   if @stars(birds) == most_stars { return none }
   (@stars(birds) + 1) * @birds_per_star
 }
