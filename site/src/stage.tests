@@ -1,6 +1,10 @@
 import test_tabs { BrowserTab, TestColor, wait }
 import ./player { camera_of, lay, open_meadow, open_with, point_at_tile }
 import ./rules/samples { played }
+import ./rules/roosting { settle }
+import ./rules/sites { Site }
+import ./rules/survey { Survey }
+import ./scene/reedbed { perch_point }
 import ./scene/space { center_of }
 
 with test_tabs
@@ -25,6 +29,21 @@ test "reeds turn golden once they're safe" {
   lay(tab, "Water", [46, 60, 72])
   wait(1s)
   expect is_golden(tab, 59)
+}
+
+// Long Meadow's one roost has only green reeds and open water round it.
+test "a golden reed is drawn at every perch" {
+  tab = open_meadow()
+  tab.resize(1280, 800, pixel_ratio: 2.0)
+  tab.set_reduced_motion(true)
+  wait(1s)
+  (survey, camera) = (Survey(Site.meadow.first_marsh()), camera_of(tab))
+  colors = settle(survey).map(perch => {
+    point = perch_point(camera, survey, perch, 0.0)
+    tab.color_at(player.canvas(), point.x, point.y)
+  })
+
+  expect colors.count(color => color.r > color.g > color.b) == 60
 }
 
 test "a move's gains are labeled in white, and its losses in red" {

@@ -14,7 +14,11 @@ pub Site is Json
 pub const most_stars = 3
 
 pub fn Site.stars(self, birds: Int) -> Int {
-  claim every star in 0..=4 { if birds >= 0 { (result >= star) == (star <= 3 and birds >= star * @birds_per_star) } }
+  claim every star in 0..=4 {
+    if birds >= 0 {
+      (result >= star) == (star <= 3 and birds >= star * @birds_per_star)
+    }
+  }
 
   min(birds / @birds_per_star, most_stars)
 }
