@@ -13,6 +13,10 @@ const one_seen_feeding_in = 9
 const most_with_wings = 1200
 
 pub fn draw_birds(pen: Pen, picture: Picture, flight: Flight) {
+  // A shape is drawn for each bird that has taken off, however large the flock.
+  claim shapes_drawn() == range_list(0, flight.birds.size)
+    .count(index => is_in_sight(flight, index, picture.display_time))
+
   // The larger the flock, the farther off it flies.
   distance = min(F64(flight.birds.size) / 2500.0, 1.0).sqrt()
   span = (1.5 + picture.camera.unit * 0.09) * mix(1.15, 0.66, distance)
@@ -33,6 +37,15 @@ pub fn draw_birds(pen: Pen, picture: Picture, flight: Flight) {
       draw_winged(pen, spot, size, flap)
     }
   }
+}
+
+spec fn shapes_drawn() -> Int {
+  draw_winged.calls.size + draw_speck.calls.size + draw_resting.calls.size
+}
+
+spec fn is_in_sight(flight: Flight, index: Int, time: F64) -> Bool {
+  is_feeding = time <= flight.birds[index].takes_off
+  not is_feeding or index % one_seen_feeding_in == 0
 }
 
 fn draw_winged(pen: Pen, spot: Point, size: F64, flap: F64) {

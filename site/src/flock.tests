@@ -1,0 +1,60 @@
+import test_tabs { BrowserTab, TestColor, wait }
+import ./player { camera_of, canvas, figures, open_with }
+import ./rules/roosting { settle }
+import ./rules/samples { played, winning_moves }
+import ./rules/season { Season }
+import ./rules/survey { Survey }
+import ./scene/flight { Flight }
+import ./scene/murmuration { Airspace }
+import ./scene/reedbed { perch_point }
+import ./scene/space { Point }
+
+with test_tabs
+
+// Its last evening has 3,780 birds.
+fn won_season() -> Season { played(:meadow, winning_moves(:meadow).lines()) }
+
+// On so fine a screen even a speck covers a whole pixel, and with no wind each reed stays put.
+fn open_large_and_still(season: Season) -> BrowserTab {
+  tab = open_with(season)
+  tab.set_reduced_motion(true)
+  tab.resize(1920, 1200, pixel_ratio: 2.0)
+  tab
+}
+
+// How many of these spots have the birds' color. It's rounded off a little wherever one bird's soft
+// edge is drawn over another.
+fn birds_at(tab: BrowserTab, spots: [Point]) -> Int {
+  spots.count(spot => {
+    color = tab.color_at(canvas(), spot.x, spot.y)
+    [color.r - 20, color.g - 16, color.b - 31].all(error => error.abs() <= 8)
+  })
+}
+
+test "every bird of a great flock is drawn as it climbs, swirls and drops" {
+  set_time_limit(5m)
+  (season, seconds) = (won_season(), each(2, 10, 22))
+  tab = open_large_and_still(season)
+  tab.click("Watch again")
+  wait(1s * seconds)
+
+  survey = Survey(season.marsh)
+  flight = Flight(survey)
+  air = Airspace(flight, camera_of(tab).looking_up(1.0), F64(seconds), 0.0)
+  expect birds_at(tab, flight.birds.map(bird => air.position(bird, survey))) == 3780
+}
+
+test "every bird of a great flock is drawn on its perch at night, and none while it's flying" {
+  set_time_limit(5m)
+  season = won_season()
+  tab = open_large_and_still(season)
+  wait(1s)
+  (survey, camera) = (Survey(season.marsh), camera_of(tab).looking_up(1.0))
+  perches = settle(survey).map(perch => perch_point(camera, survey, perch, 0.0))
+  expect figures(tab)[0] == "3,780 starlings"
+  expect birds_at(tab, perches) == 3780
+
+  tab.click("Watch again")
+  wait(4s)
+  expect birds_at(tab, perches) == 0
+}
