@@ -18,7 +18,8 @@ dusk. A season's largest flock earns up to three stars.
 
 On the keyboard, 1 to 4 pick a tile, the arrows move, Enter lays it, Ctrl+Z undoes, and D calls the
 dusk. The browser keeps one season, and each field's best flock. Undo reaches back to the morning,
-or to the last reload.
+or to the last reload. Tabs share that season. If one has missed what another saved, its next move is
+dropped, and it catches up and says so.
 
 ## The rules
 

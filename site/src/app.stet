@@ -7,8 +7,12 @@ import ./forecast { Forecast }
 import ./game
 import ./keys
 import ./report { Report }
+import ./rules/progress { Progress }
 import ./stage { Stage }
 import ./welcome { Title }
+
+// Nothing on the page keeps a season without checking the one that it replaces.
+claim never uses Progress.keep except [Progress.keep_if_current]
 
 view Page() {
   <main class="game dark" on.keydown={keys.press_anywhere(event)}>

@@ -56,7 +56,15 @@ pub live planned_marsh = if @cursor is some(tile) {
   none
 }
 
-fn save(season: Season) { @saved.change(it => it.keep(season)) }
+// If another tab has moved on without our hearing of it, this catches up instead, and returns
+// false.
+fn save(season: Season) -> Bool {
+  seen = copy @progress.season
+  if @saved.change(it => it.keep_if_current(seen, season)) { return true }
+  follow_other_tab()
+  toasts.show(words.caught_up)
+  false
+}
 
 // Neither Undo nor the display belongs to the marsh that another tab has saved.
 fn follow_other_tab() {
@@ -69,7 +77,7 @@ fn resting_phase() -> Phase {
 }
 
 pub fn start(site: Site) {
-  save(Season(site))
+  if not save(Season(site)) { return }
   @history.clear()
   @piece = :reeds
   enter(:day)
@@ -89,20 +97,21 @@ pub fn lay(tile: Tile) {
     return
   }
 
-  @history.record(@season)
-  save(next)
+  earlier = copy @season
+  if not save(next) { return }
+  @history.record(earlier)
   @fresh = FreshTile { tile }
 }
 
 pub fn take_back() {
   var earlier = copy @season
-  if @history.undo(edit earlier) { save(earlier) }
+  if @history.undo(edit earlier) { _ = save(earlier) }
 }
 
 pub fn call_dusk() {
   var next = copy @season
   if not next.end_day() { return }
-  save(next)
+  if not save(next) { return }
   @history.clear()
   enter(:dusk)
 }

@@ -15,15 +15,16 @@ pub fn open_meadow() -> BrowserTab { open_with(Season(:meadow)) }
 // Opens the page with a season saved already, or else as it's found.
 pub fn open_with(season: Season?) -> BrowserTab {
   tab = open_blank_tab()
-  if season is some(saved) {
-    var progress = Progress()
-    progress.keep(saved)
-    tab.store(:local, "progress", json.encode(progress))
-  }
-
+  if season is some(saved) { tab.store(:local, "progress", saved_text(saved)) }
   tab.set_frame_rate(2)
   tab.visit("/")
   tab
+}
+
+pub fn saved_text(season: Season) -> Text {
+  var progress = Progress()
+  progress.keep(season)
+  json.encode(progress)
 }
 
 pub fn camera_of(tab: BrowserTab) -> Camera {

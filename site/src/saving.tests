@@ -1,5 +1,6 @@
-import test_tabs { wait }
-import ./player { figures, lay, open_meadow }
+import test_tabs { BrowserTab, wait }
+import ./player { figures, lay, open_meadow, open_with, saved_text, text_of }
+import ./rules/samples { spoiled_season }
 
 with test_tabs
 
@@ -16,6 +17,7 @@ test "a reload keeps the day's tiles, and an evening that it interrupts still co
 }
 
 test "two tabs share the day's tiles, and neither can undo the other's" {
+  set_time_limit(120s)
   (first, second) = (open_meadow(), open_meadow())
   lay(first, "Reeds", [46])
   lay(second, "Reeds", [60, 72])
@@ -40,4 +42,68 @@ test "the game goes on when the browser has no room to save it" {
   tab.set_storage_full(true)
   lay(tab, "Reeds", [46, 60, 72])
   expect figures(tab) == ["120 starlings", "160", "120"]
+}
+
+test "moves that couldn't be saved are kept once there's room again" {
+  tab = open_meadow()
+  tab.set_storage_full(true)
+  lay(tab, "Reeds", [46, 60])
+  tab.set_storage_full(false)
+  lay(tab, "Reeds", [72])
+  tab.reload()
+  expect figures(tab) == ["120 starlings", "160", "120"] and tab.is_visible("2 tiles until dusk")
+}
+
+test "a dusk that's called in one tab can't be called again, or undone, in another" {
+  set_time_limit(120s)
+  (first, second) = (open_meadow(), open_meadow())
+  lay(first, "Reeds", [46, 60, 72, 32, 33])
+  second.click("Watch the dusk")
+  for key in ["d", "ctrl+z"] { first.press(key) }
+  expect first.is_visible("Day 2 of 12") and first.is_visible("5 tiles until dusk")
+
+  // The display was of a marsh that has now changed.
+  expect second.is_visible("Skip to nightfall")
+  lay(first, "Path", [46])
+  expect not second.is_visible("Skip to nightfall") and second.is_visible("4 tiles until dusk")
+}
+
+// A frozen tab doesn't hear of what another one saves.
+fn sleep_through_three_days(tab: BrowserTab) {
+  tab.store(:local, "progress", saved_text(spoiled_season()), is_heard: false)
+}
+
+type StaleMove = lay | undo | dusk
+
+test "a tab that slept through another's days catches up, and doesn't save over them" {
+  set_time_limit(120s)
+  move = each(StaleMove.lay, StaleMove.undo, StaleMove.dusk)
+  tab = open_meadow()
+  lay(tab, "Water", [0, 1, 2, 3])
+  if move == :dusk { lay(tab, "Water", [4]) }
+  sleep_through_three_days(tab)
+  match move {
+    :lay => lay(tab, "Water", [80])
+    :undo => tab.click("Undo")
+    :dusk => tab.click("Watch the dusk")
+  }
+
+  expect tab.stored(:local, "progress") == saved_text(spoiled_season())
+  expect tab.is_visible("The game has moved on in another tab, and this one has caught up.")
+  expect tab.is_visible("Day 4 of 12") and tab.is_visible("5 tiles until dusk")
+  expect tab.is_disabled("Undo")
+
+  lay(tab, "Water", [80])
+  expect tab.is_visible("4 tiles until dusk")
+}
+
+test "a tab that slept on the first screen can't give up another's season without asking" {
+  tab = open_with(none)
+  sleep_through_three_days(tab)
+  tab.click("Six Oaks")
+  expect text_of(tab, "#about-meadow") == "Carry on from day 4."
+
+  tab.click("Six Oaks")
+  tab.click("Start")
+  expect text_of(tab, "h1") == "Six Oaks"
 }

@@ -8,6 +8,8 @@ import ./scene/flight { Act }
 
 pub const first_move = "Choose a tile below, and then a place for it in the field."
 
+pub const caught_up = "The game has moved on in another tab, and this one has caught up."
+
 pub table piece_name(piece: Piece) -> Str {
   :reeds   => "Reeds"
   :water   => "Water"

@@ -32,3 +32,16 @@ pub fn Progress.keep(edit self, take season: Season) {
   @records[season.site] = max(@record(season.site), season.best_flock())
   @season = season
 }
+
+// A tab can miss what another one saves, so it says which season it last saw.
+pub fn Progress.keep_if_current(edit self, seen: Season?, take season: Season) -> Bool {
+  claim result == (old @season == seen)
+  claim if not result { identical(self, old self) }
+  claim if result {
+    @season == season and @record(season.site) == max(old @record(season.site), season.best_flock())
+  }
+
+  if @season != seen { return false }
+  @keep(season)
+  true
+}
