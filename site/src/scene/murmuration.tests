@@ -1,11 +1,14 @@
 import ../rules/grid { Tile }
 import ../rules/samples { patchy_marsh }
+import ../rules/sites { restored_marsh }
 import ./space { center_of, tile_under }
 
 const cameras = [Camera(1280.0, 700.0).looking_up(1.0), Camera(390.0, 640.0).looking_up(1.0)]
 
 // A marsh whose flock has at least this many birds, and under twice as many.
 fn sample_survey(least_birds: Int) -> Survey {
+  restored = Survey(restored_marsh)
+  if least_birds <= restored.birds() < least_birds * 2 { return restored }
   for seed in 0..1000 {
     survey = Survey(patchy_marsh(seed))
     if least_birds <= survey.birds() < least_birds * 2 { return survey }
@@ -26,7 +29,7 @@ fn group_count(points: [Point], gap: F64) -> Int {
 }
 
 test "birds rise from the pastures that feed them, and end on their own perches" {
-  survey = sample_survey(each(60, 500, 1500))
+  survey = sample_survey(each(60, 500, 1500, 3000))
   (flight, camera) = (Flight(survey), cameras[each(0, 1)])
   pastures = flight.birds.map(bird => tile_under(bird.feeding_spot))
   expect not pastures.has(none)
@@ -40,7 +43,7 @@ test "birds rise from the pastures that feed them, and end on their own perches"
 }
 
 test "separate flocks become one cloud before any bird dives" {
-  survey = sample_survey(each(60, 500, 1500))
+  survey = sample_survey(each(60, 500, 1500, 3000))
   flight = Flight(survey)
   expect flight.flock_count >= 2 and flight.first_dive > merge_ends
   expect group_count(positions(flight, survey, cameras[0], merge_starts), 25.0)
@@ -49,13 +52,13 @@ test "separate flocks become one cloud before any bird dives" {
 }
 
 test "the deepest perches are landed on first" {
-  survey = sample_survey(1500)
+  survey = sample_survey(each(1500, 3000))
   depths = Flight(survey).birds.sorted_by(it => it.lands).map(it => survey.depths[it.perch.tile])
   expect depths == depths.sorted().reversed() and depths.first() != depths.last()
 }
 
 test "no bird jumps, or leaves the screen" {
-  survey = sample_survey(each(60, 1500))
+  survey = sample_survey(each(60, 1500, 3000))
   (flight, camera) = (Flight(survey), cameras[each(0, 1)])
   for index in 0..flight.birds.size by 29 {
     bird = flight.birds[index]
@@ -66,5 +69,17 @@ test "no bird jumps, or leaves the screen" {
       expect 0.0 < next.x < camera.width and 0.0 < next.y < camera.height
       last = next
     }
+  }
+}
+
+test "a bird is counted as landed just when it's on its perch" {
+  survey = sample_survey(each(60, 3000))
+  flight = Flight(survey)
+  perches = flight.birds.map(bird => perch_point(cameras[0], survey, bird.perch, 0.0))
+  for tenth in 0..=10 {
+    time = mix(flight.first_dive, flight.ends, F64(tenth) / 10.0) + 0.001
+    spots = positions(flight, survey, cameras[0], time)
+    is_perched = List.filled_by(spots.size, index => spots[index] == perches[index])
+    expect is_perched.count(it => it) == flight.landed(time)
   }
 }
