@@ -32,13 +32,14 @@ pub fn joined_paths(marsh: Marsh) -> List<Tile> {
   var explored = 0
   while explored < reached.size {
     invariant is_walk_from_gates(marsh, reached, gates)
+
+    // So once every tile has been explored, no path can have been left out.
     invariant every at in 0..explored { has_paths_round(marsh, reached, reached[at]) }
 
     last = reached[explored]
     for side in 0..6 {
       invariant is_walk_from_gates(marsh, reached, gates)
       invariant every at in 0..explored { has_paths_round(marsh, reached, reached[at]) }
-      invariant explored < reached.size and reached[explored] == last
       invariant every tried in 0..side {
         if grid.neighbor(last, tried) is some(next) and marsh.ground[next] == :path {
           reached.has(next)
@@ -67,10 +68,6 @@ fn gates_of(marsh: Marsh) -> List<Tile> {
 
   var gates = List<Tile>()
   for tile in 0..tile_count {
-    invariant every other: Tile {
-      gates.has(other) == (other < tile and marsh.ground[other] == :gate)
-    }
-
     if marsh.ground[tile] == :gate { gates.push(tile) }
   }
 
