@@ -18,8 +18,8 @@ dusk. A season's largest flock earns up to three stars.
 
 On the keyboard, 1 to 4 pick a tile, the arrows move, Enter lays it, Ctrl+Z undoes, and D calls the
 dusk. The browser keeps one season, and each field's best flock. Undo reaches back to the morning,
-or to the last reload. Tabs share that season. If one has missed what another saved, its next move is
-dropped, and it catches up and says so.
+or to the last reload. Tabs share that season. If one has missed what another saved, its next move
+is dropped, and it catches up and says so.
 
 ## The rules
 
@@ -37,31 +37,43 @@ dropped, and it catches up and says so.
 
 ## What's proved
 
-For every marsh:
+For every marsh and every season:
 
-- A tile's depth is its distance from the nearest dry land.
-- The roosts are just the reeds that touch no dry land, and there's food on just the pastures that
-  are in range of a roost.
-- The flock is the smaller of the total food and the total perches.
-- The display's plan has exactly that many birds. Each is given a perch that exists, and no two are
-  given the same one. No perch is left empty that's deeper than one that's taken.
-- A move changes only its own tile, and never an oak or the gate. One that's refused changes nothing.
-- No day has more tiles than it's allowed, or two dusks, and no season has more than twelve evenings.
-- Saving a season never lowers a field's best flock.
+| Proved | Where the proof stops, and tests take over |
+|-|-|
+| The steps between two tiles are the shortest walk over tiles that touch. A tile's depth is its steps from the nearest dry land, or from beyond the fence. Only reeds and water are wet. | That tiles which touch are drawn side by side. |
+| Each tile has just the perches and the food that the rules above give it. The flock is the smaller of the two totals. | The figures and labels that show them. |
+| The display's plan has exactly that many birds. Each is given a perch of its own, in reeds that touch no dry land. No perch is left empty that's deeper than one that's taken. | A perch is a tile and a seat number here. That it's a point of its own on a reed of that tile, that its bird ends there, and that the deepest land first. |
+| The code that draws the flock calls for one shape for each bird that has taken off, however many there are. | That each shape shows, and where. |
+| The lookouts are just the paths that are joined to the gate and within two steps of a roost. It takes a lookout and 200 birds to bring each volunteer, up to three. | The watchers that are drawn. |
+| A move changes only its own tile, and never an oak or the gate. One that's refused changes nothing. A preview is of the marsh that the move would leave. | Which tile a click or a key means. |
+| A day has five tiles, and one more for each volunteer. Its dusk comes once, when they're all laid. A season ends after twelve evenings. | That Undo stops at the morning. |
+| A season's best flock is its largest. A flock earns a star for each of the field's goals that it reaches, up to three. | The goals themselves, and that the page gives its stars for the best flock. |
+| Keeping a season raises its field's record to that season's best flock, if that's higher, and changes no other record. No change lowers one. | Writing to the browser, and reading back. |
+| A season is only kept if the one that it replaces is the one that the tab says it last saw. | That the tab says so truly, and catches up. |
 
-The proofs are about calls that return, so they don't rule out a panic.
+The proofs are about calls that return, so they don't rule out a panic or a hang. The one about
+drawing also takes it that Stet's runtime for pages behaves as Stet's model of it says.
 
 ## What's only tested
 
-- Counting steps on the grid, which the proofs take as given. It's compared with a walk, for every
-  pair of tiles.
-- How much food and how many perches a tile gives, and their totals, which are compared with a
-  plain model.
-- Paths, volunteers and stars. A recorded season wins three stars on each field.
-- The flight: that separate flocks become one cloud before any bird dives, that each bird ends at
-  its perch, and that no two perches are at the same point.
-- All that the page shows and does. Its tests read back the figures and some of the canvas's pixels,
-  and try the keyboard, touch, double clicks, reloads, two tabs and a damaged save.
+Besides the right-hand column:
+
+- The flight, for flocks from about 60 birds to 3,780: separate flocks become one cloud before any
+  bird dives, and a sample of the birds never jump or leave the screen.
+- Every bird's pixel is read back from the canvas, in the air and on its perch, for flocks of 160 and
+  of 3,780.
+- A recorded season wins three stars on each field.
+- All else that the page shows and does. Its tests read back the figures and some of the canvas's
+  pixels, and try the keyboard, touch, double clicks, reloads, two tabs, a tab that missed a save,
+  full storage and a damaged save.
+
+## What's checked as it runs
+
+A save is checked as it's read. If it's damaged, or has more tiles in a day or evenings in a season
+than the rules allow, it's set aside with its records, and the game starts afresh. Nothing checks
+that its marsh and flocks were come by fairly. The browser has no lock on a save, so if two tabs move
+within a few milliseconds, one move may be lost.
 
 ## The code
 
