@@ -1,6 +1,6 @@
 import test_tabs { BrowserTab, wait }
 import ./player { figures, lay, open_meadow, open_with, saved_text, text_of }
-import ./rules/samples { spoiled_season }
+import ./rules/samples { played, spoiled_season, winning_moves }
 
 with test_tabs
 
@@ -106,4 +106,17 @@ test "a tab that slept on the first screen can't give up another's season withou
   tab.click("Six Oaks")
   tab.click("Start")
   expect text_of(tab, "h1") == "Six Oaks"
+}
+
+test "agreeing to lose one marsh doesn't lose another that was saved while the question was open" {
+  tab = open_meadow()
+  lay(tab, "Reeds", [46])
+  tab.click("Start again")
+  nine_days = saved_text(played(:oaks, winning_moves(:oaks).lines()[..9]))
+  tab.store(:local, "progress", nine_days, is_heard: each(true, false))
+  expect tab.is_visible("Your marsh at Long Meadow will be lost. Your best flocks are kept.")
+  tab.click("Start")
+
+  expect text_of(tab, "h1") == "Six Oaks" and tab.stored(:local, "progress") == nine_days
+  expect tab.is_visible("The game has moved on in another tab, and this one has caught up.")
 }
