@@ -56,10 +56,11 @@ pub live planned_marsh = if @cursor is some(tile) {
   none
 }
 
-// If another tab has moved on without our hearing of it, this catches up instead, and returns
+fn save(season: Season) -> Bool { save_over(copy @progress.season, season) }
+
+// If another tab has moved on from the season that was seen, this catches up instead, and returns
 // false.
-fn save(season: Season) -> Bool {
-  seen = copy @progress.season
+fn save_over(seen: Season?, season: Season) -> Bool {
   if @saved.change(it => it.keep_if_current(seen, season)) { return true }
   follow_other_tab()
   toasts.show(words.caught_up)
@@ -76,8 +77,8 @@ fn resting_phase() -> Phase {
   if @progress.season is none { :welcome } else if @season.is_over() { :night } else { :day }
 }
 
-pub fn start(site: Site) {
-  if not save(Season(site)) { return }
+pub fn start(site: Site, replaced: Season?) {
+  if not save_over(replaced, Season(site)) { return }
   @history.clear()
   @piece = :reeds
   enter(:day)

@@ -2,7 +2,7 @@
 import icons { Icon }
 import widgets/dialog
 import ./game
-import ./rules/season { season_length }
+import ./rules/season { Season, season_length }
 import ./rules/sites { Site, most_stars }
 
 pub view Title() {
@@ -60,15 +60,19 @@ pub action start_season(site: Site) {
   skip if running
 
   if game.is_under_way {
-    detail = "Your marsh at {game.season.site.title} will be lost. Your best flocks are kept."
-    is_sure = await dialog.confirm(
-      "Start a new season?",
-      detail: detail,
-      accept: "Start",
-      is_destructive: true,
-    )
-    if not is_sure { return }
+    if not await agrees_to_lose(game.season) { return }
   }
 
-  game.start(site)
+  game.start(site, game.progress.season)
+}
+
+pub fn agrees_to_lose(season: Season) -> Bool {
+  claim if result { dialog.confirm returned true }
+
+  await dialog.confirm(
+    "Start a new season?",
+    detail: "Your marsh at {season.site.title} will be lost. Your best flocks are kept.",
+    accept: "Start",
+    is_destructive: true,
+  )
 }
