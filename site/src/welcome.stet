@@ -59,11 +59,13 @@ pub view Stars(count: Int) {
 pub action start_season(site: Site) {
   skip if running
 
-  if game.is_under_way {
-    if not await agrees_to_lose(game.season) { return }
+  // Another tab may save while the question is open, and the answer is only about this season.
+  replaced = copy game.progress.season
+  if replaced is some(season) and season.has_begun() and not season.is_over() {
+    if not await agrees_to_lose(season) { return }
   }
 
-  game.start(site, game.progress.season)
+  game.start(site, replaced)
 }
 
 pub fn agrees_to_lose(season: Season) -> Bool {
