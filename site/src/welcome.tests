@@ -1,5 +1,5 @@
 import test_tabs { BrowserTab, TestColor, css, wait }
-import ./player { figures, lay, open_meadow, open_with, text_of }
+import ./player { figures, lay, open_meadow, open_with, saved_text, text_of }
 import ./rules/samples { played, winning_moves }
 
 with test_tabs
@@ -26,6 +26,17 @@ test "a season that's under way is only given up after asking" {
   tab.click("Start again")
   tab.click("Start")
   expect tab.is_visible("5 tiles until dusk") and tab.is_disabled("Undo")
+}
+
+test "a finished marsh is only given up after asking" {
+  season = played(:meadow, winning_moves(:meadow).lines())
+  tab = open_with(season)
+  button = each("Start again", "Long Meadow", "Six Oaks")
+  if button != "Start again" { tab.click("Choose a field") }
+  tab.click(button)
+  expect tab.is_visible("Your marsh at Long Meadow will be lost. Your best flocks are kept.")
+  tab.click("Cancel")
+  expect tab.stored(:local, "progress") == saved_text(season)
 }
 
 test "a finished season shows its stars, and its record outlasts the next season" {
