@@ -14,9 +14,9 @@ import ./welcome { Title }
 // Nothing on the page keeps a season without checking the one that it replaces.
 claim never uses Progress.keep except [Progress.keep_if_current]
 
-// A season that's under way is only given up once the player has agreed to lose that very one.
+// Once a tile has been laid, a season is only given up if the player agrees to lose that very one.
 claim before game.start(_, replaced) {
-  if replaced is some(season) and season.has_begun() and not season.is_over() {
+  if replaced is some(season) and season.laid_today + season.evenings.size > 0 {
     welcome.agrees_to_lose(season) returned true
   }
 }
