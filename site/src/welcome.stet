@@ -61,7 +61,7 @@ pub action start_season(site: Site) {
 
   // Another tab may save while the question is open, and the answer is only about this season.
   replaced = copy game.progress.season
-  if replaced is some(season) and season.has_begun() and not season.is_over() {
+  if replaced is some(season) and season.has_begun() {
     if not await agrees_to_lose(season) { return }
   }
 

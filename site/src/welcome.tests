@@ -47,6 +47,7 @@ test "a finished season shows its stars, and its record outlasts the next season
 
   tab.double_click("Another field")
   tab.click("Long Meadow")
+  tab.click("Start")
   expect text_of(tab, ".whereabouts p") == "Day 1 of 12 | First star at 1,000"
   tab.click("Choose a field")
   expect text_of(tab, "#about-meadow") == "Your best is 3,780 starlings."
