@@ -37,6 +37,25 @@ test "a save that breaks the rules is set aside" {
   expect tab.is_visible("5 tiles until dusk")
 }
 
+const damage_notice = "Some of your saved game couldn't be read, and has been set aside."
+
+test "a damaged season doesn't take the records with it, and the player is told" {
+  tab = open_with(spoiled_season())
+  expect not tab.is_visible(damage_notice)
+  damaged = saved_text(spoiled_season()).replace(`"laid_today":0`, `"laid_today":9`)
+  tab.store(:local, "progress", damaged)
+  tab.reload()
+  expect text_of(tab, "#about-meadow") == "Your best is 240 starlings."
+  expect tab.is_visible(damage_notice)
+
+  tab.click("Six Oaks")
+  tab.reload()
+  tab.click("Choose a field")
+  expect text_of(tab, "#about-meadow") == "Your best is 240 starlings."
+  expect not tab.is_visible(damage_notice)
+  expect tab.stored_keys(:local).any(key => tab.stored(:local, key) == damaged)
+}
+
 test "the game goes on when the browser has no room to save it" {
   tab = open_meadow()
   tab.set_storage_full(true)
