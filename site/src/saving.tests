@@ -1,6 +1,8 @@
+import json
 import test_tabs { BrowserTab, wait }
 import ./player { figures, lay, open_meadow, open_with, saved_text, text_of }
 import ./rules/samples { played, spoiled_season, winning_moves }
+import ./rules/sites { Site }
 
 with test_tabs
 
@@ -54,6 +56,28 @@ test "a damaged season doesn't take the records with it, and the player is told"
   expect text_of(tab, "#about-meadow") == "Your best is 240 starlings."
   expect not tab.is_visible(damage_notice)
   expect tab.stored_keys(:local).any(key => tab.stored(:local, key) == damaged)
+}
+
+test "whichever part of a save is damaged, and however, all its other parts are kept" {
+  set_time_limit(120s)
+  tab = open_with(none)
+  season = json.encode(spoiled_season())
+  whole = `{"records":[["meadow",900],["dike",500],["oaks",60]],"season":` + season + `}`
+  cards = ["Carry on from day 4.", "Your best is 500 starlings.", "Your best is 60 starlings."]
+  for (part, card, without_it) in [
+    (season[..], 0, "Your best is 900 starlings."),
+    (`["meadow",900]`, 0, cards[0]),
+    (`["dike",500]`, 1, Site.dike.summary),
+    (`["oaks",60]`, 2, Site.oaks.summary),
+  ] {
+    expected = cards.join(" | ").replace(cards[card], without_it)
+    for damage in ["null", "-1", `{}`, `["fen",5]`, `["dike",-1]`, season.replace("oak", "elm")] {
+      // An open page keeps its last value when a save can't be read, so that's cleared first.
+      tab.store(:local, "progress", none)
+      tab.store(:local, "progress", whole.replace(part, damage))
+      expect text_of(tab, ".site small") == expected
+    }
+  }
 }
 
 test "the game goes on when the browser has no room to save it" {
