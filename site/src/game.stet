@@ -1,9 +1,10 @@
 // The game's state, and all that the player can do to it.
+import json
 import storage
 import extra/undo
 import widgets/toasts
 import ./rules/grid { Tile }
-import ./rules/progress { Progress }
+import ./rules/progress { Progress, salvage }
 import ./rules/season { Piece, Season, forecast }
 import ./rules/sites { Site, restored_marsh }
 import ./rules/survey { Survey }
@@ -18,7 +19,9 @@ pub type Phase = welcome | day | dusk | night
 // Behind the title, the cloud swirls for a day before it lands.
 const welcome_encore = 86_400.0
 
-live saved = storage.slot("progress", Progress(), on.outside_change: follow_other_tab())
+const save_key = "progress"
+
+live saved = storage.slot(save_key, Progress(), from_text: salvage, on.outside_change: follow_other_tab())
 
 pub live progress = @saved.value
 pub live season = @progress.season else Season(:meadow)
@@ -54,6 +57,11 @@ pub live planned_marsh = if @cursor is some(tile) {
   @season.marsh_after(@piece, tile)
 } else {
   none
+}
+
+task report_damage {
+  text = Storage.get(:local, save_key) else return
+  if json.try_decode<Progress>(text) is none { toasts.show(words.damaged_save, kind: :warning) }
 }
 
 fn save(season: Season) -> Bool { save_over(copy @progress.season, season) }

@@ -10,6 +10,8 @@ pub const first_move = "Choose a tile below, and then a place for it in the fiel
 
 pub const caught_up = "The game has moved on in another tab, and this one has caught up."
 
+pub const damaged_save = "Some of your saved game couldn't be read, and has been set aside."
+
 pub table piece_name(piece: Piece) -> Str {
   :reeds   => "Reeds"
   :water   => "Water"

@@ -17,6 +17,21 @@ pub fn Progress.new() -> Progress {
   Progress {}
 }
 
+// Reads a save a part at a time, so that damage to the season or to a record loses only that part.
+pub fn salvage(text: Str) -> Progress? {
+  save = json.parse(text) catch _ { return none }
+  var progress = Progress()
+  if save.at("records").as_list() is some(records) {
+    for record in records {
+      (site, birds) = record.decode<(Site, Size)>() catch _ { continue }
+      progress.records[site] = birds
+    }
+  }
+
+  progress.season = save.at("season").decode<Season>() catch _ { return progress }
+  progress
+}
+
 // The largest flock that a site has had, in any season.
 pub fn Progress.record(self, site: Site) -> Int { @records.get(site) else 0 }
 

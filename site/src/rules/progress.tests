@@ -17,3 +17,11 @@ test "a record rises with a better flock on its own site, and outlasts a worse o
     expect records_of(progress) == records and progress.season == season
   }
 }
+
+test "a sound save is read back whole" (records: Map<Site, Size>) {
+  season: Season? = each(none, some(spoiled_season()))
+  progress = Progress { season, records }
+  expect salvage(json.encode(progress)) == progress
+}
+
+test "a save that was cut short isn't read" { expect salvage(`{"records":[["meadow",24`) is none }
