@@ -1,5 +1,5 @@
 import test_tabs { BrowserTab, TestColor, wait }
-import ./player { camera_of, lay, open_meadow, open_with, point_at_tile }
+import ./player { camera_of, figures, lay, open_meadow, open_with, point_at_tile, text_of }
 import ./rules/samples { played }
 import ./rules/roosting { settle }
 import ./rules/sites { Site }
@@ -66,4 +66,28 @@ test "a volunteer stands at the lookout, until the path is cut" {
   wait(1s)
   ground = color_near(tab, 73, 0.0, 0.2)
   expect ground.r > ground.b
+}
+
+// The view is still on the sky, and has yet to tilt back to the field.
+fn at_second_sunrise() -> BrowserTab {
+  tab = open_meadow()
+  lay(tab, "Reeds", [46, 60, 72, 32, 33])
+  tab.click("Pasture")
+  tab.click("Watch the dusk")
+  wait(3s)
+  tab.click("Skip to nightfall")
+  tab.click("Next morning")
+  tab
+}
+
+test "the preview follows the field as it tilts under a resting pointer" {
+  set_time_limit(120s)
+  tab = at_second_sunrise()
+  point_at_tile(tab, 59)
+  wait(2s)
+  expect text_of(tab, ".hint")
+    == "Reeds 2 steps from dry land, with 60 perches. Pasture here: −180 perches, −160 food."
+  tab.pointer_down()
+  tab.pointer_up()
+  expect figures(tab) == ["No starlings", "0", "0"]
 }
