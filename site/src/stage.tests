@@ -91,3 +91,28 @@ test "the preview follows the field as it tilts under a resting pointer" {
   tab.pointer_up()
   expect figures(tab) == ["No starlings", "0", "0"]
 }
+
+// The save that a move leaves. The move is then undone.
+fn save_after(tab: BrowserTab, move: fn()) -> Text? {
+  move()
+  saved = tab.stored(:local, "progress")
+  tab.press("ctrl+z")
+  saved
+}
+
+test "however the view has moved, a click lays the tile that's marked, as Enter does" {
+  set_time_limit(120s)
+  tab = at_second_sunrise()
+  point_at_tile(tab, each(28, 54, 80))
+  for (width, height) in [(1280, 800), (900, 1000), (600, 900), (1500, 720)] {
+    tab.resize(width, height)
+    wait(2s)
+    marked = save_after(tab, () => tab.press("enter"))
+    clicked = save_after(tab, () => {
+      tab.pointer_down()
+      tab.pointer_up()
+    })
+
+    expect clicked == marked
+  }
+}
