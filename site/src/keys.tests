@@ -1,5 +1,5 @@
 import test_tabs
-import ./player { figures, open_meadow, text_of }
+import ./player { figures, open_meadow, point_at_tile, text_of }
 
 with test_tabs
 
@@ -32,6 +32,19 @@ test "the arrows follow the screen when the field is turned" {
   test_tabs.wait(1s)
   for key in ["left", "left"] { tab.press(key) }
   expect text_of(tab, ".hint") == "Open water. Reeds here: no change yet."
+}
+
+test "the arrows take the cursor from a resting pointer, and one that leaves takes it away" {
+  tab = open_meadow()
+  point_at_tile(tab, 58)
+  tab.press("right")
+  test_tabs.wait(1s)
+  expect text_of(tab, ".hint") == "Reeds, too near dry land to sleep in."
+
+  point_at_tile(tab, 58)
+  tab.hover("Water")
+  test_tabs.wait(1s)
+  expect text_of(tab, ".hint") == "Choose a tile below, and then a place for it in the field."
 }
 
 test "the help can be read and closed, and keys pressed over it make no moves" {

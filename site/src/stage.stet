@@ -38,6 +38,9 @@ fn Mood.drift(edit self, wanted: Mood, seconds: F64) {
 var mood = wanted_mood()
 var is_turned = false
 
+// Where the pointer is, for as long as it's what steers the cursor.
+var pointer: Point? = none
+
 fn camera_for(width: F64, height: F64) -> Camera {
   Camera(max(width, 1.0), max(height, 1.0)).looking_up(ramp(@mood.upward_gaze, 0.0, 1.0))
 }
@@ -67,6 +70,7 @@ fn animate(canvas: HTMLCanvasElement) {
     picture = picture_for(canvas)
     painter.paint(picture, game.flight)
     @is_turned = picture.camera.is_turned
+    follow_pointer(picture.camera)
 
     // A hidden tab gets no frames, and shouldn't leap ahead when it comes back.
     now = await Window.next_frame()
@@ -87,16 +91,30 @@ fn pass_time(seconds: F64) {
   }
 }
 
+fn tile_at_pixel(camera: Camera, pixel: Point) -> Tile? { tile_under(try camera.ground_at(pixel)) }
+
 fn tile_at_pointer(event: PointerEvent) -> Tile? {
-  tile_under(try camera_for(event.width, event.height).ground_at(Point(event.x, event.y)))
+  tile_at_pixel(camera_for(event.width, event.height), Point(event.x, event.y))
+}
+
+// The field can move under a pointer that's at rest, as it does each morning.
+fn follow_pointer(camera: Camera) {
+  if game.phase != :day { @pointer = none }
+  if @pointer is some(pixel) { game.point_at(tile_at_pixel(camera, pixel)) }
 }
 
 pub view Stage() {
   <div
     class="stage"
     role="presentation"
-    on.pointermove={game.point_at(tile_at_pointer(event))}
-    on.pointerleave={game.point_at(none)}
+    on.pointermove={
+      @pointer = Point(event.x, event.y)
+      game.point_at(tile_at_pointer(event))
+    }
+    on.pointerleave={
+      @pointer = none
+      game.point_at(none)
+    }
     on.click={if tile_at_pointer(event) is some(tile) { game.lay(tile) }}
   >
     <canvas
@@ -105,7 +123,10 @@ pub view Stage() {
       tabindex="0"
       autofocus={game.phase == :day}
       on.mount={await animate(element)}
-      on.keydown={keys.press_on_marsh(event, @is_turned)}
+      on.keydown={
+        if event.key.starts_with("Arrow") { @pointer = none }
+        keys.press_on_marsh(event, @is_turned)
+      }
     ></canvas>
   </div>
 }
