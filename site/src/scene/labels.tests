@@ -1,5 +1,6 @@
 import ../rules/marsh { Ground }
-import ../rules/samples { round_bed }
+import ../rules/samples { patchy_marsh, round_bed }
+import ../rules/season { Piece }
 import ../rules/sites { Site }
 
 fn shown(tile: Tile, ground: Ground) -> List<Text> {
@@ -21,4 +22,20 @@ test "pasture laid on a roost shows the perches that it costs, as well as the fo
   marsh.ground[28] = :pasture
   labels = labels_for(now, Survey(marsh)).filter(label => label.tile == 28)
   expect labels.map(label => label.text) == ["−60", "+80"]
+}
+
+fn total(labels: [Label], kind: LabelKind) -> Int {
+  labels.filter(label => label.kind == kind).sum(label => {
+    label.text.replace("−", "-").to_int() else panic("a label isn't a number")
+  })
+}
+
+test "the labels of any move add up to all that it changes" (seed: u8, tile: Tile, piece: Piece) {
+  var marsh = patchy_marsh(seed)
+  now = Survey(marsh)
+  marsh.ground[tile] = piece.ground
+  planned = Survey(marsh)
+  labels = labels_for(now, planned)
+  expect total(labels, :gain) + total(labels, :loss)
+    == planned.total_food() + planned.total_perches() - now.total_food() - now.total_perches()
 }
