@@ -1,6 +1,6 @@
 import test_tabs { BrowserTab, TestColor, wait }
 import ./player { camera_of, figures, lay, open_meadow, open_with, point_at_tile, text_of }
-import ./rules/samples { played }
+import ./rules/samples { played, winning_moves }
 import ./rules/roosting { settle }
 import ./rules/sites { Site }
 import ./rules/survey { Survey }
@@ -55,6 +55,15 @@ test "a move's gains are labeled in white, and its losses in red" {
   point_at_tile(tab, 59)
   wait(1s)
   expect color_near(tab, 58, 0.0, 0.11) == TestColor { r: 168, g: 44, b: 34, a: 255 }
+}
+
+test "a tile that both loses and gains shows both labels" {
+  tab = open_with(played(:meadow, winning_moves(:meadow).lines()[..11]))
+  tab.click("Pasture")
+  point_at_tile(tab, 60)
+  wait(1s)
+  expect color_near(tab, 60, 0.0, 0.25) == TestColor { r: 168, g: 44, b: 34, a: 255 }
+  expect color_near(tab, 60, 0.0, -0.25) == TestColor { r: 255, g: 253, b: 244, a: 255 }
 }
 
 test "a volunteer stands at the lookout, until the path is cut" {

@@ -4,22 +4,34 @@ import ../rules/survey { Survey }
 
 pub type LabelKind = perches | food | gain | loss
 
-pub data Label { tile: Tile, text: Text, kind: LabelKind }
+// A label's drop is how many lines below the middle of its tile it's drawn.
+pub data Label { tile: Tile, text: Text, kind: LabelKind, drop: F64 = 0.0 }
 
-// A tile that the planned move would change shows that change in place of its number.
+// A tile that the planned move would change shows its changes in place of its number. It has two,
+// one above the other, if it trades perches for food or food for perches.
 pub fn labels_for(now: Survey, planned: Survey) -> List<Label> {
-  grid.all_tiles.filter_map(tile => {
-    changes = [planned.perches[tile] - now.perches[tile], planned.food[tile] - now.food[tile]]
-    if changes.first_where(it => it > 0) is some(gain) {
-      Label { tile, text: "+{gain}", kind: :gain }
-    } else if changes.first_where(it => it < 0) is some(loss) {
-      Label { tile, text: "−{-loss}", kind: :loss }
-    } else if now.perches[tile] > 0 {
-      Label { tile, text: "{now.perches[tile]}", kind: :perches }
-    } else if now.food[tile] > 0 {
-      Label { tile, text: "{now.food[tile]}", kind: :food }
-    } else {
-      none
+  var labels = List<Label>()
+  for tile in grid.all_tiles {
+    (perches, food) = (now.perches[tile], now.food[tile])
+    changes = [planned.perches[tile] - perches, planned.food[tile] - food].filter(it => it != 0)
+    for line, change in changes {
+      drop = F64(line) - F64(changes.size - 1) / 2.0
+      labels.push(
+        if change > 0 {
+          Label { tile, text: "+{change}", kind: :gain, drop }
+        } else {
+          Label { tile, text: "−{-change}", kind: :loss, drop }
+        }
+      )
     }
-  })
+
+    if not changes.is_empty() { continue }
+    if perches > 0 {
+      labels.push(Label { tile, text: "{perches}", kind: :perches })
+    }
+
+    if food > 0 { labels.push(Label { tile, text: "{food}", kind: :food }) }
+  }
+
+  labels
 }

@@ -49,7 +49,7 @@ fn draw_cursor(pen: Pen, camera: Camera, tile: Tile, piece: Piece?) {
 fn draw_label(pen: Pen, camera: Camera, label: Label) {
   size =
     (camera.unit * 0.145).clamp(9.0, 16.0) * (if label.kind is :gain | :loss { 1.25 } else { 1.0 })
-  middle = camera.project(center_of(label.tile))
+  middle = camera.project(center_of(label.tile)).moved(0.0, label.drop * size * 1.4)
   width = size * (0.6 * F64(label.text.char_count()) + 0.9)
   (paper, ink) = label_colors(label.kind)
   fill_path(pen, paper, () => {
