@@ -1,5 +1,5 @@
-import test_tabs { BoundingBox, BrowserTab, css }
-import ./player { open_with }
+import test_tabs { BoundingBox, BrowserTab, css, wait }
+import ./player { camera_of, open_with, saved_text }
 import ./rules/samples { played, winning_moves }
 
 with test_tabs
@@ -24,4 +24,27 @@ test "a long journal opens at its top" {
   tab = open_last_day(320, 568)
   tab.click("Journal")
   expect fits(tab.bounding_box(css("dialog h2")), 320, 568)
+}
+
+fn cut_off(tab: BrowserTab, width: Int, height: Int) -> List<BoundingBox> {
+  wait(1s)
+  boxes = tab.bounding_boxes(css("button, canvas, h1, .hint"))
+  expect boxes.size >= 5
+  boxes.filter(box => not fits(box, width, height))
+}
+
+test "every screen fits every common window, and the forecast stays in the sky" {
+  set_time_limit(120s)
+  (width, height) =
+    each((320, 568), (360, 640), (568, 320), (667, 375), (740, 360), (704, 900), (960, 600))
+  tab = open_last_day(width, height)
+  expect cut_off(tab, width, height) == []
+  forecast = tab.bounding_box(css(".bulletin"))
+  expect forecast.y + forecast.height < camera_of(tab).horizon()
+
+  tab.store(:local, "progress", saved_text(played(:meadow, winning_moves(:meadow).lines())))
+  for button in ["Watch again", "Skip to nightfall", "Another field"] {
+    tab.click(button)
+    expect cut_off(tab, width, height) == []
+  }
 }
