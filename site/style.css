@@ -13,7 +13,7 @@
 
 .game {
   display: grid;
-  grid-template: minmax(16rem, 1fr) auto / minmax(0, 1fr);
+  grid-template: minmax(10rem, 1fr) auto / minmax(0, 1fr);
   height: 100dvh;
 }
 
@@ -61,7 +61,7 @@ h1, h2 { font-family: var(--font-heading) }
 .advice { font: italic 1.05rem / 1.25 var(--font-heading) }
 
 dialog { --popover: var(--night); background: var(--night); pointer-events: auto }
-dialog h2 { font-size: 1.6rem; font-weight: 500 }
+dialog h2 { font-size: 1.6rem; font-weight: 500; outline: none }
 dialog.roomy { width: min(38rem, 100vw - 1.5rem) }
 dialog.roomy > .primary { margin-top: 1rem }
 

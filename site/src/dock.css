@@ -54,3 +54,15 @@ p { margin: 0 }
   .pips span { width: 0.65rem }
   .actions { gap: 0.1rem }
 }
+
+@media (width < 22rem) {
+  .actions :global(svg) { display: none }
+}
+
+/* A phone on its side has no height for a third row. */
+@media (35rem <= width < 44rem) and (height < 30rem) {
+  .dock { grid-template: "hint hint hint" 1.1rem "left pieces actions" 3.1rem / 1fr auto 1fr; padding-block: 0.3rem }
+  .pieces { gap: 0.2rem }
+  .piece { padding-inline: 0.3rem }
+  .actions :global(svg) { display: none }
+}

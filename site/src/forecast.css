@@ -9,3 +9,7 @@
 .bar span { position: absolute; inset-block: 0; left: 0; border-radius: inherit; transition: width 0.35s }
 .used { background: var(--bar) }
 .spare { background: repeating-linear-gradient(-55deg, var(--bar) 0 2px, transparent 2px 5px) }
+
+@media (height < 30rem) {
+  .balance { width: min(17rem, 100%) }
+}

@@ -1,4 +1,3 @@
-h2 { outline: none }
 p { color: inherit }
 strong { color: var(--gold) }
 ul { display: grid; gap: 0.4rem; padding: 0; list-style: none }

@@ -31,7 +31,7 @@ pub view Journal(on.close) {
   live table = data_table.table(entries(), entry => "{entry.day}", @columns)
 
   <dialog.Dialog class="roomy" aria-label="Journal" on.close={on.close()}>
-    <h2>"Journal"</h2>
+    <h2 tabindex="-1" autofocus>"Journal"</h2>
     <data_table.Table
       table={@table}
       label="Evenings"
@@ -47,7 +47,7 @@ pub view Journal(on.close) {
         }
       }
     </data_table.Table>
-    <button class="primary" autofocus on.click={on.close()}>"Back to the marsh"</button>
+    <button class="primary" on.click={on.close()}>"Back to the marsh"</button>
   </dialog.Dialog>
 }
 

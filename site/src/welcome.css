@@ -38,7 +38,11 @@ nav > p { grid-column: 1 / -1; margin: 0; font-size: 0.88rem; text-align: center
 .stars span:not(.earned) { opacity: 0.45 }
 .earned :global(svg) { fill: currentColor }
 
-@media (width < 44rem) {
+@media (width < 35rem), (width < 44rem) and (height >= 30rem) {
   nav { grid-template-columns: 1fr }
   .site { padding-block: 0.4rem }
+}
+
+@media (height < 30rem) {
+  .site strong { font-size: 1rem }
 }
