@@ -13,6 +13,7 @@ import ./welcome { Title }
 
 // Nothing on the page keeps a season without checking the one that it replaces.
 claim never uses Progress.keep except [Progress.keep_if_current]
+claim never uses Storage except [Storage.get, game.save_over]
 
 // Once a tile has been laid, a season is only given up if the player agrees to lose that very one.
 claim before game.start(_, replaced) {

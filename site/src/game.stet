@@ -21,7 +21,8 @@ const welcome_encore = 86_400.0
 
 const save_key = "progress"
 
-live saved = storage.slot(save_key, Progress(), from_text: salvage, on.outside_change: follow_other_tab())
+live saved =
+  storage.slot(save_key, Progress(), from_text: salvage, on.outside_change: follow_other_tab())
 
 pub live progress = @saved.value
 pub live season = @progress.season else Season(:meadow)

@@ -56,6 +56,10 @@ pub fn Progress.keep_if_current(edit self, seen: Season?, take season: Season) -
     @season == season and @record(season.site) == max(old @record(season.site), season.best_flock())
   }
 
+  claim every site: Site {
+    if site != season.site { @record(site) == old @record(site) }
+  }
+
   if @season != seen { return false }
   @keep(season)
   true

@@ -57,6 +57,7 @@ fn tiles_after(evenings: [Evening]) -> Int { tiles_per_day + (evenings.last()?.v
 
 pub fn Season.new(site: Site) -> Season {
   claim result.site == site and result.evenings.is_empty() and result.tiles_left() == 5
+  claim result.marsh == site.first_marsh()
 
   Season { site, marsh: site.first_marsh(), laid_today: 0, evenings: [] }
 }
