@@ -43,6 +43,13 @@ pub fn Flight.new(survey: Survey, encore: F64 = 0.0) -> Flight {
     every earlier in 0..later { result.birds[earlier].perch != result.birds[later].perch }
   }
 
+  // Each bird takes off, and has landed by the end. Only the first screen's cloud has an encore.
+  claim every bird in result.birds {
+    if encore == 0.0 {
+      bird.takes_off < merge_starts and merge_ends < bird.lands <= result.ends
+    }
+  }
+
   perches = settle(survey)
   pastures = feeding_places(survey)
   count = perches.size
@@ -52,6 +59,11 @@ pub fn Flight.new(survey: Survey, encore: F64 = 0.0) -> Flight {
   first_dive = merge_ends + mix(1.0, 9.0, grandeur) + encore
   ends = if count == 0 { 3.0 } else { first_dive + dive_time + mix(1.5, 4.5, grandeur) }
   flock_count = min(2 + count / 400, 5)
+  prove count <= 100_000
+  prove 0.0 <= grandeur <= 1.01
+  prove if encore == 0.0 and count > 0 {
+    10.0 <= first_dive + dive_time <= ends - 1.0 and ends <= 100.0
+  }
 
   var rng = random.new(count)
   birds = List.filled_by(count, index => Bird {
@@ -60,11 +72,20 @@ pub fn Flight.new(survey: Survey, encore: F64 = 0.0) -> Flight {
     place: place_in_ball(edit rng),
     takes_off: 0.2 + 1.2 * rng.float(),
     // The deepest perches come first in the list, so they're seen to fill first.
-    lands: mix(first_dive + dive_time, ends, F64(index) / F64(count)),
+    lands: landing_time(index, count, first_dive + dive_time, ends),
     perch: perches[index],
   })
 
   Flight { birds, flock_count, first_dive, ends }
+}
+
+// The birds land at even intervals.
+fn landing_time(index: Int, count: Int, first: F64, ends: F64) -> F64 {
+  claim if 0 <= index < count <= 100_000 and 10.0 <= first <= ends - 1.0 and ends <= 100.0 {
+    merge_ends < result <= ends
+  }
+
+  mix(first, ends, F64(index) / F64(count))
 }
 
 // Each pasture, from left to right, once for every bird that it can feed.

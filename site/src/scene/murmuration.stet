@@ -31,11 +31,25 @@ pub fn Airspace.new(flight: Flight, camera: Camera, time: F64, wind_clock: F64) 
 }
 
 pub fn Airspace.position(self, bird: Bird, survey: Survey) -> Point {
+  claim if @time >= bird.lands {
+    identical(result, perch_point(@camera, survey, bird.perch, @wind_clock))
+  }
+
+  if @time >= bird.lands { return perch_point(@camera, survey, bird.perch, @wind_clock) }
   if @time <= bird.takes_off { return @camera.project(bird.feeding_spot) }
   if @time < bird.takes_off + climb_time { return @climbing(bird) }
   if @time < bird.lands - dive_time { return @aloft(bird) }
-  perch = perch_point(@camera, survey, bird.perch, @wind_clock)
-  if @time < bird.lands { @diving(bird, perch) } else { perch }
+  @diving(bird, perch_point(@camera, survey, bird.perch, @wind_clock))
+}
+
+// When the display ends, no bird is left in the air or on the grass.
+pub proof fn every_bird_ends_on_its_perch(survey: Survey, camera: Camera, wind_clock: F64) {
+  claim if Flight.new(survey) returns flight {
+    air = Airspace(flight, camera, flight.ends, wind_clock)
+    every bird in flight.birds {
+      identical(air.position(bird, survey), perch_point(camera, survey, bird.perch, wind_clock))
+    }
+  }
 }
 
 fn Airspace.climbing(self, bird: Bird) -> Point {
