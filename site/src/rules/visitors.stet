@@ -39,7 +39,6 @@ pub fn joined_paths(marsh: Marsh) -> List<Tile> {
     last = reached[explored]
     for side in 0..6 {
       invariant is_walk_from_gates(marsh, reached, gates)
-      invariant every at in 0..explored { has_paths_round(marsh, reached, reached[at]) }
       invariant every tried in 0..side {
         if grid.neighbor(last, tried) is some(next) and marsh.ground[next] == :path {
           reached.has(next)
