@@ -11,7 +11,7 @@ import ./rules/progress { Progress }
 import ./stage { Stage }
 import ./welcome { Title }
 
-// Nothing on the page keeps a season without checking the one that it replaces.
+// Nothing on the page writes the save without checking the season that it replaces.
 claim never uses Progress.keep except [Progress.keep_if_current]
 claim never uses Storage except [Storage.get, game.save_over]
 

@@ -59,6 +59,8 @@ pub fn Flight.new(survey: Survey, encore: F64 = 0.0) -> Flight {
   first_dive = merge_ends + mix(1.0, 9.0, grandeur) + encore
   ends = if count == 0 { 3.0 } else { first_dive + dive_time + mix(1.5, 4.5, grandeur) }
   flock_count = min(2 + count / 400, 5)
+
+  // Within these ranges, rounding can't carry a landing past the end.
   prove count <= 100_000
   prove 0.0 <= grandeur <= 1.01
   prove if encore == 0.0 and count > 0 {
