@@ -10,6 +10,18 @@ from a pasture, joins the cloud, and comes down on a reed.
 
 It's written in Stet, whose pages are experimental. It has only been tried in Chromium.
 
+## Questions for the owner
+
+- **Must food be near the roost where its birds sleep?** Now it only has to be near some roost. So a
+  pasture beside a small bed can feed birds that all sleep in a deeper one, twelve steps away. If each
+  bed had only its own pasture, the deepest perches wouldn't always fill first.
+- **Should a finished marsh stay on show?** Now its card on the first screen starts a new season,
+  after asking, and only a reload goes back to it. The card could open the marsh instead.
+- **Should an interrupted dusk be shown again?** Now a reload, or Choose a field, counts the evening
+  and goes on to the next morning. Coming back to the display would take one more field in the save.
+- **Does it matter if two tabs move within a few milliseconds?** The browser has no lock on this kind
+  of save, so one move may be lost. Letting only one tab play at a time would rule that out.
+
 ## Playing
 
 Choose one of three fields. Pick reeds, water, pasture or path, and click or tap the field to lay
@@ -19,7 +31,8 @@ dusk. A season's largest flock earns up to three stars.
 On the keyboard, 1 to 4 pick a tile, the arrows move, Enter lays it, Ctrl+Z undoes, and D calls the
 dusk. The browser keeps one season, and each field's best flock. Undo reaches back to the morning,
 or to the last reload. Tabs share that season. If one has missed what another saved, its next move
-is dropped, and it catches up and says so.
+is dropped, and it catches up and says so. A new season asks before it replaces a marsh that has had a
+tile laid in it, finished or not.
 
 ## The rules
 
@@ -43,17 +56,20 @@ For every marsh and every season:
 |-|-|
 | The steps between two tiles are the shortest walk over tiles that touch. A tile's depth is its steps from the nearest dry land, or from beyond the fence. Only reeds and water are wet. | That tiles which touch are drawn side by side. |
 | Each tile has just the perches and the food that the rules above give it. The flock is the smaller of the two totals. | The figures and labels that show them. |
-| The display's plan has exactly that many birds. Each is given a perch of its own, in reeds that touch no dry land. No perch is left empty that's deeper than one that's taken. | A perch is a tile and a seat number here. That it's a point of its own on a reed of that tile, that its bird ends there, and that the deepest land first. |
+| The display's plan has exactly that many birds. Each is given a perch of its own, in reeds that touch no dry land. No perch is left empty that's deeper than one that's taken. | A perch is a tile and a seat number here. That it's a point of its own on a reed of that tile, and that the deepest land first. |
+| Every bird of a dusk takes off before the time for merging, lands after it, and is at its perch's point when the display ends. | Its way there, and that the page runs the display to its end. |
 | The code that draws the flock calls for one shape for each bird that has taken off, however many there are. | That each shape shows, and where. |
 | The lookouts are just the paths that are joined to the gate and within two steps of a roost. It takes a lookout and 200 birds to bring each volunteer, up to three. | The watchers that are drawn. |
 | A move changes only its own tile, and never an oak or the gate. One that's refused changes nothing. A preview is of the marsh that the move would leave. | Which tile a click or a key means. |
 | A day has five tiles, and one more for each volunteer. Its dusk comes once, when they're all laid. A season ends after twelve evenings. | That Undo stops at the morning. |
 | A season's best flock is its largest. A flock earns a star for each of the field's goals that it reaches, up to three. | The goals themselves, and that the page gives its stars for the best flock. |
-| Keeping a season raises its field's record to that season's best flock, if that's higher, and changes no other record. No change lowers one. | Writing to the browser, and reading back. |
+| Keeping a season raises its field's record to that season's best flock, if that's higher, and changes no other record. Nothing else on the page writes the save. | Writing to the browser, and reading back. |
 | A season is only kept if the one that it replaces is the one that the tab says it last saw. | That the tab says so truly, and catches up. |
+| Starting a season only replaces one that has had a tile laid if the player said yes when asked about that very one. | The question's words, and that a move, an undo or a dusk carries on the same season. |
 
-The proofs are about calls that return, so they don't rule out a panic or a hang. The one about
-drawing also takes it that Stet's runtime for pages behaves as Stet's model of it says.
+The proofs are about calls that return, so they don't rule out a panic or a hang. Those about
+drawing, asking and writing the save also take it that Stet's runtime for pages behaves as Stet's
+model of it says.
 
 ## What's only tested
 
@@ -64,16 +80,17 @@ Besides the right-hand column:
 - Every bird's pixel is read back from the canvas, in the air and on its perch, for flocks of 160 and
   of 3,780.
 - A recorded season wins three stars on each field.
+- The buttons and the field fit seven sizes of window, from 320 by 568 and 568 by 320 up.
 - All else that the page shows and does. Its tests read back the figures and some of the canvas's
   pixels, and try the keyboard, touch, double clicks, reloads, two tabs, a tab that missed a save,
   full storage and a damaged save.
 
 ## What's checked as it runs
 
-A save is checked as it's read. If it's damaged, or has more tiles in a day or evenings in a season
-than the rules allow, it's set aside with its records, and the game starts afresh. Nothing checks
-that its marsh and flocks were come by fairly. The browser has no lock on a save, so if two tabs move
-within a few milliseconds, one move may be lost.
+A save is checked as it's read. A record that's damaged is set aside, and so is a season that's damaged
+or has more tiles in a day or more evenings than the rules allow. The rest is kept, and the player is
+told as the page opens. Nothing is kept of a save that's no longer JSON. Nothing checks that a marsh
+and its flocks were come by fairly.
 
 ## The code
 
