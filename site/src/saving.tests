@@ -80,6 +80,14 @@ test "whichever part of a save is damaged, and however, all its other parts are 
   }
 }
 
+test "an open tab keeps its season if the save is damaged under it" {
+  tab = open_with(spoiled_season())
+  tab.store(:local, "progress", saved_text(spoiled_season()).replace("oak", "elm"))
+  lay(tab, "Water", [80])
+  tab.reload()
+  expect tab.is_visible("Day 4 of 12") and tab.is_visible("4 tiles until dusk")
+}
+
 test "the game goes on when the browser has no room to save it" {
   tab = open_meadow()
   tab.set_storage_full(true)
