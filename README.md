@@ -87,9 +87,9 @@ Besides the right-hand column:
 
 ## What's checked as it runs
 
-A save is checked as it's read. A record that's damaged is set aside, and so is a season that's damaged
+A save is checked as the page opens. A record that's damaged is set aside, and so is a season that's damaged
 or has more tiles in a day or more evenings than the rules allow. The rest is kept, and the player is
-told as the page opens. Nothing is kept of a save that's no longer JSON. Nothing checks that a marsh
+told. Nothing is kept of a save that's no longer JSON. Nothing checks that a marsh
 and its flocks were come by fairly.
 
 ## The code

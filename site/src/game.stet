@@ -21,8 +21,12 @@ const welcome_encore = 86_400.0
 
 const save_key = "progress"
 
+// Only a page that opens on a damaged save needs this. One that's open has a sound copy to go on
+// with.
+var salvaged = salvage_if_damaged()
+
 live saved =
-  storage.slot(save_key, Progress(), from_text: salvage, on.outside_change: follow_other_tab())
+  storage.slot(save_key, @salvaged else Progress(), on.outside_change: follow_other_tab())
 
 pub live progress = @saved.value
 pub live season = @progress.season else Season(:meadow)
@@ -60,9 +64,13 @@ pub live planned_marsh = if @cursor is some(tile) {
   none
 }
 
+fn salvage_if_damaged() -> Progress? {
+  text = try Storage.get(:local, save_key)
+  if json.try_decode<Progress>(text) is none { salvage(text) } else { none }
+}
+
 task report_damage {
-  text = Storage.get(:local, save_key) else return
-  if json.try_decode<Progress>(text) is none { toasts.show(words.damaged_save, kind: :warning) }
+  if @salvaged is not none { toasts.show(words.damaged_save, kind: :warning) }
 }
 
 fn save(season: Season) -> Bool { save_over(copy @progress.season, season) }

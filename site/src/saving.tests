@@ -59,7 +59,7 @@ test "a damaged season doesn't take the records with it, and the player is told"
 }
 
 test "whichever part of a save is damaged, and however, all its other parts are kept" {
-  set_time_limit(120s)
+  set_time_limit(5m)
   tab = open_with(none)
   season = json.encode(spoiled_season())
   whole = `{"records":[["meadow",900],["dike",500],["oaks",60]],"season":` + season + `}`
@@ -72,9 +72,9 @@ test "whichever part of a save is damaged, and however, all its other parts are 
   ] {
     expected = cards.join(" | ").replace(cards[card], without_it)
     for damage in ["null", "-1", `{}`, `["fen",5]`, `["dike",-1]`, season.replace("oak", "elm")] {
-      // An open page keeps its last value when a save can't be read, so that's cleared first.
-      tab.store(:local, "progress", none)
       tab.store(:local, "progress", whole.replace(part, damage))
+      tab.reload()
+      if part != season { tab.click("Choose a field") }
       expect text_of(tab, ".site small") == expected
     }
   }

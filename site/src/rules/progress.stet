@@ -18,9 +18,9 @@ pub fn Progress.new() -> Progress {
 }
 
 // Reads a save a part at a time, so that damage to the season or to a record loses only that part.
-pub fn salvage(text: Str) -> Progress? {
-  save = json.parse(text) catch _ { return none }
+pub fn salvage(text: Str) -> Progress {
   var progress = Progress()
+  save = json.parse(text) catch _ { return progress }
   if save.at("records").as_list() is some(records) {
     for record in records {
       (site, birds) = record.decode<(Site, Size)>() catch _ { continue }

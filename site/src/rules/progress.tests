@@ -24,4 +24,6 @@ test "a sound save is read back whole" (records: Map<Site, Size>) {
   expect salvage(json.encode(progress)) == progress
 }
 
-test "a save that was cut short isn't read" { expect salvage(`{"records":[["meadow",24`) is none }
+test "a save that was cut short isn't read" {
+  expect salvage(`{"records":[["meadow",24`) == Progress()
+}
