@@ -10,18 +10,6 @@ from a pasture, joins the cloud, and comes down on a reed.
 
 It's written in Stet, whose pages are experimental. It has only been tried in Chromium.
 
-## Questions for the owner
-
-- **Must food be near the roost where its birds sleep?** Now it only has to be near some roost. So a
-  pasture beside a small bed can feed birds that all sleep in a deeper one, twelve steps away. If each
-  bed had only its own pasture, the deepest perches wouldn't always fill first.
-- **Should a finished marsh stay on show?** Now its card on the first screen starts a new season,
-  after asking, and only a reload goes back to it. The card could open the marsh instead.
-- **Should an interrupted dusk be shown again?** Now a reload, or Choose a field, counts the evening
-  and goes on to the next morning. Coming back to the display would take one more field in the save.
-- **Does it matter if two tabs move within a few milliseconds?** The browser has no lock on this kind
-  of save, so one move may be lost. Letting only one tab play at a time would rule that out.
-
 ## Playing
 
 Choose one of three fields. Pick reeds, water, pasture or path, and click or tap the field to lay
@@ -30,9 +18,12 @@ dusk. A season's largest flock earns up to three stars.
 
 On the keyboard, 1 to 4 pick a tile, the arrows move, Enter lays it, Ctrl+Z undoes, and D calls the
 dusk. The browser keeps one season, and each field's best flock. Undo reaches back to the morning,
-or to the last reload. Tabs share that season. If one has missed what another saved, its next move
-is dropped, and it catches up and says so. A new season asks before it replaces a marsh that has had a
-tile laid in it, finished or not.
+or to the last reload. A new season asks before it replaces a marsh that has had a tile laid in it,
+finished or not.
+
+Tabs share the season. If one has missed what another saved, its next move is dropped, and it catches
+up and says so. Two tabs that move within milliseconds may lose one move, since the browser has no
+lock on the save.
 
 ## The rules
 
@@ -41,7 +32,7 @@ tile laid in it, finished or not.
   farther in 180. A tile that has perches is a roost.
 - Pasture within three steps of a roost feeds 80 birds, or 160 if it's beside open water.
 - **The evening's flock is the smaller of the food and the perches.** Both are totals for the whole
-  marsh, since the flocks merge before they land.
+  marsh. Food only has to be near some roost, since the flocks merge before they land.
 - **Birds fill the perches farthest from dry land first.**
 - **Every bird in the display lands on a perch of its own.**
 - A tile of path that's joined to the gate, and within two steps of a roost, is a lookout. It takes
