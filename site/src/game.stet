@@ -36,6 +36,9 @@ pub var piece = Piece.reeds
 pub var cursor: Tile? = none
 pub var fresh: FreshTile? = none
 
+// A marsh is only ever shown at the time of day that a reload would open on.
+tested claim if @phase != :welcome { (@phase == :day) == (resting_phase() == :day) }
+
 var time_in_phase = 0.0
 var history = undo.History<Season>.new()
 

@@ -1,6 +1,7 @@
 // Leaving the marsh, and coming back to it.
 import test_tabs { BrowserTab, css, wait }
-import ./player { figures, lay, open_meadow, text_of }
+import ./player { figures, lay, open_meadow, open_with, text_of }
+import ./rules/samples { played }
 
 with test_tabs
 
@@ -43,4 +44,42 @@ test "a field's card names the evening that was left, and opens its night" {
   expect text_of(tab, "#about-meadow") == "Go back to the evening of day 1."
   tab.click("Long Meadow")
   expect_first_night(tab)
+}
+
+type WayBack = reload | card
+
+// Coming back shows this day and these buttons, and leaves the save as it was.
+fn expect_back_at(tab: BrowserTab, way: WayBack, day: Int, buttons: Str) {
+  saved = tab.stored(:local, "progress")
+  match way {
+    :reload => tab.reload()
+    :card => for button in ["Choose a field", "Long Meadow"] { tab.click(button) }
+  }
+
+  expect tab.is_visible("Day {day} of 12") and text_of(tab, ".again, .actions button") == buttons
+  expect tab.stored(:local, "progress") == saved
+}
+
+test "wherever in a day the marsh is left, and however, it's found as it was" {
+  set_time_limit(5m)
+  way = each(WayBack.reload, WayBack.card)
+  (by_day, by_night) = ("Undo | Watch the dusk", "Watch again | Next morning")
+  tab = open_with(played(:meadow, ["r46 r60 r72 r32 r33"]))
+  expect_back_at(tab, way, 2, by_day)
+  lay(tab, "Path", [87, 73])
+  expect_back_at(tab, way, 2, by_day)
+  wait(2s)
+  lay(tab, "Water", [34, 47])
+  lay(tab, "Pasture", [35])
+  expect_back_at(tab, way, 2, by_day)
+
+  tab.click("Watch the dusk")
+  expect_back_at(tab, way, 2, by_night)
+  expect_back_at(tab, way, 2, by_night)
+  tab.click("Watch again")
+  expect_back_at(tab, way, 2, by_night)
+
+  tab.click("Next morning")
+  expect_back_at(tab, way, 3, by_day)
+  expect tab.is_visible("6 tiles until dusk")
 }
