@@ -16,14 +16,18 @@ Choose one of three fields. Pick reeds, water, pasture or path, and click or tap
 it. Pointing at a tile shows what the move would change. When the day's tiles are laid, watch the
 dusk. A season's largest flock earns up to three stars.
 
+An evening lasts until you press Next morning. Until then, a reload or the field's card opens on its
+night, where you can watch it again. It's counted once, as its dusk begins. A save from before
+evenings were kept opens on the next morning, or on the last night if its season is finished.
+
 On the keyboard, 1 to 4 pick a tile, the arrows move, Enter lays it, Ctrl+Z undoes, and D calls the
 dusk. The browser keeps one season, and each field's best flock. Undo reaches back to the morning,
 or to the last reload. A new season asks before it replaces a marsh that has had a tile laid in it,
 finished or not.
 
-Tabs share the season. If one has missed what another saved, its next move is dropped, and it catches
-up and says so. Two tabs that move within milliseconds may lose one move, since the browser has no
-lock on the save.
+Tabs share the season, and follow each other to the night and the morning. If one has missed what
+another saved, its next move is dropped, and it catches up and says so. Two tabs that move within
+milliseconds may lose one move, since the browser has no lock on the save.
 
 ## The rules
 

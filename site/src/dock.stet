@@ -57,7 +57,7 @@ view NightControls() {
         <Icon name={icons.map}/>"Another field"
       </button>
     } else {
-      <button class="primary" autofocus on.click={game.enter(:day)}>
+      <button class="primary" autofocus on.click={game.call_morning()}>
         <Icon name={icons.sunrise}/>"Next morning"
       </button>
     }

@@ -42,7 +42,7 @@ tested claim if @phase != :welcome { (@phase == :day) == (resting_phase() == :da
 var time_in_phase = 0.0
 var history = undo.History<Season>.new()
 
-pub live day = @season.evenings.size + (if @phase is :dusk | :night { 0 } else { 1 })
+pub live day = @season.day()
 pub live is_under_way = @season.has_begun() and not @season.is_over()
 pub live can_undo = @history.can_undo()
 
@@ -90,12 +90,14 @@ fn save_over(seen: Season?, season: Season) -> Bool {
 // Neither Undo nor the display belongs to the marsh that another tab has saved.
 fn follow_other_tab() {
   @history.clear()
-  if @phase != :welcome { enter(resting_phase()) }
+  if @phase != :welcome { resume() }
 }
 
 fn resting_phase() -> Phase {
-  if @progress.season is none { :welcome } else if @season.is_over() { :night } else { :day }
+  if @progress.season is none { :welcome } else if @season.is_night() { :night } else { :day }
 }
+
+pub fn resume() { enter(resting_phase()) }
 
 pub fn start(site: Site, replaced: Season?) {
   if not save_over(replaced, Season(site)) { return }
@@ -135,6 +137,11 @@ pub fn call_dusk() {
   if not save(next) { return }
   @history.clear()
   enter(:dusk)
+}
+
+pub fn call_morning() {
+  var next = copy @season
+  if next.begin_day() and save(next) { enter(:day) }
 }
 
 pub fn enter(phase: Phase) {

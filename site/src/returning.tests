@@ -2,6 +2,7 @@
 import test_tabs { BrowserTab, css, wait }
 import ./player { figures, lay, open_meadow, open_with, text_of }
 import ./rules/samples { played }
+import ./rules/season { Season }
 
 with test_tabs
 
@@ -44,6 +45,18 @@ test "a field's card names the evening that was left, and opens its night" {
   expect text_of(tab, "#about-meadow") == "Go back to the evening of day 1."
   tab.click("Long Meadow")
   expect_first_night(tab)
+}
+
+test "a double click on a card presses none of the night's buttons, which come up under it" {
+  set_time_limit(120s)
+  var season = Season(:oaks)
+  for tile in 0..5 { season.lay(:water, tile) }
+  expect season.end_day()
+  tab = open_with(season)
+  tab.resize(each(568, 740), 360)
+  tab.click("Choose a field")
+  tab.double_click("Six Oaks")
+  expect text_of(tab, ".dock button") == "Watch again | Next morning"
 }
 
 type WayBack = reload | card

@@ -1,5 +1,5 @@
 import json
-import test_tabs { BrowserTab, wait }
+import test_tabs { BrowserTab, css, wait }
 import ./player { figures, lay, open_meadow, open_with, saved_text, text_of }
 import ./rules/samples { played, spoiled_season, winning_moves }
 import ./rules/sites { Site }
@@ -15,6 +15,7 @@ test "a reload keeps the day's tiles, and an evening that it interrupts still co
   lay(tab, "Water", [32, 33])
   tab.click("Watch the dusk")
   tab.reload()
+  tab.click("Next morning")
   expect figures(tab) == ["160 starlings", "160", "180"] and tab.is_visible("5 tiles until dusk")
 }
 
@@ -40,6 +41,23 @@ test "a save that breaks the rules is set aside" {
 }
 
 const damage_notice = "Some of your saved game couldn't be read, and has been set aside."
+
+test "a save from before nights were kept opens on the morning, with nothing set aside" {
+  marsh = json.encode(played(:meadow, ["=87 =73 =72 =60 =61"]).marsh)
+  older_save = `{"season":{"site":"meadow","marsh":`
+    + marsh
+    + `,"laid_today":0,"evenings":[{"food":160,"perches":60,"volunteers":0}]},`
+    + `"records":[["meadow",1200],["dike",500]]}`
+  tab = open_with(none)
+  tab.store(:local, "progress", older_save)
+  tab.reload()
+  expect tab.is_visible("Day 2 of 12") and tab.is_visible("5 tiles until dusk")
+  expect not tab.is_visible(damage_notice)
+
+  tab.click("Choose a field")
+  expect text_of(tab, "#about-dike") == "Your best is 500 starlings."
+  expect tab.count(css(".current .earned")) == 1
+}
 
 test "a damaged season doesn't take the records with it, and the player is told" {
   tab = open_with(spoiled_season())
@@ -111,10 +129,16 @@ test "a dusk that's called in one tab can't be called again, or undone, in anoth
   lay(first, "Reeds", [46, 60, 72, 32, 33])
   second.click("Watch the dusk")
   for key in ["d", "ctrl+z"] { first.press(key) }
-  expect first.is_visible("Day 2 of 12") and first.is_visible("5 tiles until dusk")
+  expect first.is_visible("Day 1 of 12")
+    and first.is_visible("That was the season's first evening.")
 
-  // The display was of a marsh that has now changed.
+  // The display was of an evening that has now ended.
   expect second.is_visible("Skip to nightfall")
+  first.click("Next morning")
+  for tab in [first, second] {
+    expect tab.is_visible("Day 2 of 12") and tab.is_visible("5 tiles until dusk")
+  }
+
   lay(first, "Path", [46])
   expect not second.is_visible("Skip to nightfall") and second.is_visible("4 tiles until dusk")
 }
@@ -124,19 +148,24 @@ fn sleep_through_three_days(tab: BrowserTab) {
   tab.store(:local, "progress", saved_text(spoiled_season()), is_heard: false)
 }
 
-type StaleMove = lay | undo | dusk
+type StaleMove = lay | undo | dusk | morning
 
 test "a tab that slept through another's days catches up, and doesn't save over them" {
   set_time_limit(120s)
-  move = each(StaleMove.lay, StaleMove.undo, StaleMove.dusk)
+  move = each(StaleMove.lay, StaleMove.undo, StaleMove.dusk, StaleMove.morning)
   tab = open_meadow()
   lay(tab, "Water", [0, 1, 2, 3])
-  if move == :dusk { lay(tab, "Water", [4]) }
+  if move is :dusk | :morning { lay(tab, "Water", [4]) }
+  if move == :morning {
+    for button in ["Watch the dusk", "Skip to nightfall"] { tab.click(button) }
+  }
+
   sleep_through_three_days(tab)
   match move {
     :lay => lay(tab, "Water", [80])
     :undo => tab.click("Undo")
     :dusk => tab.click("Watch the dusk")
+    :morning => tab.click("Next morning")
   }
 
   expect tab.stored(:local, "progress") == saved_text(spoiled_season())

@@ -31,13 +31,15 @@ view SiteCard(site: Site) {
     on.click={
       // The second half of a double click was meant for the button that brought us here.
       if event.click_count > 1 { return }
-      if is_under_way { game.enter(:day) } else { start_season(site) }
+      if is_under_way { game.resume() } else { start_season(site) }
     }
   >
     <strong>{site.title}</strong>
     <Stars count={site.stars(record)}/>
     <small id="about-{site.name}">
-      if is_under_way {
+      if is_under_way and game.season.is_night() {
+        "Go back to the evening of day {game.day}."
+      } else if is_under_way {
         "Carry on from day {game.day}."
       } else if record > 0 {
         "Your best is {record.with_commas()} starlings."

@@ -28,6 +28,7 @@ pub table piece_use(piece: Piece) -> Str {
 
 pub table refusal(reason: Refusal) -> Str {
   :season_over   => "The season is over."
+  :night         => "No tile can be laid until morning."
   :out_of_tiles  => "Today's tiles are all laid. Watch the dusk, or undo one."
   :fixed         => "The oaks and the gate stay where they are."
   :already_there => "That's there already."

@@ -27,3 +27,10 @@ test "a sound save is read back whole" (records: Map<Site, Size>) {
 test "a save that was cut short isn't read" {
   expect salvage(`{"records":[["meadow",24`) == Progress()
 }
+
+test "a season that's saved at a night it can't have reached is set aside" {
+  var progress = Progress()
+  progress.keep(Season(:meadow))
+  sound = json.encode(progress)
+  expect salvage(sound.replace(`"awaits_morning":false`, `"awaits_morning":true`)).season is none
+}

@@ -43,6 +43,7 @@ pub fn played(site: Site, days: [Str]) -> Season {
     }
 
     expect season.end_day()
+    expect season.begin_day() or season.is_over()
   }
 
   season

@@ -19,7 +19,7 @@ pub table Piece | ground: Ground {
 
 claim every piece: Piece { piece.ground.name == piece.name }
 
-pub type Refusal = season_over | out_of_tiles | fixed | already_there
+pub type Refusal = season_over | night | out_of_tiles | fixed | already_there
 
 pub data Evening { food: Size, perches: Size, volunteers: Volunteers }
 pub Evening is Json
@@ -46,9 +46,12 @@ pub type Season {
   pub readonly marsh: Marsh,
   pub readonly laid_today: Int,
   pub readonly evenings: List<Evening>,
+  // The latest evening lasts until the player asks for the morning. Older saves leave this out.
+  awaits_morning: Bool = false,
 }
   claim 0 <= @laid_today <= tiles_after(@evenings)
   claim @evenings.size <= season_length
+  claim if @awaits_morning { @laid_today == 0 and 0 < @evenings.size < season_length }
 
 pub Season is Json
 
@@ -58,6 +61,7 @@ fn tiles_after(evenings: [Evening]) -> Int { tiles_per_day + (evenings.last()?.v
 pub fn Season.new(site: Site) -> Season {
   claim result.site == site and result.evenings.is_empty() and result.tiles_left() == 5
   claim result.marsh == site.first_marsh()
+  claim result.day() == 1 and not result.is_night()
 
   Season { site, marsh: site.first_marsh(), laid_today: 0, evenings: [] }
 }
@@ -66,6 +70,14 @@ pub fn Season.is_over(self) -> Bool {
   claim result == (@evenings.size >= 12)
 
   @evenings.size == season_length
+}
+
+// No morning follows the last evening.
+pub fn Season.is_night(self) -> Bool { @awaits_morning or @is_over() }
+
+// A night belongs to the day that it ends.
+pub fn Season.day(self) -> Int {
+  @evenings.size + (if @is_night() { 0 } else { 1 })
 }
 
 pub fn Season.has_begun(self) -> Bool { @laid_today > 0 or not @evenings.is_empty() }
@@ -95,6 +107,7 @@ pub fn Season.best_flock(self) -> Int {
 // Why this piece can't be laid there now, or none if it can.
 pub fn Season.refusal(self, piece: Piece, tile: Tile) -> Refusal? {
   if @is_over() { return :season_over }
+  if @is_night() { return :night }
   if @tiles_left() == 0 { return :out_of_tiles }
   if @marsh.ground[tile].is_fixed { return :fixed }
   if @marsh.ground[tile] == piece.ground { return :already_there }
@@ -103,7 +116,7 @@ pub fn Season.refusal(self, piece: Piece, tile: Tile) -> Refusal? {
 
 pub fn Season.lay(edit self, piece: Piece, tile: Tile) {
   spec there = (old @marsh).ground[tile]
-  spec has_tile = not old @is_over() and old @tiles_left() > 0
+  spec has_tile = not old @is_over() and not old @is_night() and old @tiles_left() > 0
   claim succeeds == (has_tile and not there.is_fixed and there != piece.ground)
   claim if fails { identical(self, old self) }
   claim if succeeds {
@@ -111,6 +124,7 @@ pub fn Season.lay(edit self, piece: Piece, tile: Tile) {
   }
 
   claim @evenings == old @evenings and @site == old @site
+  claim @is_night() == old @is_night()
 
   // No other tile changes, and nor does an oak or the gate.
   claim every other in 0..tile_count {
@@ -135,8 +149,7 @@ pub fn Season.marsh_after(self, piece: Piece, tile: Tile) -> Marsh? {
   trial.marsh
 }
 
-// Counts the evening's flock and starts the next day. It does nothing until the day's tiles are
-// laid.
+// Counts the evening's flock and starts the night. It does nothing until the day's tiles are laid.
 pub fn Season.end_day(edit self) -> Bool {
   claim result == old @is_dusk_due()
   claim result == (not old @is_over() and old @tiles_left() == 0)
@@ -146,6 +159,7 @@ pub fn Season.end_day(edit self) -> Bool {
   }
 
   claim @marsh == old @marsh and @site == old @site
+  claim if result { @is_night() and @day() == old @day() }
 
   // One day never has two dusks.
   claim not @is_dusk_due()
@@ -153,5 +167,23 @@ pub fn Season.end_day(edit self) -> Bool {
   if not @is_dusk_due() { return false }
   @evenings.push(forecast(@marsh))
   @laid_today = 0
+  @awaits_morning = not @is_over()
+  true
+}
+
+// Ends the night. It does nothing by day, or once the season is over.
+pub fn Season.begin_day(edit self) -> Bool {
+  claim result == (old @is_night() and not old @is_over())
+  claim if not result { identical(self, old self) }
+  claim if result {
+    not @is_night() and @day() == old @day() + 1 and @laid_today == 0
+  }
+
+  // The morning counts no evening again, and changes neither the marsh nor the tiles to lay.
+  claim @evenings == old @evenings and @marsh == old @marsh and @site == old @site
+  claim @tiles_left() == old @tiles_left()
+
+  if not @awaits_morning { return false }
+  @awaits_morning = false
   true
 }

@@ -13,6 +13,17 @@ test "dusk comes after five tiles, and only once" {
   expect season.tiles_left() == 5
 }
 
+test "a night lasts until its morning is asked for, and no tile is laid in it" {
+  var season = Season(:meadow)
+  for tile in [87, 73, 72, 60, 61] { season.lay(:path, tile) }
+  expect not season.begin_day()
+  expect season.end_day() and season.is_night() and season.day() == 1
+  expect season.lay(:reeds, 0) fails Refusal.night
+
+  expect season.begin_day() and not season.is_night()
+  expect not season.begin_day() and season.day() == 2
+}
+
 test "a tile that's refused isn't spent" {
   var season = Season(:meadow)
   expect season.lay(:reeds, 11) fails Refusal.fixed
@@ -47,4 +58,5 @@ test "three stars can be won on every site, and then the season is over" {
   expect site.stars(season.best_flock()) == 3
   expect season.lay(:path, 0) fails Refusal.season_over
   expect not season.end_day()
+  expect not season.begin_day() and season.is_night() and season.day() == 12
 }
