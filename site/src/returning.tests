@@ -1,7 +1,7 @@
 // Leaving the marsh, and coming back to it.
 import test_tabs { BrowserTab, css, wait }
 import ./player { figures, lay, open_meadow, open_with, text_of }
-import ./rules/samples { played }
+import ./rules/samples { played, winning_moves }
 import ./rules/season { Season }
 
 with test_tabs
@@ -45,6 +45,18 @@ test "a field's card names the evening that was left, and opens its night" {
   expect text_of(tab, "#about-meadow") == "Go back to the evening of day 1."
   tab.click("Long Meadow")
   expect_first_night(tab)
+}
+
+test "a finished marsh's card says so, and opens its last night without asking" {
+  set_time_limit(120s)
+  tab = open_with(played(:meadow, winning_moves(:meadow).lines()))
+  tab.click("Another field")
+  expect text_of(tab, "#about-meadow") == "Season finished. Your best is 3,780 starlings."
+  expect tab.count(css(".earned")) == 3
+  for button in ["Six Oaks", "Cancel", "Long Meadow"] { tab.click(button) }
+  expect tab.is_visible("Day 12 of 12") and figures(tab)[0] == "3,780 starlings"
+  tab.click("Watch again")
+  expect tab.is_visible("0 of 3,780 have landed")
 }
 
 test "a double click on a card presses none of the night's buttons, which come up under it" {
