@@ -1,8 +1,9 @@
 // Leaving the marsh, and coming back to it.
 import test_tabs { BrowserTab, css, wait }
-import ./player { figures, lay, open_meadow, open_with, text_of }
+import ./player { figures, lay, open_meadow, open_with, saved_text, text_of }
 import ./rules/samples { played, winning_moves }
 import ./rules/season { Season }
+import ./rules/sites { Site }
 
 with test_tabs
 
@@ -107,4 +108,19 @@ test "wherever in a day the marsh is left, and however, it's found as it was" {
   tab.click("Next morning")
   expect_back_at(tab, way, 3, by_day)
   expect tab.is_visible("6 tiles until dusk")
+}
+
+test "on any field, and however far on, a marsh's own card opens just what a reload does" {
+  set_time_limit(5m)
+  site = each(Site.meadow, Site.dike, Site.oaks)
+  var barely_begun = Season(site)
+  barely_begun.lay(:water, 0)
+  days = winning_moves(site).lines()
+  for season in [barely_begun, played(site, days[..11]), played(site, days)] {
+    tab = open_with(season)
+    opened = tab.screen()
+    for button in ["Choose a field", site.title] { tab.click(button) }
+    expect tab.screen() == opened and tab.stored(:local, "progress") == saved_text(season)
+    tab.close()
+  }
 }
