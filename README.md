@@ -18,7 +18,8 @@ dusk. A season's largest flock earns up to three stars.
 
 An evening lasts until you press Next morning. Until then, a reload or the field's card opens on its
 night, where you can watch it again. It's counted once, as its dusk begins. A save from before
-evenings were kept opens on the next morning, or on the last night if its season is finished.
+evenings were kept opens on the next morning, or on the last night if its season is finished. A
+finished marsh's card says so, and opens that last night.
 
 On the keyboard, 1 to 4 pick a tile, the arrows move, Enter lays it, Ctrl+Z undoes, and D calls the
 dusk. The browser keeps one season, and each field's best flock. Undo reaches back to the morning,

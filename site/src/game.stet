@@ -43,7 +43,6 @@ var time_in_phase = 0.0
 var history = undo.History<Season>.new()
 
 pub live day = @season.day()
-pub live is_under_way = @season.has_begun() and not @season.is_over()
 pub live can_undo = @history.can_undo()
 
 pub live marsh = if @phase == :welcome { restored_marsh } else { @season.marsh }

@@ -21,25 +21,27 @@ pub view SitePicker() {
 
 view SiteCard(site: Site) {
   record = game.progress.record(site)
-  is_under_way = game.is_under_way and game.season.site == site
+  has_marsh = game.season.has_begun() and game.season.site == site
 
   <button
     class="plain site"
-    class.current={is_under_way}
+    class.current={has_marsh}
     aria-label={site.title}
     aria-describedby="about-{site.name}"
     on.click={
       // The second half of a double click was meant for the button that brought us here.
       if event.click_count > 1 { return }
-      if is_under_way { game.resume() } else { start_season(site) }
+      if has_marsh { game.resume() } else { start_season(site) }
     }
   >
     <strong>{site.title}</strong>
     <Stars count={site.stars(record)}/>
     <small id="about-{site.name}">
-      if is_under_way and game.season.is_night() {
+      if has_marsh and game.season.is_over() {
+        "Season finished. Your best is {record.with_commas()} starlings."
+      } else if has_marsh and game.season.is_night() {
         "Go back to the evening of day {game.day}."
-      } else if is_under_way {
+      } else if has_marsh {
         "Carry on from day {game.day}."
       } else if record > 0 {
         "Your best is {record.with_commas()} starlings."

@@ -31,7 +31,7 @@ test "a season that's under way is only given up after asking" {
 test "a finished marsh is only given up after asking" {
   season = played(:meadow, winning_moves(:meadow).lines())
   tab = open_with(season)
-  button = each("Start again", "Long Meadow", "Six Oaks")
+  button = each("Start again", "Miller's Dike", "Six Oaks")
   if button != "Start again" { tab.click("Choose a field") }
   tab.click(button)
   expect tab.is_visible("Your marsh at Long Meadow will be lost. Your best flocks are kept.")
@@ -47,6 +47,7 @@ test "a finished season shows its stars, and its record outlasts the next season
 
   tab.double_click("Another field")
   tab.click("Long Meadow")
+  tab.click("Start again")
   tab.click("Start")
   expect text_of(tab, ".whereabouts p") == "Day 1 of 12 | First star at 1,000"
   tab.click("Choose a field")
@@ -64,8 +65,17 @@ test "stars and the record go by the largest flock, though the last was smaller"
   expect text_of(tab, ".goal") == "Second star at 2,000"
 
   tab.click("Another field")
-  expect text_of(tab, "#about-meadow") == "Your best is 1,620 starlings."
+  expect text_of(tab, "#about-meadow") == "Season finished. Your best is 1,620 starlings."
   expect tab.count(css(".earned")) == 1
+}
+
+test "a finished marsh's card gives the field's record, though an earlier season set it" {
+  days = winning_moves(:meadow).lines()[..11] + ["=29 =31 =33 =55 =57 =59 =61 =85"]
+  saved = saved_text(played(:meadow, days)).replace(`["meadow",1620]`, `["meadow",2400]`)
+  tab = open_with(none)
+  tab.store(:local, "progress", saved)
+  expect text_of(tab, "#about-meadow") == "Season finished. Your best is 2,400 starlings."
+  expect tab.count(css(".earned")) == 2
 }
 
 test "the cloud behind the title swirls, unless less motion is asked for" {
