@@ -1,0 +1,65 @@
+// Who is drawn on the paths, as it's read back from the canvas.
+import test_tabs { BrowserTab, wait }
+import ./player { camera_of, canvas, lay, open_with }
+import ./rules/grid { Tile }
+import ./rules/samples { played }
+import ./rules/season { Season }
+import ./scene/light { Color }
+import ./scene/space { Point, center_of }
+
+with test_tabs
+
+// How far the view has tilted up, and the shade that lies over the land.
+table Hour | gaze: F64 | shade: Int | opacity: F64 {
+  sunset   | 1.0       | 0x2b1230   | 0.365
+}
+
+// On so fine a screen a face covers whole pixels, and with less motion the light changes at once.
+fn look_closely(tab: BrowserTab, width: Int = 960, height: Int = 600) {
+  tab.set_reduced_motion(true)
+  tab.resize(width, height, pixel_ratio: 2.0)
+  wait(1s)
+}
+
+// The tiles that have this color at this spot, which is measured in tiles from their middle.
+fn tiles_showing(tab: BrowserTab, hour: Hour, color: Color, spot: Point) -> List<Tile> {
+  camera = camera_of(tab).looking_up(hour.gaze)
+  wanted = color.toward(Color(hour.shade), hour.opacity)
+  grid.all_tiles.filter(tile => {
+    scale = camera.scale_at(center_of(tile))
+    pixel = camera.project(center_of(tile)).moved(spot.x * scale, spot.y * scale)
+    found = tab.color_at(canvas(), pixel.x, pixel.y)
+    errors = [F64(found.r) - wanted.red, F64(found.g) - wanted.green, F64(found.b) - wanted.blue]
+    errors.all(error => error.abs() <= 3.0)
+  })
+}
+
+fn faces(tab: BrowserTab, hour: Hour) -> List<Tile> {
+  tiles_showing(tab, hour, Color(0xd9a680), Point(0.0, -0.325))
+}
+
+fn flags(tab: BrowserTab, hour: Hour) -> List<Tile> {
+  tiles_showing(tab, hour, Color(0xff6a14), Point(0.2, -0.57))
+}
+
+test "each lookout has a watcher, though the flock is too small to bring a volunteer" {
+  set_time_limit(120s)
+  tab = open_with(Season(:meadow))
+  lay(tab, "Path", [87, 73, 72, 60, 61])
+  tab.click("Watch the dusk")
+  look_closely(tab)
+  expect faces(tab, :sunset) == [60, 72] and flags(tab, :sunset) == []
+}
+
+test "one of six watchers looks like a volunteer, and nobody is on a path that isn't joined" {
+  set_time_limit(120s)
+  tab = open_with(played(:meadow, ["r46 r60 r72 r32 r33", "=87 =73 ~34 ~47 g35"]))
+  lay(tab, "Path", [61, 86, 85, 84, 48, 31])
+  tab.click("Watch the dusk")
+  look_closely(tab)
+  expect tab.is_visible("0 of 240 have landed")
+  expect faces(tab, :sunset) == [48, 61, 73, 84, 85, 86] and flags(tab, :sunset).size == 1
+
+  for button in ["Skip to nightfall", "Next morning"] { tab.click(button) }
+  expect tab.is_visible("Day 4 of 12") and tab.is_visible("6 tiles until dusk")
+}
