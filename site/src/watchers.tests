@@ -1,9 +1,13 @@
 // Who is drawn on the paths, as it's read back from the canvas.
+import random
 import test_tabs { BrowserTab, wait }
 import ./player { camera_of, canvas, lay, open_with }
 import ./rules/grid { Tile }
-import ./rules/samples { played }
+import ./rules/samples { played, winning_moves }
 import ./rules/season { Season }
+import ./rules/sites { Site }
+import ./rules/survey { Survey }
+import ./rules/visitors { joined_paths, lookouts }
 import ./scene/light { Color }
 import ./scene/space { Point, center_of }
 
@@ -11,7 +15,9 @@ with test_tabs
 
 // How far the view has tilted up, and the shade that lies over the land.
 table Hour | gaze: F64 | shade: Int | opacity: F64 {
+  morning  | 0.0       | 0x2b1230   | 0.0
   sunset   | 1.0       | 0x2b1230   | 0.365
+  night    | 1.0       | 0x101446   | 0.58
 }
 
 // On so fine a screen a face covers whole pixels, and with less motion the light changes at once.
@@ -62,4 +68,41 @@ test "one of six watchers looks like a volunteer, and nobody is on a path that i
 
   for button in ["Skip to nightfall", "Next morning"] { tab.click(button) }
   expect tab.is_visible("Day 4 of 12") and tab.is_visible("6 tiles until dusk")
+}
+
+// A marsh that has grown for some days, and then had paths wander round its reeds for five more.
+// It's left at night.
+fn with_wandering_paths(site: Site, days: Int) -> Season {
+  var season = played(site, winning_moves(site).lines()[..days])
+  var rng = random.new(days)
+  for _ in 0..5 {
+    _ = season.begin_day()
+    while not season.end_day() {
+      paths = joined_paths(season.marsh)
+      tile = grid.neighbor(paths[rng.below(paths.size)], rng.below(6)) else continue
+      if season.marsh.ground[tile] is :drained | :water { season.lay(:path, tile) }
+    }
+  }
+
+  season
+}
+
+test "wherever paths lead, just the lookouts show a watcher, and just the volunteers a flag" {
+  set_time_limit(5m)
+  (site, days) = each((Site.meadow, 5), (Site.dike, 4), (Site.oaks, 2), (Site.oaks, 6))
+  season = with_wandering_paths(site, days)
+  wanted = lookouts(season.marsh, Survey(season.marsh)).sorted()
+  volunteers = season.tiles_today() - 5
+  expect wanted.size > volunteers
+
+  tab = open_with(season)
+  for hour in [Hour.night, Hour.morning] {
+    if hour == :morning { tab.click("Next morning") }
+    for (width, height) in [(960, 600), (600, 900)] {
+      look_closely(tab, width, height)
+      flagged = flags(tab, hour)
+      expect faces(tab, hour) == wanted
+      expect flagged.size == volunteers and flagged.all(tile => wanted.has(tile))
+    }
+  }
 }
