@@ -40,8 +40,9 @@ milliseconds may lose one move, since the browser has no lock on the save.
   marsh. Food only has to be near some roost, since the flocks merge before they land.
 - **Birds fill the perches farthest from dry land first.**
 - **Every bird in the display lands on a perch of its own.**
-- A tile of path that's joined to the gate, and within two steps of a roost, is a lookout. It takes
-  a lookout and 200 birds to bring each volunteer, up to three. Each lays one more tile the next day.
+- A tile of path that's joined to the gate, and within two steps of a roost, is a lookout, and has
+  a watcher on it. It takes a lookout and 200 birds to bring each volunteer, up to three. They're the
+  watchers who wear orange and carry a flag, and each lays one more tile the next day.
 - A tile can be laid over anything but an oak or the gate.
 
 ## What's proved

@@ -8,7 +8,7 @@ import ./rules/progress { Progress, salvage }
 import ./rules/season { Piece, Season, forecast }
 import ./rules/sites { Site, restored_marsh }
 import ./rules/survey { Survey }
-import ./rules/visitors { lookouts }
+import ./rules/visitors
 import ./scene/flight { Flight, merge_ends }
 import ./scene/picture { FreshTile }
 import ./words
@@ -48,7 +48,7 @@ pub live can_undo = @history.can_undo()
 pub live marsh = if @phase == :welcome { restored_marsh } else { @season.marsh }
 pub live survey = Survey(@marsh)
 pub live tonight = forecast(@marsh)
-pub live watchers: List<Tile> = lookouts(@marsh, @survey)[..@tonight.volunteers]
+pub live watchers = visitors.watchers(@marsh, @survey)
 
 pub live flight = Flight(@survey, encore: if @phase == :welcome { welcome_encore } else { 0.0 })
 

@@ -32,7 +32,7 @@ pub view Help(on.close) {
         <strong>"Paths"</strong>
         " bring watchers from the gate, one for each tile within {viewing_range} steps of golden reeds. "
         "For every {birds_per_volunteer} starlings, a watcher volunteers to lay an extra tile the next "
-        "day, up to {most_volunteers}."
+        "day, up to {most_volunteers}. Volunteers wear orange and carry a flag."
       </li>
     </ul>
     <details>

@@ -67,14 +67,14 @@ test "a tile that both loses and gains shows both labels" {
 }
 
 test "a volunteer stands at the lookout, until the path is cut" {
-  blue_coat = TestColor { r: 53, g: 101, b: 154, a: 255 }
+  orange_coat = TestColor { r: 255, g: 106, b: 20, a: 255 }
   tab = open_with(played(:meadow, ["r46 r60 r72 r32 r33", "=87 =73 ~34 ~47 g35"]))
   wait(1s)
-  expect color_near(tab, 73, 0.0, 0.2) == blue_coat
+  expect color_near(tab, 73, 0.0, 0.2) == orange_coat
   lay(tab, "Water", [100])
   wait(1s)
   ground = color_near(tab, 73, 0.0, 0.2)
-  expect ground.r > ground.b
+  expect ground != orange_coat and ground.r > ground.b
 }
 
 // The view is still on the sky, and has yet to tilt back to the field.

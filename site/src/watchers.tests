@@ -1,6 +1,6 @@
 // Who is drawn on the paths, as it's read back from the canvas.
 import random
-import test_tabs { BrowserTab, wait }
+import test_tabs { BrowserTab, css, wait }
 import ./player { camera_of, canvas, lay, open_with }
 import ./rules/grid { Tile }
 import ./rules/samples { played, winning_moves }
@@ -89,11 +89,13 @@ fn with_wandering_paths(site: Site, days: Int) -> Season {
 
 test "wherever paths lead, just the lookouts show a watcher, and just the volunteers a flag" {
   set_time_limit(5m)
-  (site, days) = each((Site.meadow, 5), (Site.dike, 4), (Site.oaks, 2), (Site.oaks, 6))
+
+  // At Miller's Dike two lookouts are behind an oak, and the first Six Oaks has none at all.
+  (site, days, volunteers) =
+    each((Site.meadow, 5, 2), (Site.dike, 4, 0), (Site.oaks, 2, 0), (Site.oaks, 6, 1))
   season = with_wandering_paths(site, days)
   wanted = lookouts(season.marsh, Survey(season.marsh)).sorted()
-  volunteers = season.tiles_today() - 5
-  expect wanted.size > volunteers
+  expect season.tiles_today() == 5 + volunteers
 
   tab = open_with(season)
   for hour in [Hour.night, Hour.morning] {
@@ -105,4 +107,10 @@ test "wherever paths lead, just the lookouts show a watcher, and just the volunt
       expect flagged.size == volunteers and flagged.all(tile => wanted.has(tile))
     }
   }
+}
+
+test "the help says how to tell a volunteer" {
+  tab = open_with(Season(:meadow))
+  tab.click("How to play")
+  expect tab.has_text(css("dialog"), "Volunteers wear orange and carry a flag.")
 }

@@ -113,3 +113,19 @@ pub fn volunteers(marsh: Marsh, survey: Survey) -> Volunteers {
 
   min(min(lookouts(marsh, survey).size, survey.birds() / birds_per_volunteer), most_volunteers)
 }
+
+pub data Watcher { tile: Tile, is_volunteer: Bool }
+
+// Those who stand nearest the gate are the ones who volunteer.
+pub fn watchers(marsh: Marsh, survey: Survey) -> List<Watcher> {
+  claim result.map(watcher => watcher.tile) == lookouts(marsh, survey)
+  claim result.count(watcher => watcher.is_volunteer) == volunteers(marsh, survey)
+
+  helpers = volunteers(marsh, survey)
+  var found = List<Watcher>()
+  for place, tile in lookouts(marsh, survey) {
+    found.push(Watcher { tile, is_volunteer: place < helpers })
+  }
+
+  found
+}

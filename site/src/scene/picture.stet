@@ -2,6 +2,7 @@ import ../rules/grid { Tile }
 import ../rules/marsh { Marsh }
 import ../rules/season { Piece }
 import ../rules/survey { Survey }
+import ../rules/visitors { Watcher }
 import ./camera { Camera }
 import ./labels { Label }
 import ./light { Light }
@@ -21,7 +22,7 @@ pub data Picture {
   display_time: F64,
   marsh: Marsh,
   survey: Survey,
-  watchers: List<Tile>,
+  watchers: List<Watcher>,
   labels: List<Label>,
   cursor: Tile?,
   // The piece that would be laid at the cursor, if one can be.

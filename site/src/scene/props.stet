@@ -1,6 +1,6 @@
 // Small things that stand on a tile. Each is drawn about its foot, in units of a tile's width.
 import browser
-import ./pen { Pen, add_line, fill_oval, stroke_path }
+import ./pen { Pen, add_line, add_polygon, fill_oval, fill_path, stroke_path }
 import ./space { Point, noise }
 
 const shadow = "rgb(40 45 25 / 0.22)"
@@ -43,8 +43,24 @@ pub fn draw_sheep(pen: Pen, seed: Int, seconds: F64) {
   fill_oval(pen, "#3a332e", body.moved(-0.11 * facing, 0.02 + nod), 0.035, 0.03)
 }
 
+// No coat here could be taken for a volunteer's orange one.
 pub fn draw_watcher(pen: Pen, seed: Int) {
-  coat = ["#c8503c", "#35659a", "#e2a72e", "#7c4b8f"][seed % 4]
+  draw_person(pen, ["#23706b", "#35659a", "#4a5568", "#7c4b8f"][seed % 4])
+}
+
+pub fn draw_volunteer(pen: Pen) {
+  orange = "#ff6a14"
+  flag = [Point(0.09, -0.68), Point(0.42, -0.57), Point(0.09, -0.46)]
+  stroke_path(pen, "#fffdf4", 0.035, () => {
+    add_line(pen, Point(0.07, -0.14), flag[2])
+    add_polygon(pen, flag)
+  })
+
+  fill_path(pen, orange, () => add_polygon(pen, flag))
+  draw_person(pen, orange)
+}
+
+fn draw_person(pen: Pen, coat: Str) {
   fill_oval(pen, shadow, Point(0.0, 0.02), 0.1, 0.03)
   stroke_path(pen, "#30323c", 0.04, () => {
     for leg in [-0.026, 0.026] { add_line(pen, Point(leg, 0.0), Point(leg, -0.14)) }

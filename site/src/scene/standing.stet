@@ -1,6 +1,7 @@
 // Draws all that stands up from the ground, from the back of the field to the front.
 import browser
 import ../rules/grid { Tile }
+import ./camera { Camera }
 import ./pen { Pen, draw_at }
 import ./picture { Picture }
 import ./props
@@ -14,17 +15,21 @@ pub fn draw_standing(pen: Pen, sheet: ReedSheet, picture: Picture) {
     match picture.marsh.ground[tile] {
       :drained => continue
       :reeds => draw_reeds(pen, sheet, picture, tile)
-      else => {
-        spot = center_of(tile)
-        draw_at(
-          pen,
-          camera.project(spot),
-          camera.scale_at(spot),
-          () => draw_prop(pen, picture, tile),
-        )
-      }
+      else => draw_on_tile(pen, camera, tile, () => draw_prop(pen, picture, tile))
     }
   }
+
+  // The watchers come last, or an oak could hide one altogether.
+  for watcher in picture.watchers.sorted_by(it => camera.project(center_of(it.tile)).y) {
+    draw_on_tile(pen, camera, watcher.tile, () => {
+      if watcher.is_volunteer { props.draw_volunteer(pen) } else { props.draw_watcher(pen, watcher.tile) }
+    })
+  }
+}
+
+fn draw_on_tile(pen: Pen, camera: Camera, tile: Tile, draw: fn()) {
+  spot = center_of(tile)
+  draw_at(pen, camera.project(spot), camera.scale_at(spot), draw)
 }
 
 fn draw_reeds(pen: Pen, sheet: ReedSheet, picture: Picture, tile: Tile) {
@@ -45,7 +50,6 @@ fn draw_prop(pen: Pen, picture: Picture, tile: Tile) {
     :oak => props.draw_oak(pen, tile, seconds)
     :gate => props.draw_gate(pen)
     :pasture if noise(tile, 11) < 0.4 => props.draw_sheep(pen, tile, seconds)
-    :path if picture.watchers.has(tile) => props.draw_watcher(pen, tile)
     :water if noise(tile, 12) < 0.12 => props.draw_swan(pen, tile, seconds)
     :water => props.draw_ripples(pen, tile, seconds)
     else => {}
