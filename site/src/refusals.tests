@@ -1,0 +1,56 @@
+// What the page says when a tile can't be laid, and where.
+import test_tabs { BoundingBox, BrowserTab, css, wait }
+import ./player { camera_of, canvas, open_meadow }
+import ./rules/grid { Tile }
+import ./rules/season { Refusal }
+import ./scene/ground { outline }
+import ./scene/space { center_of }
+import ./words
+
+with test_tabs
+
+const already_there = "That's there already."
+const fixed = "The oaks and the gate stay where they are."
+
+fn tap_tiles(tab: BrowserTab, tiles: [Tile]) {
+  camera = camera_of(tab)
+  for tile in tiles {
+    pixel = camera.project(center_of(tile))
+    tab.finger_down(canvas(), pixel.x, pixel.y)
+    tab.finger_up()
+  }
+}
+
+// Each refusal that's on the screen, as many times as it's there.
+fn refusals_shown(tab: BrowserTab) -> List<Text> {
+  screen = tab.screen()
+  Refusal.all.flat_map(refusal => {
+    text: Text = words.refusal(refusal)
+    List.filled(screen.split_text(text).list().size - 1, text)
+  })
+}
+
+// The band of the window that the tiles lie in.
+fn field_box(tab: BrowserTab) -> BoundingBox {
+  (stage, camera) = (tab.bounding_box(canvas()), camera_of(tab))
+  corners = grid.all_tiles.flat_map(tile => outline(camera, tile))
+  top = corners.map(corner => corner.y).min() else panic("the field has no tiles")
+  BoundingBox { ..stage, y: stage.y + top, height: stage.height - top }
+}
+
+fn expect_only(tab: BrowserTab, refusal: Str) {
+  expect refusals_shown(tab) == [refusal]
+  boxes = tab.bounding_boxes(css("*", text: refusal))
+  expect not boxes.is_empty() and not boxes.any(box => box.overlaps(field_box(tab)))
+}
+
+test "on a phone, only the latest refusal shows, and it's over no tile" {
+  set_time_limit(120s)
+  tab = open_meadow()
+  tab.resize(360, 640)
+  tap_tiles(tab, [44, 45, 57, 58, 59])
+  expect_only(tab, already_there)
+  expect tab.is_visible("5 tiles until dusk")
+  tap_tiles(tab, [13])
+  expect_only(tab, fixed)
+}
