@@ -1,5 +1,5 @@
 import test_tabs { BoundingBox, BrowserTab, css, wait }
-import ./player { camera_of, open_with, saved_text }
+import ./player { camera_of, each_window, open_with, saved_text }
 import ./rules/samples { played, winning_moves }
 
 with test_tabs
@@ -35,8 +35,7 @@ fn cut_off(tab: BrowserTab, width: Int, height: Int) -> List<BoundingBox> {
 
 test "every screen fits every common window, and the forecast stays in the sky" {
   set_time_limit(120s)
-  (width, height) =
-    each((320, 568), (360, 640), (568, 320), (667, 375), (740, 360), (704, 900), (960, 600))
+  (width, height) = each_window()
   tab = open_last_day(width, height)
   expect cut_off(tab, width, height) == []
   forecast = tab.bounding_box(css(".bulletin"))

@@ -9,6 +9,11 @@ import ./scene/space { Point, center_of }
 
 pub fn canvas() -> Text { css("canvas") }
 
+// The test runs once for each of these widths and heights.
+pub fn each_window() -> (Int, Int) {
+  each((320, 568), (360, 640), (568, 320), (667, 375), (740, 360), (704, 900), (960, 600))
+}
+
 // Opens the page on the first morning at Long Meadow.
 pub fn open_meadow() -> BrowserTab { open_with(Season(:meadow)) }
 

@@ -1,8 +1,8 @@
 // What the page says when a tile can't be laid, and where.
 import test_tabs { BoundingBox, BrowserTab, css, wait }
-import ./player { camera_of, canvas, open_meadow }
-import ./rules/grid { Tile }
-import ./rules/season { Refusal }
+import ./player { camera_of, canvas, each_window, open_meadow, saved_text }
+import ./rules/grid
+import ./rules/season { Refusal, Season }
 import ./scene/ground { outline }
 import ./scene/space { center_of }
 import ./words
@@ -12,7 +12,7 @@ with test_tabs
 const already_there = "That's there already."
 const fixed = "The oaks and the gate stay where they are."
 
-fn tap_tiles(tab: BrowserTab, tiles: [Tile]) {
+fn tap_tiles(tab: BrowserTab, tiles: [Int]) {
   camera = camera_of(tab)
   for tile in tiles {
     pixel = camera.project(center_of(tile))
@@ -53,4 +53,42 @@ test "on a phone, only the latest refusal shows, and it's over no tile" {
   expect tab.is_visible("5 tiles until dusk")
   tap_tiles(tab, [13])
   expect_only(tab, fixed)
+}
+
+// The page has opened on a damaged save, and then caught up with a day that has one tile left.
+fn with_both_notices(width: Int, height: Int) -> BrowserTab {
+  tab = open_meadow()
+  tab.resize(width, height)
+  var season = Season(:meadow)
+  tab.store(:local, "progress", saved_text(season).replace(`["meadow",0]`, "null"))
+  tab.reload()
+  tab.press("4")
+
+  for tile in 110..=113 { season.lay(:path, tile) }
+  tab.store(:local, "progress", saved_text(season), is_heard: false)
+  tap_tiles(tab, [115])
+  tab
+}
+
+test "in every window, each refusal shows alone, and covers or moves nothing" {
+  set_time_limit(120s)
+  (width, height) = each_window()
+  tab = with_both_notices(width, height)
+  wait(1s)
+  others = css("canvas, button, .tiles-left, .toast")
+  places = tab.bounding_boxes(others)
+  for (tiles, refusal) in [
+    ([113, 113, 113], Refusal.already_there),
+    ([114, 113, 114], Refusal.fixed),
+    ([114, 115, 116], Refusal.out_of_tiles),
+  ] {
+    tap_tiles(tab, tiles)
+    expect_only(tab, words.refusal(refusal))
+    expect tab.is_visible(words.damaged_save) and tab.is_visible(words.caught_up)
+    expect tab.bounding_boxes(others) == places
+    for box in tab.bounding_boxes(css("*", text: words.refusal(refusal))) {
+      expect 0.0 <= box.x <= F64(width) - box.width and box.y + box.height <= F64(height)
+      expect not places.any(place => place.overlaps(box))
+    }
+  }
 }
