@@ -16,6 +16,9 @@ Choose one of three fields. Pick reeds, water, pasture or path, and click or tap
 it. Pointing at a tile shows what the move would change. When the day's tiles are laid, watch the
 dusk. A season's largest flock earns up to three stars.
 
+If a tile can't be laid, the line below the field says why, for three seconds or until the game moves
+on. Only the latest refusal shows. In a narrow window it takes the place of the hint.
+
 An evening lasts until you press Next morning. Until then, a reload or the field's card opens on its
 night, where you can watch it again. It's counted once, as its dusk begins. A save from before
 evenings were kept opens on the next morning, or on the last night if its season is finished. A
@@ -100,4 +103,5 @@ and its flocks were come by fairly.
 
 The page uses Stet's look, icons, dialogs, toasts, tooltips, shortcuts, undo and data table. It
 leaves out tabs, since choosing a tile shows no panel, and extra/zoomable, since the whole field and
-its sky are always in view.
+its sky are always in view. A refusal isn't a toast, since toasts stack, and lie over the field in a
+small window.

@@ -43,8 +43,9 @@ test "a tile is drawn where it's laid, and goes when it's undone" {
 test "a mistake costs no tile, and is explained" {
   set_time_limit(120s)
   tab = open_meadow()
-  lay(tab, "Reeds", [13, 58])
+  lay(tab, "Reeds", [13])
   expect tab.is_visible("The oaks and the gate stay where they are.")
+  lay(tab, "Reeds", [58])
   expect tab.is_visible("That's there already.")
   tab.point_at(canvas(), 300.0, 180.0)
   tab.pointer_down()

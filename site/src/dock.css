@@ -11,7 +11,10 @@
 
 p { margin: 0 }
 
-.hint { grid-area: hint; font-size: 0.88rem; line-height: 1.25; text-align: center; opacity: 0.85 }
+.remarks { grid-area: hint; display: flex; gap: 0.75rem; align-items: center; justify-content: center }
+.hint, .refusal { font-size: 0.88rem; line-height: 1.25; text-align: center }
+.hint { grid-area: hint; opacity: 0.85 }
+.refusal { flex: none; max-width: 100%; padding: 0.1rem 0.7rem; border-radius: var(--radius); background: var(--cream); color: var(--night) }
 .tiles-left { grid-area: left; display: grid; gap: 0.25rem; font-size: 0.85rem }
 .landed, .again { grid-area: left; justify-self: start; font-variant-numeric: tabular-nums }
 .pieces { grid-area: pieces; display: flex; gap: 0.5rem; justify-content: center }
@@ -39,6 +42,7 @@ p { margin: 0 }
 .path { background: #e0d0a8 }
 
 @media (width < 60rem) {
+  .refusal + .hint { display: none }
   .piece { flex: 1; flex-direction: column; gap: 0; padding: 0 0.7rem; font-size: 0.78rem }
   .piece .hexagon { width: 1.4rem }
 }
@@ -50,7 +54,7 @@ p { margin: 0 }
     padding-inline: 0.7rem;
   }
 
-  .hint, .tiles-left { font-size: 0.8rem }
+  .hint, .refusal, .tiles-left { font-size: 0.8rem }
   .pips span { width: 0.65rem }
   .actions { gap: 0.1rem }
 }

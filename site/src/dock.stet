@@ -16,7 +16,10 @@ pub view Dock() {
 }
 
 view DayControls() {
-  <p class="hint" role="status">{hint()}</p>
+  <div class="remarks">
+    if game.refusal is some(reason) { <p class="refusal" role="alert">{words.refusal(reason)}</p> }
+    <p class="hint" role="status">{hint()}</p>
+  </div>
   <TilesLeft/>
   <div class="pieces" role="group" aria-label="Tile to lay">
     for piece in Piece.all { <PieceButton piece={piece}/> }

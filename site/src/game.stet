@@ -5,7 +5,7 @@ import extra/undo
 import widgets/toasts
 import ./rules/grid { Tile }
 import ./rules/progress { Progress, salvage }
-import ./rules/season { Piece, Season, forecast }
+import ./rules/season { Piece, Refusal, Season, forecast }
 import ./rules/sites { Site, restored_marsh }
 import ./rules/survey { Survey }
 import ./rules/visitors
@@ -35,6 +35,7 @@ pub var phase = resting_phase()
 pub var piece = Piece.reeds
 pub var cursor: Tile? = none
 pub var fresh: FreshTile? = none
+pub var refusal: Refusal? = none
 
 // A marsh is only ever shown at the time of day that a reload would open on.
 tested claim if @phase != :welcome { (@phase == :day) == (resting_phase() == :day) }
@@ -80,6 +81,7 @@ fn save(season: Season) -> Bool { save_over(copy @progress.season, season) }
 // If another tab has moved on from the season that was seen, this catches up instead, and returns
 // false.
 fn save_over(seen: Season?, season: Season) -> Bool {
+  @refusal = none
   if @saved.change(it => it.keep_if_current(seen, season)) { return true }
   follow_other_tab()
   toasts.show(words.caught_up)
@@ -114,8 +116,8 @@ pub fn point_at(tile: Tile?) {
 pub fn lay(tile: Tile) {
   if @phase != :day { return }
   var next = copy @season
-  next.lay(@piece, tile) catch refusal {
-    toasts.show(words.refusal(refusal), duration: 3s)
+  next.lay(@piece, tile) catch reason {
+    refuse(reason)
     return
   }
 
@@ -123,6 +125,14 @@ pub fn lay(tile: Tile) {
   if not save(next) { return }
   @history.record(earlier)
   @fresh = FreshTile { tile }
+}
+
+action refuse(reason: Refusal) {
+  restart if running
+
+  @refusal = reason
+  await sleep(3s)
+  @refusal = none
 }
 
 pub fn take_back() {
@@ -146,6 +156,7 @@ pub fn call_morning() {
 pub fn enter(phase: Phase) {
   @phase = phase
   @cursor = none
+  @refusal = none
   @time_in_phase = 0.0
 }
 

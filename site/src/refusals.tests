@@ -92,3 +92,23 @@ test "in every window, each refusal shows alone, and covers or moves nothing" {
     }
   }
 }
+
+test "a refusal goes three seconds after the latest, or as soon as the game moves on" {
+  set_time_limit(120s)
+  tab = open_meadow()
+  for _ in 0..2 {
+    tap_tiles(tab, [58])
+    wait(2s)
+    expect refusals_shown(tab) == [already_there]
+  }
+
+  wait(1s)
+  expect refusals_shown(tab) == []
+
+  tap_tiles(tab, [58, 0])
+  expect refusals_shown(tab) == []
+  tap_tiles(tab, [1, 2, 3, 4, 5])
+  expect refusals_shown(tab) == [words.refusal(:out_of_tiles)]
+  tab.click("Undo")
+  expect refusals_shown(tab) == []
+}
