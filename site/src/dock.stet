@@ -17,7 +17,9 @@ pub view Dock() {
 
 view DayControls() {
   <div class="remarks">
-    if game.refusal is some(reason) { <p class="refusal" role="alert">{words.refusal(reason)}</p> }
+    if game.refusal is some(reason) {
+      <p class="refusal" role="alert">{words.refusal(reason)}</p>
+    }
     <p class="hint" role="status">{hint()}</p>
   </div>
   <TilesLeft/>

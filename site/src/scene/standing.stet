@@ -22,7 +22,11 @@ pub fn draw_standing(pen: Pen, sheet: ReedSheet, picture: Picture) {
   // The watchers come last, or an oak could hide one altogether.
   for watcher in picture.watchers.sorted_by(it => camera.project(center_of(it.tile)).y) {
     draw_on_tile(pen, camera, watcher.tile, () => {
-      if watcher.is_volunteer { props.draw_volunteer(pen) } else { props.draw_watcher(pen, watcher.tile) }
+      if watcher.is_volunteer {
+        props.draw_volunteer(pen)
+      } else {
+        props.draw_watcher(pen, watcher.tile)
+      }
     })
   }
 }
