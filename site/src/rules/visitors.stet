@@ -124,6 +124,8 @@ pub fn watchers(marsh: Marsh, survey: Survey) -> List<Watcher> {
   helpers = volunteers(marsh, survey)
   var found = List<Watcher>()
   for place, tile in lookouts(marsh, survey) {
+    invariant found.count(watcher => watcher.is_volunteer) == min(place, helpers)
+
     found.push(Watcher { tile, is_volunteer: place < helpers })
   }
 
