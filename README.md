@@ -59,9 +59,10 @@ For every marsh and every season:
 | The display's plan has exactly that many birds. Each is given a perch of its own, in reeds that touch no dry land. No perch is left empty that's deeper than one that's taken. | A perch is a tile and a seat number here. That it's a point of its own on a reed of that tile, and that the deepest land first. |
 | Every bird of a dusk takes off before the time for merging, lands after it, and is at its perch's point when the display ends. | Its way there, and that the page runs the display to its end. |
 | The code that draws the flock calls for one shape for each bird that has taken off, however many there are. | That each shape shows, and where. |
-| The lookouts are just the paths that are joined to the gate and within two steps of a roost. It takes a lookout and 200 birds to bring each volunteer, up to three. | The watchers that are drawn. |
+| The lookouts are just the paths that are joined to the gate and within two steps of a roost. It takes a lookout and 200 birds to bring each volunteer, up to three. The list of watchers has one on each lookout and no others, and just that many of them are volunteers. | That the list is what's drawn, and how a volunteer looks. |
 | A move changes only its own tile, and never an oak or the gate. One that's refused changes nothing. A preview is of the marsh that the move would leave. | Which tile a click or a key means. |
 | A day has five tiles, and one more for each volunteer. Its dusk comes once, when they're all laid. A season ends after twelve evenings. | That Undo stops at the morning. |
+| A dusk begins that day's night, in which no tile can be laid and no second dusk called. The morning moves on one day, and changes neither the evenings, the marsh nor the tiles to lay. No morning follows the twelfth night. | That only Next morning ends a night, and that leaving, reloading or watching again changes nothing. |
 | A season's best flock is its largest. A flock earns a star for each of the field's goals that it reaches, up to three. | The goals themselves, and that the page gives its stars for the best flock. |
 | Keeping a season raises its field's record to that season's best flock, if that's higher, and changes no other record. Nothing else on the page writes the save. | Writing to the browser, and reading back. |
 | A season is only kept if the one that it replaces is the one that the tab says it last saw. | That the tab says so truly, and catches up. |
@@ -81,6 +82,11 @@ Besides the right-hand column:
   of 3,780.
 - A recorded season wins three stars on each field.
 - The buttons and the field fit seven sizes of window, from 320 by 568 and 568 by 320 up.
+- In each of those sizes a refusal shows alone, covers no tile or button, and leaves the notices of a
+  damaged save and of catching up where they are.
+- A reload or a marsh's card opens where it was left, and an older save opens as it did. After every
+  event in the page's tests, day or night on the screen is checked against the season that's kept.
+- The watchers' faces and the volunteers' flags are read back from every tile of six marshes.
 - All else that the page shows and does. Its tests read back the figures and some of the canvas's
   pixels, and try the keyboard, touch, double clicks, reloads, two tabs, a tab that missed a save,
   full storage and a damaged save.
@@ -88,9 +94,9 @@ Besides the right-hand column:
 ## What's checked as it runs
 
 A save is checked as the page opens. A record that's damaged is set aside, and so is a season that's damaged
-or has more tiles in a day or more evenings than the rules allow. The rest is kept, and the player is
-told. Nothing is kept of a save that's no longer JSON. Nothing checks that a marsh
-and its flocks were come by fairly.
+or has more tiles in a day or more evenings than the rules allow, or a night that follows no dusk. The
+rest is kept, and the player is told. Nothing is kept of a save that's no longer JSON. Nothing checks
+that a marsh and its flocks were come by fairly.
 
 ## The code
 
