@@ -48,6 +48,39 @@ milliseconds may lose one move, since the browser has no lock on the save.
   watchers who wear orange and carry a flag, and each lays one more tile the next day.
 - A tile can be laid over anything but an oak or the gate.
 
+## The winter
+
+The twelfth night offers Stay for the winter: eight more days on that marsh, in which every evening
+counts. Each day has 2 tiles, and one more for each of last night's volunteers. Its dusk may be called
+with tiles unlaid. They're lost, so it asks first.
+
+Frost, flood, gale and fog each come twice, never two days running, in an order that's drawn as the
+winter begins. The outlook, below the field, shows today's weather and the next two days', and says
+what today's does.
+
+- Frost: water that touches dry land or the fence is ice. Ice is dry land, and doesn't make pasture
+  feed more.
+- Flood: drained field, pasture and path that touch two or more tiles of water count as open water.
+  Oaks and the gate stay dry.
+- Gale: reeds just two steps in have no perches, so they aren't roosts.
+- Fog: pasture feeds birds only within two steps of a roost.
+
+Ice and floods don't spread. They're worked out from the tiles as they were laid, afresh after every
+move. A move changes the tile underneath, and is refused or allowed by that tile. All the rules above
+then apply to what the weather leaves.
+
+- **Weather never changes what was laid.**
+- **The outlook comes true.** No reload, Undo or other tab changes a winter's weather.
+- **In every weather, the flock is the smaller of food and perches, the deepest perches fill first,
+  and every bird lands on its own.**
+
+A winter scores the sum of its flocks. It earns up to three snowflakes, one for each 8,000 at Long
+Meadow, 6,500 at Miller's Dike and 5,000 at Six Oaks. Each field keeps its best winter total, finished
+or not. Winter flocks never change a season's record or stars.
+
+The eighth night shows all eight flocks, and offers Another winter. That asks first, and then begins
+again from the marsh and the volunteers of the twelfth night, with the weather in a different order.
+
 ## What's proved
 
 For every marsh and every season:
