@@ -49,7 +49,7 @@ pub live can_undo = @history.can_undo()
 pub live marsh = if @phase == :welcome { restored_marsh } else { @season.marsh }
 pub live survey = Survey(@marsh)
 pub live tonight = forecast(@marsh)
-pub live watchers = visitors.watchers(@marsh, @survey)
+pub live watchers = visitors.watchers(@survey)
 
 pub live flight = Flight(@survey, encore: if @phase == :welcome { welcome_encore } else { 0.0 })
 

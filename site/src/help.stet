@@ -22,7 +22,7 @@ pub view Help(on.close) {
       </li>
       <li>
         <strong>"Pasture"</strong>
-        " feeds {dry_pasture_food} birds, if it's within {feeding_range} steps of golden reeds."
+        " feeds {dry_pasture_food} birds, if it's within {feeding_range(none)} steps of golden reeds."
       </li>
       <li>
         <strong>"Water"</strong>

@@ -94,7 +94,7 @@ test "wherever paths lead, just the lookouts show a watcher, and just the volunt
   (site, days, volunteers) =
     each((Site.meadow, 5, 2), (Site.dike, 4, 0), (Site.oaks, 2, 0), (Site.oaks, 6, 1))
   season = with_wandering_paths(site, days)
-  wanted = lookouts(season.marsh, Survey(season.marsh)).sorted()
+  wanted = lookouts(Survey(season.marsh)).sorted()
   expect season.tiles_today() == 5 + volunteers
 
   tab = open_with(season)

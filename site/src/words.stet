@@ -69,7 +69,7 @@ pub fn describe_tile(marsh: Marsh, survey: Survey, tile: Tile) -> Text {
     :water => "Open water."
     :pasture if survey.food[tile] == 0 => "Pasture, too far from any roost."
     :pasture => "Pasture that feeds {survey.food[tile]}."
-    :path if lookouts(marsh, survey).has(tile) => "A path with a view of the roost."
+    :path if lookouts(survey).has(tile) => "A path with a view of the roost."
     :path if joined_paths(marsh).has(tile) => "A path, too far from a roost for a view."
     :path => "A path that isn't joined to the gate."
     :gate => "The gate, where visitors come in."
@@ -121,7 +121,7 @@ pub fn tomorrow(season: Season) -> Text {
   if volunteers > 0 {
     helpers = volunteers.with_noun("volunteer", "volunteers")
     "With {helpers}, you can lay {season.tiles_today()} tiles tomorrow."
-  } else if lookouts(season.marsh, Survey(season.marsh)).is_empty() {
+  } else if lookouts(Survey(season.marsh)).is_empty() {
     "Nobody came to watch. Lay a path from the gate to the bed, and volunteers will help."
   } else {
     "The path is ready, but it takes {birds_per_volunteer} starlings to bring a volunteer."

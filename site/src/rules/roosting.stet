@@ -2,6 +2,7 @@
 import ./grid { Tile, tile_count }
 import ./marsh { Marsh }
 import ./survey { Survey, is_safe }
+import ./weather { Weather, weathered }
 
 // A tile's seats are numbered from 0.
 pub data Perch { tile: Tile, seat: Int }
@@ -35,9 +36,12 @@ pub fn settle(survey: Survey) -> List<Perch> {
   perches
 }
 
-// However a marsh is laid out, no bird is put on water or grass, or where a stoat could get it.
-pub proof fn every_bird_sleeps_safely(marsh: Marsh) {
-  claim every perch in settle(Survey(marsh)) { is_safe(marsh, perch.tile) }
+// However a marsh is laid out, and in any weather, no bird is put on water or grass, or where a
+// stoat could get it, even over the ice.
+pub proof fn every_bird_sleeps_safely(marsh: Marsh, weather: Weather?) {
+  claim every perch in settle(Survey(marsh, weather)) {
+    marsh.ground[perch.tile] == :reeds and is_safe(weathered(marsh, weather), perch.tile)
+  }
 }
 
 fn all_perches(survey: Survey) -> List<Perch> {

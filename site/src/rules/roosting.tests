@@ -15,7 +15,8 @@ test "the middle of a bed fills first, and the other birds spread evenly round i
   expect sleepers([26, 32, 33, 13, 39, 19]) == [120, 60, 60, 60, 60, 60, 60]
 }
 
-test "every bird has a perch of its own" {
-  survey = Survey(patchy_marsh(each(0..20)))
+test "in any weather, every bird has a perch of its own" {
+  weather: Weather? = [none, some(Weather.frost), :flood, :gale, :fog][each(0..5)]
+  survey = Survey(patchy_marsh(each(0..20)), weather)
   expect Set.of(settle(survey)).size == survey.birds()
 }

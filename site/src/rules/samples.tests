@@ -54,6 +54,8 @@ pub fn spoiled_season() -> Season {
   played(:meadow, ["r46 r60 r72 r32 r33", "=87 =73 ~34 ~47 g35", "=46 =0 =1 =2 =3 =4"])
 }
 
+pub fn twelfth_night(site: Site) -> Season { played(site, winning_moves(site).lines()) }
+
 pub fn winning_moves(site: Site) -> Str {
   match site {
     :meadow => """

@@ -5,6 +5,7 @@ import ./marsh { Ground, Marsh }
 import ./sites { Site }
 import ./survey { Survey, food_due, perches_due }
 import ./visitors { Volunteers }
+import ./weather { Weather, weathered }
 
 pub const season_length = 12
 pub const tiles_per_day = 5
@@ -26,18 +27,19 @@ pub Evening is Json
 
 pub fn Evening.birds(self) -> Int { min(@food, @perches) }
 
-// The evening that this marsh would have.
-pub fn forecast(marsh: Marsh) -> Evening {
-  claim result.food == range_list(0, tile_count).sum(tile => food_due(marsh, tile))
-  claim result.perches == range_list(0, tile_count).sum(tile => perches_due(marsh, tile))
-  claim result.birds() == Survey(marsh).birds()
-  claim result.volunteers == visitors.volunteers(marsh, Survey(marsh))
+// The evening that this marsh would have, in this weather.
+pub fn forecast(marsh: Marsh, weather: Weather? = none) -> Evening {
+  spec land = weathered(marsh, weather)
+  claim result.food == range_list(0, tile_count).sum(tile => food_due(land, weather, tile))
+  claim result.perches == range_list(0, tile_count).sum(tile => perches_due(land, weather, tile))
+  claim result.birds() == Survey(marsh, weather).birds()
+  claim result.volunteers == visitors.volunteers(Survey(marsh, weather))
 
-  survey = Survey(marsh)
+  survey = Survey(marsh, weather)
   Evening {
     food: survey.total_food(),
     perches: survey.total_perches(),
-    volunteers: visitors.volunteers(marsh, survey),
+    volunteers: visitors.volunteers(survey),
   }
 }
 

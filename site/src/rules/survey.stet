@@ -1,12 +1,15 @@
 // Counts what a marsh has to offer the starlings: safe perches, and food that they can reach.
 import ./grid { Tile, steps, tile_count, touches, touches_fence }
 import ./marsh { Marsh, PerTile }
+import ./weather { Weather, weathered }
 
 // A stoat will go one step from dry land, so starlings sleep at least two steps in.
 pub const safe_depth = 2
 
 // How many steps from a roost the starlings will go to feed.
-pub const feeding_range = 3
+pub fn feeding_range(weather: Weather?) -> Int {
+  if weather == :fog { 2 } else { 3 }
+}
 
 // How many birds a tile of pasture feeds. Beside open water the ground is damp, and full of grubs.
 pub const dry_pasture_food = 80
@@ -24,37 +27,57 @@ pub table perches_at_depth(depth: Int) -> Perches {
   else => most_perches
 }
 
-// What was found on each tile. A tile that has any perches is a roost.
+// What was found on each tile, in one day's weather. A tile that has any perches is a roost.
 pub type Survey {
+  pub readonly weather: Weather?,
+  // The marsh as that weather leaves it.
+  pub readonly land: Marsh,
   pub readonly depths: PerTile<Int>,
   pub readonly perches: PerTile<Perches>,
   pub readonly food: PerTile<Food>,
 }
 
-pub fn Survey.new(marsh: Marsh) -> Survey {
-  claim every tile in 0..tile_count { result.depths[tile] == marsh.depth(tile) }
+// This takes the marsh as it was laid.
+pub fn Survey.new(marsh: Marsh, weather: Weather? = none) -> Survey {
+  claim result.weather == weather and result.land == weathered(marsh, weather)
+  claim every tile in 0..tile_count { result.depths[tile] == result.land.depth(tile) }
 
-  // The roosts are just those reeds that touch neither dry land nor the fence.
-  claim every tile in 0..tile_count { (result.perches[tile] > 0) == is_safe(marsh, tile) }
+  // The roosts are just those reeds that touch neither dry land nor the fence, and are out of a
+  // gale.
+  claim every tile in 0..tile_count {
+    (result.perches[tile] > 0) == is_roost(result.land, weather, tile)
+  }
 
   // There's food on just those pastures that are in range of a roost.
   claim every tile in 0..tile_count {
     (result.food[tile] > 0)
-      == (marsh.ground[tile] == :pasture and any roost in 0..tile_count {
-        result.perches[roost] > 0 and steps(tile, roost) <= feeding_range
+      == (result.land.ground[tile] == :pasture and any roost in 0..tile_count {
+        result.perches[roost] > 0 and steps(tile, roost) <= feeding_range(weather)
       })
   }
 
-  claim every tile in 0..tile_count { result.perches[tile] == perches_due(marsh, tile) }
-  claim every tile in 0..tile_count { result.food[tile] == food_due(marsh, tile) }
+  claim every tile in 0..tile_count {
+    result.perches[tile] == perches_due(result.land, weather, tile)
+  }
 
-  depths = List.filled_by(tile_count, tile => marsh.depth(tile))
+  claim every tile in 0..tile_count { result.food[tile] == food_due(result.land, weather, tile) }
+
+  land = weathered(marsh, weather)
+  depths = List.filled_by(tile_count, tile => land.depth(tile))
   perches: PerTile<Perches> = List.filled_by(tile_count, tile => {
-    if marsh.ground[tile] == :reeds { perches_at_depth(depths[tile]) } else { 0 }
+    is_windswept = weather == :gale and depths[tile] == safe_depth
+    if land.ground[tile] == :reeds and not is_windswept {
+      perches_at_depth(depths[tile])
+    } else {
+      0
+    }
   })
 
-  food: PerTile<Food> = List.filled_by(tile_count, tile => reachable_food(marsh, perches, tile))
-  Survey { depths, perches, food }
+  food: PerTile<Food> = List.filled_by(tile_count, tile => {
+    reachable_food(land, perches, feeding_range(weather), tile)
+  })
+
+  Survey { weather, land, depths, perches, food }
 }
 
 // What a sleeping bird needs, said without any counting of steps.
@@ -64,20 +87,28 @@ pub spec fn is_safe(marsh: Marsh, tile: Tile) -> Bool {
     and every other in 0..tile_count { marsh.ground[other].is_wet or not touches(tile, other) }
 }
 
-// These two have the README's numbers written out, so that they don't share a slip with the code.
-pub spec fn perches_due(marsh: Marsh, tile: Tile) -> Int {
-  if is_safe(marsh, tile) { 60 * min(marsh.depth(tile) - 1, 3) } else { 0 }
+// These three have the README's numbers written out, so that they don't share a slip with the code.
+pub spec fn is_roost(land: Marsh, weather: Weather?, tile: Tile) -> Bool {
+  is_safe(land, tile) and not (weather == :gale and land.depth(tile) == 2)
 }
 
-pub spec fn food_due(marsh: Marsh, tile: Tile) -> Int {
-  is_in_range = any roost in 0..tile_count { is_safe(marsh, roost) and steps(tile, roost) <= 3 }
-  is_damp = any other in 0..tile_count { marsh.ground[other] == :water and touches(tile, other) }
-  if marsh.ground[tile] != :pasture or not is_in_range { 0 } else if is_damp { 160 } else { 80 }
+pub spec fn perches_due(land: Marsh, weather: Weather?, tile: Tile) -> Int {
+  if is_roost(land, weather, tile) { 60 * min(land.depth(tile) - 1, 3) } else { 0 }
 }
 
-fn reachable_food(marsh: Marsh, perches: PerTile<Perches>, tile: Tile) -> Food {
+pub spec fn food_due(land: Marsh, weather: Weather?, tile: Tile) -> Int {
+  range = if weather == :fog { 2 } else { 3 }
+  is_in_range = any roost in 0..tile_count {
+    is_roost(land, weather, roost) and steps(tile, roost) <= range
+  }
+
+  is_damp = any other in 0..tile_count { land.ground[other] == :water and touches(tile, other) }
+  if land.ground[tile] != :pasture or not is_in_range { 0 } else if is_damp { 160 } else { 80 }
+}
+
+fn reachable_food(marsh: Marsh, perches: PerTile<Perches>, range: Int, tile: Tile) -> Food {
   if marsh.ground[tile] != :pasture { return 0 }
-  if not grid.any_within(tile, feeding_range, other => perches[other] > 0) { return 0 }
+  if not grid.any_within(tile, range, other => perches[other] > 0) { return 0 }
   if is_beside_water(marsh, tile) { damp_pasture_food } else { dry_pasture_food }
 }
 

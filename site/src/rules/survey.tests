@@ -46,22 +46,41 @@ fn spread(center: Tile, rings: Int) -> Set<Tile?> {
   reached
 }
 
-fn plain_perches(marsh: Marsh, tile: Tile) -> Int {
-  if marsh.ground[tile] != :reeds { return 0 }
-  60 * [1, 2, 3].count(rings => {
-    spread(tile, rings).all(it => it is some(near) and marsh.ground[near] is :reeds | :water)
-  })
+// An oak stands in for ice here, as any bare dry land would.
+fn plain_ground(marsh: Marsh, weather: Weather?, tile: Tile) -> Ground {
+  around = List.filled_by(6, side => grid.neighbor(tile, side).map(near => marsh.ground[near]))
+  match (weather, marsh.ground[tile]) {
+    (some(:frost), :water) if around.any(it => it != :reeds and it != :water) => :oak
+    (some(:flood), :drained | :pasture | :path) if around.count(it => it == :water) >= 2 => :water
+    else => marsh.ground[tile]
+  }
 }
 
-test "a survey agrees with one that walks from neighbor to neighbor" {
-  marsh = patchy_marsh(each(0..40))
-  perches = grid.all_tiles.map(tile => plain_perches(marsh, tile))
+fn plain_perches(marsh: Marsh, weather: Weather?, tile: Tile) -> Int {
+  if marsh.ground[tile] != :reeds { return 0 }
+  wet_rings = [1, 2, 3].count(rings => {
+    spread(tile, rings).all(it => it is some(near) and marsh.ground[near] is :reeds | :water)
+  })
+
+  if weather == :gale and wet_rings == 1 { 0 } else { 60 * wet_rings }
+}
+
+fn expect_plain_survey(laid: Marsh, weather: Weather?) {
+  marsh = Marsh { ground: grid.all_tiles.map(tile => plain_ground(laid, weather, tile)) }
+  perches = grid.all_tiles.map(tile => plain_perches(marsh, weather, tile))
   food = grid.all_tiles.filter(tile => marsh.ground[tile] == :pasture).map(tile => {
-    is_in_range = spread(tile, 3).any(it => it is some(near) and perches[near] > 0)
+    reach = spread(tile, if weather == :fog { 2 } else { 3 })
+    is_in_range = reach.any(it => it is some(near) and perches[near] > 0)
     is_damp = spread(tile, 1).any(it => it is some(near) and marsh.ground[near] == :water)
     if not is_in_range { 0 } else if is_damp { 160 } else { 80 }
   })
 
-  survey = Survey(marsh)
+  survey = Survey(laid, weather)
   expect (survey.total_perches(), survey.total_food()) == (perches.sum(), food.sum())
+}
+
+test "in any weather, a survey agrees with one that walks from neighbor to neighbor" {
+  marsh = patchy_marsh(each(0..40))
+  expect_plain_survey(marsh, none)
+  for weather in Weather.all { expect_plain_survey(marsh, weather) }
 }

@@ -91,39 +91,39 @@ spec fn is_walk_from_gates(marsh: Marsh, tiles: [Tile], gates: Int) -> Bool {
 }
 
 // The joined paths that have a view of a roost. Each has room for one watcher.
-pub fn lookouts(marsh: Marsh, survey: Survey) -> List<Tile> {
+pub fn lookouts(survey: Survey) -> List<Tile> {
   claim every tile: Tile {
     has_view = any roost in 0..tile_count { survey.perches[roost] > 0 and steps(tile, roost) <= 2 }
-    result.has(tile) == (joined_paths(marsh).has(tile) and has_view)
+    result.has(tile) == (joined_paths(survey.land).has(tile) and has_view)
   }
 
   claim result.all_distinct(tile => tile)
 
-  joined_paths(marsh).filter(path => {
+  joined_paths(survey.land).filter(path => {
     grid.any_within(path, viewing_range, tile => survey.perches[tile] > 0)
   })
 }
 
-pub fn volunteers(marsh: Marsh, survey: Survey) -> Volunteers {
+pub fn volunteers(survey: Survey) -> Volunteers {
   // A first, a second and a third come, each if there's a lookout and 200 birds for them.
   claim every count in 1..=4 {
     (result >= count)
-      == (count <= 3 and lookouts(marsh, survey).size >= count and survey.birds() >= 200 * count)
+      == (count <= 3 and lookouts(survey).size >= count and survey.birds() >= 200 * count)
   }
 
-  min(min(lookouts(marsh, survey).size, survey.birds() / birds_per_volunteer), most_volunteers)
+  min(min(lookouts(survey).size, survey.birds() / birds_per_volunteer), most_volunteers)
 }
 
 pub data Watcher { tile: Tile, is_volunteer: Bool }
 
 // Those who stand nearest the gate are the ones who volunteer.
-pub fn watchers(marsh: Marsh, survey: Survey) -> List<Watcher> {
-  claim result.map(watcher => watcher.tile) == lookouts(marsh, survey)
-  claim result.count(watcher => watcher.is_volunteer) == volunteers(marsh, survey)
+pub fn watchers(survey: Survey) -> List<Watcher> {
+  claim result.map(watcher => watcher.tile) == lookouts(survey)
+  claim result.count(watcher => watcher.is_volunteer) == volunteers(survey)
 
-  helpers = volunteers(marsh, survey)
+  helpers = volunteers(survey)
   var found = List<Watcher>()
-  for place, tile in lookouts(marsh, survey) {
+  for place, tile in lookouts(survey) {
     invariant found.count(watcher => watcher.is_volunteer) == min(place, helpers)
 
     found.push(Watcher { tile, is_volunteer: place < helpers })

@@ -12,7 +12,7 @@ fn reserve() -> Marsh {
     """)
 }
 
-fn volunteers_at(marsh: Marsh) -> Int { volunteers(marsh, Survey(marsh)) }
+fn volunteers_at(marsh: Marsh) -> Int { volunteers(Survey(marsh)) }
 
 test "a lookout is a path that's near a roost, and three volunteers is the most" {
   var marsh = reserve()
@@ -21,7 +21,7 @@ test "a lookout is a path that's near a roost, and three volunteers is the most"
   marsh.ground[46] = :water
   marsh.ground[59] = :water
   expect Survey(marsh).birds() >= 4 * birds_per_volunteer
-  expect lookouts(marsh, Survey(marsh)) == [66, 67, 68, 69]
+  expect lookouts(Survey(marsh)) == [66, 67, 68, 69]
   expect volunteers_at(marsh) == 3
 }
 
