@@ -30,7 +30,7 @@ view DayControls() {
     <button class="ghost" disabled={not game.can_undo} on.click={game.take_back()}>
       <Icon name={icons.undo_2}/>"Undo"
     </button>
-    <button class="primary" disabled={not game.season.is_dusk_due()} on.click={game.call_dusk()}>
+    <button class="primary" disabled={not game.season.can_end_day()} on.click={game.call_dusk()}>
       <Icon name={icons.sunset}/>"Watch the dusk"
     </button>
   </div>

@@ -4,6 +4,8 @@ import ./grid { tile_count }
 import ./marsh { Ground, Marsh }
 import ./season { Piece, Season }
 import ./sites { Site }
+import ./weather { Weather }
+import ./winter { draw_order }
 
 // A bed with 120 perches in the middle and six tiles of 60 round that, and no pasture.
 pub fn round_bed() -> Marsh {
@@ -55,6 +57,24 @@ pub fn spoiled_season() -> Season {
 }
 
 pub fn twelfth_night(site: Site) -> Season { played(site, winning_moves(site).lines()) }
+
+// The first morning of a winter whose weather begins like this.
+pub fn wintering(site: Site, first_days: [Weather]) -> Season {
+  var season = twelfth_night(site), seed = 0
+  while draw_order(seed, [])[..first_days.size] != first_days { seed += 1 }
+  expect season.begin_winter(seed)
+  season
+}
+
+// Lets some evenings pass with no tile laid, and stops at the last one's night.
+pub fn idled(take season: Season, evenings: Int) -> Season {
+  for _ in 0..evenings {
+    _ = season.begin_day()
+    expect season.end_day()
+  }
+
+  season
+}
 
 pub fn winning_moves(site: Site) -> Str {
   match site {

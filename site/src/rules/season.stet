@@ -1,4 +1,5 @@
 // A season is twelve days on one site. Each day has a few tiles to lay, and then one dusk.
+// A winter may follow.
 import json { Json }
 import ./grid { Tile, tile_count }
 import ./marsh { Ground, Marsh }
@@ -6,6 +7,7 @@ import ./sites { Site }
 import ./survey { Survey, food_due, perches_due }
 import ./visitors { Volunteers }
 import ./weather { Weather, weathered }
+import ./winter { Winter, draw_order, winter_tiles_per_day }
 
 pub const season_length = 12
 pub const tiles_per_day = 5
@@ -50,49 +52,92 @@ pub type Season {
   pub readonly evenings: List<Evening>,
   // The latest evening lasts until the player asks for the morning. Older saves leave this out.
   awaits_morning: Bool = false,
+  // Once there's a winter, play goes on in it, and the fields above hold the twelfth night.
+  pub readonly winter: Winter? = none,
 }
   claim 0 <= @laid_today <= tiles_after(@evenings)
   claim @evenings.size <= season_length
   claim if @awaits_morning { @laid_today == 0 and 0 < @evenings.size < season_length }
+  claim if @winter is some(winter) {
+    @evenings.size == season_length and winter.laid_today <= winter_tiles_after(@evenings, winter)
+  }
+
+  // Nothing that happens in a winter changes the twelfth night, or the flocks that earn stars.
+  claim every method {
+    if old @is_over() { @marsh == old @marsh and @evenings == old @evenings }
+  }
 
 pub Season is Json
 
 // Each of last night's volunteers lays one more tile.
 fn tiles_after(evenings: [Evening]) -> Int { tiles_per_day + (evenings.last()?.volunteers else 0) }
 
+fn winter_tiles_after(evenings: [Evening], winter: Winter) -> Int {
+  winter_tiles_per_day
+    + (winter.evenings.last()?.volunteers else evenings.last()?.volunteers else 0)
+}
+
 pub fn Season.new(site: Site) -> Season {
   claim result.site == site and result.evenings.is_empty() and result.tiles_left() == 5
   claim result.marsh == site.first_marsh()
-  claim result.day() == 1 and not result.is_night()
+  claim result.day() == 1 and not result.is_night() and result.winter is none
 
   Season { site, marsh: site.first_marsh(), laid_today: 0, evenings: [] }
 }
 
+// Whether the twelve days are done, as they are all winter.
 pub fn Season.is_over(self) -> Bool {
   claim result == (@evenings.size >= 12)
 
   @evenings.size == season_length
 }
 
-// No morning follows the last evening.
-pub fn Season.is_night(self) -> Bool { @awaits_morning or @is_over() }
+// No morning follows the twelfth night, or a winter's eighth.
+pub fn Season.is_last_night(self) -> Bool { @winter?.is_over() else @is_over() }
 
-// A night belongs to the day that it ends.
+pub fn Season.is_night(self) -> Bool { @winter?.is_night else (@awaits_morning or @is_over()) }
+
+// A night belongs to the day that it ends. A winter counts its days from 1 again.
 pub fn Season.day(self) -> Int {
-  @evenings.size + (if @is_night() { 0 } else { 1 })
+  @winter?.day() else (@evenings.size + (if @is_night() { 0 } else { 1 }))
 }
+
+pub fn Season.weather(self) -> Weather? { @winter?.weather() }
+
+// The tiles as they've been laid so far, in the winter too.
+pub fn Season.latest_marsh(self) -> read Marsh {
+  if @winter is some(winter) { winter.marsh } else { @marsh }
+}
+
+pub fn Season.all_evenings(self) -> List<Evening> {
+  if @winter is some(winter) { @evenings + winter.evenings } else { @evenings }
+}
+
+pub fn Season.winter_total(self) -> Int { @winter?.total() else 0 }
 
 pub fn Season.has_begun(self) -> Bool { @laid_today > 0 or not @evenings.is_empty() }
 
-pub fn Season.tiles_today(self) -> Int { tiles_after(@evenings) }
-
-pub fn Season.tiles_left(self) -> Int {
-  claim result >= 0 and @laid_today + result == 5 + (@evenings.last()?.volunteers else 0)
-
-  @tiles_today() - @laid_today
+pub fn Season.tiles_today(self) -> Int {
+  if @winter is some(winter) {
+    winter_tiles_after(@evenings, winter)
+  } else {
+    tiles_after(@evenings)
+  }
 }
 
-pub fn Season.is_dusk_due(self) -> Bool { not @is_over() and @tiles_left() == 0 }
+pub fn Season.tiles_laid(self) -> Int { @winter?.laid_today else @laid_today }
+
+pub fn Season.tiles_left(self) -> Int {
+  spec own = if @winter is none { 5 } else { 2 }
+  claim result >= 0 and @tiles_laid() + result == own + (@all_evenings().last()?.volunteers else 0)
+
+  @tiles_today() - @tiles_laid()
+}
+
+// Only in winter can the dusk be called with tiles unlaid.
+pub fn Season.can_end_day(self) -> Bool {
+  not @is_night() and (@tiles_left() == 0 or @winter is not none)
+}
 
 pub fn Season.best_flock(self) -> Int {
   // No evening had more birds than this, and one had just this many.
@@ -106,86 +151,126 @@ pub fn Season.best_flock(self) -> Int {
   @evenings.map(evening => evening.birds()).max() else 0
 }
 
-// Why this piece can't be laid there now, or none if it can.
+// Why this piece can't be laid there now, or none if it can. Ice and floods make no difference.
 pub fn Season.refusal(self, piece: Piece, tile: Tile) -> Refusal? {
-  if @is_over() { return :season_over }
+  if @is_last_night() { return :season_over }
   if @is_night() { return :night }
   if @tiles_left() == 0 { return :out_of_tiles }
-  if @marsh.ground[tile].is_fixed { return :fixed }
-  if @marsh.ground[tile] == piece.ground { return :already_there }
+  if @latest_marsh().ground[tile].is_fixed { return :fixed }
+  if @latest_marsh().ground[tile] == piece.ground { return :already_there }
   none
 }
 
+// It's the same site, and if it's winter, all eight days have the same weather.
+spec fn carries_on(earlier: Season, later: Season) -> Bool {
+  later.site == earlier.site and later.winter?.order == earlier.winter?.order
+}
+
 pub fn Season.lay(edit self, piece: Piece, tile: Tile) {
-  spec there = (old @marsh).ground[tile]
-  spec has_tile = not old @is_over() and not old @is_night() and old @tiles_left() > 0
+  spec there = (old @latest_marsh()).ground[tile]
+  spec has_tile = not old @is_last_night() and not old @is_night() and old @tiles_left() > 0
   claim succeeds == (has_tile and not there.is_fixed and there != piece.ground)
   claim if fails { identical(self, old self) }
   claim if succeeds {
-    @marsh.ground[tile] == piece.ground and @laid_today == old @laid_today + 1
+    @latest_marsh().ground[tile] == piece.ground and @tiles_laid() == old @tiles_laid() + 1
   }
 
-  claim @evenings == old @evenings and @site == old @site
+  claim @all_evenings() == old @all_evenings() and carries_on(old self, self)
   claim @is_night() == old @is_night()
 
   // No other tile changes, and nor does an oak or the gate.
   claim every other in 0..tile_count {
-    was = (old @marsh).ground[other]
-    if other != tile or was.is_fixed { @marsh.ground[other] == was }
+    was = (old @latest_marsh()).ground[other]
+    if other != tile or was.is_fixed { @latest_marsh().ground[other] == was }
   }
 
   if @refusal(piece, tile) is some(refusal) { fail refusal }
-  @marsh.ground[tile] = piece.ground
-  @laid_today += 1
+  if edit @winter is some(winter) {
+    winter.lay(piece.ground, tile)
+  } else {
+    @marsh.ground[tile] = piece.ground
+    @laid_today += 1
+  }
 }
 
 // The marsh that a move would leave, or none if the move would be refused.
 pub fn Season.marsh_after(self, piece: Piece, tile: Tile) -> Marsh? {
   claim (result is none) == (@refusal(piece, tile) is not none)
   claim if result is some(after) {
-    after.ground == @marsh.ground.with_item_at(tile, piece.ground)
+    after.ground == @latest_marsh().ground.with_item_at(tile, piece.ground)
   }
 
   var trial = copy self
   trial.lay(piece, tile) catch _ { return none }
-  trial.marsh
+  trial.latest_marsh()
 }
 
-// Counts the evening's flock and starts the night. It does nothing until the day's tiles are laid.
+// Counts the evening's flock and starts the night, unless the day can't end yet.
 pub fn Season.end_day(edit self) -> Bool {
-  claim result == old @is_dusk_due()
-  claim result == (not old @is_over() and old @tiles_left() == 0)
+  claim result == old @can_end_day()
+  claim if @winter is none { result == (not old @is_over() and old @tiles_left() == 0) }
+  claim if @winter is not none { result == not old @is_night() }
   claim if not result { identical(self, old self) }
   claim if result {
-    @evenings == old @evenings + [forecast(@marsh)] and @laid_today == 0
+    @all_evenings() == old @all_evenings() + [forecast(@latest_marsh(), weather: @weather())]
+      and @tiles_laid() == 0
   }
 
-  claim @marsh == old @marsh and @site == old @site
+  // Whatever the weather, every tile stays as it was laid.
+  claim @latest_marsh() == old @latest_marsh() and carries_on(old self, self)
   claim if result { @is_night() and @day() == old @day() }
 
   // One day never has two dusks.
-  claim not @is_dusk_due()
+  claim not @can_end_day()
 
-  if not @is_dusk_due() { return false }
-  @evenings.push(forecast(@marsh))
-  @laid_today = 0
-  @awaits_morning = not @is_over()
+  if not @can_end_day() { return false }
+  if edit @winter is some(winter) {
+    winter.end_day()
+  } else {
+    @evenings.push(forecast(@marsh))
+    @laid_today = 0
+    @awaits_morning = not @is_over()
+  }
+
   true
 }
 
-// Ends the night. It does nothing by day, or once the season is over.
+// Ends the night. It does nothing by day, or on the last night.
 pub fn Season.begin_day(edit self) -> Bool {
-  claim result == (old @is_night() and not old @is_over())
+  claim result == (old @is_night() and not old @is_last_night())
   claim if not result { identical(self, old self) }
   claim if result {
-    not @is_night() and @day() == old @day() + 1 and @laid_today == 0
+    not @is_night() and @day() == old @day() + 1 and @tiles_laid() == 0
   }
 
   // The morning counts no evening again, and changes neither the marsh nor the tiles to lay.
-  claim @evenings == old @evenings and @marsh == old @marsh and @site == old @site
-  claim @tiles_left() == old @tiles_left()
+  claim @all_evenings() == old @all_evenings() and @latest_marsh() == old @latest_marsh()
+  claim @tiles_left() == old @tiles_left() and carries_on(old self, self)
 
-  if not @awaits_morning { return false }
-  @awaits_morning = false
+  // It brings the weather that last night's outlook gave for tomorrow.
+  claim if result and old @winter is some(last_night) { @weather() == last_night.outlook()[1] }
+
+  if not @is_night() or @is_last_night() { return false }
+  if edit @winter is some(winter) { winter.begin_day() } else { @awaits_morning = false }
+  true
+}
+
+// Begins a winter from the twelfth night, in place of any that has ended. It does nothing before
+// the last night.
+pub fn Season.begin_winter(edit self, seed: Int) -> Bool {
+  claim result == old @is_last_night() and @site == old @site
+  claim if not result { identical(self, old self) }
+  claim if result {
+    @winter is not none
+      and @day() == 1
+      and not @is_night()
+      and @tiles_laid() == 0
+      and @latest_marsh() == old @marsh
+      and @all_evenings() == old @evenings
+      and @winter?.order != (old @winter)?.order
+  }
+
+  if not @is_last_night() { return false }
+  @winter = Winter(@marsh, draw_order(seed, @winter?.order else []))
   true
 }
