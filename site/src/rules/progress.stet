@@ -3,37 +3,61 @@ import json { Json }
 import ./season { Season }
 import ./sites { Site }
 
-pub type Progress { pub readonly season: Season? = none, records: Map<Site, Size> = Map() }
+pub type Progress {
+  pub readonly season: Season? = none,
+  records: Map<Site, Size> = Map(),
+  winter_records: Map<Site, Size> = Map(),
+}
   // Nothing ever lowers a record.
   claim every method {
-    every site: Site { @record(site) >= old @record(site) }
+    every site: Site {
+      @record(site) >= old @record(site) and @winter_record(site) >= old @winter_record(site)
+    }
   }
 
 pub Progress is Json
 
 pub fn Progress.new() -> Progress {
   claim result.season is none and every site: Site { result.record(site) == 0 }
+  claim every site: Site { result.winter_record(site) == 0 }
 
   Progress {}
 }
 
-// Reads a save a part at a time, so that damage to the season or to a record loses only that part.
+// Reads a save a part at a time, so that damage to the season, its winter or a record loses only
+// that part.
 pub fn salvage(text: Str) -> Progress {
-  var progress = Progress()
-  save = json.parse(text) catch _ { return progress }
-  if save.at("records").as_list() is some(records) {
-    for record in records {
-      (site, birds) = record.decode<(Site, Size)>() catch _ { continue }
-      progress.records[site] = birds
-    }
+  save = json.parse(text) catch _ { return Progress() }
+  Progress {
+    season: salvage_season(save.at("season")),
+    records: salvage_records(save.at("records")),
+    winter_records: salvage_records(save.at("winter_records")),
+  }
+}
+
+fn salvage_records(saved: json.Node) -> Map<Site, Size> {
+  var sound = Map<Site, Size>()
+  records = saved.as_list() else return sound
+  for record in records {
+    (site, birds) = record.decode<(Site, Size)>() catch _ { continue }
+    sound[site] = birds
   }
 
-  progress.season = save.at("season").decode<Season>() catch _ { return progress }
-  progress
+  sound
+}
+
+fn salvage_season(saved: json.Node) -> Season? {
+  if json.try_decode<Season>(saved.json()) is some(whole) { return whole }
+  var fields = saved.tree() catch _ { return none }
+  _ = fields.remove("winter")
+  json.try_decode<Season>(fields.json())
 }
 
 // The largest flock that a site has had, in any season.
 pub fn Progress.record(self, site: Site) -> Int { @records.get(site) else 0 }
+
+// The largest total that any winter has reached on a site, finished or not.
+pub fn Progress.winter_record(self, site: Site) -> Int { @winter_records.get(site) else 0 }
 
 pub fn Progress.keep(edit self, take season: Season) {
   claim @season == season
@@ -44,8 +68,22 @@ pub fn Progress.keep(edit self, take season: Season) {
     if site != season.site { @record(site) == old @record(site) }
   }
 
+  claim has_kept_winter(old self, self, season)
+
   @records[season.site] = max(@record(season.site), season.best_flock())
+  if season.winter_total() > @winter_record(season.site) {
+    @winter_records[season.site] = season.winter_total()
+  }
+
   @season = season
+}
+
+// The same goes for a winter's total, and the winter records.
+spec fn has_kept_winter(earlier: Progress, later: Progress, season: Season) -> Bool {
+  every site: Site {
+    total = if site == season.site { season.winter_total() } else { 0 }
+    later.winter_record(site) == max(earlier.winter_record(site), total)
+  }
 }
 
 // A tab can miss what another one saves, so it says which season it last saw.
@@ -59,6 +97,8 @@ pub fn Progress.keep_if_current(edit self, seen: Season?, take season: Season) -
   claim every site: Site {
     if site != season.site { @record(site) == old @record(site) }
   }
+
+  claim if result { has_kept_winter(old self, self, season) }
 
   if @season != seen { return false }
   @keep(season)

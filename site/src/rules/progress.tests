@@ -1,4 +1,4 @@
-import ./samples { played, spoiled_season }
+import ./samples { idled, played, spoiled_season, twelfth_night, wintering }
 
 fn records_of(progress: Progress) -> List<Int> { Site.all.map(site => progress.record(site)) }
 
@@ -18,9 +18,9 @@ test "a record rises with a better flock on its own site, and outlasts a worse o
   }
 }
 
-test "a sound save is read back whole" (records: Map<Site, Size>) {
+test "a sound save is read back whole" (records: Map<Site, Size>, winter_records: Map<Site, Size>) {
   season: Season? = each(none, some(spoiled_season()))
-  progress = Progress { season, records }
+  progress = Progress { season, records, winter_records }
   expect salvage(json.encode(progress)) == progress
 }
 
@@ -33,4 +33,47 @@ test "a season that's saved at a night it can't have reached is set aside" {
   progress.keep(Season(:meadow))
   sound = json.encode(progress)
   expect salvage(sound.replace(`"awaits_morning":false`, `"awaits_morning":true`)).season is none
+}
+
+test "a winter flock counts toward the winter's record, and never the season's" {
+  var season = wintering(:oaks, [:fog]), progress = Progress()
+  for tile in [85, 98] { season.lay(:reeds, tile) }
+  progress.keep(idled(season, 1))
+  expect progress.winter_record(:oaks) == 2520 and progress.record(:oaks) == 2460
+
+  for later in [season, Season(:oaks), idled(wintering(:dike, []), 8)] { progress.keep(later) }
+  expect Site.all.map(site => progress.winter_record(site)) == [0, 14_400, 2520]
+}
+
+fn after_first_frost() -> Progress {
+  var progress = Progress()
+  progress.keep(idled(wintering(:meadow, [:frost, :fog, :frost]), 1))
+  progress
+}
+
+test "however a winter is damaged, the twelfth night and the records are kept" {
+  progress = after_first_frost()
+  winter = json.encode(progress.season?.winter)
+  for damaged in [
+    "-1",
+    `{}`,
+    winter.replace("oak", "ice"),
+    winter.replace("gale", "hail"),
+    winter.replace("gale", "fog"),
+    winter.replace(`["frost",`, "["),
+    winter.replace(`["frost","fog","frost"`, `["frost","frost","fog"`),
+    winter.replace(`"laid_today":0`, `"laid_today":1`),
+    winter.replace(`"laid_today":0`, `"laid_today":3`).replace("true", "false"),
+    winter.replace(`{"food":1600,"perches":1680,"volunteers":0}`, ""),
+    json.encode(idled(wintering(:meadow, []), 8).winter).replace("true", "false"),
+  ] {
+    save = json.encode(progress).replace(winter, damaged)
+    expect salvage(save) == Progress { ..progress, season: twelfth_night(:meadow) }
+  }
+}
+
+test "a damaged winter record doesn't take the winter with it" {
+  progress = after_first_frost()
+  save = json.encode(progress).replace(`["meadow",1600]`, `["meadow",1600],["dike",-1]`)
+  expect json.try_decode<Progress>(save) is none and salvage(save) == progress
 }

@@ -34,6 +34,25 @@ pub fn Site.next_goal(self, birds: Int) -> Int? {
   (@stars(birds) + 1) * @birds_per_star
 }
 
+pub const most_snowflakes = 3
+
+pub table birds_per_snowflake(site: Site) -> Int {
+  :meadow => 8000
+  :dike   => 6500
+  :oaks   => 5000
+}
+
+// The snowflakes that a winter's total earns.
+pub fn Site.snowflakes(self, total: Int) -> Int {
+  claim every flake in 0..=4 {
+    if total >= 0 {
+      (result >= flake) == (flake <= 3 and total >= flake * birds_per_snowflake(self))
+    }
+  }
+
+  min(total / birds_per_snowflake(self), most_snowflakes)
+}
+
 pub fn Site.first_marsh(self) -> Marsh {
   Marsh.from_map(match self {
     :meadow => meadow_map

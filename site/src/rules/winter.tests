@@ -1,5 +1,6 @@
 import ./samples { idled, played, twelfth_night, winning_moves, wintering }
 import ./season { Refusal, Season }
+import ./sites { Site }
 
 fn winter_of(season: Season) -> Winter { season.winter else panic("it isn't winter") }
 
@@ -78,4 +79,10 @@ test "another winter begins from the twelfth night, with its weather in a differ
   expect season.begin_winter(7) and winter_of(season).order != first.order
   expect season.day() == 1 and season.tiles_left() == 5 and season.winter_total() == 0
   expect first.marsh.ground[48] == :reeds and season.latest_marsh().ground[48] == :water
+}
+
+test "a snowflake is earned by reaching its goal exactly, and three is the most" {
+  (site, goal) = each((Site.meadow, 8000), (Site.dike, 6500), (Site.oaks, 5000))
+  totals = [goal - 1, goal, 3 * goal - 1, 3 * goal, 5 * goal]
+  expect totals.map(total => site.snowflakes(total)) == [0, 1, 2, 3, 3]
 }
