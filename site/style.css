@@ -9,6 +9,7 @@
   --ink: #1c2b3a;
   --cream: #f6eedc;
   --gold: #e9b457;
+  --ice: #c9e6f5;
 }
 
 .game {

@@ -6,6 +6,7 @@ import ./dock { Dock }
 import ./forecast { Forecast }
 import ./game
 import ./keys
+import ./outlook { Outlook }
 import ./report { Report }
 import ./rules/progress { Progress }
 import ./stage { Stage }
@@ -22,6 +23,11 @@ claim before game.start(_, replaced) {
   }
 }
 
+// Unlaid tiles are only lost if the player agrees to that, on that very day.
+claim before game.end_day(seen) {
+  if seen.tiles_left() > 0 { game.agrees_to_lose_tiles(seen) returned true }
+}
+
 view Page() {
   <main class="game dark" on.keydown={keys.press_anywhere(event)}>
     <div class="scene">
@@ -32,6 +38,7 @@ view Page() {
       </div>
       <Stage/>
     </div>
+    if game.phase != :welcome { <Outlook/> }
     <Dock/>
     <dialog.ConfirmDialog/>
     <toasts.ToastList/>

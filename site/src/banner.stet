@@ -4,6 +4,7 @@ import ./game
 import ./help { Help }
 import ./journal { Journal }
 import ./rules/season { season_length }
+import ./rules/winter { winter_length }
 import ./welcome
 import ./words
 
@@ -14,7 +15,11 @@ pub view Banner() {
   <header>
     <div class="whereabouts">
       <h1>{game.season.site.title}</h1>
-      <p>"Day {game.day} of {season_length}"</p>
+      if game.season.winter is none {
+        <p>"Day {game.day} of {season_length}"</p>
+      } else {
+        <p>"Day {game.day} of {winter_length}"</p>
+      }
       <p class="goal">{words.goal(game.season)}</p>
     </div>
     <div class="tools">

@@ -70,3 +70,9 @@ p { margin: 0 }
   .piece { padding-inline: 0.3rem }
   .actions :global(svg) { display: none }
 }
+
+/* An upright phone has no room for the last night's three buttons in one row. */
+@media (width < 35rem) {
+  .dock:has(.leave) .again { grid-area: pieces; justify-self: center }
+  .actions:has(.leave) { grid-column: 1 / -1; justify-content: space-between }
+}

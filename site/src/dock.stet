@@ -57,10 +57,15 @@ view NightControls() {
     <Icon name={icons.rotate_ccw}/>"Watch again"
   </button>
   <div class="actions">
-    if game.season.is_over() {
-      <button class="primary" autofocus on.click={game.enter(:welcome)}>
+    if game.season.is_last_night() {
+      <button class="ghost leave" on.click={game.enter(:welcome)}>
         <Icon name={icons.map}/>"Another field"
       </button>
+      if game.season.winter is none {
+        <button class="primary" autofocus on.click={game.stay_for_winter()}>
+          <Icon name={icons.snowflake}/>"Stay for the winter"
+        </button>
+      }
     } else {
       <button class="primary" autofocus on.click={game.call_morning()}>
         <Icon name={icons.sunrise}/>"Next morning"
@@ -74,7 +79,7 @@ fn hint() -> Text {
   tile = game.cursor else return words.piece_use(game.piece)
   there = words.describe_tile(game.marsh, game.survey, tile)
   planned = game.planned_marsh else return there
-  "{there} {words.describe_move(game.piece, game.tonight, forecast(planned))}"
+  "{there} {words.describe_move(game.piece, game.tonight, forecast(planned, game.weather))}"
 }
 
 view TilesLeft() {

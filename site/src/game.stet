@@ -2,6 +2,7 @@
 import json
 import storage
 import extra/undo
+import widgets/dialog
 import widgets/toasts
 import ./rules/grid { Tile }
 import ./rules/progress { Progress, salvage }
@@ -46,9 +47,10 @@ var history = undo.History<Season>.new()
 pub live day = @season.day()
 pub live can_undo = @history.can_undo()
 
-pub live marsh = if @phase == :welcome { restored_marsh } else { @season.marsh }
-pub live survey = Survey(@marsh)
-pub live tonight = forecast(@marsh)
+pub live marsh = if @phase == :welcome { restored_marsh } else { @season.latest_marsh() }
+pub live weather = if @phase == :welcome { none } else { @season.weather() }
+pub live survey = Survey(@marsh, @weather)
+pub live tonight = forecast(@marsh, @weather)
 pub live watchers = visitors.watchers(@survey)
 
 pub live flight = Flight(@survey, encore: if @phase == :welcome { welcome_encore } else { 0.0 })
@@ -140,10 +142,30 @@ pub fn take_back() {
   if @history.undo(edit earlier) { _ = save(earlier) }
 }
 
-pub fn call_dusk() {
-  var next = copy @season
+pub action call_dusk() {
+  skip if running
+
+  // Another tab may save while the question is open, and the answer is only about this day.
+  seen = copy @season
+  if not seen.can_end_day() { return }
+  if seen.tiles_left() > 0 and not await agrees_to_lose_tiles(seen) { return }
+  end_day(seen)
+}
+
+pub fn agrees_to_lose_tiles(season: Season) -> Bool {
+  claim if result { dialog.confirm returned true }
+
+  await dialog.confirm(
+    "Watch the dusk now?",
+    detail: "{season.tiles_left().with_noun("unlaid tile", "unlaid tiles")} will be lost.",
+    accept: "Watch",
+  )
+}
+
+pub fn end_day(seen: Season) {
+  var next = copy seen
   if not next.end_day() { return }
-  if not save(next) { return }
+  if not save_over(seen, next) { return }
   @history.clear()
   enter(:dusk)
 }
@@ -151,6 +173,13 @@ pub fn call_dusk() {
 pub fn call_morning() {
   var next = copy @season
   if next.begin_day() and save(next) { enter(:day) }
+}
+
+pub fn stay_for_winter() { start_winter(copy @season) }
+
+pub fn start_winter(seen: Season) {
+  var next = copy seen
+  if next.begin_winter(Random.below(1 << 30)) and save_over(seen, next) { enter(:day) }
 }
 
 pub fn enter(phase: Phase) {

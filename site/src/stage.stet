@@ -11,7 +11,7 @@ import ./scene/painter { Painter }
 import ./scene/picture { Picture }
 import ./scene/space { Point, ramp, tile_under }
 
-live labels = labels_for(game.survey, Survey(game.planned_marsh else game.marsh))
+live labels = labels_for(game.survey, Survey(game.planned_marsh else game.marsh, game.weather))
 
 // The parts of the scene that drift toward the game's state, and never jump to it.
 data Mood { light: Light, upward_gaze: F64, sky_clock: F64 = 0.0, wind_clock: F64 = 0.0 }
@@ -20,7 +20,7 @@ fn wanted_mood() -> Mood {
   light = match game.phase {
     :welcome => sunset
     // The sun sinks a little with each tile that's laid.
-    :day => morning.toward(afternoon, F64(game.season.laid_today) / F64(game.season.tiles_today()))
+    :day => morning.toward(afternoon, F64(game.season.tiles_laid()) / F64(game.season.tiles_today()))
     :dusk => sunset.toward(afterglow, game.display_time / game.flight.ends)
     :night => night
   }

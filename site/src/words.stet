@@ -4,6 +4,7 @@ import ./rules/marsh { Marsh }
 import ./rules/season { Evening, Piece, Refusal, Season }
 import ./rules/survey { Survey }
 import ./rules/visitors { birds_per_volunteer, joined_paths, lookouts }
+import ./rules/weather { Weather }
 import ./scene/flight { Act }
 
 pub const first_move = "Choose a tile below, and then a place for it in the field."
@@ -24,6 +25,20 @@ pub table piece_use(piece: Piece) -> Str {
   :water   => "Water keeps dry land away from a roost, and doubles the food of pasture beside it."
   :pasture => "Pasture within three steps of a roost feeds 80 birds, or 160 beside water."
   :path    => "A path from the gate to the edge of a roosting bed brings volunteers, who lay more tiles."
+}
+
+pub table weather_name(weather: Weather) -> Str {
+  :frost => "Frost"
+  :flood => "Flood"
+  :gale  => "Gale"
+  :fog   => "Fog"
+}
+
+pub table weather_effect(weather: Weather) -> Str {
+  :frost => "Water by dry land or the fence is ice, and ice is dry land."
+  :flood => "Land beside two or more tiles of water is open water."
+  :gale  => "Reeds just two steps in have no perches."
+  :fog   => "Pasture feeds birds only within two steps of a roost."
 }
 
 pub table refusal(reason: Refusal) -> Str {
@@ -113,7 +128,7 @@ pub fn trend(evenings: [Evening]) -> Text {
 
 // Says who will come to help, or why nobody will.
 pub fn tomorrow(season: Season) -> Text {
-  if season.is_over() {
+  if season.is_last_night() {
     return "The season is over. Its largest flock was {season.best_flock().with_commas()}."
   }
 
@@ -121,7 +136,7 @@ pub fn tomorrow(season: Season) -> Text {
   if volunteers > 0 {
     helpers = volunteers.with_noun("volunteer", "volunteers")
     "With {helpers}, you can lay {season.tiles_today()} tiles tomorrow."
-  } else if lookouts(Survey(season.marsh)).is_empty() {
+  } else if lookouts(Survey(season.latest_marsh(), weather: season.weather())).is_empty() {
     "Nobody came to watch. Lay a path from the gate to the bed, and volunteers will help."
   } else {
     "The path is ready, but it takes {birds_per_volunteer} starlings to bring a volunteer."
