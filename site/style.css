@@ -27,6 +27,9 @@
   height: 100%;
 }
 
+/* A finger that slides over a winter's field points at its tiles, and doesn't pan the page. */
+.stage.wintry { touch-action: pinch-zoom }
+
 canvas:focus-visible { outline: 1px solid rgb(255 253 244 / 0.6); outline-offset: -1px }
 
 /* The words in the sky lie over the canvas, and let the pointer through to it. */

@@ -76,7 +76,7 @@ view NightControls() {
 
 fn hint() -> Text {
   if game.cursor is none and not game.season.has_begun() { return words.first_move }
-  tile = game.cursor else return words.piece_use(game.piece)
+  tile = game.cursor else return words.piece_use(game.piece, game.weather)
   there = words.describe_tile(game.marsh, game.survey, tile)
   planned = game.planned_marsh else return there
   "{there} {words.describe_move(game.piece, game.tonight, forecast(planned, game.weather))}"
@@ -98,7 +98,7 @@ view TilesLeft() {
 view PieceButton(piece: Piece) {
   <button
     class="piece"
-    data-tip={words.piece_use(piece)}
+    data-tip={words.piece_use(piece, game.weather)}
     data-tip-keys="{Int(piece) + 1}"
     aria-pressed={game.piece == piece}
     on.click={game.choose(piece)}

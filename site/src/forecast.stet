@@ -8,7 +8,7 @@ pub view Forecast() {
     <p class="eyebrow">"Tonight"</p>
     <h2 aria-live="polite">{words.starlings(game.tonight.birds())}</h2>
     <Balance evening={game.tonight}/>
-    <p class="advice">{words.advice(game.tonight)}</p>
+    <p class="advice">{words.advice(game.tonight, game.weather)}</p>
   </section>
 }
 

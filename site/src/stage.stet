@@ -103,17 +103,25 @@ fn follow_pointer(camera: Camera) {
   if @pointer is some(pixel) { game.point_at(tile_at_pixel(camera, pixel)) }
 }
 
+fn point_with(event: PointerEvent) {
+  @pointer = Point(event.x, event.y)
+  game.point_at(tile_at_pointer(event))
+}
+
+// A finger can't hover. So that it can ask what the weather has done to a tile, the one that it last
+// touched or slid to stays pointed at.
+fn is_winter_touch(event: PointerEvent) -> Bool { event.touch and game.weather is not none }
+
 pub view Stage() {
   <div
     class="stage"
     role="presentation"
-    on.pointermove={
-      @pointer = Point(event.x, event.y)
-      game.point_at(tile_at_pointer(event))
-    }
+    class.wintry={game.weather is not none}
+    on.pointerdown={if is_winter_touch(event) { point_with(event) }}
+    on.pointermove={point_with(event)}
     on.pointerleave={
       @pointer = none
-      game.point_at(none)
+      if not is_winter_touch(event) { game.point_at(none) }
     }
     on.click={if tile_at_pointer(event) is some(tile) { game.lay(tile) }}
   >

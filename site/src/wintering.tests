@@ -1,7 +1,8 @@
 // Playing the days of a winter.
 import test_tabs { BrowserTab, css, wait }
-import ./player { figures, lay, open_with, point_at_tile, saved_text, text_of }
+import ./player { camera_of, canvas, figures, lay, open_with, point_at_tile, saved_text, text_of }
 import ./rules/samples { idled, twelfth_night, wintering }
+import ./scene/space { center_of }
 import ./words
 
 with test_tabs
@@ -134,4 +135,37 @@ test "a damaged winter is set aside with the usual notice, and leaves the twelft
   tab.click("Stay for the winter")
   tab.reload()
   expect tab.is_visible("Day 1 of 8") and not tab.is_visible(words.damaged_save)
+}
+
+const lost_in_fog = "Pasture that feeds none in the fog."
+
+test "the mouse or the arrows can ask what the fog has done to a tile" {
+  set_time_limit(120s)
+  tab = open_with(wintering(:meadow, [:fog]))
+  tab.press("3")
+  expect tab.has_text(css(".hint"), "In fog, pasture within two steps of a roost")
+  point_at_tile(tab, 50)
+  expect text_of(tab, ".hint") == lost_in_fog
+  tab.press("down")
+  expect text_of(tab, ".hint") == "Pasture that feeds 160."
+  tab.press("down")
+  expect text_of(tab, ".hint") == lost_in_fog
+}
+
+test "a finger can ask too, by sliding to a tile or tapping one, and lays nothing by sliding" {
+  set_time_limit(120s)
+  tab = open_with(wintering(:meadow, [:fog]))
+  tab.resize(360, 640)
+  (near, far) = (camera_of(tab).project(center_of(49)), camera_of(tab).project(center_of(79)))
+  tab.finger_down(canvas(), near.x, near.y)
+  tab.finger_move(canvas(), far.x, far.y)
+  tab.finger_up()
+  wait(1s)
+  expect tab.has_text(css(".hint"), lost_in_fog) and tab.is_visible("5 tiles until dusk")
+
+  tab.tap("Pasture")
+  tab.finger_down(canvas(), near.x, near.y)
+  tab.finger_up()
+  wait(3s)
+  expect text_of(tab, ".hint") == "Pasture that feeds 160."
 }

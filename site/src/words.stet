@@ -4,7 +4,7 @@ import ./rules/marsh { Marsh }
 import ./rules/season { Evening, Piece, Refusal, Season }
 import ./rules/survey { Survey }
 import ./rules/visitors { birds_per_volunteer, joined_paths, lookouts }
-import ./rules/weather { Weather }
+import ./rules/weather { Weather, cover_on }
 import ./scene/flight { Act }
 
 pub const first_move = "Choose a tile below, and then a place for it in the field."
@@ -20,11 +20,32 @@ pub table piece_name(piece: Piece) -> Str {
   :path    => "Path"
 }
 
-pub table piece_use(piece: Piece) -> Str {
-  :reeds   => "Reeds have perches once they're ringed by reeds or water. Deeper ones have more."
-  :water   => "Water keeps dry land away from a roost, and doubles the food of pasture beside it."
-  :pasture => "Pasture within three steps of a roost feeds 80 birds, or 160 beside water."
-  :path    => "A path from the gate to the edge of a roosting bed brings volunteers, who lay more tiles."
+pub fn piece_use(piece: Piece, weather: Weather?) -> Str {
+  match piece {
+    :reeds if weather == :gale =>
+      "In a gale, reeds need two rings of reeds or water round them to have perches."
+    :reeds if weather == :frost =>
+      "Reeds have perches once they're ringed by reeds or open water. Ice won't do."
+    :reeds => "Reeds have perches once they're ringed by reeds or water. Deeper ones have more."
+    :water if weather == :frost =>
+      "In frost, water only stays open where it's ringed by reeds or water."
+    :water if weather == :flood =>
+      "Water keeps dry land away from a roost, and two tiles of it flood the land they touch."
+    :water => "Water keeps dry land away from a roost, and doubles the food of pasture beside it."
+    :pasture if weather == :fog =>
+      "In fog, pasture within two steps of a roost feeds 80 birds, or 160 beside water."
+    :pasture if weather == :frost =>
+      "Pasture within three steps of a roost feeds 80 birds, and no more beside ice."
+    :pasture if weather == :flood =>
+      "Pasture near a roost feeds 80 birds, or 160 beside one tile of water. Two flood it."
+    :pasture => "Pasture within three steps of a roost feeds 80 birds, or 160 beside water."
+    :path if weather == :flood =>
+      "A path from the gate to a roosting bed brings volunteers, if it's clear of the flood."
+    :path if weather == :gale =>
+      "In a gale, no path can come near enough to a roost to bring volunteers."
+    :path =>
+      "A path from the gate to the edge of a roosting bed brings volunteers, who lay more tiles."
+  }
 }
 
 pub table weather_name(weather: Weather) -> Str {
@@ -50,14 +71,12 @@ pub table refusal(reason: Refusal) -> Str {
 }
 
 // Says what's holding the flock back.
-pub fn advice(evening: Evening) -> Text {
+pub fn advice(evening: Evening, weather: Weather?) -> Text {
   (food, perches) = (evening.food, evening.perches)
-  if perches == 0 {
-    return "Nowhere is safe. Ring a tile of reeds with reeds or water."
-  }
+  if perches == 0 { return "Nowhere is safe. {first_roost(weather)}" }
 
   if food == 0 {
-    return "There's nothing to eat. Lay pasture near the golden reeds."
+    return "There's nothing to eat. Lay pasture {first_pasture(weather)}."
   }
 
   if food > perches {
@@ -65,17 +84,71 @@ pub fn advice(evening: Evening) -> Text {
   }
 
   if perches > food {
-    return "There's room for {(perches - food).with_commas()} more. Add pasture."
+    return "There's room for {(perches - food).with_commas()} more. {more_pasture(weather)}"
   }
 
   "Food and perches are in balance. Grow both."
+}
+
+table first_roost(weather: Weather?) -> Str {
+  some(:gale)  => "Ring a tile of reeds twice over."
+  some(:frost) => "Ring a tile of reeds with reeds."
+  else         => "Ring a tile of reeds with reeds or water."
+}
+
+table first_pasture(weather: Weather?) -> Str {
+  some(:fog)   => "two steps from a roost"
+  some(:flood) => "near a roost, clear of the flood"
+  else         => "near the golden reeds"
+}
+
+table more_pasture(weather: Weather?) -> Str {
+  some(:fog)   => "Add pasture close by."
+  some(:flood) => "Add dry pasture."
+  else         => "Add pasture."
 }
 
 pub fn starlings(count: Int) -> Text {
   if count == 0 { "No starlings" } else { "{count.with_commas()} starlings" }
 }
 
+// Says what the weather has done to a tile, or none if it has lost nothing.
+fn describe_weathering(marsh: Marsh, survey: Survey, tile: Tile) -> Text? {
+  weather = try survey.weather
+  (ground, mild) = (marsh.ground[tile], Survey(marsh))
+  if cover_on(marsh, weather, tile) is some(cover) {
+    return match (cover, ground) {
+      (:ice, _) => "Water, turned to ice by the frost."
+      (_, :pasture) => "Pasture, under the flood."
+      (_, :path) => "A path, under the flood."
+      else => "Drained field, under the flood."
+    }
+  }
+
+  (perches, food) = (survey.perches[tile], survey.food[tile])
+  if perches < mild.perches[tile] {
+    left = if perches == 0 { "no" } else { "only {perches}" }
+    return "Reeds with {left} perches in the {weather.name}."
+  }
+
+  if food < mild.food[tile] {
+    left = if food == 0 { "none" } else { "only {food}" }
+    return "Pasture that feeds {left} in the {weather.name}."
+  }
+
+  if joined_paths(marsh).has(tile) and not joined_paths(survey.land).has(tile) {
+    return "A path that's cut off by the {weather.name}."
+  }
+
+  if lookouts(mild).has(tile) and not lookouts(survey).has(tile) {
+    return "A path with no roost in view, in the {weather.name}."
+  }
+
+  none
+}
+
 pub fn describe_tile(marsh: Marsh, survey: Survey, tile: Tile) -> Text {
+  if describe_weathering(marsh, survey, tile) is some(weathering) { return weathering }
   match marsh.ground[tile] {
     :drained => "Drained field."
     :reeds if survey.perches[tile] == 0 => "Reeds, too near dry land to sleep in."
@@ -132,14 +205,17 @@ pub fn tomorrow(season: Season) -> Text {
     return "The season is over. Its largest flock was {season.best_flock().with_commas()}."
   }
 
-  volunteers = season.evenings.last()?.volunteers else 0
+  marsh = season.latest_marsh()
+  volunteers = season.all_evenings().last()?.volunteers else 0
   if volunteers > 0 {
     helpers = volunteers.with_noun("volunteer", "volunteers")
     "With {helpers}, you can lay {season.tiles_today()} tiles tomorrow."
-  } else if lookouts(Survey(season.latest_marsh(), weather: season.weather())).is_empty() {
-    "Nobody came to watch. Lay a path from the gate to the bed, and volunteers will help."
-  } else {
+  } else if not lookouts(Survey(marsh, weather: season.weather())).is_empty() {
     "The path is ready, but it takes {birds_per_volunteer} starlings to bring a volunteer."
+  } else if season.weather() is some(weather) and not lookouts(Survey(marsh)).is_empty() {
+    "Nobody came to watch in the {weather.name}. You can lay {season.tiles_today()} tiles tomorrow."
+  } else {
+    "Nobody came to watch. Lay a path from the gate to the bed, and volunteers will help."
   }
 }
 
