@@ -9,6 +9,7 @@ import ./keys
 import ./outlook { Outlook }
 import ./report { Report }
 import ./rules/progress { Progress }
+import ./rules/season { Season }
 import ./stage { Stage }
 import ./welcome { Title }
 
@@ -26,6 +27,12 @@ claim before game.start(_, replaced) {
 // Unlaid tiles are only lost if the player agrees to that, on that very day.
 claim before game.end_day(seen) {
   if seen.tiles_left() > 0 { game.agrees_to_lose_tiles(seen) returned true }
+}
+
+// The weather is only drawn as a winter starts, and that only replaces one if the player agrees.
+claim never uses Season.begin_winter except [game.start_winter]
+claim before game.start_winter(seen) {
+  if seen.winter is not none { game.agrees_to_lose_winter(seen) returned true }
 }
 
 view Page() {

@@ -17,10 +17,11 @@ pub view Banner() {
       <h1>{game.season.site.title}</h1>
       if game.season.winter is none {
         <p>"Day {game.day} of {season_length}"</p>
+        <p class="goal">{words.goal(game.season)}</p>
       } else {
         <p>"Day {game.day} of {winter_length}"</p>
+        <p class="goal">"Winter total {game.season.winter_total().with_commas()}"</p>
       }
-      <p class="goal">{words.goal(game.season)}</p>
     </div>
     <div class="tools">
       <Tool label="How to play" on.click={@is_help_open = true}>

@@ -61,11 +61,10 @@ view NightControls() {
       <button class="ghost leave" on.click={game.enter(:welcome)}>
         <Icon name={icons.map}/>"Another field"
       </button>
-      if game.season.winter is none {
-        <button class="primary" autofocus on.click={game.stay_for_winter()}>
-          <Icon name={icons.snowflake}/>"Stay for the winter"
-        </button>
-      }
+      <button class="primary" autofocus on.click={game.call_winter()}>
+        <Icon name={icons.snowflake}/>
+        if game.season.winter is none { "Stay for the winter" } else { "Another winter" }
+      </button>
     } else {
       <button class="primary" autofocus on.click={game.call_morning()}>
         <Icon name={icons.sunrise}/>"Next morning"

@@ -175,7 +175,24 @@ pub fn call_morning() {
   if next.begin_day() and save(next) { enter(:day) }
 }
 
-pub fn stay_for_winter() { start_winter(copy @season) }
+pub action call_winter() {
+  skip if running
+
+  seen = copy @season
+  if seen.winter is not none and not await agrees_to_lose_winter(seen) { return }
+  start_winter(seen)
+}
+
+pub fn agrees_to_lose_winter(season: Season) -> Bool {
+  claim if result { dialog.confirm returned true }
+
+  await dialog.confirm(
+    "Start another winter?",
+    detail: "{season.site.title} will go back to its twelfth night, and this winter's tiles will be lost. Your best winter is kept.",
+    accept: "Start",
+    is_destructive: true,
+  )
+}
 
 pub fn start_winter(seen: Season) {
   var next = copy seen

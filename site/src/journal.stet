@@ -1,15 +1,18 @@
-// The season's evenings so far.
+// The season's evenings so far, and then its winter's.
 import fields
 import extra/data_table { column }
 import widgets/dialog
 import ./game
+import ./rules/season { season_length }
+import ./words
 
 data Entry { day: Int, birds: Int, food: Int, perches: Int, volunteers: Int }
 Entry is fields.Fields
 
 fn entries() -> List<Entry> {
-  List.filled_by(game.season.evenings.size, index => {
-    evening = game.season.evenings[index]
+  evenings = game.season.all_evenings()
+  List.filled_by(evenings.size, index => {
+    evening = evenings[index]
     Entry {
       day: index + 1,
       birds: evening.birds(),
@@ -29,6 +32,7 @@ pub view Journal(on.close) {
     column("volunteers", "Volunteers", numeric: true),
   ]
   live table = data_table.table(entries(), entry => "{entry.day}", @columns)
+  live largest = entries().map(entry => entry.birds).max() else 0
 
   <dialog.Dialog class="roomy" aria-label="Journal" on.close={on.close()}>
     <h2 tabindex="-1" autofocus>"Journal"</h2>
@@ -40,7 +44,8 @@ pub view Journal(on.close) {
     >
       view cell(entry, field) {
         match field {
-          "birds" => <FlockBar birds={entry.birds}/>
+          "day" => <Day day={entry.day}/>
+          "birds" => <FlockBar birds={entry.birds} largest={@largest}/>
           "food" => "{entry.food.with_commas()}"
           "perches" => "{entry.perches.with_commas()}"
           else => "{@table.cell_text(entry, field)}"
@@ -51,9 +56,19 @@ pub view Journal(on.close) {
   </dialog.Dialog>
 }
 
-view FlockBar(birds: Int) {
+view Day(day: Int) {
+  if game.season.winter is some(winter) and day > season_length {
+    winter_day = day - season_length
+    <span class="winter-day">"Winter {winter_day}"</span>
+    " " <span class="weather">{words.weather_name(winter.order[winter_day - 1])}</span>
+  } else {
+    "{day}"
+  }
+}
+
+view FlockBar(birds: Int, largest: Int) {
   <span class="flock">
-    <span style.width="{birds * 100 / max(game.season.best_flock(), 1)}%"></span>
+    <span style.width="{birds * 100 / max(largest, 1)}%"></span>
     <strong>{birds.with_commas()}</strong>
   </span>
 }

@@ -1,18 +1,56 @@
 // What the sky says once the birds have settled.
 import ./forecast { Balance }
 import ./game
-import ./welcome { Stars }
+import ./outlook { WeatherName }
+import ./rules/winter { Winter }
+import ./welcome { Snowflakes, Stars }
 import ./words
 
 pub view Report() {
-  evening = game.season.evenings.last() else return
+  if game.season.winter is some(winter) and winter.is_over() {
+    <WinterReport winter={winter}/>
+  } else {
+    <EveningReport/>
+  }
+}
+
+view EveningReport() {
+  evenings = game.season.all_evenings()
+  evening = evenings.last() else return
 
   <section class="bulletin" aria-label="This evening's flock">
     <p class="eyebrow">"Asleep in the reeds"</p>
     <h2>{words.starlings(evening.birds())}</h2>
     <Balance evening={evening}/>
-    <p class="advice">{words.trend(game.season.evenings)}</p>
-    <p class="award"><Stars count={game.season.site.stars(game.season.best_flock())}/></p>
-    <p>{words.goal(game.season)}</p>
+    <p class="advice">{words.trend(evenings)}</p>
+    <Award/>
   </section>
+}
+
+view WinterReport(winter: Winter) {
+  <section class="bulletin" aria-label="This winter's flocks">
+    <p class="eyebrow">"The whole winter"</p>
+    <h2>{words.starlings(winter.total())}</h2>
+    <ol class="flocks">
+      for index, evening in winter.evenings key index {
+        <li>
+          <WeatherName weather={winter.order[index]}/>
+          <strong>" {evening.birds().with_commas()}"</strong>
+        </li>
+      }
+    </ol>
+    <Award/>
+  </section>
+}
+
+view Award() {
+  site = game.season.site
+
+  if game.season.winter is some(winter) {
+    <p class="award"><Snowflakes count={site.snowflakes(winter.total())}/></p>
+    <p>{words.winter_goal(game.season)}</p>
+  } else {
+    <p class="award"><Stars count={site.stars(game.season.best_flock())}/></p>
+    <p>{words.goal(game.season)}</p>
+  }
 }

@@ -3,7 +3,7 @@ import icons { Icon }
 import widgets/dialog
 import ./game
 import ./rules/season { Season, season_length }
-import ./rules/sites { Site, most_stars }
+import ./rules/sites { Site, most_snowflakes, most_stars }
 
 pub view Title() {
   <hgroup>
@@ -22,12 +22,14 @@ pub view SitePicker() {
 view SiteCard(site: Site) {
   record = game.progress.record(site)
   has_marsh = game.season.has_begun() and game.season.site == site
+  winter_record = game.progress.winter_record(site)
+  (stretch, day) = if game.season.winter is none { ("Season", "day") } else { ("Winter", "winter day") }
 
   <button
     class="plain site"
     class.current={has_marsh}
     aria-label={site.title}
-    aria-describedby="about-{site.name}"
+    aria-describedby="about-{site.name} winter-{site.name}"
     on.click={
       // The second half of a double click was meant for the button that brought us here.
       if event.click_count > 1 { return }
@@ -37,18 +39,24 @@ view SiteCard(site: Site) {
     <strong>{site.title}</strong>
     <Stars count={site.stars(record)}/>
     <small id="about-{site.name}">
-      if has_marsh and game.season.is_over() {
-        "Season finished. Your best is {record.with_commas()} starlings."
+      if has_marsh and game.season.is_last_night() {
+        "{stretch} finished. Your best is {record.with_commas()} starlings."
       } else if has_marsh and game.season.is_night() {
-        "Go back to the evening of day {game.day}."
+        "Go back to the evening of {day} {game.day}."
       } else if has_marsh {
-        "Carry on from day {game.day}."
+        "Carry on from {day} {game.day}."
       } else if record > 0 {
         "Your best is {record.with_commas()} starlings."
       } else {
         {site.summary}
       }
     </small>
+    if winter_record > 0 {
+      <small id="winter-{site.name}" class="best-winter">
+        "Your best winter is {winter_record.with_commas()}."
+        <Snowflakes count={site.snowflakes(winter_record)}/>
+      </small>
+    }
   </button>
 }
 
@@ -56,6 +64,14 @@ pub view Stars(count: Int) {
   <span class="stars" role="img" aria-label="{count} of {most_stars} stars">
     for star in 0..most_stars {
       <span class.earned={star < count}><Icon name={icons.star}/></span>
+    }
+  </span>
+}
+
+pub view Snowflakes(count: Int) {
+  <span class="snowflakes" role="img" aria-label="{count} of {most_snowflakes} snowflakes">
+    for flake in 0..most_snowflakes {
+      <span class.won={flake < count}><Icon name={icons.snowflake}/></span>
     }
   </span>
 }

@@ -2,6 +2,7 @@
 import ./rules/grid { Tile }
 import ./rules/marsh { Marsh }
 import ./rules/season { Evening, Piece, Refusal, Season }
+import ./rules/sites { birds_per_snowflake }
 import ./rules/survey { Survey }
 import ./rules/visitors { birds_per_volunteer, joined_paths, lookouts }
 import ./rules/weather { Weather, cover_on }
@@ -201,6 +202,10 @@ pub fn trend(evenings: [Evening]) -> Text {
 
 // Says who will come to help, or why nobody will.
 pub fn tomorrow(season: Season) -> Text {
+  if season.winter is some(winter) and winter.is_over() {
+    return "The winter is over. Its eight flocks came to {winter.total().with_commas()}."
+  }
+
   if season.is_last_night() {
     return "The season is over. Its largest flock was {season.best_flock().with_commas()}."
   }
@@ -223,4 +228,10 @@ pub fn goal(season: Season) -> Text {
   wanted = season.site.next_goal(season.best_flock()) else return "All three stars won"
   ordinal = ["First", "Second", "Third"][season.site.stars(season.best_flock())]
   "{ordinal} star at {wanted.with_commas()}"
+}
+
+pub fn winter_goal(season: Season) -> Text {
+  won = season.site.snowflakes(season.winter_total())
+  ordinal = ["First", "Second", "Third"].get(won) else return "All three snowflakes won"
+  "{ordinal} snowflake at {((won + 1) * birds_per_snowflake(season.site)).with_commas()}"
 }

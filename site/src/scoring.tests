@@ -1,0 +1,106 @@
+// A winter's total, its end, and its field's card.
+import json
+import test_tabs { css, wait }
+import ./player { figures, lay, open_with, saved_text, text_of }
+import ./rules/samples { idled, twelfth_night, wintering }
+import ./words
+
+with test_tabs
+
+test "the total grows with each dusk, and a winter flock leaves the season's record alone" {
+  set_time_limit(120s)
+  tab = open_with(wintering(:oaks, [:fog]))
+  lay(tab, "Reeds", [85, 98])
+  expect text_of(tab, ".goal") == "Winter total 0"
+  for button in ["Watch the dusk", "Watch", "Skip to nightfall"] { tab.click(button) }
+  expect figures(tab)[0] == "2,520 starlings" and tab.is_visible("That's 60 more than last night.")
+  expect text_of(tab, ".goal") == "Winter total 2,520"
+    and tab.is_visible("First snowflake at 5,000")
+
+  for button in ["Start again", "Start", "Choose a field"] { tab.click(button) }
+  expect text_of(tab, "#about-oaks") == "Your best is 2,460 starlings."
+  expect text_of(tab, ".best-winter") == "Your best winter is 2,520."
+}
+
+test "the eighth night shows the whole winter, and so do the journal and the card" {
+  set_time_limit(120s)
+  season = wintering(:meadow, [:frost, :fog, :flood, :fog, :gale, :flood, :gale, :frost])
+  tab = open_with(idled(season, 8))
+  tab.click("Another field")
+  expect text_of(tab, ".current small")
+    == "Winter finished. Your best is 3,780 starlings. | Your best winter is 19,040."
+  expect tab.count(css(".earned")) == 3 and tab.count(css(".won")) == 2
+
+  tab.click("Long Meadow")
+  expect figures(tab) == ["19,040 starlings"]
+    and tab.name_of(css(".snowflakes")) == "2 of 3 snowflakes"
+  expect tab.texts(css(".flocks li")) == [
+    "Frost 1,600", "Fog 3,200", "Flood 2,080", "Fog 3,200",
+    "Gale 2,640", "Flood 2,080", "Gale 2,640", "Frost 1,600",
+  ]
+
+  expect text_of(tab, ".dock button") == "Watch again | Another field | Another winter"
+  tab.click("Watch again")
+  expect tab.is_visible("0 of 1,600 have landed")
+  tab.click("Journal")
+  expect tab.count(css("tbody tr")) == 20
+  expect tab.texts(css("tbody tr"))[18] == "Winter 7 Gale 2,640 3,200 2,640 0"
+}
+
+test "another winter asks first, begins from the twelfth night, and keeps the best total" {
+  set_time_limit(120s)
+  var season = wintering(:meadow, [])
+  season.lay(:reeds, 48)
+  season = idled(season, 8)
+  tab = open_with(season)
+  for button in ["Another winter", "Cancel"] { tab.click(button) }
+  expect tab.stored(:local, "progress") == saved_text(season)
+
+  for button in ["Another winter", "Start"] { tab.click(button) }
+  expect text_of(tab, ".whereabouts p") == "Day 1 of 8 | Winter total 0"
+  expect tab.is_visible("5 tiles until dusk") and tab.is_focused("The marsh")
+  old_order = json.encode(season.winter?.order)
+  expect tab.stored(:local, "progress") is some(save) and not save.contains(old_order)
+  wait(2s)
+  lay(tab, "Water", [48])
+  expect tab.is_visible("That's there already.")
+
+  tab.click("Choose a field")
+  expect text_of(tab, ".best-winter")
+    == "Your best winter is {season.winter_total().with_commas()}."
+}
+
+test "a card names the winter's day, and opens just what a reload does" {
+  set_time_limit(120s)
+  var season = idled(wintering(:dike, []), 3)
+  for card in ["Go back to the evening of winter day 3.", "Carry on from winter day 4."] {
+    tab = open_with(season)
+    opened = tab.screen()
+    tab.click("Choose a field")
+    expect text_of(tab, "#about-dike") == card and tab.count(css(".outlook")) == 0
+    tab.click("Miller's Dike")
+    expect tab.screen() == opened and tab.stored(:local, "progress") == saved_text(season)
+    tab.close()
+    _ = season.begin_day()
+  }
+}
+
+test "a save from before there were winters has one, which can be played from the keyboard" {
+  set_time_limit(5m)
+  season = twelfth_night(:dike)
+  older_save = `{"season":{"site":"dike","marsh":`
+    + json.encode(season.marsh)
+    + `,"laid_today":0,"evenings":`
+    + json.encode(season.evenings)
+    + `,"awaits_morning":false},"records":[["dike",2900]]}`
+  tab = open_with(none)
+  tab.store(:local, "progress", older_save)
+  tab.reload()
+  expect not tab.is_visible(words.damaged_save)
+  for _ in 0..8 {
+    for key in ["enter", "d", "tab", "enter", "enter"] { tab.press(key) }
+  }
+
+  expect tab.is_visible("The winter is over. Its eight flocks came to 14,400.")
+  expect tab.count(css(".won")) == 2 and tab.is_visible("Third snowflake at 19,500")
+}
