@@ -28,7 +28,7 @@
 }
 
 /* A finger that slides over a winter's field points at its tiles, and doesn't pan the page. */
-.stage.wintry { touch-action: pinch-zoom }
+.wintry .stage { touch-action: pinch-zoom }
 
 canvas:focus-visible { outline: 1px solid rgb(255 253 244 / 0.6); outline-offset: -1px }
 
@@ -87,4 +87,25 @@ dialog.roomy > .primary { margin-top: 1rem }
 @media (height < 30rem) {
   .at-day .bulletin h2 { font-size: 1.25rem }
   .at-day .advice { display: none }
+}
+
+/* The outlook takes some of a small window's height, so a winter's sky has to be briefer still. */
+@media (width < 44rem), (height < 44rem) {
+  .wintry .at-night .bulletin { gap: 0.15rem; padding-top: 0 }
+}
+
+@media (width < 44rem) and (height < 44rem), (height < 38rem) {
+  .wintry .sky .bulletin { gap: 0.1rem; line-height: 1.2 }
+  .wintry .bulletin h2 { font-size: 1.25rem }
+  .wintry .advice { font-size: 0.82rem }
+}
+
+@media (width < 35rem) {
+  .wintry .at-night .bulletin { padding-top: 0.75rem }
+}
+
+@media (height < 38rem) {
+  .wintry .sky header { top: 0.4rem }
+  .wintry .whereabouts * { line-height: 1.1 }
+  .wintry .whereabouts h1 { font-size: 1.1rem }
 }

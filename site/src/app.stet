@@ -37,7 +37,7 @@ claim before game.start_winter(seen) {
 
 view Page() {
   <main class="game dark" on.keydown={keys.press_anywhere(event)}>
-    <div class="scene">
+    <div class="scene" class.wintry={game.weather is not none}>
       <div class="sky at-{game.phase.name}">
         if game.phase == :welcome { <Title/> } else { <Banner/> }
         if game.phase == :day { <Forecast/> }

@@ -1,6 +1,6 @@
 import test_tabs { BoundingBox, BrowserTab, css, wait }
-import ./player { camera_of, each_window, open_with, saved_text }
-import ./rules/samples { played, winning_moves }
+import ./player { camera_of, canvas, each_window, open_with, point_at_tile, saved_text }
+import ./rules/samples { idled, played, winning_moves, wintering }
 
 with test_tabs
 
@@ -46,4 +46,40 @@ test "every screen fits every common window, and the forecast stays in the sky" 
     tab.click(button)
     expect cut_off(tab, width, height) == []
   }
+}
+
+// The words over the canvas end above the horizon, and all the others are below the canvas.
+fn expect_clear_of_the_field(tab: BrowserTab, width: Int, height: Int, gaze: F64) {
+  expect cut_off(tab, width, height) == []
+  in_sky = tab.bounding_boxes(css(".whereabouts, .tools, .bulletin > *"))
+  expect in_sky.all(box => box.y + box.height < camera_of(tab).looking_up(gaze).horizon())
+  below = tab.bounding_boxes(css(".outlook li, .effect, .hint, .dock button"))
+  expect below.all(box => box.y >= tab.bounding_box(canvas()).height)
+
+  boxes = in_sky + below
+  for index, box in boxes {
+    expect fits(box, width, height) and boxes[..index].filter(other => other.overlaps(box)) == []
+  }
+}
+
+test "a winter's day, nights, journal and cards fit every common window, over no tile" {
+  set_time_limit(5m)
+  (width, height) = each_window()
+  season = wintering(:meadow, [:frost, :flood, :frost, :flood])
+  tab = open_with(season)
+  tab.set_reduced_motion(true)
+  tab.resize(width, height)
+  tab.click("Pasture")
+  point_at_tile(tab, 45)
+  expect_clear_of_the_field(tab, width, height, 0.0)
+
+  for evenings in [2, 8] {
+    tab.store(:local, "progress", saved_text(idled(season, evenings)))
+    expect_clear_of_the_field(tab, width, height, 1.0)
+  }
+
+  tab.click("Journal")
+  expect tab.bounding_box(css("table")).width <= tab.bounding_box(css("dialog h2")).width
+  for button in ["Back to the marsh", "Another field"] { tab.click(button) }
+  expect cut_off(tab, width, height) == [] and not tab.overflows_horizontally(css(".site"))
 }

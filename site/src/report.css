@@ -1,11 +1,16 @@
-.flocks { display: grid; grid-template-columns: repeat(8, 1fr); gap: 0.3em; padding: 0.3em 0 0; list-style: none }
+.flocks { display: grid; grid-template-columns: repeat(8, 1fr); gap: 0.3em; margin-top: 0.75rem; padding: 0; list-style: none }
 .flocks li { display: grid; justify-items: center; margin: 0; padding: 0.3em 0.5em; border-radius: 0.5rem; background: rgb(16 20 50 / 0.45); line-height: 1.3 }
 .flocks strong { color: var(--ice) }
 
-@media (width < 44rem), (height < 30rem) {
+@media (width < 44rem), (height < 44rem) {
+  .winter-award { display: flex; gap: 0.5rem; align-items: center; font-size: 0.82rem }
+  .winter-award .award { display: flex; padding: 0; font-size: 1.2rem }
+}
+
+@media (width < 44rem), (height < 38rem) {
   .flocks { font-size: 0.75rem }
 }
 
 @media (width < 35rem) {
-  .flocks { grid-template-columns: repeat(4, 1fr) }
+  .flocks { grid-template-columns: repeat(4, 1fr); margin-block: 0.25rem }
 }

@@ -47,8 +47,10 @@ view Award() {
   site = game.season.site
 
   if game.season.winter is some(winter) {
-    <p class="award"><Snowflakes count={site.snowflakes(winter.total())}/></p>
-    <p>{words.winter_goal(game.season)}</p>
+    <div class="winter-award">
+      <p class="award"><Snowflakes count={site.snowflakes(winter.total())}/></p>
+      <p>{words.winter_goal(game.season)}</p>
+    </div>
   } else {
     <p class="award"><Stars count={site.stars(game.season.best_flock())}/></p>
     <p>{words.goal(game.season)}</p>

@@ -19,7 +19,7 @@ test "the total grows with each dusk, and a winter flock leaves the season's rec
 
   for button in ["Start again", "Start", "Choose a field"] { tab.click(button) }
   expect text_of(tab, "#about-oaks") == "Your best is 2,460 starlings."
-  expect text_of(tab, ".best-winter") == "Your best winter is 2,520."
+  expect text_of(tab, ".best-winter") == "Best winter 2,520"
 }
 
 test "the eighth night shows the whole winter, and so do the journal and the card" {
@@ -28,7 +28,7 @@ test "the eighth night shows the whole winter, and so do the journal and the car
   tab = open_with(idled(season, 8))
   tab.click("Another field")
   expect text_of(tab, ".current small")
-    == "Winter finished. Your best is 3,780 starlings. | Your best winter is 19,040."
+    == "Winter finished. Your best is 3,780 starlings. | Best winter 19,040"
   expect tab.count(css(".earned")) == 3 and tab.count(css(".won")) == 2
 
   tab.click("Long Meadow")
@@ -67,7 +67,7 @@ test "another winter asks first, begins from the twelfth night, and keeps the be
 
   tab.click("Choose a field")
   expect text_of(tab, ".best-winter")
-    == "Your best winter is {season.winter_total().with_commas()}."
+    == "Best winter {season.winter_total().with_commas()}"
 }
 
 test "a card names the winter's day, and opens just what a reload does" {

@@ -116,7 +116,6 @@ pub view Stage() {
   <div
     class="stage"
     role="presentation"
-    class.wintry={game.weather is not none}
     on.pointerdown={if is_winter_touch(event) { point_with(event) }}
     on.pointermove={point_with(event)}
     on.pointerleave={

@@ -50,4 +50,9 @@ nav > p { grid-column: 1 / -1; margin: 0; font-size: 0.88rem; text-align: center
 
 @media (height < 30rem) {
   .site strong { font-size: 1rem }
+
+  /* The cards close up to make room for a best winter. */
+  nav:has(.best-winter) { gap: 0.25rem 0.4rem; padding: 0.3rem 0.5rem 0.5rem }
+  nav:has(.best-winter) .site { padding: 0.3rem 0.5rem }
+  nav:has(.best-winter) small { font-size: 0.75rem }
 }

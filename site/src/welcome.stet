@@ -53,7 +53,7 @@ view SiteCard(site: Site) {
     </small>
     if winter_record > 0 {
       <small id="winter-{site.name}" class="best-winter">
-        "Your best winter is {winter_record.with_commas()}."
+        "Best winter {winter_record.with_commas()}"
         <Snowflakes count={site.snowflakes(winter_record)}/>
       </small>
     }
