@@ -1,7 +1,7 @@
 // Draws all that lies flat. Water is left as a hole, for the sky's reflection to show through.
 import browser
 import ../rules/grid { Tile }
-import ../rules/marsh { Ground, Marsh }
+import ../rules/marsh { Marsh }
 import ./camera { Camera }
 import ./pen { Pen, add_line, add_polygon, fill_oval, fill_path, stroke_path }
 import ./space { Point, center_of, corner_radius, noise, scattered }
@@ -10,16 +10,16 @@ pub fn draw_ground(pen: Pen, camera: Camera, marsh: Marsh) {
   draw_farmland(pen, camera)
   for tile in grid.all_tiles { draw_plowed(pen, camera, tile) }
 
-  fill_path(pen, "#8bb257", () => add_region(pen, camera, marsh, it => it == :pasture))
+  fill_path(pen, "#8bb257", () => add_region(pen, camera, it => marsh.ground[it] == :pasture))
 
   // The wet soaks a little way into its banks.
   stroke_path(pen, "rgb(78 104 58 / 0.35)", camera.unit * 0.11, () => {
-    add_region(pen, camera, marsh, it => it.is_wet)
+    add_region(pen, camera, it => marsh.ground[it].is_wet)
   })
 
-  fill_path(pen, "#55704a", () => add_region(pen, camera, marsh, it => it.is_wet))
+  fill_path(pen, "#55704a", () => add_region(pen, camera, it => marsh.ground[it].is_wet))
   pen.global_composite_operation = :destination_out
-  fill_path(pen, "black", () => add_region(pen, camera, marsh, it => it == :water))
+  fill_path(pen, "black", () => add_region(pen, camera, it => marsh.ground[it] == :water))
   pen.global_composite_operation = :source_over
 
   stroke_path(pen, "rgb(255 250 225 / 0.16)", 1.0, () => {
@@ -43,11 +43,11 @@ fn corner_after(tile: Tile, side: Int) -> Point {
 
 // Adds the tiles that belong to a region, with its outer corners cut round and its inner ones
 // filled in, so that its edge winds like a shore.
-fn add_region(pen: Pen, camera: Camera, marsh: Marsh, belongs: fn(Ground) -> Bool) {
+pub fn add_region(pen: Pen, camera: Camera, belongs: fn(Tile) -> Bool) {
   for tile in grid.all_tiles {
-    if not belongs(marsh.ground[tile]) { continue }
+    if not belongs(tile) { continue }
     joins = List.filled_by(6, side => {
-      grid.neighbor(tile, side) is some(next) and belongs(marsh.ground[next])
+      grid.neighbor(tile, side) is some(next) and belongs(next)
     })
 
     add_rounded_tile(pen, camera, tile, joins)
@@ -118,7 +118,7 @@ fn draw_grass(pen: Pen, camera: Camera, tile: Tile) {
   }
 }
 
-fn add_tuft(pen: Pen, foot: Point, height: F64) {
+pub fn add_tuft(pen: Pen, foot: Point, height: F64) {
   for lean in [-0.6, 0.0, 0.6] {
     add_line(pen, foot, foot.moved(lean * height, (lean.abs() * 0.4 - 1.0) * height))
   }

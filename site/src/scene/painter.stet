@@ -1,8 +1,10 @@
 // Puts each frame together from its layers.
 import browser
 import ../rules/marsh { Marsh }
+import ../rules/weather { Weather }
 import ./birds { draw_birds }
 import ./camera { Camera }
+import ./covers { draw_covers }
 import ./flight { Flight }
 import ./ground { draw_ground }
 import ./light { Color }
@@ -24,7 +26,7 @@ pub type Painter {
   land: Pen,
   land_drawn_for: LandState? = none,
   ground: Pen,
-  ground_drawn_for: (Camera, F64, Marsh)? = none,
+  ground_drawn_for: (Camera, F64, Marsh, Weather?)? = none,
   reeds: ReedSheet,
 }
 
@@ -46,10 +48,11 @@ pub fn Painter.paint(edit self, picture: Picture, flight: Flight) {
 
 fn Painter.refresh_ground(edit self, picture: Picture) {
   level = picture.camera.looking_up(0.0)
-  wanted = (level, picture.pixel_ratio, picture.marsh)
+  wanted = (level, picture.pixel_ratio, picture.marsh, picture.survey.weather)
   if @ground_drawn_for == wanted { return }
   prepare(@ground, level.width, level.height, picture.pixel_ratio)
   draw_ground(@ground, level, picture.marsh)
+  draw_covers(@ground, level, picture.marsh, picture.survey.weather)
   @ground_drawn_for = wanted
   @land_drawn_for = none
 }

@@ -12,6 +12,8 @@ import ./space { center_of, noise }
 pub fn draw_standing(pen: Pen, sheet: ReedSheet, picture: Picture) {
   camera = picture.camera
   for tile in grid.all_tiles.sorted_by(it => camera.project(center_of(it)).y) {
+    // No swan swims on ice, and no sheep grazes in a flood.
+    if picture.survey.land.ground[tile] != picture.marsh.ground[tile] { continue }
     match picture.marsh.ground[tile] {
       :drained => continue
       :reeds => draw_reeds(pen, sheet, picture, tile)
@@ -36,8 +38,15 @@ fn draw_on_tile(pen: Pen, camera: Camera, tile: Tile, draw: fn()) {
   draw_at(pen, camera.project(spot), camera.scale_at(spot), draw)
 }
 
+table reed_tone(is_roost: Bool, is_frosty: Bool) -> Tone {
+  false | false => :green
+  true  | false => :golden
+  false | true  => :rimed_green
+  true  | true  => :rimed_golden
+}
+
 fn draw_reeds(pen: Pen, sheet: ReedSheet, picture: Picture, tile: Tile) {
-  tone: Tone = if picture.survey.perches[tile] > 0 { :golden } else { :green }
+  tone = reed_tone(picture.survey.perches[tile] > 0, picture.survey.weather == :frost)
   clumps = List.filled_by(clumps_per_tile, index => {
     clump_at(picture.camera, picture.survey, tile, index, picture.wind_clock)
   })
@@ -51,7 +60,7 @@ fn draw_reeds(pen: Pen, sheet: ReedSheet, picture: Picture, tile: Tile) {
 fn draw_prop(pen: Pen, picture: Picture, tile: Tile) {
   seconds = picture.wind_clock
   match picture.marsh.ground[tile] {
-    :oak => props.draw_oak(pen, tile, seconds)
+    :oak => props.draw_oak(pen, tile, seconds, picture.survey.weather)
     :gate => props.draw_gate(pen)
     :pasture if noise(tile, 11) < 0.4 => props.draw_sheep(pen, tile, seconds)
     :water if noise(tile, 12) < 0.12 => props.draw_swan(pen, tile, seconds)
