@@ -31,6 +31,7 @@ claim before game.end_day(seen) {
 
 // The weather is only drawn as a winter starts, and that only replaces one if the player agrees.
 claim never uses Season.begin_winter except [game.start_winter]
+
 claim before game.start_winter(seen) {
   if seen.winter is not none { game.agrees_to_lose_winter(seen) returned true }
 }

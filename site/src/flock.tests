@@ -1,9 +1,10 @@
 import test_tabs { BrowserTab, TestColor, wait }
 import ./player { camera_of, canvas, figures, open_with }
 import ./rules/roosting { settle }
-import ./rules/samples { played, winning_moves }
+import ./rules/samples { idled, played, winning_moves, wintering }
 import ./rules/season { Season }
 import ./rules/survey { Survey }
+import ./rules/weather { Weather }
 import ./scene/flight { Flight }
 import ./scene/murmuration { Airspace }
 import ./scene/reedbed { perch_point }
@@ -57,4 +58,22 @@ test "every bird of a great flock is drawn on its perch at night, and none while
   tab.click("Watch again")
   wait(4s)
   expect birds_at(tab, perches) == 0
+}
+
+test "no weather hides a bird, on its perch or in the air" {
+  set_time_limit(10m)
+  (weather, flock) =
+    each((Weather.frost, 1600), (Weather.flood, 2080), (Weather.gale, 2640), (Weather.fog, 3200))
+  season = idled(wintering(:meadow, [weather]), 1)
+  tab = open_large_and_still(season)
+  wait(1s)
+  (survey, camera) = (Survey(season.marsh, weather), camera_of(tab).looking_up(1.0))
+  expect birds_at(tab, settle(survey).map(perch => perch_point(camera, survey, perch, 0.0)))
+    == flock
+
+  tab.click("Watch again")
+  wait(2s)
+  flight = Flight(survey)
+  air = Airspace(flight, camera, 2.0, 0.0)
+  expect birds_at(tab, flight.birds.map(bird => air.position(bird, survey))) == flock
 }

@@ -148,7 +148,7 @@ pub action call_dusk() {
   // Another tab may save while the question is open, and the answer is only about this day.
   seen = copy @season
   if not seen.can_end_day() { return }
-  if seen.tiles_left() > 0 and not await agrees_to_lose_tiles(seen) { return }
+  if seen.tiles_left() > 0 and not await agrees_to_lose_tiles(copy seen) { return }
   end_day(seen)
 }
 
@@ -179,7 +179,7 @@ pub action call_winter() {
   skip if running
 
   seen = copy @season
-  if seen.winter is not none and not await agrees_to_lose_winter(seen) { return }
+  if seen.winter is not none and not await agrees_to_lose_winter(copy seen) { return }
   start_winter(seen)
 }
 

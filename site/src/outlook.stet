@@ -11,7 +11,9 @@ pub view Outlook() {
     <ol>
       for ahead, weather in winter.outlook() key ahead {
         <li class.today={ahead == 0}>
-          <span class="when">if ahead == 0 { "Today " } else { "Day {winter.day() + ahead} " }</span>
+          <span class="when">
+            if ahead == 0 { "Today " } else { "Day {winter.day() + ahead} " }
+          </span>
           <WeatherName weather={weather}/>
         </li>
       }

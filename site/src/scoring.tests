@@ -66,8 +66,7 @@ test "another winter asks first, begins from the twelfth night, and keeps the be
   expect tab.is_visible("That's there already.")
 
   tab.click("Choose a field")
-  expect text_of(tab, ".best-winter")
-    == "Best winter {season.winter_total().with_commas()}"
+  expect text_of(tab, ".best-winter") == "Best winter {season.winter_total().with_commas()}"
 }
 
 test "a card names the winter's day, and opens just what a reload does" {

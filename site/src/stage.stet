@@ -20,12 +20,16 @@ fn wanted_mood() -> Mood {
   light = match game.phase {
     :welcome => sunset
     // The sun sinks a little with each tile that's laid.
-    :day => morning.toward(afternoon, F64(game.season.tiles_laid()) / F64(game.season.tiles_today()))
+    :day =>
+      morning.toward(afternoon, F64(game.season.tiles_laid()) / F64(game.season.tiles_today()))
     :dusk => sunset.toward(afterglow, game.display_time / game.flight.ends)
     :night => night
   }
 
-  Mood { light, upward_gaze: if game.phase == :day { 0.0 } else { 1.0 } }
+  Mood {
+    light: light.in_weather(game.weather),
+    upward_gaze: if game.phase == :day { 0.0 } else { 1.0 },
+  }
 }
 
 fn Mood.drift(edit self, wanted: Mood, seconds: F64) {
@@ -108,8 +112,8 @@ fn point_with(event: PointerEvent) {
   game.point_at(tile_at_pointer(event))
 }
 
-// A finger can't hover. So that it can ask what the weather has done to a tile, the one that it last
-// touched or slid to stays pointed at.
+// A finger can't hover. So that it can ask what the weather has done to a tile, the one that it
+// last touched or slid to stays pointed at.
 fn is_winter_touch(event: PointerEvent) -> Bool { event.touch and game.weather is not none }
 
 pub view Stage() {

@@ -1,9 +1,10 @@
 import test_tabs { BrowserTab, TestColor, wait }
 import ./player { camera_of, figures, lay, open_meadow, open_with, point_at_tile, text_of }
-import ./rules/samples { played, winning_moves }
+import ./rules/samples { played, winning_moves, wintering }
 import ./rules/roosting { settle }
 import ./rules/sites { Site }
 import ./rules/survey { Survey }
+import ./rules/weather { Weather }
 import ./scene/reedbed { perch_point }
 import ./scene/space { center_of }
 
@@ -64,6 +65,27 @@ test "a tile that both loses and gains shows both labels" {
   wait(1s)
   expect color_near(tab, 60, 0.0, 0.25) == TestColor { r: 168, g: 44, b: 34, a: 255 }
   expect color_near(tab, 60, 0.0, -0.25) == TestColor { r: 255, g: 253, b: 244, a: 255 }
+}
+
+test "reeds that a gale has cost their perches are green" {
+  set_time_limit(120s)
+  tab = open_with(wintering(:meadow, [:gale]))
+  wait(1s)
+  expect is_golden(tab, 58) and not is_golden(tab, 84)
+}
+
+test "a move's labels follow the weather, and none of it dims them" {
+  set_time_limit(5m)
+  tab = open_with(wintering(:meadow, [Weather.all[each(0..4)]]))
+  tab.click("Path")
+  point_at_tile(tab, 58)
+  wait(1s)
+  expect color_near(tab, 58, 0.0, 0.11) == TestColor { r: 168, g: 44, b: 34, a: 255 }
+
+  // Each weather costs one of these two some food, which no move here wins back.
+  for pasture in [49, 50] {
+    expect color_near(tab, pasture, 0.0, 0.11) != TestColor { r: 255, g: 253, b: 244, a: 255 }
+  }
 }
 
 test "a volunteer stands at the lookout, until the path is cut" {

@@ -1,8 +1,9 @@
 // How each weather looks, as it's read back from the canvas.
-import test_tabs { BrowserTab, TestColor }
-import ./player { ground_color, lay, open_with, saved_text }
+import test_tabs { BrowserTab, TestColor, wait }
+import ./player { camera_of, canvas, ground_color, lay, open_with, saved_text }
 import ./rules/samples { wintering }
 import ./rules/season { Season }
+import ./rules/weather { Weather }
 
 with test_tabs
 
@@ -40,4 +41,34 @@ test "a flooded pasture shows through its water, and dries out as soon as a move
   expect water + 25 < greenness(tab, 112) < pasture - 25
   lay(tab, "Path", [99])
   expect greenness(tab, 112) == greenness(tab, 109)
+}
+
+// The colors down the left edge, from the top of the sky to the farmland.
+fn backdrop(tab: BrowserTab, gaze: F64) -> List<Int> {
+  wait(1s)
+  horizon = camera_of(tab).looking_up(gaze).horizon()
+  [0.02, 0.5, 0.85, 1.05].flat_map(share => {
+    color = tab.color_at(canvas(), 5.0, horizon * share)
+    [color.r, color.g, color.b]
+  })
+}
+
+test "no two weathers look alike, by day or at dusk" {
+  set_time_limit(5m)
+  var days = List<List<Int>>(), dusks = List<List<Int>>()
+  for weather in Weather.all {
+    tab = open_still(wintering(:meadow, [weather]))
+    days.push(backdrop(tab, 0.0))
+    for button in ["Watch the dusk", "Watch"] { tab.click(button) }
+    dusks.push(backdrop(tab, 1.0))
+    tab.close()
+  }
+
+  for looks in [days, dusks] {
+    for index, look in looks {
+      for other in looks[..index] {
+        expect List.filled_by(look.size, at => (look[at] - other[at]).abs()).any(gap => gap > 30)
+      }
+    }
+  }
 }

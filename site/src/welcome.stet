@@ -23,7 +23,11 @@ view SiteCard(site: Site) {
   record = game.progress.record(site)
   has_marsh = game.season.has_begun() and game.season.site == site
   winter_record = game.progress.winter_record(site)
-  (stretch, day) = if game.season.winter is none { ("Season", "day") } else { ("Winter", "winter day") }
+  (stretch, day) = if game.season.winter is none {
+    ("Season", "day")
+  } else {
+    ("Winter", "winter day")
+  }
 
   <button
     class="plain site"

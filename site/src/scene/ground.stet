@@ -46,9 +46,7 @@ fn corner_after(tile: Tile, side: Int) -> Point {
 pub fn add_region(pen: Pen, camera: Camera, belongs: fn(Tile) -> Bool) {
   for tile in grid.all_tiles {
     if not belongs(tile) { continue }
-    joins = List.filled_by(6, side => {
-      grid.neighbor(tile, side) is some(next) and belongs(next)
-    })
+    joins = List.filled_by(6, side => { grid.neighbor(tile, side) is some(next) and belongs(next) })
 
     add_rounded_tile(pen, camera, tile, joins)
   }

@@ -1,5 +1,6 @@
 // The colors of the sky, from morning until night.
-import ./space { mix }
+import ../rules/weather { Weather }
+import ./space { mix, ramp }
 
 pub data Color { red: F64, green: F64, blue: F64 }
 
@@ -53,4 +54,20 @@ pub fn Light.toward(self, other: Light, share: F64) -> Light {
     sun_height: mix(@sun_height, other.sun_height, share),
     darkness: mix(@darkness, other.darkness, share),
   }
+}
+
+// A weather's high, middle and low sky: by day, at sunset and at night.
+table skies(weather: Weather) -> [(Int, Int, Int); 3] {
+  :frost => [(0x9ccaf0, 0xd6ebf8, 0xfdf0f0), (0x3f58a8, 0xbba8e0, 0xffd0bc), (0x0a1436, 0x1e3870, 0x6f8cbc)]
+  :flood => [(0x97a5b2, 0xb2bec6, 0xd8ded9), (0x4c5878, 0x9499b0, 0xecc49c), (0x11172a, 0x27324c, 0x5a667e)]
+  :gale  => [(0x86a8b8, 0xbfccbe, 0xf2e2a4), (0x544a86, 0xdb8a78, 0xffb050), (0x141630, 0x33305a, 0x8a5560)]
+  :fog   => [(0xc8ced2, 0xdde0e0, 0xeef0ee), (0x77769c, 0xccb6be, 0xf0dccc), (0x1c2238, 0x3a4060, 0x6c6c88)]
+}
+
+pub fn Light.in_weather(self, weather: Weather?) -> Light {
+  own = skies(weather else return self)
+    .map(((high, middle, low)) => { Light(high, middle, low, @sun_height, @darkness) })
+
+  dusk = own[0].toward(own[1], ramp(@darkness, 0.0, sunset.darkness))
+  @toward(dusk.toward(own[2], ramp(@darkness, 0.68, night.darkness)), 0.85)
 }

@@ -9,6 +9,8 @@ import ./pen { Pen, add_polygon, fill_path, stroke_path }
 import ./picture { Picture }
 import ./space { center_of }
 
+const cursor_size = 0.95
+
 table label_colors(kind: LabelKind) -> (Str, Str) {
   :perches => ("rgb(74 48 12 / 0.8)", "#ffe9b0")
   :food    => ("rgb(34 66 24 / 0.72)", "#e4f7c8")
@@ -25,6 +27,13 @@ table cursor_color(piece: Piece) -> Str {
 
 pub fn draw_marks(pen: Pen, picture: Picture) {
   if picture.cursor is some(tile) {
+    // A white cursor alone would be lost on rime, ice or mist.
+    if picture.survey.weather is not none {
+      stroke_path(pen, "rgb(28 43 58 / 0.7)", 4.5, () => {
+        add_polygon(pen, outline(picture.camera, tile, size: cursor_size))
+      })
+    }
+
     draw_cursor(pen, picture.camera, tile, picture.planned_piece)
   }
 
@@ -38,7 +47,7 @@ pub fn draw_marks(pen: Pen, picture: Picture) {
 }
 
 fn draw_cursor(pen: Pen, camera: Camera, tile: Tile, piece: Piece?) {
-  corners = outline(camera, tile, size: 0.95)
+  corners = outline(camera, tile, size: cursor_size)
   if piece is some(planned) {
     fill_path(pen, cursor_color(planned), () => add_polygon(pen, corners))
   }

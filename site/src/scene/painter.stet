@@ -2,6 +2,7 @@
 import browser
 import ../rules/marsh { Marsh }
 import ../rules/weather { Weather }
+import ./air { draw_air }
 import ./birds { draw_birds }
 import ./camera { Camera }
 import ./covers { draw_covers }
@@ -40,8 +41,9 @@ pub fn Painter.paint(edit self, picture: Picture, flight: Flight) {
   @reeds.fit(camera.unit * picture.pixel_ratio * 0.75)
   @refresh_land(picture)
   prepare(@screen, camera.width, camera.height, picture.pixel_ratio)
-  draw_sky(@screen, camera, picture.light, picture.sky_clock)
+  draw_sky(@screen, camera, picture.light, picture.survey.weather, picture.sky_clock)
   @screen.draw_image(@land.canvas, 0, 0, camera.width, camera.height)
+  draw_air(@screen, picture)
   draw_birds(@screen, picture, flight)
   draw_marks(@screen, picture)
 }
@@ -69,8 +71,16 @@ fn Painter.refresh_land(edit self, picture: Picture) {
   draw_standing(pen, @reeds, picture)
 
   pen.global_composite_operation = :source_atop
-  shade = Color(0x2b1230).toward(Color(0x101446), ramp(darkness, 0.7, 1.0))
-  pen.fill_style = shade.css(darkness.pow(0.8) * 0.58)
+
+  // Rime and ice stay pale and blue as the light goes.
+  (twilight, depth) = if picture.survey.weather == :frost {
+    (0x2a2c88, 0.42)
+  } else {
+    (0x2b1230, 0.58)
+  }
+
+  shade = Color(twilight).toward(Color(0x101446), ramp(darkness, 0.7, 1.0))
+  pen.fill_style = shade.css(darkness.pow(0.8) * depth)
   pen.fill_rect(0, 0, camera.width, camera.height)
   pen.global_composite_operation = :source_over
 }

@@ -1,6 +1,7 @@
 // The few strokes that all the drawings share.
 import browser
 import math { tau }
+import ./light { Color }
 import ./space { Point }
 
 pub type Pen = CanvasRenderingContext2D
@@ -25,6 +26,26 @@ pub fn fill_oval(pen: Pen, color: Str, center: Point, half_width: F64, half_heig
   pen.begin_path()
   pen.ellipse(center.x, center.y, half_width, half_height, 0, 0, tau)
   pen.fill()
+}
+
+// An oval that fades to nothing at its edge.
+pub fn fill_haze(
+  pen: Pen,
+  color: Color,
+  opacity: F64,
+  center: Point,
+  half_width: F64,
+  half_height: F64,
+) {
+  pen.save()
+  pen.transform(half_width, 0, 0, half_height, center.x, center.y)
+  haze = pen.create_radial_gradient(0, 0, 0, 0, 0, 1)
+  haze.add_color_stop(0, color.css(opacity))
+  haze.add_color_stop(0.45, color.css(opacity * 0.65))
+  haze.add_color_stop(1, color.css(0.0))
+  pen.fill_style = haze
+  pen.fill_rect(-1, -1, 2, 2)
+  pen.restore()
 }
 
 pub fn add_line(pen: Pen, from: Point, to: Point) {

@@ -9,9 +9,19 @@ const shadow = "rgb(40 45 25 / 0.22)"
 pub fn draw_oak(pen: Pen, seed: Int, seconds: F64, weather: Weather?) {
   fill_oval(pen, shadow, Point(-0.05, 0.03), 0.42, 0.13)
   stroke_path(pen, "#57412c", 0.11, () => add_line(pen, Point(0.0, 0.0), Point(0.01, -0.4)))
-  leaves = if weather == :frost { ["#5d7a72", "#a3bdb8", "#eaf3f6"] } else { ["#3c5a35", "#50723c", "#6f8f47"] }
+  leaves = if weather == :frost {
+    ["#5d7a72", "#a3bdb8", "#eaf3f6"]
+  } else {
+    ["#3c5a35", "#50723c", "#6f8f47"]
+  }
+
   for layer, color in leaves {
-    sway = 0.008 * F64(layer) * (seconds + F64(seed)).sin()
+    sway = if weather == :gale {
+      0.08 + F64(layer + 1) * (0.03 + 0.012 * (seconds * 5.0 + F64(seed)).sin())
+    } else {
+      0.008 * F64(layer) * (seconds + F64(seed)).sin()
+    }
+
     crown = Point(0.04 * F64(layer) + sway, -0.56 - 0.06 * F64(layer))
     for bough in 0..7 {
       spot = crown.along(F64(bough) / 7.0 + noise(seed, layer), 0.21 - 0.055 * F64(layer))

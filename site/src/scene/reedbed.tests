@@ -1,8 +1,15 @@
 import ../rules/marsh { Ground, Marsh }
 import ./space { center_of, tile_under }
+import ../rules/weather { Weather }
+
+// The test runs once with the reeds upright, and once with them bent.
+fn all_reeds() -> Survey {
+  weather: Weather? = each(none, some(Weather.gale))
+  Survey(Marsh { ground: List.filled(grid.tile_count, Ground.reeds) }, weather)
+}
 
 test "no two perches are at the same point, even in a field that's all reeds" {
-  survey = Survey(Marsh { ground: List.filled(grid.tile_count, Ground.reeds) })
+  survey = all_reeds()
   camera = Camera(1280.0, 700.0).looking_up(1.0)
   var points = Set<Text>()
   for tile in grid.all_tiles {
@@ -26,7 +33,7 @@ fn is_on_a_stem(clump: Clump, point: Point) -> Bool {
 }
 
 test "every perch is on a reed that grows from its own tile, whatever the wind does" {
-  survey = Survey(Marsh { ground: List.filled(grid.tile_count, Ground.reeds) })
+  survey = all_reeds()
   (width, height) = each((1280.0, 700.0), (390.0, 640.0))
   (camera, seconds) = (Camera(width, height).looking_up(1.0), each(0.0, 2.0))
   for tile in grid.all_tiles {

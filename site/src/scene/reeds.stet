@@ -9,7 +9,7 @@ import ./space { Point }
 pub table Tone | stem: Str | leaf: Str | plume: Str {
   green        | "#7f9e55" | "#9ab865" | "#b7c97c"
   golden       | "#c79a45" | "#dcb65e" | "#f6e0a4"
-  rimed_green | "#7fa088" | "#b4cfc0" | "#eef7fa"
+  rimed_green  | "#7fa088" | "#b4cfc0" | "#eef7fa"
   rimed_golden | "#c79a45" | "#e6c884" | "#fffaf0"
 }
 

@@ -1,12 +1,13 @@
 // Draws the sky, the far skyline, and the reflection that shows through wherever there's water.
 import browser
 import math { pi }
+import ../rules/weather { Weather }
 import ./camera { Camera }
 import ./light { Color, Light }
-import ./pen { Pen, add_line, add_polygon, draw_at, fill_oval, fill_path, stroke_path }
+import ./pen { Pen, add_line, add_polygon, draw_at, fill_haze, fill_oval, fill_path, stroke_path }
 import ./space { Point, noise, ramp }
 
-pub fn draw_sky(pen: Pen, camera: Camera, light: Light, seconds: F64) {
+pub fn draw_sky(pen: Pen, camera: Camera, light: Light, weather: Weather?, seconds: F64) {
   horizon = camera.horizon() / camera.height
   peat = Color(0x2f7390).toward(light.low_sky, light.darkness.sqrt())
   wash = pen.create_linear_gradient(0, 0, 0, camera.height)
@@ -19,11 +20,16 @@ pub fn draw_sky(pen: Pen, camera: Camera, light: Light, seconds: F64) {
   pen.fill_rect(0, 0, camera.width, camera.height)
 
   starlight = ramp(light.darkness, 0.78, 1.0)
-  draw_stars(pen, camera, starlight, seconds)
-  draw_moon(pen, camera, starlight)
-  draw_sun(pen, camera, light)
-  draw_clouds(pen, camera, light, seconds)
-  draw_skyline(pen, camera, light, seconds)
+  if weather != :flood and weather != :fog { draw_stars(pen, camera, starlight, seconds) }
+  if weather is none { draw_moon(pen, camera, starlight) }
+  if weather != :flood { draw_sun(pen, camera, light) }
+  match weather {
+    some(:flood) => draw_rain_clouds(pen, camera, light, seconds)
+    some(:gale) => draw_racing_clouds(pen, camera, light, seconds)
+    else => draw_clouds(pen, camera, light, seconds)
+  }
+
+  draw_skyline(pen, camera, light, if weather == :gale { seconds * 20.0 } else { seconds })
 }
 
 fn draw_stars(pen: Pen, camera: Camera, brightness: F64, seconds: F64) {
@@ -72,6 +78,36 @@ fn draw_clouds(pen: Pen, camera: Camera, light: Light, seconds: F64) {
     for streak in 0..4 {
       spot = middle.moved((noise(cloud, streak) - 0.5) * size * 1.4, F64(streak) * size * 0.035)
       fill_oval(pen, color, spot, size * (0.6 + 0.15 * F64(streak)), size * 0.045)
+    }
+  }
+}
+
+fn draw_rain_clouds(pen: Pen, camera: Camera, light: Light, seconds: F64) {
+  (dark, pale) =
+    (light.high_sky.toward(Color(0x39445a), 0.3), light.middle_sky.toward(light.low_sky, 0.6))
+  for cloud in 0..12 {
+    size = max(camera.width, camera.height) * (0.13 + 0.1 * noise(cloud, 4))
+    drift = (F64(cloud) * 0.382 + seconds * 0.006 * (1.0 + noise(cloud, 5))).floor_mod(1.0)
+    middle =
+      Point(space.mix(-size, camera.width + size, drift), camera.horizon() * 0.06 * F64(cloud))
+    fill_haze(pen, if cloud % 3 == 2 { pale } else { dark }, 0.5, middle, size, size * 0.16)
+  }
+}
+
+// Each is a round head, with a tail that the wind has torn into streaks.
+fn draw_racing_clouds(pen: Pen, camera: Camera, light: Light, seconds: F64) {
+  pale = Color(0xffffff).toward(light.low_sky, light.darkness.sqrt())
+  for cloud in 0..11 {
+    color =
+      (if cloud % 2 == 0 { pale } else { light.high_sky.toward(Color(0x48506a), 0.3) }).css(0.16)
+    size = max(camera.width, camera.height) * (0.05 + 0.05 * noise(cloud, 4))
+    drift = (F64(cloud) * 0.382 + seconds * 0.09 * (1.0 + noise(cloud, 5))).floor_mod(1.0)
+    x = space.mix(-2.0 * size, camera.width + 3.0 * size, drift)
+    head = Point(x, camera.horizon() * (0.08 + 0.068 * F64(cloud)))
+    for streak in 0..6 {
+      lag = F64(streak) / 5.0
+      spot = head.moved(-lag * size * 1.2, (noise(cloud, streak) - 0.3) * size * 0.22)
+      fill_oval(pen, color, spot, size * (0.5 + lag), size * (0.15 - 0.125 * lag))
     }
   }
 }
