@@ -1,4 +1,5 @@
 p { color: inherit }
+h3 { margin: 1.25rem 0 0.5rem; font: 500 1.25rem var(--font-heading) }
 strong { color: var(--gold) }
 ul { display: grid; gap: 0.4rem; padding: 0; list-style: none }
 

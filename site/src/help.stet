@@ -3,8 +3,10 @@ import widgets/dialog
 import widgets/shortcuts
 import ./keys
 import ./rules/season { season_length, tiles_per_day }
+import ./rules/sites { Site, birds_per_snowflake }
 import ./rules/survey { damp_pasture_food, dry_pasture_food, feeding_range, perches_at_depth }
 import ./rules/visitors { birds_per_volunteer, most_volunteers, viewing_range }
+import ./rules/winter { winter_length, winter_tiles_per_day }
 
 pub view Help(on.close) {
   <dialog.Dialog class="roomy" aria-label="How to play" on.close={on.close()}>
@@ -35,6 +37,7 @@ pub view Help(on.close) {
         "day, up to {most_volunteers}. Volunteers wear orange and carry a flag."
       </li>
     </ul>
+    <WinterRules/>
     <details>
       <summary>"Keys"</summary>
       <p>"Tab to the marsh, move with the arrows, and lay a tile with Enter."</p>
@@ -42,6 +45,47 @@ pub view Help(on.close) {
     </details>
     <button class="primary" on.click={on.close()}>"Back to the marsh"</button>
   </dialog.Dialog>
+}
+
+view WinterRules() {
+  goals = Site.all.map(site => "{birds_per_snowflake(site).with_commas()} at {site.title}")
+
+  <h3>"The winter"</h3>
+  <p>
+    "On the twelfth night you can stay for {winter_length} more days. Each has "
+    "{winter_tiles_per_day} tiles, and one more for each of last night's volunteers. You can watch "
+    "its dusk with tiles unlaid, but they're lost. Each weather comes twice, never two days running, "
+    "and the outlook shows today's and the next two days'."
+  </p>
+  <ul>
+    <li>
+      <strong>"Frost"</strong>
+      " turns water that touches dry land or the fence to ice. Ice is dry land, and doesn't make "
+      "pasture feed more."
+    </li>
+    <li>
+      <strong>"Flood"</strong>
+      " makes open water of drained field, pasture and path that touch two or more tiles of water. "
+      "Oaks and the gate stay dry."
+    </li>
+    <li>
+      <strong>"Gale"</strong>
+      " leaves reeds just two steps in with no perches, so they aren't roosts."
+    </li>
+    <li>
+      <strong>"Fog"</strong>
+      " lets pasture feed birds only within {feeding_range(:fog)} steps of golden reeds."
+    </li>
+  </ul>
+  <p>
+    "Ice and floods don't spread, and the weather never changes what you laid. A move changes the "
+    "tile underneath. Point at a tile, or slide a finger to it, to see what the weather has done."
+  </p>
+  <p>
+    "A winter scores " <strong>"the sum of its flocks"</strong>
+    ", and earns up to three snowflakes: one for each {goals.join(", or ")}. It never changes a "
+    "season's record or stars. Another winter begins again from the twelfth night."
+  </p>
 }
 
 // A slice through a bed, from one dry bank to the other.

@@ -169,3 +169,19 @@ test "a finger can ask too, by sliding to a tile or tapping one, and lays nothin
   wait(3s)
   expect text_of(tab, ".hint") == "Pasture that feeds 160."
 }
+
+test "the help gives the winter's rules" {
+  set_time_limit(120s)
+  tab = open_with(wintering(:oaks, []))
+  tab.click("How to play")
+  expect tab.texts(css("dialog li strong"))[4..] == ["Frost", "Flood", "Gale", "Fog"]
+  expect tab.has_text(
+    css("dialog"),
+    "8,000 at Long Meadow, or 6,500 at Miller's Dike, or 5,000 at Six Oaks",
+  )
+}
+
+test "random clicks and keys break nothing in winter" {
+  set_time_limit(5m)
+  open_with(idled(wintering(:oaks, []), 6)).run_random_steps(60)
+}
