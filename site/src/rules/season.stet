@@ -93,7 +93,11 @@ pub fn Season.is_over(self) -> Bool {
 }
 
 // No morning follows the twelfth night, or a winter's eighth.
-pub fn Season.is_last_night(self) -> Bool { @winter?.is_over() else @is_over() }
+pub fn Season.is_last_night(self) -> Bool {
+  claim result == (@is_night() and @day() == if @winter is none { 12 } else { 8 })
+
+  @winter?.is_over() else @is_over()
+}
 
 pub fn Season.is_night(self) -> Bool { @winter?.is_night else (@awaits_morning or @is_over()) }
 

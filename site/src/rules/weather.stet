@@ -32,6 +32,8 @@ pub fn cover_on(marsh: Marsh, weather: Weather?, tile: Tile) -> Cover? {
 fn is_between_waters(marsh: Marsh, tile: Tile) -> Bool {
   var has_found_one = false
   for other in 0..tile_count {
+    invariant has_found_one == any first in 0..other { is_water_beside(marsh, tile, first) }
+
     if marsh.ground[other] != :water or grid.steps(tile, other) != 1 { continue }
     if has_found_one { return true }
     has_found_one = true
