@@ -148,7 +148,7 @@ pub action call_dusk() {
   // Another tab may save while the question is open, and the answer is only about this day.
   seen = copy @season
   if not seen.can_end_day() { return }
-  if seen.tiles_left() > 0 and not await agrees_to_lose_tiles(copy seen) { return }
+  if seen.tiles_left() > 0 and not await agrees_to_lose_tiles(seen) { return }
   end_day(seen)
 }
 
@@ -165,7 +165,7 @@ pub fn agrees_to_lose_tiles(season: Season) -> Bool {
 pub fn end_day(seen: Season) {
   var next = copy seen
   if not next.end_day() { return }
-  if not save_over(seen, next) { return }
+  if not save_over(copy seen, next) { return }
   @history.clear()
   enter(:dusk)
 }
@@ -179,7 +179,7 @@ pub action call_winter() {
   skip if running
 
   seen = copy @season
-  if seen.winter is not none and not await agrees_to_lose_winter(copy seen) { return }
+  if seen.winter is not none and not await agrees_to_lose_winter(seen) { return }
   start_winter(seen)
 }
 
@@ -188,7 +188,7 @@ pub fn agrees_to_lose_winter(season: Season) -> Bool {
 
   await dialog.confirm(
     "Start another winter?",
-    detail: "{season.site.title} will go back to its twelfth night, and this winter's tiles will be lost. Your best winter is kept.",
+    detail: "{season.site.title} will go back to its twelfth night. Your best winter total is kept.",
     accept: "Start",
     is_destructive: true,
   )
@@ -196,7 +196,7 @@ pub fn agrees_to_lose_winter(season: Season) -> Bool {
 
 pub fn start_winter(seen: Season) {
   var next = copy seen
-  if next.begin_winter(Random.below(1 << 30)) and save_over(seen, next) { enter(:day) }
+  if next.begin_winter(Random.below(1 << 30)) and save_over(copy seen, next) { enter(:day) }
 }
 
 pub fn enter(phase: Phase) {
