@@ -24,7 +24,7 @@ pub fn draw_air(pen: Pen, picture: Picture) {
 fn draw_glitter(pen: Pen, picture: Picture) {
   camera = picture.camera
   stroke_path(pen, "rgb(255 255 255 / 0.85)", 1.0, () => {
-    for spark in 0..70 {
+    for spark in 0..(camera.width * camera.height / 8000.0).to_int_clamped(0, 120) {
       nearness = noise(spark, 31)
       spot = Point(noise(spark, 32) * camera.width, mix(camera.horizon(), camera.height, nearness))
       reach = (1.5 + 2.5 * nearness) * (picture.sky_clock * 1.4 + F64(spark)).sin()

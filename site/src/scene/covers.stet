@@ -24,7 +24,7 @@ fn draw_rime(pen: Pen, camera: Camera) {
   pen.fill_style = "rgb(232 240 250 / 0.52)"
   pen.fill_rect(0, 0, camera.width, camera.height)
   stroke_path(pen, "rgb(255 255 255 / 0.75)", 1.0, () => {
-    for tuft in 0..900 {
+    for tuft in 0..(camera.width * camera.height / 650.0).to_int_clamped(0, 1500) {
       nearness = noise(tuft, 21)
       foot = Point(noise(tuft, 22) * camera.width, mix(camera.horizon(), camera.height, nearness))
       add_tuft(pen, foot, camera.unit * (0.02 + 0.05 * nearness))
