@@ -2,7 +2,7 @@
 
 A small game in a web page. You give a drained field back to the birds, five tiles a day for twelve
 days, and each dusk the flock shows how well you did. Every starling in the count is drawn: it rises
-from a pasture, joins the cloud, and comes down on a reed.
+from a pasture, joins the cloud, and comes down on a reed. Then you can stay for the winter.
 
     stet run --watch    # serves it at http://127.0.0.1:8080, and needs Node 22.15 or later
     stet test           # the page's tests need Chromium
@@ -25,9 +25,9 @@ evenings were kept opens on the next morning, or on the last night if its season
 finished marsh's card says so, and opens that last night.
 
 On the keyboard, 1 to 4 pick a tile, the arrows move, Enter lays it, Ctrl+Z undoes, and D calls the
-dusk. The browser keeps one season, and each field's best flock. Undo reaches back to the morning,
-or to the last reload. A new season asks before it replaces a marsh that has had a tile laid in it,
-finished or not.
+dusk. The browser keeps one season with its winter, and each field's best flock and best winter. Undo
+reaches back to the morning, or to the last reload. A new season asks before it replaces a marsh that
+has had a tile laid in it, finished or not.
 
 Tabs share the season, and follow each other to the night and the morning. If one has missed what
 another saved, its next move is dropped, and it catches up and says so. Two tabs that move within
@@ -56,7 +56,7 @@ with tiles unlaid. They're lost, so it asks first.
 
 Frost, flood, gale and fog each come twice, never two days running, in an order that's drawn as the
 winter begins. The outlook, below the field, shows today's weather and the next two days', and says
-what today's does.
+what today's does. A night belongs to the day that it ends, and nothing shows past the eighth day.
 
 - Frost: water that touches dry land or the fence is ice. Ice is dry land, and doesn't make pasture
   feed more.
@@ -67,7 +67,11 @@ what today's does.
 
 Ice and floods don't spread. They're worked out from the tiles as they were laid, afresh after every
 move. A move changes the tile underneath, and is refused or allowed by that tile. All the rules above
-then apply to what the weather leaves.
+then apply to what the weather leaves. So no path is ever a lookout in a gale.
+
+Pointing at a tile names the weather if it's frozen or flooded, or has lost any perches or food, or
+is a path that has lost its view or its way to the gate. In winter a finger points too, at the last
+tile that it touched or slid to. Sliding lays nothing.
 
 - **Weather never changes what was laid.**
 - **The outlook comes true.** No reload, Undo or other tab changes a winter's weather.
@@ -83,7 +87,7 @@ again from the marsh and the volunteers of the twelfth night, with the weather i
 
 ## What's proved
 
-For every marsh and every season:
+For every marsh, every season and every weather:
 
 | Proved | Where the proof stops, and tests take over |
 |-|-|
@@ -94,12 +98,17 @@ For every marsh and every season:
 | The code that draws the flock calls for one shape for each bird that has taken off, however many there are. | That each shape shows, and where. |
 | The lookouts are just the paths that are joined to the gate and within two steps of a roost. It takes a lookout and 200 birds to bring each volunteer, up to three. The list of watchers has one on each lookout and no others, and just that many of them are volunteers. | That the list is what's drawn, and how a volunteer looks. |
 | A move changes only its own tile, and never an oak or the gate. One that's refused changes nothing. A preview is of the marsh that the move would leave. | Which tile a click or a key means. |
-| A day has five tiles, and one more for each volunteer. Its dusk comes once, when they're all laid. A season ends after twelve evenings. | That Undo stops at the morning. |
-| A dusk begins that day's night, in which no tile can be laid and no second dusk called. The morning moves on one day, and changes neither the evenings, the marsh nor the tiles to lay. No morning follows the twelfth night. | That only Next morning ends a night, and that leaving, reloading or watching again changes nothing. |
+| A day has five tiles, or two in winter, and one more for each volunteer. Its dusk comes once: when they're all laid, or in winter at any time. A season ends after twelve evenings, and a winter after eight. | That Undo stops at the morning. |
+| A dusk begins that day's night, in which no tile can be laid and no second dusk called. The morning moves on one day, and changes neither the evenings, the marsh nor the tiles to lay. The twelfth night and a winter's eighth have no next morning. | That only Next morning ends a night, and that leaving, reloading or watching again changes nothing. |
 | A season's best flock is its largest. A flock earns a star for each of the field's goals that it reaches, up to three. | The goals themselves, and that the page gives its stars for the best flock. |
 | Keeping a season raises its field's record to that season's best flock, if that's higher, and changes no other record. Nothing else on the page writes the save. | Writing to the browser, and reading back. |
 | A season is only kept if the one that it replaces is the one that the tab says it last saw. | That the tab says so truly, and catches up. |
 | Starting a season only replaces one that has had a tile laid if the player said yes when asked about that very one. | The question's words, and that a move, an undo or a dusk carries on the same season. |
+| Ice and floods cover just the tiles that the rules above say. A move is refused or allowed by the tile as it was laid, and no dusk or morning changes a tile. A winter's evening is counted in that day's weather. | That the figures, labels, previews and words go by that weather, and how it looks. |
+| A winter has each weather twice, and never two days running. No move, dusk or morning changes the order. The outlook is today's weather and the next two days', up to the eighth. | That any such order can be drawn, and that a reload, Undo or another tab leaves it alone. |
+| A winter begins only on a last night, from the twelfth night's marsh and volunteers, and in a different order from the winter that it replaces. Nothing in it changes the twelfth night's marsh, or the flocks that earn stars. | That a damaged winter leaves the twelfth night. |
+| A winter's total is the sum of its flocks, and earns a snowflake for each goal that it reaches, up to three. Keeping it raises its field's best winter to that total, if that's higher, and changes no other field's. | The goals themselves, and what the nights, the journal and the cards show. |
+| The page's dusk only loses unlaid tiles, and a new winter only replaces one, if the player said yes when asked about that very day or winter. | The questions' words. |
 
 The proofs are about calls that return, so they don't rule out a panic or a hang. Those about
 drawing, asking and writing the save also take it that Stet's runtime for pages behaves as Stet's
@@ -112,11 +121,14 @@ Besides the right-hand column:
 - The flight, for flocks from about 60 birds to 3,780: separate flocks become one cloud before any
   bird dives, and a sample of the birds never jump or leave the screen.
 - Every bird's pixel is read back from the canvas, in the air and on its perch, for flocks of 160 and
-  of 3,780.
+  of 3,780, and for one in each weather.
+- The four weathers' skies differ by day and at dusk, ice and a flooded pasture differ from water, and
+  a label keeps its color in each weather.
 - A recorded season wins three stars on each field.
 - The buttons and the field fit seven sizes of window, from 320 by 568 and 568 by 320 up.
 - In each of those sizes a refusal shows alone, covers no tile or button, and leaves the notices of a
   damaged save and of catching up where they are.
+- In each of them a winter's forecast, outlook and reports cover no tile, and its journal and card fit.
 - A reload or a marsh's card opens where it was left, and an older save opens as it did. After every
   event in the page's tests, day or night on the screen is checked against the season that's kept.
 - The watchers' faces and the volunteers' flags are read back from every tile of six marshes.
@@ -127,7 +139,8 @@ Besides the right-hand column:
 ## What's checked as it runs
 
 A save is checked as the page opens. A record that's damaged is set aside, and so is a season that's damaged
-or has more tiles in a day or more evenings than the rules allow, or a night that follows no dusk. The
+or has more tiles in a day or more evenings than the rules allow, or a night that follows no dusk. A
+winter is checked in the same ways, and for the order of its weather, and is set aside by itself. The
 rest is kept, and the player is told. Nothing is kept of a save that's no longer JSON. Nothing checks
 that a marsh and its flocks were come by fairly.
 
@@ -135,7 +148,7 @@ that a marsh and its flocks were come by fairly.
 
 | In site/src | |
 |-|-|
-| rules/ | The game, as plain functions and types. Start with survey.stet and roosting.stet. |
+| rules/ | The game, as plain functions and types. Start with survey.stet and roosting.stet, and then weather.stet and winter.stet. |
 | scene/ | The drawing. flight.stet plans the display, and murmuration.stet moves the birds. |
 | game.stet | The state, and what the player can do to it. |
 | The rest | The views, their words and their tests. |
