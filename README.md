@@ -85,6 +85,28 @@ or not. Winter flocks never change a season's record or stars.
 The eighth night shows all eight flocks, and offers Another winter. That asks first, and then begins
 again from the marsh and the volunteers of the twelfth night, with the weather in a different order.
 
+## The ringed starling
+
+One of the flock has a ring. She comes with a season's first flock, and with every flock after that,
+in winter too.
+
+- A roost will take her if it has perches that night, and the flock isn't so small that it all
+  sleeps deeper.
+- On her first night she takes the deepest roost. From then on she goes back to the tile where she
+  last slept. If that won't take her, she moves to the nearest roost that will, by steps from that
+  tile. Ties go to the deeper roost, and then to the lower tile number, in reading order.
+- On an evening with no starlings she stays away, and remembers her tile.
+- A new season starts her afresh, and so does the next dusk of a save from before she had a ring.
+  Another winter takes her back to where she'd last slept by the twelfth night.
+- **The ring changes no figure or score. She's one of the birds counted.**
+- **A night always shows her on the same perch,** after Watch again, Skip to nightfall or a reload,
+  and in another tab.
+
+A bright ring follows her from the pasture, through the cloud, to her perch. Each night that she
+comes, a line says whether she has joined the flock, is back or has moved. By day, the tile where she
+last slept has a small ring, whatever has been laid there since, and pointing at it says so. The title
+screen has no ring.
+
 ## What's proved
 
 For every marsh, every season and every weather:
