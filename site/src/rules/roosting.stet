@@ -36,6 +36,14 @@ pub fn settle(survey: Survey) -> List<Perch> {
   perches
 }
 
+// The roosts that any one bird could choose, and leave no deeper perch empty.
+pub fn open_roosts(survey: Survey) -> List<Tile> {
+  shallowest = settle(survey).last() else return []
+  grid.all_tiles.filter(tile => {
+    survey.perches[tile] > 0 and survey.depths[tile] >= survey.depths[shallowest.tile]
+  })
+}
+
 // However a marsh is laid out, and in any weather, no bird is put on water or grass, or where a
 // stoat could get it, even over the ice.
 pub proof fn every_bird_sleeps_safely(marsh: Marsh, weather: Weather?) {

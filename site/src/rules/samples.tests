@@ -18,6 +18,14 @@ pub fn round_bed() -> Marsh {
     """)
 }
 
+// It has 160 birds. One deep roost takes 120, which leaves 40 for the 53 that are two steps in.
+pub fn thinly_filled_marsh() -> Marsh {
+  var marsh = Marsh { ground: List.filled(tile_count, Ground.reeds) }
+  for tile in [56, 58] { marsh.ground[tile] = :pasture }
+  for tile in [61, 65] { marsh.ground[tile] = :path }
+  marsh
+}
+
 // Tiles that are drawn one by one seldom make a deep bed, so this splashes round patches about.
 pub fn patchy_marsh(seed: Int) -> Marsh {
   var rng = random.new(seed)
