@@ -59,6 +59,7 @@ test "however a winter is damaged, the twelfth night and the records are kept" {
     `{}`,
     winter.replace("oak", "ice"),
     winter.replace("gale", "hail"),
+    winter.replace(`"tile":58`, `"tile":117`),
     winter.replace("gale", "fog"),
     winter.replace(`["frost",`, "["),
     winter.replace(`["frost","fog","frost"`, `["frost","frost","fog"`),

@@ -1,4 +1,5 @@
 // Marshes and seasons that several files' tests use.
+import json
 import random
 import ./grid { tile_count }
 import ./marsh { Ground, Marsh }
@@ -43,16 +44,23 @@ pub fn patchy_marsh(seed: Int) -> Marsh {
   marsh
 }
 
-// Each day is a line of moves, and a move is a map's symbol and then a tile's number.
+// Plays the next day, and stops at its night. A move is a map's symbol and then a tile's number.
+pub fn night_after(take season: Season, moves: Str) -> Season {
+  _ = season.begin_day()
+  for move in moves.split(' ') {
+    piece = Piece.all.first_where(it => it.ground.symbol == Char(move[0])) else panic("no piece")
+    season.lay(piece, move[1..].to_int() else panic("no tile"))
+  }
+
+  expect season.end_day()
+  season
+}
+
+// Each day is a line of moves.
 pub fn played(site: Site, days: [Str]) -> Season {
   var season = Season(site)
   for day in days {
-    for move in day.split(' ') {
-      piece = Piece.all.first_where(it => it.ground.symbol == Char(move[0])) else panic("no piece")
-      season.lay(piece, move[1..].to_int() else panic("no tile"))
-    }
-
-    expect season.end_day()
+    season = night_after(season, day)
     expect season.begin_day() or season.is_over()
   }
 
@@ -82,6 +90,17 @@ pub fn idled(take season: Season, evenings: Int) -> Season {
   }
 
   season
+}
+
+// The same season, as it would have been saved before any starling had a ring.
+pub fn without_ring(season: Season) -> Season {
+  var text = json.encode(season)
+  for ringed in [season.ringed, season.latest_ringed()] {
+    text = text.replace(`,"ringed":` + json.encode(ringed), "")
+  }
+
+  expect not text.contains("ringed")
+  json.decode<Season>(text)
 }
 
 pub fn winning_moves(site: Site) -> Str {

@@ -3,6 +3,7 @@
 import json { Json }
 import ./grid { Tile, tile_count }
 import ./marsh { Ground, Marsh }
+import ./ringed { Ringed, after_dusk }
 import ./sites { Site }
 import ./survey { Survey, food_due, perches_due }
 import ./visitors { Volunteers }
@@ -52,6 +53,7 @@ pub type Season {
   pub readonly evenings: List<Evening>,
   // The latest evening lasts until the player asks for the morning. Older saves leave this out.
   awaits_morning: Bool = false,
+  pub readonly ringed: Ringed? = none,
   // Once there's a winter, play goes on in it, and the fields above hold the twelfth night.
   pub readonly winter: Winter? = none,
 }
@@ -111,6 +113,15 @@ pub fn Season.weather(self) -> Weather? { @winter?.weather() }
 // The tiles as they've been laid so far, in the winter too.
 pub fn Season.latest_marsh(self) -> read Marsh {
   if @winter is some(winter) { winter.marsh } else { @marsh }
+}
+
+pub fn Season.latest_ringed(self) -> Ringed? {
+  if @winter is some(winter) { winter.ringed } else { @ringed }
+}
+
+// The ringed starling, if it's night and she came with the flock.
+pub fn Season.ringed_tonight(self) -> Ringed? {
+  if @is_night() and @latest_ringed()?.arrival is not none { @latest_ringed() } else { none }
 }
 
 pub fn Season.all_evenings(self) -> List<Evening> {
@@ -231,6 +242,7 @@ pub fn Season.end_day(edit self) -> Bool {
   if edit @winter is some(winter) {
     winter.end_day()
   } else {
+    @ringed = after_dusk(@ringed, Survey(@marsh))
     @evenings.push(forecast(@marsh))
     @laid_today = 0
     @awaits_morning = not @is_over()
@@ -275,6 +287,6 @@ pub fn Season.begin_winter(edit self, seed: Int) -> Bool {
   }
 
   if not @is_last_night() { return false }
-  @winter = Winter(@marsh, draw_order(seed, @winter?.order else []))
+  @winter = Winter(@marsh, draw_order(seed, @winter?.order else []), @ringed)
   true
 }

@@ -4,7 +4,9 @@ import json { Json }
 import random
 import ./grid { Tile }
 import ./marsh { Ground, Marsh }
+import ./ringed { Ringed, after_dusk }
 import ./season { Evening, forecast }
+import ./survey { Survey }
 import ./weather { Weather }
 
 pub const winter_length = 8
@@ -47,6 +49,7 @@ pub type Winter {
   pub readonly laid_today: Int,
   pub readonly evenings: List<Evening>,
   pub readonly is_night: Bool,
+  pub readonly ringed: Ringed? = none,
 }
   claim is_fair(@order)
   claim @laid_today >= 0
@@ -61,10 +64,10 @@ pub type Winter {
 
 pub Winter is Json
 
-pub fn Winter.new(take marsh: Marsh, take order: List<Weather>) -> Winter {
+pub fn Winter.new(take marsh: Marsh, take order: List<Weather>, ringed: Ringed?) -> Winter {
   require is_fair(order)
 
-  Winter { order, marsh, laid_today: 0, evenings: [], is_night: false }
+  Winter { order, marsh, laid_today: 0, evenings: [], is_night: false, ringed }
 }
 
 pub fn Winter.is_over(self) -> Bool {
@@ -106,6 +109,7 @@ pub fn Winter.lay(edit self, ground: Ground, tile: Tile) {
 pub fn Winter.end_day(edit self) {
   require not @is_night
 
+  @ringed = after_dusk(@ringed, Survey(@marsh, weather: @weather()))
   @evenings.push(forecast(@marsh, weather: @weather()))
   @laid_today = 0
   @is_night = true
