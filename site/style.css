@@ -89,6 +89,12 @@ dialog.roomy > .primary { margin-top: 1rem }
   .at-day .advice { display: none }
 }
 
+/* So does a night's report, or it would hide the roost. */
+@media (width < 44rem) and (height < 44rem), (height < 36rem) {
+  .at-night .bulletin { gap: 0.15rem; padding-top: 0; line-height: 1.2 }
+  .at-night .advice { font-size: 0.82rem }
+}
+
 /* The outlook takes some of a small window's height, so a winter's sky has to be briefer still. */
 @media (width < 44rem), (height < 44rem) {
   .wintry .at-night .bulletin { gap: 0.15rem; padding-top: 0 }
@@ -101,7 +107,7 @@ dialog.roomy > .primary { margin-top: 1rem }
 }
 
 @media (width < 35rem) {
-  .wintry .at-night .bulletin { padding-top: 0.75rem }
+  .scene .at-night .bulletin { padding-top: 0.75rem }
 }
 
 @media (height < 38rem) {

@@ -1,6 +1,7 @@
 import test_tabs { BoundingBox, BrowserTab, css, wait }
 import ./player { camera_of, canvas, each_window, open_with, point_at_tile, saved_text }
-import ./rules/samples { idled, played, winning_moves, wintering }
+import ./rules/samples { idled, night_after, played, twelfth_night, winning_moves, wintering }
+import ./rules/season { Season }
 
 with test_tabs
 
@@ -60,6 +61,44 @@ fn expect_clear_of_the_field(tab: BrowserTab, width: Int, height: Int, gaze: F64
   for index, box in boxes {
     expect fits(box, width, height) and boxes[..index].filter(other => other.overlaps(box)) == []
   }
+}
+
+test "a season's nights fit every common window, with no word or star over the field" {
+  set_time_limit(5m)
+  (width, height) = each_window()
+  tab = open_with(twelfth_night(:meadow))
+  tab.set_reduced_motion(true)
+  tab.resize(width, height)
+  expect_clear_of_the_field(tab, width, height, 1.0)
+
+  for season in [
+    night_after(Season(:meadow), "r46 r60 r72 r32 r33"),
+    night_after(Season(:dike), "=0 =1 =3 =4 =5"),
+    night_after(
+      played(:meadow, winning_moves(:meadow).lines()[..10]),
+      "=58 =0 =1 =12 =25 =104 =105 =116",
+    ),
+  ] {
+    tab.store(:local, "progress", saved_text(season))
+    expect_clear_of_the_field(tab, width, height, 1.0)
+  }
+}
+
+test "if a dusk is skipped at once, the field is down before the night's words have appeared" {
+  set_time_limit(120s)
+  var season = Season(:meadow)
+  for tile in 0..5 { season.lay(:path, tile) }
+  tab = open_with(season)
+  tab.resize(568, 320)
+  wait(1s)
+  low_sky = camera_of(tab).looking_up(0.5).horizon()
+  by_day = tab.color_at(canvas(), 5.0, low_sky)
+  for button in ["Watch the dusk", "Skip to nightfall"] { tab.click(button) }
+  wait(500ms)
+  by_night = tab.color_at(canvas(), 5.0, low_sky)
+
+  // Grass is green, and the night sky isn't.
+  expect by_day.g > by_day.b and by_night.g < by_night.b
 }
 
 test "a winter's day, nights, journal and cards fit every common window, over no tile" {

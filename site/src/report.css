@@ -2,6 +2,13 @@
 .flocks li { display: grid; justify-items: center; margin: 0; padding: 0.3em 0.5em; border-radius: 0.5rem; background: rgb(16 20 50 / 0.45); line-height: 1.3 }
 .flocks strong { color: var(--ice) }
 
+.season-award { display: grid; gap: inherit }
+
+@media (width < 44rem) and (height < 44rem), (height < 36rem) {
+  .season-award { display: flex; gap: 0.5rem; align-items: center; font-size: 0.82rem }
+  .season-award .award { display: flex; padding: 0; font-size: 1.4rem }
+}
+
 @media (width < 44rem), (height < 44rem) {
   .winter-award { display: flex; gap: 0.5rem; align-items: center; font-size: 0.82rem }
   .winter-award .award { display: flex; padding: 0; font-size: 1.2rem }

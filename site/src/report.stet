@@ -52,7 +52,9 @@ view Award() {
       <p>{words.winter_goal(game.season)}</p>
     </div>
   } else {
-    <p class="award"><Stars count={site.stars(game.season.best_flock())}/></p>
-    <p>{words.goal(game.season)}</p>
+    <div class="season-award">
+      <p class="award"><Stars count={site.stars(game.season.best_flock())}/></p>
+      <p>{words.goal(game.season)}</p>
+    </div>
   }
 }
