@@ -55,6 +55,7 @@ p { margin: 0 }
   }
 
   .hint, .refusal, .tiles-left { font-size: 0.8rem }
+  .hint.long { font-size: 0.75rem; line-height: 1.05 }
   .pips span { width: 0.65rem }
   .actions { gap: 0.1rem }
 }

@@ -20,7 +20,7 @@ view DayControls() {
     if game.refusal is some(reason) {
       <p class="refusal" role="alert">{words.refusal(reason)}</p>
     }
-    <p class="hint" role="status">{hint()}</p>
+    <p class="hint" class.long={is_pointing_at_ring()} role="status">{hint()}</p>
   </div>
   <TilesLeft/>
   <div class="pieces" role="group" aria-label="Tile to lay">
@@ -73,10 +73,13 @@ view NightControls() {
   </div>
 }
 
+fn is_pointing_at_ring() -> Bool { game.cursor is some(tile) and game.ringed_tile == tile }
+
 fn hint() -> Text {
   if game.cursor is none and not game.season.has_begun() { return words.first_move }
   tile = game.cursor else return words.piece_use(game.piece, game.weather)
-  there = words.describe_tile(game.marsh, game.survey, tile)
+  var there = words.describe_tile(game.marsh, game.survey, tile)
+  if is_pointing_at_ring() { there.add(" {words.last_slept_here}") }
   planned = game.planned_marsh else return there
   "{there} {words.describe_move(game.piece, game.tonight, forecast(planned, game.weather))}"
 }

@@ -53,6 +53,9 @@ pub live survey = Survey(@marsh, @weather)
 pub live tonight = forecast(@marsh, @weather)
 pub live watchers = visitors.watchers(@survey)
 
+// By day, the tile where the ringed starling last slept.
+pub live ringed_tile = if @phase == :day { @season.latest_ringed()?.tile } else { none }
+
 pub live flight = Flight(@survey, encore: if @phase == :welcome { welcome_encore } else { 0.0 })
 
 pub live display_time = match @phase {

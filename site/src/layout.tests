@@ -109,13 +109,22 @@ test "a winter's day, nights, journal and cards fit every common window, over no
   tab.set_reduced_motion(true)
   tab.resize(width, height)
   tab.click("Pasture")
-  point_at_tile(tab, 45)
-  expect_clear_of_the_field(tab, width, height, 0.0)
+
+  // The ringed starling's tile has the longest hint.
+  for tile in [45, 58] {
+    point_at_tile(tab, tile)
+    expect_clear_of_the_field(tab, width, height, 0.0)
+  }
 
   for evenings in [2, 8] {
     tab.store(:local, "progress", saved_text(idled(season, evenings)))
     expect_clear_of_the_field(tab, width, height, 1.0)
   }
+
+  // Her longest line comes on the fullest night.
+  tab.store(:local, "progress", saved_text(night_after(idled(season, 7), "=58")))
+  expect tab.is_visible("The ringed starling has moved to a new roost.")
+  expect_clear_of_the_field(tab, width, height, 1.0)
 
   tab.click("Journal")
   expect tab.bounding_box(css("table")).width <= tab.bounding_box(css("dialog h2")).width

@@ -2,9 +2,21 @@
 .flocks li { display: grid; justify-items: center; margin: 0; padding: 0.3em 0.5em; border-radius: 0.5rem; background: rgb(16 20 50 / 0.45); line-height: 1.3 }
 .flocks strong { color: var(--ice) }
 
-.season-award { display: grid; gap: inherit }
+.closing, .season-award { display: grid; gap: inherit; justify-items: center }
+.ringed { font-size: 0.88rem }
+
+.ringed::before {
+  content: "";
+  display: inline-block;
+  width: 0.75em;
+  height: 0.75em;
+  margin-inline-end: 0.4em;
+  border: 2px solid #4dfff0;
+  border-radius: 50%;
+}
 
 @media (width < 44rem) and (height < 44rem), (height < 36rem) {
+  .ringed { font-size: 0.82rem }
   .season-award { display: flex; gap: 0.5rem; align-items: center; font-size: 0.82rem }
   .season-award .award { display: flex; padding: 0; font-size: 1.4rem }
 }
@@ -20,4 +32,9 @@
 
 @media (width < 35rem) {
   .flocks { grid-template-columns: repeat(4, 1fr); margin-block: 0.25rem }
+}
+
+/* A phone on its side has no height for another line. */
+@media (height < 30rem) {
+  .closing { display: flex; flex-wrap: wrap; column-gap: 1rem; align-items: center; justify-content: center }
 }

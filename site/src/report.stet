@@ -23,7 +23,7 @@ view EveningReport() {
     <h2>{words.starlings(evening.birds())}</h2>
     <Balance evening={evening}/>
     <p class="advice">{words.trend(evenings)}</p>
-    <Award/>
+    <Closing/>
   </section>
 }
 
@@ -39,8 +39,17 @@ view WinterReport(winter: Winter) {
         </li>
       }
     </ol>
-    <Award/>
+    <Closing/>
   </section>
+}
+
+view Closing() {
+  <div class="closing">
+    if game.season.ringed_tonight()?.arrival is some(how) {
+      <p class="ringed">{words.arrival(how)}</p>
+    }
+    <Award/>
+  </div>
 }
 
 view Award() {

@@ -1,6 +1,7 @@
 // What the page says about the marsh.
 import ./rules/grid { Tile }
 import ./rules/marsh { Marsh }
+import ./rules/ringed { Arrival }
 import ./rules/season { Evening, Piece, Refusal, Season }
 import ./rules/sites { birds_per_snowflake }
 import ./rules/survey { Survey }
@@ -13,6 +14,8 @@ pub const first_move = "Choose a tile below, and then a place for it in the fiel
 pub const caught_up = "The game has moved on in another tab, and this one has caught up."
 
 pub const damaged_save = "Some of your saved game couldn't be read, and has been set aside."
+
+pub const last_slept_here = "The ringed starling last slept here."
 
 pub table piece_name(piece: Piece) -> Str {
   :reeds   => "Reeds"
@@ -189,6 +192,12 @@ pub table caption(birds: Int, act: Act) -> Str {
   _ | :merging  => "They find each other."
   _ | :swirling => "One cloud turns over the marsh."
   _ | :dropping => "Down they pour, into the deepest reeds first."
+}
+
+pub table arrival(how: Arrival) -> Str {
+  :joined => "A ringed starling has joined the flock."
+  :back   => "The ringed starling is back in her old roost."
+  :moved  => "The ringed starling has moved to a new roost."
 }
 
 // Compares the latest flock with the one before.

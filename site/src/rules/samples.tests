@@ -93,15 +93,17 @@ pub fn idled(take season: Season, evenings: Int) -> Season {
 }
 
 // The same season, as it would have been saved before any starling had a ring.
-pub fn without_ring(season: Season) -> Season {
+pub fn saved_without_ring(season: Season) -> Text {
   var text = json.encode(season)
   for ringed in [season.ringed, season.latest_ringed()] {
     text = text.replace(`,"ringed":` + json.encode(ringed), "")
   }
 
   expect not text.contains("ringed")
-  json.decode<Season>(text)
+  text
 }
+
+pub fn without_ring(season: Season) -> Season { json.decode<Season>(saved_without_ring(season)) }
 
 pub fn winning_moves(site: Site) -> Str {
   match site {

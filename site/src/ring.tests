@@ -1,0 +1,124 @@
+// What the page says and shows of the ringed starling.
+import test_tabs { BrowserTab, wait }
+import ./player { figures, lay, open_with, point_at_tile, text_of }
+import ./rules/grid { Tile }
+import ./rules/samples { idled, night_after, played, twelfth_night, winning_moves, wintering }
+import ./rules/season { Season }
+import ./words
+
+with test_tabs
+
+const joined = "A ringed starling has joined the flock."
+const back = "The ringed starling is back in her old roost."
+const moved = "The ringed starling has moved to a new roost."
+
+// With no wind, each reed stays put.
+fn open_still(season: Season?) -> BrowserTab {
+  tab = open_with(season)
+  tab.set_reduced_motion(true)
+  tab
+}
+
+fn press(tab: BrowserTab, buttons: [Str]) {
+  for button in buttons {
+    tab.click(button)
+    wait(1s)
+  }
+}
+
+fn line(tab: BrowserTab) -> Text { text_of(tab, ".ringed") }
+
+fn hint_at(tab: BrowserTab, tile: Tile) -> Text {
+  point_at_tile(tab, tile)
+  text_of(tab, ".hint")
+}
+
+test "she joins, comes back and moves, and each viewing of a night says the same" {
+  set_time_limit(5m)
+  tab = open_still(Season(:meadow))
+  lay(tab, "Reeds", [46, 60, 72, 32, 33])
+  press(tab, ["Watch the dusk", "Skip to nightfall"])
+  expect (figures(tab)[0], line(tab)) == ("160 starlings", joined)
+
+  press(tab, ["Next morning"])
+  expect hint_at(tab, 45)
+    == "Reeds 2 steps from dry land, with 60 perches. The ringed starling last slept here."
+  expect hint_at(tab, 58) == "Reeds 2 steps from dry land, with 60 perches."
+  lay(tab, "Path", [87, 73])
+  lay(tab, "Water", [34, 47])
+  lay(tab, "Pasture", [35])
+  press(tab, ["Watch the dusk", "Skip to nightfall"])
+  expect (figures(tab)[0], line(tab)) == ("240 starlings", back)
+
+  press(tab, ["Next morning"])
+  lay(tab, "Path", [46, 0, 1, 2, 3, 4])
+  press(tab, ["Watch the dusk", "Skip to nightfall"])
+  expect (figures(tab)[0], line(tab)) == ("60 starlings", moved)
+  press(tab, ["Watch again", "Skip to nightfall"])
+  expect line(tab) == moved
+  tab.reload()
+  expect line(tab) == moved and line(open_still(none)) == moved
+
+  press(tab, ["Next morning"])
+  expect hint_at(tab, 58).contains(words.last_slept_here)
+  expect not hint_at(tab, 45).contains(words.last_slept_here)
+}
+
+test "there's no sign of her before the first flock" {
+  set_time_limit(120s)
+  tab = open_still(night_after(Season(:dike), winning_moves(:dike).lines()[0]))
+  expect (figures(tab)[0], line(tab)) == ("No starlings", "")
+  press(tab, ["Next morning"])
+  expect not hint_at(tab, 58).contains(words.last_slept_here)
+}
+
+test "a night with no starlings says nothing of her, and her tile is still hers" {
+  set_time_limit(120s)
+  three_days = played(:oaks, winning_moves(:oaks).lines()[..3])
+  tab = open_still(night_after(three_days, "=32 =71 =0 =1 =2 =3"))
+  expect (figures(tab)[0], line(tab)) == ("No starlings", "")
+  press(tab, ["Next morning"])
+  expect hint_at(tab, 61).contains(words.last_slept_here)
+  lay(tab, "Pasture", [32, 71, 0, 1, 2])
+  press(tab, ["Watch the dusk", "Skip to nightfall"])
+  expect (figures(tab)[0], line(tab)) == ("240 starlings", back)
+}
+
+test "her tile says so whatever has been laid on it, and whatever the weather has done" {
+  set_time_limit(120s)
+  tab = open_still(wintering(:dike, [:gale]))
+  lay(tab, "Path", [72])
+  expect hint_at(tab, 58).starts_with(
+    "Reeds with no perches in the gale. The ringed starling last slept here. Path here:"
+  )
+  lay(tab, "Water", [58])
+  expect hint_at(tab, 58) == "Open water. The ringed starling last slept here."
+}
+
+test "another winter takes her back to the twelfth night's tile, and a new season forgets her" {
+  set_time_limit(5m)
+  tab = open_still(idled(night_after(wintering(:meadow, []), "~58"), 7))
+  expect line(tab) == back
+  press(tab, ["Another winter", "Start"])
+  expect hint_at(tab, 58).contains(words.last_slept_here)
+  press(tab, ["Watch the dusk", "Watch", "Skip to nightfall"])
+  expect line(tab) == back
+
+  press(tab, ["Start again", "Start"])
+  expect not hint_at(tab, 58).contains(words.last_slept_here)
+}
+
+test "an older save opens without her, and she joins its next flock" {
+  set_time_limit(5m)
+  tab = open_still(none)
+  tab.store(
+    :local,
+    "progress",
+    `{"season":` + samples.saved_without_ring(twelfth_night(:meadow)) + `}`,
+  )
+  tab.reload()
+  expect (figures(tab)[0], line(tab)) == ("3,780 starlings", "")
+  expect not tab.is_visible(words.damaged_save)
+  press(tab, ["Stay for the winter", "Watch the dusk", "Watch", "Skip to nightfall"])
+  expect line(tab) == joined
+}
