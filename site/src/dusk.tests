@@ -1,10 +1,11 @@
 import test_tabs { BrowserTab, css, wait }
-import ./player { camera_of, canvas, click_tile, figures, lay, open_meadow, open_with, text_of }
-
+import ./player { camera_of, canvas, clear_of_ring, click_tile, figures, lay, open_meadow }
+import ./player { open_with, text_of }
 import ./rules/samples { played, winning_moves }
 import ./rules/survey { Survey }
 import ./scene/flight { Flight }
 import ./scene/murmuration { Airspace }
+import ./scene/space { Point }
 
 with test_tabs
 
@@ -78,16 +79,22 @@ test "a path to the bed brings a volunteer, who lays a sixth tile" {
   expect tab.is_visible("6 tiles until dusk") and tab.count(css(".pips span")) == 6
 }
 
-// How many of the first evening's birds have a dark pixel where they should be at this time.
-fn birds_seen(tab: BrowserTab, time: F64) -> Int {
+// Where the first evening's birds should be at this time, and where the ringed one should be.
+fn birds_at(tab: BrowserTab, time: F64) -> (List<Point>, Point) {
   survey = Survey(played(:meadow, ["r46 r60 r72 r32 r33"]).marsh)
-  flight = Flight(survey)
+  flight = Flight(survey, ringed_roost: 45)
   air = Airspace(flight, camera_of(tab).looking_up(1.0), time, 0.0)
-  flight.birds.count(bird => {
-    spot = air.position(bird, survey)
-    tab.color_at(canvas(), spot.x, spot.y).r < 35
-  })
+  spots = flight.birds.map(bird => air.position(bird, survey))
+  (spots, spots[flight.ringed else panic("she isn't in the flock")])
 }
+
+fn expect_birds_only_at(tab: BrowserTab, time: F64, other_time: F64) {
+  (spots, her) = birds_at(tab, time)
+  expect spots.size == 160 and clear_of_ring(tab, her, spots).all(spot => is_dark(tab, spot))
+  expect not birds_at(tab, other_time).0.any(spot => is_dark(tab, spot))
+}
+
+fn is_dark(tab: BrowserTab, spot: Point) -> Bool { tab.color_at(canvas(), spot.x, spot.y).r < 35 }
 
 test "every bird is drawn in the cloud, and then on its perch" {
   set_time_limit(120s)
@@ -97,10 +104,10 @@ test "every bird is drawn in the cloud, and then on its perch" {
   tab.set_reduced_motion(true)
   tab.click("Watch the dusk")
   wait(10s)
-  expect birds_seen(tab, 10.0) == 160 and birds_seen(tab, 60.0) == 0
+  expect_birds_only_at(tab, 10.0, 60.0)
   tab.click("Skip to nightfall")
   wait(1s)
-  expect birds_seen(tab, 60.0) == 160 and birds_seen(tab, 10.0) == 0
+  expect_birds_only_at(tab, 60.0, 10.0)
 }
 
 test "a dusk with no birds is short, and says so" {

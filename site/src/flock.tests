@@ -1,5 +1,5 @@
 import test_tabs { BrowserTab, TestColor, wait }
-import ./player { camera_of, canvas, figures, open_with }
+import ./player { camera_of, canvas, clear_of_ring, figures, open_with }
 import ./rules/roosting { settle }
 import ./rules/samples { idled, played, winning_moves, wintering }
 import ./rules/season { Season }
@@ -32,6 +32,13 @@ fn birds_at(tab: BrowserTab, spots: [Point]) -> Int {
   })
 }
 
+// The spots are in the order of the flight's birds. In all these flocks she sleeps on 58.
+fn expect_all_drawn(tab: BrowserTab, survey: Survey, spots: [Point], flock: Int) {
+  her = Flight(survey, ringed_roost: 58).ringed else panic("she isn't in the flock")
+  clear = clear_of_ring(tab, spots[her], spots)
+  expect spots.size == flock and birds_at(tab, clear) == clear.size
+}
+
 test "every bird of a great flock is drawn as it climbs, swirls and drops" {
   set_time_limit(5m)
   (season, seconds) = (won_season(), each(2, 10, 22))
@@ -42,7 +49,7 @@ test "every bird of a great flock is drawn as it climbs, swirls and drops" {
   survey = Survey(season.marsh)
   flight = Flight(survey)
   air = Airspace(flight, camera_of(tab).looking_up(1.0), F64(seconds), 0.0)
-  expect birds_at(tab, flight.birds.map(bird => air.position(bird, survey))) == 3780
+  expect_all_drawn(tab, survey, flight.birds.map(bird => air.position(bird, survey)), 3780)
 }
 
 test "every bird of a great flock is drawn on its perch at night, and none while it's flying" {
@@ -53,7 +60,7 @@ test "every bird of a great flock is drawn on its perch at night, and none while
   (survey, camera) = (Survey(season.marsh), camera_of(tab).looking_up(1.0))
   perches = settle(survey).map(perch => perch_point(camera, survey, perch, 0.0))
   expect figures(tab)[0] == "3,780 starlings"
-  expect birds_at(tab, perches) == 3780
+  expect_all_drawn(tab, survey, perches, 3780)
 
   tab.click("Watch again")
   wait(4s)
@@ -68,12 +75,12 @@ test "no weather hides a bird, on its perch or in the air" {
   tab = open_large_and_still(season)
   wait(1s)
   (survey, camera) = (Survey(season.marsh, weather), camera_of(tab).looking_up(1.0))
-  expect birds_at(tab, settle(survey).map(perch => perch_point(camera, survey, perch, 0.0)))
-    == flock
+  perches = settle(survey).map(perch => perch_point(camera, survey, perch, 0.0))
+  expect_all_drawn(tab, survey, perches, flock)
 
   tab.click("Watch again")
   wait(2s)
   flight = Flight(survey)
   air = Airspace(flight, camera, 2.0, 0.0)
-  expect birds_at(tab, flight.birds.map(bird => air.position(bird, survey))) == flock
+  expect_all_drawn(tab, survey, flight.birds.map(bird => air.position(bird, survey)), flock)
 }

@@ -56,7 +56,13 @@ pub live watchers = visitors.watchers(@survey)
 // By day, the tile where the ringed starling last slept.
 pub live ringed_tile = if @phase == :day { @season.latest_ringed()?.tile } else { none }
 
-pub live flight = Flight(@survey, encore: if @phase == :welcome { welcome_encore } else { 0.0 })
+live ringed_roost = if @phase == :welcome { none } else { @season.ringed_tonight()?.tile }
+
+pub live flight = Flight(
+  @survey,
+  encore: if @phase == :welcome { welcome_encore } else { 0.0 },
+  ringed_roost: @ringed_roost,
+)
 
 pub live display_time = match @phase {
   :welcome => merge_ends + @time_in_phase

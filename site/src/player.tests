@@ -5,6 +5,7 @@ import ./rules/grid { Tile }
 import ./rules/progress { Progress }
 import ./rules/season { Season }
 import ./scene/camera { Camera }
+import ./scene/ring { ring_round_bird }
 import ./scene/space { Point, center_of }
 
 pub fn canvas() -> Text { css("canvas") }
@@ -58,6 +59,14 @@ pub fn ground_color(tab: BrowserTab, tile: Tile) -> TestColor {
   wait(1s)
   pixel = camera_of(tab).project(center_of(tile).moved(0.1, 0.38))
   tab.color_at(canvas(), pixel.x, pixel.y)
+}
+
+// The birds that aren't behind the line of the ring round her. That's all but a few, and she's one.
+pub fn clear_of_ring(tab: BrowserTab, her: Point, birds: [Point]) -> List<Point> {
+  ring = ring_round_bird(camera_of(tab), her)
+  clear = birds.filter(bird => (bird.distance(her) - ring.radius).abs() > ring.thickness() / 2.0 + 0.75)
+  expect clear.has(her) and birds.size - clear.size <= 10 + birds.size / 100
+  clear
 }
 
 // The flock, the food and the perches.

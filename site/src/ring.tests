@@ -1,9 +1,19 @@
 // What the page says and shows of the ringed starling.
 import test_tabs { BrowserTab, wait }
-import ./player { figures, lay, open_with, point_at_tile, text_of }
+import ./player { camera_of, canvas, figures, lay, open_with, point_at_tile, text_of }
 import ./rules/grid { Tile }
-import ./rules/samples { idled, night_after, played, twelfth_night, winning_moves, wintering }
+import ./rules/roosting { Perch }
+import ./rules/samples { idled, night_after, played, spoiled_season, twelfth_night }
+import ./rules/samples { winning_moves, wintering }
 import ./rules/season { Season }
+import ./rules/sites { restored_marsh }
+import ./rules/survey { Survey }
+import ./rules/weather { Weather }
+import ./scene/flight { Flight, merge_ends }
+import ./scene/murmuration { Airspace }
+import ./scene/reedbed { perch_point }
+import ./scene/ring { Ring, ring_round_bird }
+import ./scene/space { Point }
 import ./words
 
 with test_tabs
@@ -12,10 +22,12 @@ const joined = "A ringed starling has joined the flock."
 const back = "The ringed starling is back in her old roost."
 const moved = "The ringed starling has moved to a new roost."
 
-// With no wind, each reed stays put.
+// With no wind each reed stays put, and on a fine screen a thin line covers whole pixels.
 fn open_still(season: Season?) -> BrowserTab {
   tab = open_with(season)
   tab.set_reduced_motion(true)
+  tab.resize(960, 600, pixel_ratio: 2.0)
+  wait(1s)
   tab
 }
 
@@ -27,6 +39,27 @@ fn press(tab: BrowserTab, buttons: [Str]) {
 }
 
 fn line(tab: BrowserTab) -> Text { text_of(tab, ".ringed") }
+
+// Whether the ring's color goes all the way round, and isn't in the middle.
+fn shows(tab: BrowserTab, ring: Ring) -> Bool {
+  rim = List.filled_by(8, eighth => ring.center.along(F64(eighth) / 8.0, ring.radius))
+  rim.all(spot => is_bright(tab, spot)) and not is_bright(tab, ring.center)
+}
+
+fn is_bright(tab: BrowserTab, spot: Point) -> Bool {
+  color = tab.color_at(canvas(), spot.x, spot.y)
+  color.r < 100 and color.g > 220 and color.b > 210
+}
+
+// The roosts of this season's night whose first perch has a ring round it.
+fn ringed_roosts(tab: BrowserTab, season: Season) -> List<Tile> {
+  (survey, camera) =
+    (Survey(season.latest_marsh(), season.weather()), camera_of(tab).looking_up(1.0))
+  grid.all_tiles.filter(tile => {
+    perch = perch_point(camera, survey, Perch { tile, seat: 0 }, 0.0)
+    survey.perches[tile] > 0 and shows(tab, ring_round_bird(camera, perch))
+  })
+}
 
 fn hint_at(tab: BrowserTab, tile: Tile) -> Text {
   point_at_tile(tab, tile)
@@ -54,10 +87,13 @@ test "she joins, comes back and moves, and each viewing of a night says the same
   lay(tab, "Path", [46, 0, 1, 2, 3, 4])
   press(tab, ["Watch the dusk", "Skip to nightfall"])
   expect (figures(tab)[0], line(tab)) == ("60 starlings", moved)
+  expect ringed_roosts(tab, spoiled_season()) == [58]
   press(tab, ["Watch again", "Skip to nightfall"])
-  expect line(tab) == moved
+  expect line(tab) == moved and ringed_roosts(tab, spoiled_season()) == [58]
   tab.reload()
-  expect line(tab) == moved and line(open_still(none)) == moved
+  for shown in [tab, open_still(none)] {
+    expect line(shown) == moved and ringed_roosts(shown, spoiled_season()) == [58]
+  }
 
   press(tab, ["Next morning"])
   expect hint_at(tab, 58).contains(words.last_slept_here)
@@ -118,7 +154,44 @@ test "an older save opens without her, and she joins its next flock" {
   )
   tab.reload()
   expect (figures(tab)[0], line(tab)) == ("3,780 starlings", "")
-  expect not tab.is_visible(words.damaged_save)
+  expect not tab.is_visible(words.damaged_save) and ringed_roosts(tab, twelfth_night(:meadow)) == []
   press(tab, ["Stay for the winter", "Watch the dusk", "Watch", "Skip to nightfall"])
   expect line(tab) == joined
+}
+
+test "in any weather, the ring follows her from the pasture to her perch, in the smallest window" {
+  set_time_limit(5m)
+  season = if each(none, some(Weather.frost), :flood, :gale, :fog) is some(weather) {
+    idled(wintering(:meadow, [weather]), 1)
+  } else {
+    twelfth_night(:meadow)
+  }
+
+  tab = open_still(season)
+  tab.resize(568, 320, pixel_ratio: 2.0)
+  (survey, camera) = (Survey(season.marsh, season.weather()), camera_of(tab).looking_up(1.0))
+  flight = Flight(survey, ringed_roost: 58)
+  her = flight.birds[flight.ringed else panic("she isn't in the flock")]
+  tab.click("Watch again")
+  wait(500ms)
+  for beat in 0..9 {
+    spot = Airspace(flight, camera, 0.5 + 3.0 * F64(beat), 0.0).position(her, survey)
+    expect shows(tab, ring_round_bird(camera, spot))
+    wait(3s)
+  }
+
+  expect line(tab) == back and ringed_roosts(tab, season) == [58]
+}
+
+test "the title screen has no ring, whatever is saved" {
+  set_time_limit(120s)
+  tab = open_still(twelfth_night(:meadow))
+  press(tab, ["Another field"])
+
+  // Its cloud stands still, just as it has merged.
+  (survey, camera) = (Survey(restored_marsh), camera_of(tab).looking_up(1.0))
+  flight = Flight(survey, ringed_roost: 58)
+  her = flight.birds[flight.ringed else panic("she isn't in the flock")]
+  spot = Airspace(flight, camera, merge_ends, 0.0).position(her, survey)
+  expect not shows(tab, ring_round_bird(camera, spot))
 }

@@ -35,7 +35,8 @@ fn wanted_mood() -> Mood {
 fn Mood.drift(edit self, wanted: Mood, seconds: F64) {
   @light = @light.toward(wanted.light, 1.0 - (-1.8 * seconds).exp())
 
-  // A night's words only clear the field once the view is up, so it hurries if the dusk was skipped.
+  // A night's words only clear the field once the view is up, so it hurries if the dusk was
+  // skipped.
   rise_time = if game.phase == :night { 0.3 } else { 2.5 }
   @upward_gaze += (wanted.upward_gaze - @upward_gaze).clamp(-seconds / 0.8, seconds / rise_time)
   @sky_clock += seconds

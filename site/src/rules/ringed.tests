@@ -36,6 +36,10 @@ test "she goes back even when there are too few birds for every roost of her dep
   expect survey.birds() == 160 and survey.perches[101] == 60
   expect not roosting.settle(survey).any(perch => perch.tile == 101)
   expect after_dusk(sleeping(101, :back), survey) == sleeping(101, :back)
+
+  perches = roosting.settle(survey, 101)
+  expect Set.of(perches).size == 160 and perches.count(perch => perch.tile == 101) == 1
+  expect perches.count(perch => survey.depths[perch.tile] == 3) == 120
 }
 
 // This counts perches, and walks outward a step at a time.

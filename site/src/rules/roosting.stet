@@ -11,8 +11,9 @@ pub spec fn exists(survey: Survey, perch: Perch) -> Bool {
   0 <= perch.seat < survey.perches[perch.tile]
 }
 
-// Gives a perch for each bird in the flock.
-pub fn settle(survey: Survey) -> List<Perch> {
+// Gives a perch for each bird in the flock. If the ringed starling's tile is an open roost, its
+// first seat is one of them.
+pub fn settle(survey: Survey, ringed: Tile? = none) -> List<Perch> {
   claim result.size == survey.birds()
 
   // Each bird's perch exists, and is its own.
@@ -29,6 +30,18 @@ pub fn settle(survey: Survey) -> List<Perch> {
     }
   }
 
+  var perches = deepest_perches(survey)
+
+  // There may be too few birds left for all the shallowest roosts. Then she's the last of them.
+  if ringed is some(tile) and open_roosts(survey).has(tile) {
+    hers = Perch { tile, seat: 0 }
+    if not perches.has(hers) { perches[perches.size - 1] = hers }
+  }
+
+  perches
+}
+
+fn deepest_perches(survey: Survey) -> List<Perch> {
   // Going by the seat next spreads the birds over all the roosts that are equally deep.
   var perches = all_perches(survey)
   perches.sort_by(perch => (-survey.depths[perch.tile], perch.seat))
@@ -38,7 +51,7 @@ pub fn settle(survey: Survey) -> List<Perch> {
 
 // The roosts that any one bird could choose, and leave no deeper perch empty.
 pub fn open_roosts(survey: Survey) -> List<Tile> {
-  shallowest = settle(survey).last() else return []
+  shallowest = deepest_perches(survey).last() else return []
   grid.all_tiles.filter(tile => {
     survey.perches[tile] > 0 and survey.depths[tile] >= survey.depths[shallowest.tile]
   })
@@ -46,8 +59,8 @@ pub fn open_roosts(survey: Survey) -> List<Tile> {
 
 // However a marsh is laid out, and in any weather, no bird is put on water or grass, or where a
 // stoat could get it, even over the ice.
-pub proof fn every_bird_sleeps_safely(marsh: Marsh, weather: Weather?) {
-  claim every perch in settle(Survey(marsh, weather)) {
+pub proof fn every_bird_sleeps_safely(marsh: Marsh, weather: Weather?, ringed: Tile?) {
+  claim every perch in settle(Survey(marsh, weather), ringed) {
     marsh.ground[perch.tile] == :reeds and is_safe(weathered(marsh, weather), perch.tile)
   }
 }

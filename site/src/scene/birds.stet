@@ -4,6 +4,7 @@ import ./flight { Flight }
 import ./murmuration { Airspace }
 import ./pen { Pen }
 import ./picture { Picture }
+import ./ring { draw_ring, ring_round_bird }
 import ./space { Point, mix }
 
 // A pasture would be black with all its birds, so most stay out of sight in the grass.
@@ -25,7 +26,8 @@ pub fn draw_birds(pen: Pen, picture: Picture, flight: Flight) {
   air = Airspace(flight, picture.camera, time, picture.wind_clock)
   pen.fill_style = "#14101f"
   for index, bird in flight.birds {
-    if time <= bird.takes_off and index % one_seen_feeding_in != 0 { continue }
+    is_seen_feeding = index % one_seen_feeding_in == 0 or flight.ringed == index
+    if time <= bird.takes_off and not is_seen_feeding { continue }
     spot = air.position(bird, picture.survey)
     size = span * (1.0 + 0.25 * bird.place.z)
     flap = (time * 24.0 + F64(index)).sin()
@@ -37,6 +39,14 @@ pub fn draw_birds(pen: Pen, picture: Picture, flight: Flight) {
       draw_winged(pen, spot, size, flap)
     }
   }
+
+  // The ring comes last, or a great flock would bury it.
+  if flight.ringed is some(index) {
+    draw_ring(
+      pen,
+      ring_round_bird(picture.camera, air.position(flight.birds[index], picture.survey)),
+    )
+  }
 }
 
 spec fn shapes_drawn() -> Int {
@@ -45,7 +55,7 @@ spec fn shapes_drawn() -> Int {
 
 spec fn is_in_sight(flight: Flight, index: Int, time: F64) -> Bool {
   is_feeding = time <= flight.birds[index].takes_off
-  not is_feeding or index % one_seen_feeding_in == 0
+  not is_feeding or index % one_seen_feeding_in == 0 or flight.ringed == index
 }
 
 fn draw_winged(pen: Pen, spot: Point, size: F64, flap: F64) {

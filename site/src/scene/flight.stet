@@ -27,6 +27,8 @@ pub data Bird {
 
 pub type Flight {
   pub readonly birds: List<Bird>,
+  // Which of the birds has the ring, if one does.
+  pub readonly ringed: Int?,
   pub readonly flock_count: Int,
   pub readonly first_dive: F64,
   pub readonly ends: F64,
@@ -34,11 +36,15 @@ pub type Flight {
 
 pub type Act = rising | merging | swirling | dropping
 
-// The cloud swirls for `encore` seconds more than usual.
-pub fn Flight.new(survey: Survey, encore: F64 = 0.0) -> Flight {
+// The cloud swirls for `encore` seconds more than usual. The ringed starling is bound for
+// `ringed_roost`.
+pub fn Flight.new(survey: Survey, encore: F64 = 0.0, ringed_roost: Tile? = none) -> Flight {
   // The display has just the birds that were counted, and each is bound for a perch of its own.
   claim result.birds.size == survey.birds()
-  claim every index in 0..result.birds.size { result.birds[index].perch == settle(survey)[index] }
+  claim every index in 0..result.birds.size {
+    result.birds[index].perch == settle(survey, ringed_roost)[index]
+  }
+
   claim every later in 0..result.birds.size {
     every earlier in 0..later { result.birds[earlier].perch != result.birds[later].perch }
   }
@@ -50,7 +56,7 @@ pub fn Flight.new(survey: Survey, encore: F64 = 0.0) -> Flight {
     }
   }
 
-  perches = settle(survey)
+  perches = settle(survey, ringed_roost)
   pastures = feeding_places(survey)
   count = perches.size
 
@@ -78,7 +84,8 @@ pub fn Flight.new(survey: Survey, encore: F64 = 0.0) -> Flight {
     perch: perches[index],
   })
 
-  Flight { birds, flock_count, first_dive, ends }
+  ringed = if ringed_roost is some(tile) { perches.find(Perch { tile, seat: 0 }) } else { none }
+  Flight { birds, ringed, flock_count, first_dive, ends }
 }
 
 // The birds land at even intervals.

@@ -1,4 +1,5 @@
 // Where a bird is on the screen, at each moment of the display.
+import ../rules/grid { Tile }
 import ../rules/survey { Survey }
 import ./camera { Camera }
 import ./flight { Bird, Flight, Place, climb_time, dive_time, merge_ends, merge_starts }
@@ -43,8 +44,13 @@ pub fn Airspace.position(self, bird: Bird, survey: Survey) -> Point {
 }
 
 // When the display ends, no bird is left in the air or on the grass.
-pub proof fn every_bird_ends_on_its_perch(survey: Survey, camera: Camera, wind_clock: F64) {
-  claim if Flight.new(survey) returns flight {
+pub proof fn every_bird_ends_on_its_perch(
+  survey: Survey,
+  ringed_roost: Tile?,
+  camera: Camera,
+  wind_clock: F64,
+) {
+  claim if Flight.new(survey, ringed_roost: ringed_roost) returns flight {
     air = Airspace(flight, camera, flight.ends, wind_clock)
     every bird in flight.birds {
       identical(air.position(bird, survey), perch_point(camera, survey, bird.perch, wind_clock))

@@ -1,0 +1,25 @@
+// The ring that picks out one starling.
+import browser
+import math { tau }
+import ./camera { Camera }
+import ./pen { Pen, stroke_path }
+import ./space { Point }
+
+// The radius is to the middle of the ring's line.
+pub data Ring { center: Point, radius: F64 }
+
+pub fn ring_round_bird(camera: Camera, bird: Point) -> Ring {
+  Ring { center: bird, radius: 3.5 + camera.unit * 0.065 }
+}
+
+// How wide the ring's line is, with its dark edges.
+pub fn Ring.thickness(self) -> F64 { min(@radius * 0.7, 4.0) }
+
+// Nothing else in the scene has this color, and its edges keep it clear on a pale sky, ice or mist.
+pub fn draw_ring(pen: Pen, ring: Ring) {
+  for (color, share) in [("rgb(8 40 56 / 0.8)", 1.0), ("#4dfff0", 0.62)] {
+    stroke_path(pen, color, ring.thickness() * share, () => {
+      pen.arc(ring.center.x, ring.center.y, ring.radius, 0, tau)
+    })
+  }
+}
