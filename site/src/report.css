@@ -3,17 +3,7 @@
 .flocks strong { color: var(--ice) }
 
 .closing, .season-award { display: grid; gap: inherit; justify-items: center }
-.ringed { font-size: 0.88rem }
-
-.ringed::before {
-  content: "";
-  display: inline-block;
-  width: 0.75em;
-  height: 0.75em;
-  margin-inline-end: 0.4em;
-  border: 2px solid #4dfff0;
-  border-radius: 50%;
-}
+.ringed { color: #a8fff7; font-size: 0.88rem; text-shadow: 0 0 0.2em var(--night), 0 0 0.4em var(--night) }
 
 @media (width < 44rem) and (height < 44rem), (height < 36rem) {
   .ringed { font-size: 0.82rem }
