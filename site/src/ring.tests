@@ -12,7 +12,7 @@ import ./rules/weather { Weather }
 import ./scene/flight { Flight, merge_ends }
 import ./scene/murmuration { Airspace }
 import ./scene/reedbed { perch_point }
-import ./scene/ring { Ring, ring_round_bird }
+import ./scene/ring { Ring, ring_on_tile, ring_round_bird }
 import ./scene/space { Point }
 import ./words
 
@@ -61,6 +61,13 @@ fn ringed_roosts(tab: BrowserTab, season: Season) -> List<Tile> {
   })
 }
 
+// The tiles that have a ring by day.
+fn ringed_tiles(tab: BrowserTab) -> List<Tile> {
+  wait(1s)
+  camera = camera_of(tab)
+  grid.all_tiles.filter(tile => shows(tab, ring_on_tile(camera, tile)))
+}
+
 fn hint_at(tab: BrowserTab, tile: Tile) -> Text {
   point_at_tile(tab, tile)
   text_of(tab, ".hint")
@@ -97,7 +104,7 @@ test "she joins, comes back and moves, and each viewing of a night says the same
 
   press(tab, ["Next morning"])
   expect hint_at(tab, 58).contains(words.last_slept_here)
-  expect not hint_at(tab, 45).contains(words.last_slept_here)
+  expect not hint_at(tab, 45).contains(words.last_slept_here) and ringed_tiles(tab) == [58]
 }
 
 test "there's no sign of her before the first flock" {
@@ -105,7 +112,7 @@ test "there's no sign of her before the first flock" {
   tab = open_still(night_after(Season(:dike), winning_moves(:dike).lines()[0]))
   expect (figures(tab)[0], line(tab)) == ("No starlings", "")
   press(tab, ["Next morning"])
-  expect not hint_at(tab, 58).contains(words.last_slept_here)
+  expect not hint_at(tab, 58).contains(words.last_slept_here) and ringed_tiles(tab) == []
 }
 
 test "a night with no starlings says nothing of her, and her tile is still hers" {
@@ -114,7 +121,7 @@ test "a night with no starlings says nothing of her, and her tile is still hers"
   tab = open_still(night_after(three_days, "=32 =71 =0 =1 =2 =3"))
   expect (figures(tab)[0], line(tab)) == ("No starlings", "")
   press(tab, ["Next morning"])
-  expect hint_at(tab, 61).contains(words.last_slept_here)
+  expect hint_at(tab, 61).contains(words.last_slept_here) and ringed_tiles(tab) == [61]
   lay(tab, "Pasture", [32, 71, 0, 1, 2])
   press(tab, ["Watch the dusk", "Skip to nightfall"])
   expect (figures(tab)[0], line(tab)) == ("240 starlings", back)
@@ -129,6 +136,7 @@ test "her tile says so whatever has been laid on it, and whatever the weather ha
   )
   lay(tab, "Water", [58])
   expect hint_at(tab, 58) == "Open water. The ringed starling last slept here."
+  expect ringed_tiles(tab) == [58]
 }
 
 test "another winter takes her back to the twelfth night's tile, and a new season forgets her" {
@@ -136,12 +144,12 @@ test "another winter takes her back to the twelfth night's tile, and a new seaso
   tab = open_still(idled(night_after(wintering(:meadow, []), "~58"), 7))
   expect line(tab) == back
   press(tab, ["Another winter", "Start"])
-  expect hint_at(tab, 58).contains(words.last_slept_here)
+  expect hint_at(tab, 58).contains(words.last_slept_here) and ringed_tiles(tab) == [58]
   press(tab, ["Watch the dusk", "Watch", "Skip to nightfall"])
   expect line(tab) == back
 
   press(tab, ["Start again", "Start"])
-  expect not hint_at(tab, 58).contains(words.last_slept_here)
+  expect not hint_at(tab, 58).contains(words.last_slept_here) and ringed_tiles(tab) == []
 }
 
 test "an older save opens without her, and she joins its next flock" {
@@ -193,5 +201,5 @@ test "the title screen has no ring, whatever is saved" {
   flight = Flight(survey, ringed_roost: 58)
   her = flight.birds[flight.ringed else panic("she isn't in the flock")]
   spot = Airspace(flight, camera, merge_ends, 0.0).position(her, survey)
-  expect not shows(tab, ring_round_bird(camera, spot))
+  expect not shows(tab, ring_round_bird(camera, spot)) and not shows(tab, ring_on_tile(camera, 58))
 }

@@ -65,6 +65,7 @@ fn picture_for(canvas: HTMLCanvasElement) -> Picture {
     survey: game.survey,
     watchers: game.watchers,
     labels: if game.phase == :day { @labels } else { [] },
+    ringed_tile: game.ringed_tile,
     cursor: game.cursor,
     planned_piece: game.planned_marsh.map(_ => game.piece),
     fresh: game.fresh,

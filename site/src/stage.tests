@@ -71,7 +71,7 @@ test "reeds that a gale has cost their perches are green" {
   set_time_limit(120s)
   tab = open_with(wintering(:meadow, [:gale]))
   wait(1s)
-  expect is_golden(tab, 58) and not is_golden(tab, 84)
+  expect is_golden(tab, 57) and not is_golden(tab, 84)
 }
 
 test "a move's labels follow the weather, and none of it dims them" {

@@ -24,6 +24,8 @@ pub data Picture {
   survey: Survey,
   watchers: List<Watcher>,
   labels: List<Label>,
+  // By day, the tile where the ringed starling last slept.
+  ringed_tile: Tile?,
   cursor: Tile?,
   // The piece that would be laid at the cursor, if one can be.
   planned_piece: Piece?,
