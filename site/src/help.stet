@@ -37,6 +37,7 @@ pub view Help(on.close) {
         "day, up to {most_volunteers}. Volunteers wear orange and carry a flag."
       </li>
     </ul>
+    <RingedRules/>
     <WinterRules/>
     <details>
       <summary>"Keys"</summary>
@@ -45,6 +46,16 @@ pub view Help(on.close) {
     </details>
     <button class="primary" on.click={on.close()}>"Back to the marsh"</button>
   </dialog.Dialog>
+}
+
+view RingedRules() {
+  <h3>"The ringed starling"</h3>
+  <p>
+    "One bird in every flock has a bright ring, so that you can follow her. On her first night she "
+    "takes the deepest roost, and after that she goes back to the tile where she last slept. If it "
+    "has no perches, or the whole flock sleeps deeper, she moves to the nearest roost that will take "
+    "her. By day, a small ring marks her tile. She's one of the birds counted, and changes no score."
+  </p>
 }
 
 view WinterRules() {
