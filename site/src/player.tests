@@ -64,7 +64,8 @@ pub fn ground_color(tab: BrowserTab, tile: Tile) -> TestColor {
 // The birds that aren't behind the line of the ring round her. That's all but a few, and she's one.
 pub fn clear_of_ring(tab: BrowserTab, her: Point, birds: [Point]) -> List<Point> {
   ring = ring_round_bird(camera_of(tab), her)
-  clear = birds.filter(bird => (bird.distance(her) - ring.radius).abs() > ring.thickness() / 2.0 + 0.75)
+  clear =
+    birds.filter(bird => (bird.distance(her) - ring.radius).abs() > ring.thickness() / 2.0 + 0.75)
   expect clear.has(her) and birds.size - clear.size <= 10 + birds.size / 100
   clear
 }

@@ -49,12 +49,29 @@ fn deepest_perches(survey: Survey) -> List<Perch> {
   perches
 }
 
+// It has perches, and the flock doesn't all sleep deeper.
+pub spec fn will_take(survey: Survey, tile: Tile) -> Bool {
+  survey.perches[tile] > 0
+    and any perch in settle(survey) { survey.depths[perch.tile] <= survey.depths[tile] }
+}
+
 // The roosts that any one bird could choose, and leave no deeper perch empty.
 pub fn open_roosts(survey: Survey) -> List<Tile> {
-  shallowest = deepest_perches(survey).last() else return []
+  claim every tile: Tile { result.has(tile) == will_take(survey, tile) }
+  claim result.is_empty() == (survey.birds() == 0)
+
+  perches = deepest_perches(survey)
+  prove perches == settle(survey)
+  shallowest = perches.last() else return []
+  prove every perch in perches { survey.depths[perch.tile] >= survey.depths[shallowest.tile] }
   grid.all_tiles.filter(tile => {
     survey.perches[tile] > 0 and survey.depths[tile] >= survey.depths[shallowest.tile]
   })
+}
+
+// A roost that will take her has a perch for her, however thinly the flock is spread.
+pub proof fn she_gets_her_perch(survey: Survey, tile: Tile) {
+  claim if will_take(survey, tile) { settle(survey, tile).has(Perch { tile, seat: 0 }) }
 }
 
 // However a marsh is laid out, and in any weather, no bird is put on water or grass, or where a

@@ -66,7 +66,9 @@ pub type Season {
 
   // Nothing that happens in a winter changes the twelfth night, or the flocks that earn stars.
   claim every method {
-    if old @is_over() { @marsh == old @marsh and @evenings == old @evenings }
+    if old @is_over() {
+      @marsh == old @marsh and @evenings == old @evenings and @ringed == old @ringed
+    }
   }
 
 pub Season is Json
@@ -83,6 +85,7 @@ pub fn Season.new(site: Site) -> Season {
   claim result.site == site and result.evenings.is_empty() and result.tiles_left() == 5
   claim result.marsh == site.first_marsh()
   claim result.day() == 1 and not result.is_night() and result.winter is none
+  claim result.latest_ringed() is none
 
   Season { site, marsh: site.first_marsh(), laid_today: 0, evenings: [] }
 }
@@ -191,7 +194,7 @@ pub fn Season.lay(edit self, piece: Piece, tile: Tile) {
   }
 
   claim @all_evenings() == old @all_evenings() and carries_on(old self, self)
-  claim @is_night() == old @is_night()
+  claim @is_night() == old @is_night() and @latest_ringed() == old @latest_ringed()
 
   // No other tile changes, and nor does an oak or the gate.
   claim every other in 0..tile_count {
@@ -235,6 +238,13 @@ pub fn Season.end_day(edit self) -> Bool {
   claim @latest_marsh() == old @latest_marsh() and carries_on(old self, self)
   claim if result { @is_night() and @day() == old @day() }
 
+  // The ringed starling chooses from that evening's roosts, and is in its flock if it has one.
+  spec survey = Survey(old @latest_marsh(), old @weather())
+  claim if result { @latest_ringed() == after_dusk(old @latest_ringed(), survey) }
+  claim if result {
+    @ringed_tonight() == if survey.birds() > 0 { @latest_ringed() } else { none }
+  }
+
   // One day never has two dusks.
   claim not @can_end_day()
 
@@ -262,6 +272,7 @@ pub fn Season.begin_day(edit self) -> Bool {
   // The morning counts no evening again, and changes neither the marsh nor the tiles to lay.
   claim @all_evenings() == old @all_evenings() and @latest_marsh() == old @latest_marsh()
   claim @tiles_left() == old @tiles_left() and carries_on(old self, self)
+  claim @latest_ringed() == old @latest_ringed()
 
   // It brings the weather that last night's outlook gave for tomorrow.
   claim if result and old @winter is some(last_night) { @weather() == last_night.outlook()[1] }
@@ -283,6 +294,7 @@ pub fn Season.begin_winter(edit self, seed: Int) -> Bool {
       and @tiles_laid() == 0
       and @latest_marsh() == old @marsh
       and @all_evenings() == old @evenings
+      and @latest_ringed() == old @ringed
       and @winter?.order != (old @winter)?.order
   }
 

@@ -18,6 +18,9 @@ pub fn draw_birds(pen: Pen, picture: Picture, flight: Flight) {
   claim shapes_drawn() == range_list(0, flight.birds.size)
     .count(index => is_in_sight(flight, index, picture.display_time))
 
+  // One ring is drawn if she's in the flock, and otherwise none.
+  claim draw_ring.calls.size == if flight.ringed is none { 0 } else { 1 }
+
   // The larger the flock, the farther off it flies.
   distance = min(F64(flight.birds.size) / 2500.0, 1.0).sqrt()
   span = (1.5 + picture.camera.unit * 0.09) * mix(1.15, 0.66, distance)

@@ -3,7 +3,7 @@
 // again, and no bird can be left in the air.
 import random { Rng }
 import ../rules/grid { Tile }
-import ../rules/roosting { Perch, settle }
+import ../rules/roosting { Perch, settle, will_take }
 import ../rules/survey { Survey }
 import ./space { Point, center_of, mix }
 
@@ -47,6 +47,14 @@ pub fn Flight.new(survey: Survey, encore: F64 = 0.0, ringed_roost: Tile? = none)
 
   claim every later in 0..result.birds.size {
     every earlier in 0..later { result.birds[earlier].perch != result.birds[later].perch }
+  }
+
+  // One of those birds has the ring, if her roost will take her, and it's bound for that roost.
+  claim if ringed_roost is some(tile) and will_take(survey, tile) { result.ringed is not none }
+  claim if result.ringed is some(index) {
+    0 <= index < result.birds.size
+      and ringed_roost == result.birds[index].perch.tile
+      and result.birds[index].perch.seat == 0
   }
 
   // Each bird takes off, and has landed by the end. Only the first screen's cloud has an encore.

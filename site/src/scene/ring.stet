@@ -15,7 +15,10 @@ pub fn ring_round_bird(camera: Camera, bird: Point) -> Ring {
 
 // It's in a corner of the tile, where it falls between the labels of the two tiles beyond.
 pub fn ring_on_tile(camera: Camera, tile: Tile) -> Ring {
-  Ring { center: camera.project(center_of(tile).moved(0.0, -0.46)), radius: max(camera.unit * 0.075, 3.2) }
+  Ring {
+    center: camera.project(center_of(tile).moved(0.0, -0.46)),
+    radius: max(camera.unit * 0.075, 3.2),
+  }
 }
 
 // How wide the ring's line is, with its dark edges.
