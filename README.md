@@ -104,8 +104,8 @@ in winter too.
 
 A bright ring follows her from the pasture, through the cloud, to her perch. Each night that she
 comes, a line says whether she has joined the flock, is back or has moved. By day, the tile where she
-last slept has a small ring, whatever has been laid there since, and pointing at it says so. The title
-screen has no ring.
+last slept has a small ring, whatever has been laid there since, and pointing at it says so. Its
+label moves over if they'd touch. The title screen has no ring.
 
 ## What's proved
 
@@ -131,6 +131,9 @@ For every marsh, every season and every weather:
 | A winter begins only on a last night, from the twelfth night's marsh and volunteers, and in a different order from the winter that it replaces. Nothing in it changes the twelfth night's marsh, or the flocks that earn stars. | That a damaged winter leaves the twelfth night. |
 | A winter's total is the sum of its flocks, and earns a snowflake for each goal that it reaches, up to three. Keeping it raises its field's best winter to that total, if that's higher, and changes no other field's. | The goals themselves, and what the nights, the journal and the cards show. |
 | The page's dusk only loses unlaid tiles, and a new winter only replaces one, if the player said yes when asked about that very day or winter. | The questions' words. |
+| The ringed starling comes with every flock, to a roost that will take her, and otherwise remembers her tile. Her first is the deepest. She never leaves one that will take her, and if she must, takes the nearest, with ties as above. Whether she joined, is back or has moved is recorded truly. | The line that says so, and the ring and the words on her tile by day. |
+| Each dusk places her by that evening's marsh and weather, and counts the flock from those alone. No move or morning changes her tile. A new season has none, and each winter begins from the twelfth night's. | That a reload, Watch again or another tab shows the same, and that an older save opens without her. |
+| Given a roost that will take her, the display's plan has her as one of the birds counted, bound for its first seat. The code that draws the flock then calls for one ring, and for none if she isn't there. | That the page gives it that night's roost, and none on the title screen. That the ring is round her, and shows. |
 
 The proofs are about calls that return, so they don't rule out a panic or a hang. Those about
 drawing, asking and writing the save also take it that Stet's runtime for pages behaves as Stet's
@@ -143,13 +146,17 @@ Besides the right-hand column:
 - The flight, for flocks from about 60 birds to 3,780: separate flocks become one cloud before any
   bird dives, and a sample of the birds never jump or leave the screen.
 - Every bird's pixel is read back from the canvas, in the air and on its perch, for flocks of 160 and
-  of 3,780, and for one in each weather.
+  of 3,780, and for one in each weather. The ring is drawn over the flock, so that leaves out the few
+  birds that are behind its line.
+- The ring is read back from the pasture to the perch, in each weather and in none, at 568 by 320.
+  The ringed starling's choice of roost is compared with a slow model's.
 - The four weathers' skies differ by day and at dusk, ice and a flooded pasture differ from water, and
   a label keeps its color in each weather.
 - A recorded season wins three stars on each field.
 - The buttons and the field fit seven sizes of window, from 320 by 568 and 568 by 320 up.
 - In each of those sizes a refusal shows alone, covers no tile or button, and leaves the notices of a
   damaged save and of catching up where they are.
+- In each of them a night's words and stars lie above the horizon, in a season and in a winter.
 - In each of them a winter's forecast, outlook and reports cover no tile, and its journal and card fit.
 - A reload or a marsh's card opens where it was left, and an older save opens as it did. After every
   event in the page's tests, day or night on the screen is checked against the season that's kept.
@@ -163,14 +170,15 @@ Besides the right-hand column:
 A save is checked as the page opens. A record that's damaged is set aside, and so is a season that's damaged
 or has more tiles in a day or more evenings than the rules allow, or a night that follows no dusk. A
 winter is checked in the same ways, and for the order of its weather, and is set aside by itself. The
-rest is kept, and the player is told. Nothing is kept of a save that's no longer JSON. Nothing checks
-that a marsh and its flocks were come by fairly.
+rest is kept, and the player is told. Nothing is kept of a save that's no longer JSON. The ringed
+starling's tile is part of its season or winter. Nothing checks that a marsh, its flocks or her tile
+were come by fairly.
 
 ## The code
 
 | In site/src | |
 |-|-|
-| rules/ | The game, as plain functions and types. Start with survey.stet and roosting.stet, and then weather.stet and winter.stet. |
+| rules/ | The game, as plain functions and types. Start with survey.stet and roosting.stet, and then weather.stet, winter.stet and ringed.stet. |
 | scene/ | The drawing. flight.stet plans the display, and murmuration.stet moves the birds. |
 | game.stet | The state, and what the player can do to it. |
 | The rest | The views, their words and their tests. |
