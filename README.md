@@ -109,39 +109,44 @@ label moves over if they'd touch. The title screen has no ring.
 
 ## What's proved
 
-For every marsh, every season and every weather:
+These rules are proved for every marsh, every season and every weather. One gap applies to them all:
+**what the page shows is only tested.** That means its figures, labels, previews, words and pictures,
+and that they go by the right marsh and weather. So are reloads, Undo, other tabs and reading a save.
 
-| Proved | Where the proof stops, and tests take over |
+| Proved | Also only tested |
 |-|-|
-| The steps between two tiles are the shortest walk over tiles that touch. A tile's depth is its steps from the nearest dry land, or from beyond the fence. Only reeds and water are wet. | That tiles which touch are drawn side by side. |
-| Each tile has just the perches and the food that the rules above give it. The flock is the smaller of the two totals. | The figures and labels that show them. |
-| The display's plan has exactly that many birds. Each is given a perch of its own, in reeds that touch no dry land. No perch is left empty that's deeper than one that's taken. | A perch is a tile and a seat number here. That it's a point of its own on a reed of that tile, and that the deepest land first. |
-| Every bird of a dusk takes off before the time for merging, lands after it, and is at its perch's point when the display ends. | Its way there, and that the page runs the display to its end. |
-| The code that draws the flock calls for one shape for each bird that has taken off, however many there are. | That each shape shows, and where. |
-| The lookouts are just the paths that are joined to the gate and within two steps of a roost. It takes a lookout and 200 birds to bring each volunteer, up to three. The list of watchers has one on each lookout and no others, and just that many of them are volunteers. | That the list is what's drawn, and how a volunteer looks. |
-| A move changes only its own tile, and never an oak or the gate. One that's refused changes nothing. A preview is of the marsh that the move would leave. | Which tile a click or a key means. |
-| A day has five tiles, or two in winter, and one more for each volunteer. Its dusk comes once: when they're all laid, or in winter at any time. A season ends after twelve evenings, and a winter after eight. | That Undo stops at the morning. |
-| A dusk begins that day's night, in which no tile can be laid and no second dusk called. The morning moves on one day, and changes neither the evenings, the marsh nor the tiles to lay. The twelfth night and a winter's eighth have no next morning. | That only Next morning ends a night, and that leaving, reloading or watching again changes nothing. |
-| A season's best flock is its largest. A flock earns a star for each of the field's goals that it reaches, up to three. | The goals themselves, and that the page gives its stars for the best flock. |
-| Keeping a season raises its field's record to that season's best flock, if that's higher, and changes no other record. Nothing else on the page writes the save. | Writing to the browser, and reading back. |
-| A season is only kept if the one that it replaces is the one that the tab says it last saw. | That the tab says so truly, and catches up. |
-| Starting a season only replaces one that has had a tile laid if the player said yes when asked about that very one. | The question's words, and that a move, an undo or a dusk carries on the same season. |
-| Ice and floods cover just the tiles that the rules above say. A move is refused or allowed by the tile as it was laid, and no dusk or morning changes a tile. A winter's evening is counted in that day's weather. | That the figures, labels, previews and words go by that weather, and how it looks. |
-| A winter has each weather twice, and never two days running. No move, dusk or morning changes the order. The outlook is today's weather and the next two days', up to the eighth. | That any such order can be drawn, and that a reload, Undo or another tab leaves it alone. |
-| A winter begins only on a last night, from the twelfth night's marsh and volunteers, and in a different order from the winter that it replaces. Nothing in it changes the twelfth night's marsh, or the flocks that earn stars. | That a damaged winter leaves the twelfth night. |
-| A winter's total is the sum of its flocks, and earns a snowflake for each goal that it reaches, up to three. Keeping it raises its field's best winter to that total, if that's higher, and changes no other field's. | The goals themselves, and what the nights, the journal and the cards show. |
-| The page's dusk only loses unlaid tiles, and a new winter only replaces one, if the player said yes when asked about that very day or winter. | The questions' words. |
-| The ringed starling comes with every flock, to a roost that will take her, and otherwise remembers her tile. Her first is the deepest. She never leaves one that will take her, and if she must, takes the nearest, with ties as above. Whether she joined, is back or has moved is recorded truly. | The line that says so, and the ring and the words on her tile by day. |
-| Each dusk places her by that evening's marsh and weather, and counts the flock from those alone. No move or morning changes her tile. A new season has none, and each winter begins from the twelfth night's. | That a reload, Watch again or another tab shows the same, and that an older save opens without her. |
-| Given a roost that will take her, the display's plan has her as one of the birds counted, bound for its first seat. The code that draws the flock then calls for one ring, and for none if she isn't there. | That the page gives it that night's roost, and none on the title screen. That the ring is round her, and shows. |
+| **The marsh** | |
+| Steps are counted by the shortest walk. A tile's depth is its steps from dry land, or from beyond the fence. Only reeds and water are wet. | |
+| Each tile has just the perches and food that the rules give it. The flock is the smaller of the two totals. | |
+| The lookouts are just the paths that are joined to the gate and within two steps of a roost. Each has one watcher. It takes a lookout and 200 birds to make one a volunteer, up to three. | |
+| **The dusk** | |
+| The display has just the birds that were counted. Each gets its own perch, in reeds that touch no dry land. No perch is left empty that's deeper than one that's taken. | That each perch is a separate spot on a reed, and that the deepest birds land first. |
+| Every bird takes off before the flocks merge, lands afterward, and is on its perch when the display ends. | Its way there, and that the display runs to its end. |
+| However large the flock, as many shapes are drawn as there are birds in sight. Only birds that are still feeding may be out of sight. | |
+| **The days** | |
+| A move changes only its own tile, and never an oak or the gate. A refused move changes nothing. A preview uses the marsh that the move would leave. | Which tile a click, a touch or a key means. |
+| A day has five tiles, or two in winter, and one more for each volunteer. Its dusk comes once: when they're all laid, or in winter at any time. | |
+| No tile can be laid at night. The morning moves on one day, and changes no tile or past flock. A season ends on its twelfth night, and a winter on its eighth. | That only Next morning ends a night. |
+| **The winter** | |
+| Ice and floods cover just the tiles that the rules say, and never change what was laid. A move is allowed or refused by the tile underneath. Each evening is counted in that day's weather. | |
+| Each weather comes twice, never two days running. No move, dusk or morning changes the order. The outlook gives today's and the next two days', up to the eighth. | That any such order can come up. |
+| A winter begins only on a last night, from the twelfth night's marsh and volunteers. Another winter has a different order of weather. No winter changes the twelfth night, or the flocks that earn stars. | |
+| **The ringed starling** | |
+| She comes with every flock, and otherwise remembers her tile. Her first roost is the deepest. She never leaves one that will take her. If she must, she takes the nearest, with ties as above. Whether she joined, is back or has moved is recorded truly. | |
+| Only a dusk moves her, and she changes no count. A new season starts her afresh, and each winter starts from her twelfth night's tile. | |
+| Given her roost, the display makes her one of the birds counted, and lands her there. One ring is drawn if she's in the flock, and none if she isn't. | That it's given that night's roost, and that the ring is round her. |
+| **Scores and saving** | |
+| A season's best flock is its largest. A flock earns a star for each goal that it reaches, up to three. | The goals, and that the stars go by the best flock. |
+| A winter's total is the sum of its flocks. A total earns a snowflake for each goal that it reaches, up to three. | The goals, and that this total is the one used for the snowflakes and the best winter. |
+| The rule for saving raises a field's record to the season's best flock, if that's higher. It never lowers a record or a best winter, or changes another field's. It refuses to replace any season but the one that it's told to expect. | That the page always saves by this rule, and expects the season that the tab last saw. |
+| Starting a season needs the player's yes if the marsh to be lost has had a tile laid. So does Watch the dusk with tiles unlaid, and so does Another winter. | That what's lost is what was asked about, and that nothing else loses a marsh, a winter or a day's tiles. |
 
-The proofs are about calls that return, so they don't rule out a panic or a hang. Those about
-drawing, asking and writing the save also take it that Stet's runtime for pages behaves as Stet's
-model of it says.
+The proofs don't rule out a crash or a hang. Those about drawing and asking also trust that Stet runs
+a page as its model says.
 
 ## What's only tested
 
-Besides the right-hand column:
+Besides the gaps above:
 
 - The flight, for flocks from about 60 birds to 3,780: separate flocks become one cloud before any
   bird dives, and a sample of the birds never jump or leave the screen.
