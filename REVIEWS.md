@@ -70,3 +70,56 @@ in the program, and README.md now says where those proofs stop.
 - `game.save_over` wiped the save, records and all, when a tab had missed another's move.
 - `game.start` replaced the latest season, and not the one that the player was asked about.
 - `game.lay` also ended a winter's day, which lost its unlaid tiles without asking.
+
+## 2027-01-08, of aa1e4ac
+
+A second look at the same code, where the review above didn't go. One new bug, which loses no save
+and miscounts no flock. I didn't try the two above again, or check what README.md calls proved.
+
+### Bugs
+
+**3. After the browser resets its graphics, the field turns to water, and the reeds stay invisible.**
+
+- Input: at 960 by 600, play the first eleven recorded days at Long Meadow, and press Next morning.
+  Then make Chromium restart its GPU process, as a graphics driver's reset can. I sent the DevTools
+  command `Browser.crashGpuProcess`. The canvas gets `contextlost`, and then `contextrestored`.
+- Right answer: the marsh is drawn as it was. The browser has given the canvas back, and the page
+  goes on drawing on it. README.md says that every starling "comes down on a reed".
+- What it did: all the land and every reed vanished, with no notice. The oaks, sheep, watchers and
+  labels stood on what looked like one lake, and waiting 30 seconds didn't help. Laying a tile brought
+  the ground back, but no reeds. That night all 3,780 starlings slept in the air over bare ground.
+  Going to Choose a field and back didn't bring the reeds back either. A reload did, and so did
+  resizing the window.
+- The figures and the save stayed right. I forced the reset each time, and can't say how often a
+  player would meet one.
+
+### For the owner to decide
+
+- **Should holding a finger on a winter's tile lay it?** Held on 58 for a second and a half, it shows
+  what a path would cost, and lifting it lays the path. So a player who presses to read a tile spends
+  one. Undo takes it back. This was emulated touch, and a real phone may differ.
+- **Should the page work in high contrast, and with very large text?** With forced colors, the four
+  buttons in the top corner are white on a pale sky by day in a dark theme, and black on the night
+  sky in a light one. With the browser's font at 24 pixels, a winter at 360 by 640 has its forecast
+  over the field, and has to be scrolled sideways for Path and Watch the dusk. At 20 pixels it fits.
+- **Should damage to just her tile cost the marsh?** With her tile changed to 117 in a fifth night's
+  save, the page gave its notice and set the whole season aside. The record was kept. README.md says so.
+
+### What I tried, and found sound
+
+All of it was in Chromium, on the site that `stet build` makes.
+
+- All 36 recorded dusks, at 568 by 320 and 320 by 568, four times in each second of the display: no
+  bird or ring left the canvas. On a far roost, her ring is clear of the eighth night's words in all
+  seven sizes.
+- Saves made by the real build from before the ring (1f1c34c), on a fifth night, a twelfth and a
+  winter's first. Each opened with no notice, and she joined the next flock.
+- A whole winter by keyboard alone, shortcuts over each dialog, Caps Lock, the number pad, and held D
+  and Space. On an emulated French keyboard 1 to 4 need Shift, and on a Russian one D does nothing.
+- Mouse drags on and off the field, the right and middle buttons, quick taps on neighboring tiles and
+  on Undo, a tap after a pinch zoom, and double clicks on a dialog's buttons, over the field.
+- Two tabs on one damaged save, a save that's cleared or damaged under open tabs, a season replaced
+  under another tab's dusk and journal, unknown fields in a save, and nine odd saves such as `null`.
+- Windows from 1 by 1 to 3,840 by 2,160, and resizing and zooming during a dusk. A hint of 137
+  characters fits all seven sizes, and so do cards with three best winters. The title screen's memory
+  levelled off at about 4 MB in two minutes.
