@@ -27,6 +27,20 @@ pub fn open_with(season: Season?) -> BrowserTab {
   tab
 }
 
+pub type Device = mouse | touch_screen
+
+// Opens a season in a window of this size, where the view never has to settle.
+pub fn open_on(device: Device, width: Int, height: Int, season: Season) -> BrowserTab {
+  tab = open_blank_tab()
+  if device == :touch_screen { tab.add_touch_screen() }
+  tab.store(:local, "progress", saved_text(season))
+  tab.set_frame_rate(2)
+  tab.set_reduced_motion(true)
+  tab.resize(width, height)
+  tab.visit("/")
+  tab
+}
+
 pub fn saved_text(season: Season) -> Text {
   var progress = Progress()
   progress.keep(season)
