@@ -1,10 +1,11 @@
 // What a finger does on the field.
+import random
 import test_tabs { BrowserTab, wait }
 import ./player { camera_of, canvas, figures, open_on, point_at_tile, text_of }
 import ./rules/grid { Tile }
 import ./rules/samples { played, winning_moves, wintering }
 import ./rules/season { Season }
-import ./scene/space { Point, center_of }
+import ./scene/space { Point, center_of, tile_under }
 import ./words
 
 with test_tabs
@@ -84,4 +85,62 @@ test "before winter a slide or a hold only looks too, and a tap leaves the tips 
   touch(tab, [middle(tab, 58)])
   expect tab.is_visible("7 tiles until dusk") and figures(tab)[0] == "1,080 starlings"
   expect text_of(tab, ".hint") == words.piece_use(:path, none)
+}
+
+type Ending = lifted | interrupted | joined_by_another
+
+// Its points lie from a wobble to a few tiles apart, and some are off the field.
+fn drawn_stroke(tab: BrowserTab, edit rng: random.Rng) -> List<Point> {
+  var pixels: List<Point> = [middle(tab, rng.below(grid.tile_count)).along(rng.float(), 4.0)]
+  for _ in 0..rng.below(3) {
+    pixels.push(pixels[0].along(rng.float(), [2.0, 2.0, 7.0, 13.0, 45.0][rng.below(5)]))
+  }
+
+  if rng.below(3) == 0 { pixels.push(pixels[0]) }
+  pixels
+}
+
+test "whatever a finger does, only a tap lays a tile, and only the one that it touched" {
+  set_time_limit(5m)
+  (width, height, seed) = each((320, 568, 1), (568, 320, 2))
+  season = if each(true, false) { wintering(:meadow, [:fog]) } else { twelfth_morning() }
+  tab = with_path_chosen(season, width, height)
+  (camera, untouched) = (camera_of(tab), saved(tab))
+  var rng = random.new(seed), taps = 0
+  for _ in 0..30 {
+    pixels = drawn_stroke(tab, edit rng)
+    lasting = [0ms, 0ms, 450ms, 550ms][rng.below(4)]
+    ending = if rng.below(4) > 0 { Ending.lifted } else { Ending.all[rng.below(3)] }
+    tab.finger_down(canvas(), pixels[0].x, pixels[0].y)
+    for pixel in pixels[1..] { tab.finger_move(canvas(), pixel.x, pixel.y) }
+    wait(lasting)
+    match ending {
+      :lifted => tab.finger_up()
+      :interrupted => tab.cancel_touch()
+      :joined_by_another => {
+        tab.finger_down(canvas(), middle(tab, 58).x, middle(tab, 58).y, finger: 2)
+        for finger in [2, 1] { tab.finger_up(finger) }
+      }
+    }
+
+    tiles = pixels.map(pixel => tile_under(try camera.ground_at(pixel)))
+    is_tap = ending == :lifted and lasting <= 500ms and tiles.all(tile => tile == tiles[0])
+    if is_tap and tiles[0] is some(tile) and season.refusal(:path, tile) is none {
+      expect saved(tab) == save_with_path(season, tile)
+      tab.tap("Undo")
+      taps += 1
+    }
+
+    expect saved(tab) == untouched
+
+    // Enter lays the tile that's pointed at.
+    if not is_tap and ending == :lifted and tiles.last() is some(some(tile)) {
+      if season.refusal(:path, tile) is not none { continue }
+      tab.press_in(canvas(), "enter")
+      expect saved(tab) == save_with_path(season, tile)
+      tab.tap("Undo")
+    }
+  }
+
+  expect 5 <= taps <= 25
 }
