@@ -16,6 +16,12 @@ Choose one of three fields. Pick reeds, water, pasture or path, and click or tap
 it. Pointing at a tile shows what the move would change. When the day's tiles are laid, watch the
 dusk. A season's largest flock earns up to three stars.
 
+**Looking at a tile never spends one.** A finger lays a tile only by a tap: it lifts within half a
+second, and never leaves the tile where it came down. It may wobble as far as the browser allows any
+tap to, which is 15 pixels in Chromium. A slide or a hold lays nothing, and leaves its last tile
+pointed at, even if it ends off the field. A tap leaves its tile pointed at in winter, and the tips
+showing before that.
+
 If a tile can't be laid, the line below the field says why, for three seconds or until the game moves
 on. Only the latest refusal shows. In a narrow window it takes the place of the hint.
 
@@ -70,8 +76,7 @@ move. A move changes the tile underneath, and is refused or allowed by that tile
 then apply to what the weather leaves. So no path is ever a lookout in a gale.
 
 Pointing at a tile names the weather if it's frozen or flooded, or has lost any perches or food, or
-is a path that has lost its view or its way to the gate. In winter a finger points too, at the last
-tile that it touched or slid to. Sliding lays nothing.
+is a path that has lost its view or its way to the gate.
 
 - **Weather never changes what was laid.**
 - **The outlook comes true.** No reload, Undo or other tab changes a winter's weather.

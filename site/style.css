@@ -27,8 +27,8 @@
   height: 100%;
 }
 
-/* A finger that slides over a winter's field points at its tiles, and doesn't pan the page. */
-.wintry .stage { touch-action: pinch-zoom }
+/* A finger that slides over the field points at its tiles, and doesn't pan the page. */
+.at-day + .stage, .wintry .stage { touch-action: pinch-zoom }
 
 canvas:focus-visible { outline: 1px solid rgb(255 253 244 / 0.6); outline-offset: -1px }
 

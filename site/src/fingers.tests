@@ -1,6 +1,6 @@
 // What a finger does on the field.
 import random
-import test_tabs { BrowserTab, wait }
+import test_tabs { BrowserTab, css, wait }
 import ./player { camera_of, canvas, figures, open_on, point_at_tile, text_of }
 import ./rules/grid { Tile }
 import ./rules/samples { played, winning_moves, wintering }
@@ -85,6 +85,44 @@ test "before winter a slide or a hold only looks too, and a tap leaves the tips 
   touch(tab, [middle(tab, 58)])
   expect tab.is_visible("7 tiles until dusk") and figures(tab)[0] == "1,080 starlings"
   expect text_of(tab, ".hint") == words.piece_use(:path, none)
+}
+
+test "a slide off the field leaves its last tile pointed at, and touching the sky lets it go" {
+  set_time_limit(120s)
+  tab = with_path_chosen(Season(:meadow))
+  touch(tab, [middle(tab, 13), middle(tab, 13).moved(0.0, -80.0)])
+  expect text_of(tab, ".hint") == "An oak, on dry land."
+  touch(tab, [Point(5.0, 100.0)])
+  expect text_of(tab, ".hint") == words.first_move
+}
+
+test "a long slide within one large tile is more than a wobble" {
+  set_time_limit(120s)
+  tab = with_path_chosen(Season(:meadow), 960, 600)
+  touch(tab, [middle(tab, 110).moved(-15.0, 0.0), middle(tab, 110).moved(15.0, 0.0)])
+  expect tab.is_visible("5 tiles until dusk")
+  expect text_of(tab, ".hint") == "Drained field. Path here: no change yet."
+}
+
+test "a double tap on a dialog's button doesn't lay the tile behind it" {
+  set_time_limit(120s)
+  tab = with_path_chosen(wintering(:meadow, [:flood]))
+  tab.tap("Watch the dusk")
+  wait(1s)
+  box = tab.bounding_box("Cancel")
+  behind = Point(box.x + box.width / 2.0, box.y + box.height / 2.0)
+  tab.tap("Cancel")
+  touch(tab, [behind])
+  expect tab.is_visible("5 tiles until dusk")
+  touch(tab, [behind])
+  expect tab.is_visible("4 tiles until dusk")
+}
+
+test "How to play says that a slide or a hold lays nothing" {
+  set_time_limit(120s)
+  tab = with_path_chosen(Season(:meadow))
+  tab.tap("How to play")
+  expect tab.has_text(css("dialog"), "A slide or a hold lays nothing.")
 }
 
 type Ending = lifted | interrupted | joined_by_another

@@ -15,6 +15,10 @@ pub view Help(on.close) {
       "Lay {tiles_per_day} tiles a day for {season_length} days, over anything but an oak or the gate. "
       "Each evening's flock is " <strong>"the smaller of the food and the perches"</strong> "."
     </p>
+    <p>
+      "Click or tap a tile to lay it. To see first what a move would change, point at the tile, or "
+      "slide a finger to it or hold one there. A slide or a hold lays nothing."
+    </p>
     <BedDiagram/>
     <ul>
       <li>

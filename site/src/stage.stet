@@ -4,6 +4,7 @@ import ./game
 import ./keys
 import ./rules/grid { Tile }
 import ./rules/survey { Survey }
+import ./rules/touch { Touch }
 import ./scene/camera { Camera }
 import ./scene/labels { labels_for }
 import ./scene/light { Light, afterglow, afternoon, morning, night, sunset }
@@ -48,6 +49,9 @@ var is_turned = false
 
 // Where the pointer is, for as long as it's what steers the cursor.
 var pointer: Point? = none
+
+// The latest press on the field, if a finger made it.
+var touch: Touch? = none
 
 fn camera_for(width: F64, height: F64) -> Camera {
   Camera(max(width, 1.0), max(height, 1.0)).looking_up(ramp(@mood.upward_gaze, 0.0, 1.0))
@@ -117,21 +121,52 @@ fn point_with(event: PointerEvent) {
   game.point_at(tile_at_pointer(event))
 }
 
-// A finger can't hover. So that it can ask what the weather has done to a tile, the one that it
-// last touched or slid to stays pointed at.
-fn is_winter_touch(event: PointerEvent) -> Bool { event.touch and game.weather is not none }
+fn put_finger_down(event: PointerEvent) {
+  @touch = Touch(tile_at_pointer(event), event.time_stamp)
+  point_with(event)
+}
+
+// The browser sends one move for each frame, so on a slow phone it can stand for a whole slide.
+fn pixels_passed(event: PointerEvent) -> List<Point> {
+  sent = browser.event_of(event.handle)?.as<browser.PointerEvent>()
+  moves = (sent?.get_coalesced_events() catch _ { none }) else []
+  (left, top) = (event.client_x - event.x, event.client_y - event.y)
+  moves.map(move => Point(move.client_x - left, move.client_y - top)) + [Point(event.x, event.y)]
+}
+
+// A finger can't hover, so the last tile that it was on stays pointed at.
+fn follow_finger(event: PointerEvent) {
+  for pixel in pixels_passed(event) {
+    tile = tile_at_pixel(camera_for(event.width, event.height), pixel)
+    if edit @touch is some(touch) { touch.visit(tile) }
+    @pointer = tile.map(_ => pixel)
+    if tile is not none { game.point_at(tile) }
+  }
+}
+
+// A browser makes a click of a short slide or a hold too, and may not say that it was a finger's.
+fn click(event: PointerEvent) {
+  is_finger = event.touch or @touch is not none
+  clicked = if is_finger { @touch?.tapped(event.time_stamp) } else { tile_at_pointer(event) }
+  game.lay(clicked else return)
+
+  // Before winter, a tap leaves the tips showing.
+  if is_finger and game.weather is none { game.point_at(none) }
+}
 
 pub view Stage() {
   <div
     class="stage"
     role="presentation"
-    on.pointerdown={if is_winter_touch(event) { point_with(event) }}
-    on.pointermove={point_with(event)}
+    on.pointerdown={if event.touch { put_finger_down(event) } else { @touch = none }}
+    on.pointermove={if event.touch { follow_finger(event) } else { point_with(event) }}
+    on.pointerup={if event.touch { follow_finger(event) }}
     on.pointerleave={
       @pointer = none
-      if not is_winter_touch(event) { game.point_at(none) }
+      if not event.touch { game.point_at(none) }
     }
-    on.click={if tile_at_pointer(event) is some(tile) { game.lay(tile) }}
+    on.click={click(event)}
+    on.contextmenu={if event.touch { event.prevent_default() }}
   >
     <canvas
       role="application"
