@@ -2,13 +2,13 @@
 import browser
 import ../rules/grid { Tile }
 import ../rules/season { Piece }
+import ./badges { Badge, badges_for }
 import ./camera { Camera }
 import ./ground { outline }
-import ./labels { Label, LabelKind }
+import ./labels { LabelKind }
 import ./pen { Pen, add_polygon, fill_oval, fill_path, stroke_path }
 import ./picture { Picture }
 import ./ring { Ring, draw_ring, ring_on_tile }
-import ./space { Point, center_of }
 
 const cursor_size = 0.95
 
@@ -44,20 +44,11 @@ pub fn draw_marks(pen: Pen, picture: Picture) {
     })
   }
 
-  for label in picture.labels {
-    if label.tile != picture.ringed_tile {
-      draw_label(pen, label, badge_for(picture.camera, label))
-    }
+  for badge in badges_for(picture.camera, picture.labels, picture.ringed_tile) {
+    draw_badge(pen, badge)
   }
 
-  if picture.ringed_tile is some(tile) {
-    labels = picture.labels.filter(label => label.tile == tile)
-    for index, badge in badges_beside_ring(picture.camera, labels) {
-      draw_label(pen, labels[index], badge)
-    }
-
-    draw_tile_ring(pen, ring_on_tile(picture.camera, tile))
-  }
+  if picture.ringed_tile is some(tile) { draw_tile_ring(pen, ring_on_tile(picture.camera, tile)) }
 }
 
 // By day the reeds are as bright as the ring, so it has a dark ground, as a label does.
@@ -75,40 +66,8 @@ fn draw_cursor(pen: Pen, camera: Camera, tile: Tile, piece: Piece?) {
   stroke_path(pen, "#fffdf4", 2.0, () => add_polygon(pen, corners))
 }
 
-// Where a label is drawn. Its size is that of its letters.
-data Badge { middle: Point, size: F64, width: F64, height: F64 }
-
-fn badge_for(camera: Camera, label: Label) -> Badge {
-  size =
-    (camera.unit * 0.145).clamp(9.0, 16.0) * (if label.kind is :gain | :loss { 1.25 } else { 1.0 })
-  middle = camera.project(center_of(label.tile)).moved(0.0, label.drop * size * 1.4)
-  width = size * (0.6 * F64(label.text.char_count()) + 0.9)
-  Badge { middle, size, width, height: size * 1.4 }
-}
-
-// In a small window a label all but fills its tile, so the ringed tile's labels make way together.
-// The ring is above them, or to their right if the field is turned.
-fn badges_beside_ring(camera: Camera, labels: [Label]) -> List<Badge> {
-  first = labels.first() else return []
-  ring = ring_on_tile(camera, first.tile)
-  badges = labels.map(label => badge_for(camera, label))
-  var overlap = 0.0
-  for badge in badges {
-    room = if camera.is_turned {
-      ring.center.x - badge.middle.x - badge.width / 2.0
-    } else {
-      badge.middle.y - badge.height / 2.0 - ring.center.y
-    }
-
-    overlap = max(overlap, ring.reach() + 1.0 - room)
-  }
-
-  (right, down) = if camera.is_turned { (-overlap, 0.0) } else { (0.0, overlap) }
-  badges.map(badge => Badge { ..badge, middle: badge.middle.moved(right, down) })
-}
-
-fn draw_label(pen: Pen, label: Label, badge: Badge) {
-  Badge { middle, size, width, height } = badge
+fn draw_badge(pen: Pen, badge: Badge) {
+  Badge { label, middle, size, width, height } = badge
   (paper, ink) = label_colors(label.kind)
   fill_path(pen, paper, () => {
     pen.round_rect(middle.x - width / 2.0, middle.y - height / 2.0, width, height, size)
