@@ -22,6 +22,10 @@ tap to, which is 15 pixels in Chromium. A slide or a hold lays nothing, and leav
 pointed at, even if it ends off the field. A tap leaves its tile pointed at in winter, and the tips
 showing before that.
 
+**Every number on the field is whole and true.** Each label keeps to its own tile, clear of the others
+and of the ringed starling's ring. Where a change's number has no room, its tile shows just a plus or
+a minus, in its color, and the line below the field gives the totals.
+
 If a tile can't be laid, the line below the field says why, for three seconds or until the game moves
 on. Only the latest refusal shows. In a narrow window it takes the place of the hint.
 
@@ -109,8 +113,8 @@ in winter too.
 
 A bright ring follows her from the pasture, through the cloud, to her perch. Each night that she
 comes, a line says whether she has joined the flock, is back or has moved. By day, the tile where she
-last slept has a small ring, whatever has been laid there since, and pointing at it says so. Its
-label moves over if they'd touch. The title screen has no ring.
+last slept has a small ring at its right end, whatever has been laid there since, and pointing at it
+says so. Labels move over if they'd touch it. The title screen has no ring.
 
 ## What's proved
 

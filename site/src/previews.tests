@@ -1,9 +1,11 @@
-// Reading a move's labels back from the canvas.
+// Reading the labels back from the canvas.
 import test_tabs { BrowserTab, TestColor, wait }
 import ./player { camera_of, canvas, each_window, open_on, point_at_tile, text_of }
 import ./rules/grid { Tile }
 import ./rules/samples { wintering }
 import ./rules/survey { Survey }
+import ./scene/badges { badges_for }
+import ./scene/labels { labels_for }
 import ./scene/space { Point, center_of, scattered }
 
 with test_tabs
@@ -49,3 +51,25 @@ test "in every window, each tile shows its change, and no label runs into the ne
     }
   }
 }
+
+test "with nothing pointed at, every roost and feeding pasture shows all three of its digits" {
+  set_time_limit(5m)
+  (width, height) = each_window()
+  season = wintering(:meadow, [:gale])
+  tab = open_on(:mouse, width, height, season)
+  tab.resize(width, height, pixel_ratio: 2.0)
+  wait(1s)
+  survey = Survey(season.marsh, :gale)
+  badges = badges_for(camera_of(tab), labels_for(survey, survey), 58)
+  expect badges.sum(badge => badge.label.text.to_int() else 0) == 2640 + 3200
+  for badge in badges {
+    for digit in [-1.0, 0.0, 1.0] {
+      middle = badge.middle.moved(digit * 0.6 * badge.size, 0.0)
+      spots =
+        List.filled_by(24, spot => middle.along(F64(spot) * 0.382, F64(spot) / 80.0 * badge.size))
+      expect spots.any(spot => is_pale(color_at(tab, spot)))
+    }
+  }
+}
+
+fn is_pale(color: TestColor) -> Bool { color.r > 200 and color.g > 200 }

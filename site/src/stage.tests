@@ -63,8 +63,8 @@ test "a tile that both loses and gains shows both labels" {
   tab.click("Pasture")
   point_at_tile(tab, 60)
   wait(1s)
-  expect color_near(tab, 60, 0.0, 0.25) == TestColor { r: 168, g: 44, b: 34, a: 255 }
-  expect color_near(tab, 60, 0.0, -0.25) == TestColor { r: 255, g: 253, b: 244, a: 255 }
+  expect color_near(tab, 60, 0.0, 0.22) == TestColor { r: 168, g: 44, b: 34, a: 255 }
+  expect color_near(tab, 60, 0.0, -0.22) == TestColor { r: 255, g: 253, b: 244, a: 255 }
 }
 
 test "reeds that a gale has cost their perches are green" {

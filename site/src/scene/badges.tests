@@ -24,7 +24,7 @@ fn widest(tile: Tile, crowding: Crowding) -> List<Label> {
   match crowding {
     :number => [Label { tile, text: "180", kind: :perches }]
     :change => [loss]
-    :trade => [Label { ..loss, drop: -0.5 }, Label { tile, text: "+160", kind: :gain, drop: 0.5 }]
+    :trade => [loss, Label { tile, text: "+160", kind: :gain }]
   }
 }
 
@@ -91,5 +91,15 @@ test "any move's labels can all be read" (
   labels = labels_for(now, Survey(marsh, weather))
   for (width, height) in canvases {
     expect_readable(Camera(F64(width), F64(height)), labels, ringed_tile)
+  }
+}
+
+test "however small the window, no badge has a size that a canvas would refuse" (
+  width: u8,
+  height: u8,
+) {
+  camera = Camera(F64(width) + 1.0, F64(height) + 1.0).looking_up(each(0.0, 1.0))
+  for badge in badges_for(camera, widest(57, :number) + widest(58, :trade), 58) {
+    expect badge.size >= 0.0 and badge.width >= 0.0 and badge.height >= 0.0
   }
 }

@@ -76,5 +76,5 @@ fn draw_badge(pen: Pen, badge: Badge) {
   pen.font = "600 {size.to_fixed(1)}px system-ui, sans-serif"
   pen.text_align = :center
   pen.fill_style = ink
-  pen.fill_text(label.text, middle.x, middle.y + size * 0.36)
+  pen.fill_text(label.text, middle.x, middle.y + size * 0.36, badge.text_width())
 }

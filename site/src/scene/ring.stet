@@ -13,12 +13,14 @@ pub fn ring_round_bird(camera: Camera, bird: Point) -> Ring {
   Ring { center: bird, radius: 3.5 + camera.unit * 0.065 }
 }
 
-// It's in a corner of the tile, where it falls between the labels of the two tiles beyond.
+// A tile is wider than it's tall, so the ring is at its right end, beside its labels. That end is a
+// corner if the field is turned, and otherwise a side, which the ring stays within.
 pub fn ring_on_tile(camera: Camera, tile: Tile) -> Ring {
-  Ring {
-    center: camera.project(center_of(tile).moved(0.0, -0.46)),
-    radius: max(camera.unit * 0.075, 3.2),
-  }
+  spot = center_of(tile)
+  ring = Ring { center: camera.project(spot), radius: max(camera.unit * 0.075, 3.2) }
+  width = camera.scale_at(spot)
+  right = if camera.is_turned { width * 0.43 } else { width / 2.0 - ring.reach() }
+  Ring { ..ring, center: ring.center.moved(right, 0.0) }
 }
 
 // How wide the ring's line is, with its dark edges.
