@@ -1,7 +1,7 @@
 import json
 import test_tabs { BrowserTab, css, wait }
 import ./player { figures, lay, open_meadow, open_with, saved_text, text_of }
-import ./rules/samples { played, spoiled_season, winning_moves }
+import ./rules/samples { idled, played, spoiled_season, twelfth_night, winning_moves, wintering }
 import ./rules/sites { Site }
 
 with test_tabs
@@ -96,6 +96,53 @@ test "whichever part of a save is damaged, and however, all its other parts are 
       expect text_of(tab, ".site small") == expected
     }
   }
+}
+
+fn reopened_on_cards(save: Str) -> BrowserTab {
+  tab = open_with(none)
+  tab.store(:local, "progress", save)
+  tab.reload()
+  expect tab.is_visible(damage_notice)
+  tab.click("Choose a field")
+  tab
+}
+
+fn start_at_six_oaks_and_come_back(tab: BrowserTab) {
+  for button in ["Six Oaks", "Start"] { tab.click(button) }
+  tab.reload()
+  tab.click("Choose a field")
+}
+
+test "a damaged record is made good from the season that's kept, and a sound one isn't lowered" {
+  set_time_limit(120s)
+  (records, best) = each((`["meadow","x"]`, "3,780"), (`["meadow",4000],["oaks","x"]`, "4,000"))
+  tab = reopened_on_cards(saved_text(twelfth_night(:meadow)).replace(`["meadow",3780]`, records))
+  expect text_of(tab, "#about-meadow") == "Season finished. Your best is {best} starlings."
+  expect tab.count(css(".site .earned")) == 3
+
+  start_at_six_oaks_and_come_back(tab)
+  expect text_of(tab, "#about-meadow") == "Your best is {best} starlings."
+  expect tab.count(css(".site .earned")) == 3
+}
+
+test "a damaged best winter is made good from the winter that's kept" {
+  set_time_limit(120s)
+  third_night = idled(wintering(:meadow, [:fog, :flood, :gale]), 3)
+  tab = reopened_on_cards(saved_text(third_night).replace(`["meadow",7920]`, `["meadow","x"]`))
+  expect text_of(tab, "#winter-meadow") == "Best winter 7,920" and tab.count(css(".won")) == 0
+
+  start_at_six_oaks_and_come_back(tab)
+  expect text_of(tab, "#winter-meadow") == "Best winter 7,920" and tab.count(css(".won")) == 0
+  expect text_of(tab, "#about-meadow") == "Your best is 3,780 starlings."
+}
+
+test "a best winter that was made good outlasts another winter" {
+  set_time_limit(120s)
+  tab = reopened_on_cards(saved_text(idled(wintering(:meadow, []), 8)).replace("19040", `"x"`))
+  for button in ["Long Meadow", "Another winter", "Start"] { tab.click(button) }
+  tab.reload()
+  tab.click("Choose a field")
+  expect text_of(tab, "#winter-meadow") == "Best winter 19,040"
 }
 
 test "an open tab keeps its season if the save is damaged under it" {
