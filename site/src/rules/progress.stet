@@ -54,10 +54,24 @@ fn salvage_season(saved: json.Node) -> Season? {
 }
 
 // The largest flock that a site has had, in any season.
-pub fn Progress.record(self, site: Site) -> Int { @records.get(site) else 0 }
+pub fn Progress.record(self, site: Site) -> Int {
+  // Whatever a save held, no flock of the season that's kept is larger.
+  claim if @season is some(kept) and kept.site == site {
+    every evening in kept.evenings { result >= evening.birds() }
+  }
+
+  @records.get(site) else 0
+}
 
 // The largest total that any winter has reached on a site, finished or not.
-pub fn Progress.winter_record(self, site: Site) -> Int { @winter_records.get(site) else 0 }
+pub fn Progress.winter_record(self, site: Site) -> Int {
+  // Whatever a save held, the winter that's kept has no more.
+  claim if @season is some(kept) and kept.site == site and kept.winter is some(winter) {
+    result >= winter.total()
+  }
+
+  @winter_records.get(site) else 0
+}
 
 pub fn Progress.keep(edit self, take season: Season) {
   claim @season == season
