@@ -147,6 +147,7 @@ and that they go by the right marsh and weather. So are reloads, Undo, other tab
 | **Scores and saving** | |
 | A season's best flock is its largest. A flock earns a star for each goal that it reaches, up to three. | The goals, and that the stars go by the best flock. |
 | A winter's total is the sum of its flocks. A total earns a snowflake for each goal that it reaches, up to three. | The goals, and that this total is the one used for the snowflakes and the best winter. |
+| Whatever a save held, a field's best flock is at least each flock of the season that's kept there, and its best winter is at least that winter's total. | Which parts of a damaged save are kept. |
 | The rule for saving raises a field's record to the season's best flock, if that's higher. It never lowers a record or a best winter, or changes another field's. It refuses to replace any season but the one that it's told to expect. | That the page always saves by this rule, and expects the season that the tab last saw. |
 | Starting a season needs the player's yes if the marsh to be lost has had a tile laid. So does Watch the dusk with tiles unlaid, and so does Another winter. | That what's lost is what was asked about, and that nothing else loses a marsh, a winter or a day's tiles. |
 
@@ -184,9 +185,10 @@ Besides the gaps above:
 A save is checked as the page opens. A record that's damaged is set aside, and so is a season that's damaged
 or has more tiles in a day or more evenings than the rules allow, or a night that follows no dusk. A
 winter is checked in the same ways, and for the order of its weather, and is set aside by itself. The
-rest is kept, and the player is told. Nothing is kept of a save that's no longer JSON. The ringed
-starling's tile is part of its season or winter. Nothing checks that a marsh, its flocks or her tile
-were come by fairly.
+rest is kept, and the player is told. A field's best flock and best winter are never less than the
+kept season and its winter show, whatever became of its records. Nothing is kept of a save that's no
+longer JSON. The ringed starling's tile is part of its season or winter. Nothing checks that a marsh,
+its flocks or her tile were come by fairly.
 
 ## The code
 

@@ -60,7 +60,7 @@ pub fn Progress.record(self, site: Site) -> Int {
     every evening in kept.evenings { result >= evening.birds() }
   }
 
-  @records.get(site) else 0
+  max(@records.get(site) else 0, @season_at(site)?.best_flock() else 0)
 }
 
 // The largest total that any winter has reached on a site, finished or not.
@@ -70,7 +70,11 @@ pub fn Progress.winter_record(self, site: Site) -> Int {
     result >= winter.total()
   }
 
-  @winter_records.get(site) else 0
+  max(@winter_records.get(site) else 0, @season_at(site)?.winter_total() else 0)
+}
+
+fn Progress.season_at(self, site: Site) -> read Season? {
+  if @season is some(kept) and kept.site == site { kept } else { none }
 }
 
 pub fn Progress.keep(edit self, take season: Season) {
@@ -84,12 +88,16 @@ pub fn Progress.keep(edit self, take season: Season) {
 
   claim has_kept_winter(old self, self, season)
 
-  @records[season.site] = max(@record(season.site), season.best_flock())
-  if season.winter_total() > @winter_record(season.site) {
-    @winter_records[season.site] = season.winter_total()
-  }
-
+  // If a record was damaged, the season that's about to go is all that shows it.
+  @write_records()
   @season = season
+  @write_records()
+}
+
+fn Progress.write_records(edit self) {
+  site = @season?.site else return
+  @records[site] = @record(site)
+  if @winter_record(site) > 0 { @winter_records[site] = @winter_record(site) }
 }
 
 // The same goes for a winter's total, and the winter records.

@@ -78,3 +78,13 @@ test "a damaged winter record doesn't take the winter with it" {
   save = json.encode(progress).replace(`["meadow",1600]`, `["meadow",1600],["dike",-1]`)
   expect json.try_decode<Progress>(save) is none and salvage(save) == progress
 }
+
+test "records that are missing or too low are made good too, and saved with the next season" {
+  season = json.encode(idled(wintering(:meadow, [:fog, :flood, :gale]), 3))
+  records = each("", `,"records":[["meadow",60]],"winter_records":[["meadow",60]]`)
+  var progress = json.decode<Progress>(`{"season":` + season + records + "}")
+  expect records_of(progress) == [3780, 0, 0] and progress.winter_record(:meadow) == 7920
+  progress.keep(Season(:oaks))
+  expect json.encode(progress)
+    .ends_with(`"records":[["meadow",3780],["oaks",0]],"winter_records":[["meadow",7920]]}`)
+}
