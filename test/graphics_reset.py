@@ -132,6 +132,10 @@ class Tab:
             self.run("new Promise(requestAnimationFrame)")
         return self.run("document.querySelector('canvas').toDataURL()")
 
+    def has_blank_canvas(self):
+        return self.run("[...pens].some(pen => pen.getImageData(0, 0, pen.canvas.width, "
+                        "pen.canvas.height).data.every(byte => byte == 0))")
+
     def reset_graphics(self):
         self.run("restored.clear()")
         self.call("Browser.crashGpuProcess")
@@ -140,6 +144,15 @@ class Tab:
 
 def expect_drawn_again(tab, scene):
     before = tab.picture()
+
+    # A browser may lose any canvas by itself, and gives each back blank, in its own time.
+    for index in range(tab.run("pens.size")):
+        tab.run(f"[...pens][{index}].reset()")
+        tab.picture()
+        tab.run(f"[...pens][{index}].canvas.dispatchEvent(new Event('contextrestored'))")
+        assert tab.picture() == before, f"{scene} isn't drawn again once canvas {index} is back"
+        assert not tab.has_blank_canvas(), f"canvas {index} is left blank in {scene}"
+
     tab.reset_graphics()
     assert tab.picture() == before, f"{scene} isn't drawn as it was before the reset"
 
