@@ -5,10 +5,11 @@ days, and each dusk the flock shows how well you did. Every starling in the coun
 from a pasture, joins the cloud, and comes down on a reed. Then you can stay for the winter.
 
     stet run --watch    # serves it at http://127.0.0.1:8080, and needs Node 22.15 or later
-    stet test           # the page's tests need Chromium
+    stet test           # the page's tests need Chromium, and with --scripts, Python 3
     stet prove
 
-It's written in Stet, whose pages are experimental. It has only been tried in Chromium.
+It's written in Stet, whose pages are experimental. It has only been tried in Chromium. If the browser
+resets its graphics, the picture comes back by itself.
 
 ## Playing
 

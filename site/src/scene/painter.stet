@@ -8,9 +8,10 @@ import ./camera { Camera }
 import ./covers { draw_covers }
 import ./flight { Flight }
 import ./ground { draw_ground }
+import ./hidden { hidden_pen }
 import ./light { Color }
 import ./marks { draw_marks }
-import ./pen { Pen, hidden_pen, prepare }
+import ./pen { Pen, prepare }
 import ./picture { FreshTile, Picture }
 import ./reeds { ReedSheet }
 import ./sky { draw_sky }
@@ -27,7 +28,7 @@ pub type Painter {
   land: Pen,
   land_drawn_for: LandState? = none,
   ground: Pen,
-  ground_drawn_for: (Camera, F64, Marsh, Weather?)? = none,
+  ground_drawn_for: (Camera, F64, Marsh, Weather?, Int)? = none,
   reeds: ReedSheet,
 }
 
@@ -50,7 +51,8 @@ pub fn Painter.paint(edit self, picture: Picture, flight: Flight) {
 
 fn Painter.refresh_ground(edit self, picture: Picture) {
   level = picture.camera.looking_up(0.0)
-  wanted = (level, picture.pixel_ratio, picture.marsh, picture.survey.weather)
+  wanted =
+    (level, picture.pixel_ratio, picture.marsh, picture.survey.weather, hidden.canvases_restored)
   if @ground_drawn_for == wanted { return }
   prepare(@ground, level.width, level.height, picture.pixel_ratio)
   draw_ground(@ground, level, picture.marsh)

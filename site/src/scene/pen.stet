@@ -6,11 +6,6 @@ import ./space { Point }
 
 pub type Pen = CanvasRenderingContext2D
 
-// Makes a canvas that's never shown, for a drawing that's made once and copied many times.
-pub fn hidden_pen() -> Pen {
-  document.create_element("canvas").get_context("2d") else panic("there's no 2D canvas")
-}
-
 // Clears a canvas, and sets it up to be drawn on in CSS pixels.
 pub fn prepare(pen: Pen, width: F64, height: F64, pixel_ratio: F64) {
   across = (width * pixel_ratio).ceil().to_int_clamped(1, 16384)

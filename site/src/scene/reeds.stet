@@ -1,6 +1,7 @@
 // Draws the reeds. There are thousands of stems, so each shape of clump is drawn once, on a sheet,
 // and copied from there.
 import browser
+import ./hidden { hidden_pen }
 import ./pen { Pen, add_line, draw_at, prepare, stroke_path }
 import ./reedbed { Clump, along_stem, clump_shapes, stems_per_clump }
 import ./space { Point }
@@ -13,15 +14,16 @@ pub table Tone | stem: Str | leaf: Str | plume: Str {
   rimed_golden | "#c79a45" | "#e6c884" | "#fffaf0"
 }
 
-pub type ReedSheet { pen: Pen, cell: F64 = 0.0 }
+pub type ReedSheet { pen: Pen, cell: F64 = 0.0, canvases_restored: Int = 0 }
 
-pub fn ReedSheet.new() -> ReedSheet { ReedSheet { pen: pen.hidden_pen() } }
+pub fn ReedSheet.new() -> ReedSheet { ReedSheet { pen: hidden_pen() } }
 
 // Draws the sheet for clumps that are about this many of the screen's pixels tall.
 pub fn ReedSheet.fit(edit self, pixels: F64) {
   cell = pixels.ceil()
-  if cell == @cell { return }
+  if cell == @cell and hidden.canvases_restored == @canvases_restored { return }
   @cell = cell
+  @canvases_restored = hidden.canvases_restored
   prepare(@pen, cell * F64(clump_shapes), cell * F64(Tone.all.size), 1.0)
   for tone in Tone.all {
     for shape in 0..clump_shapes {
