@@ -1,7 +1,8 @@
 import test_tabs { BoundingBox, BrowserTab, css, wait }
-import ./player { camera_of, canvas, each_window, open_with, point_at_tile, saved_text }
+import ./player { camera_of, canvas, each_window, open_on, open_with, point_at_tile, saved_text }
 import ./rules/samples { idled, night_after, played, twelfth_night, winning_moves, wintering }
 import ./rules/season { Season }
+import ./scene/sky { moon_middle, moon_radius }
 
 with test_tabs
 
@@ -130,4 +131,56 @@ test "a winter's day, nights, journal and cards fit every common window, over no
   expect tab.bounding_box(css("table")).width <= tab.bounding_box(css("dialog h2")).width
   for button in ["Back to the marsh", "Another field"] { tab.click(button) }
   expect cut_off(tab, width, height) == [] and not tab.overflows_horizontally(css(".site"))
+}
+
+// All the words in the sky, and the stars or snowflakes.
+fn words_over(tab: BrowserTab, box: BoundingBox) -> List<BoundingBox> {
+  tab.bounding_boxes(css(".whereabouts > *, .bulletin > :not(.closing), .closing > *"))
+    .filter(words => words.overlaps(box))
+}
+
+fn expect_clear_corner(tab: BrowserTab) {
+  expect words_over(tab, tab.bounding_box(css(".tools"))) == []
+  expect not tab.overflows_horizontally(css(".whereabouts"))
+}
+
+fn expect_clear_moon(tab: BrowserTab) {
+  camera = camera_of(tab).looking_up(1.0)
+  (middle, radius) = (moon_middle(camera), moon_radius(camera))
+  lit = middle.along(0.08, radius * 0.78)
+  expect tab.color_at(canvas(), lit.x, lit.y).r > 240
+  moon = BoundingBox {
+    x: middle.x - radius,
+    y: middle.y - radius,
+    width: 2.0 * radius,
+    height: 2.0 * radius,
+  }
+
+  expect words_over(tab, moon) == [] and not moon.overlaps(tab.bounding_box(css(".tools")))
+}
+
+const headings: List<Text> = ["Day", "Starlings", "Food", "Perches", "Volunteers"]
+
+fn expect_whole_journal(tab: BrowserTab) {
+  expect tab.texts(css("th span")) == headings
+  expect not tab.overflows_horizontally(css("dialog, .data-table"))
+  expect tab.bounding_box(css("table")).width <= tab.bounding_box(css("dialog h2")).width
+}
+
+test "on an upright phone, neither the moon nor the corner buttons touch the twelfth night's words" {
+  set_time_limit(120s)
+  (width, height) = each((320, 568), (360, 640))
+  tab = open_on(:touch_screen, width, height, twelfth_night(:meadow))
+  wait(1s)
+  expect_clear_moon(tab)
+  expect_clear_corner(tab)
+}
+
+test "on an upright phone, the twelfth night's journal shows all five columns" {
+  set_time_limit(120s)
+  (width, height) = each((320, 568), (360, 640))
+  tab = open_on(:touch_screen, width, height, twelfth_night(:meadow))
+  tab.tap("Journal")
+  expect tab.texts(css("tbody tr"))[11] == "12 3,780 3,840 3,780 3"
+  expect_whole_journal(tab)
 }

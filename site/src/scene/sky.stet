@@ -42,10 +42,13 @@ fn draw_stars(pen: Pen, camera: Camera, brightness: F64, seconds: F64) {
   }
 }
 
+pub fn moon_middle(camera: Camera) -> Point { Point(camera.width * 0.2, camera.horizon() * 0.68) }
+
+pub fn moon_radius(camera: Camera) -> F64 { 8.0 + camera.unit * 0.14 }
+
 // The moon is a thin crescent, lit from the side where the sun went down.
 fn draw_moon(pen: Pen, camera: Camera, brightness: F64) {
-  middle = Point(camera.width * 0.2, camera.horizon() * 0.68)
-  draw_at(pen, middle, 8.0 + camera.unit * 0.14, () => {
+  draw_at(pen, moon_middle(camera), moon_radius(camera), () => {
     fill_path(pen, Color(0xfff3d0).css(brightness), () => {
       pen.ellipse(0, 0, 1, 1, 0.5, -pi / 2.0, pi / 2.0)
       pen.ellipse(0, 0, 0.55, 1, 0.5, pi / 2.0, -pi / 2.0, true)
