@@ -1,5 +1,7 @@
 import test_tabs { BoundingBox, BrowserTab, css, wait }
-import ./player { camera_of, canvas, each_window, open_on, open_with, point_at_tile, saved_text }
+import ./player {
+  Device, camera_of, canvas, each_window, open_on, open_with, point_at_tile, saved_text,
+}
 import ./rules/samples { idled, night_after, played, twelfth_night, winning_moves, wintering }
 import ./rules/season { Season }
 import ./scene/sky { moon_middle, moon_radius }
@@ -12,6 +14,8 @@ fn open_last_day(width: Int, height: Int) -> BrowserTab {
   tab.resize(width, height)
   tab
 }
+
+fn each_device() -> Device { each(Device.mouse, Device.touch_screen) }
 
 fn fits(box: BoundingBox, width: Int, height: Int) -> Bool {
   0.0 <= box.x <= F64(width) - box.width and 0.0 <= box.y <= F64(height) - box.height
@@ -53,6 +57,7 @@ test "every screen fits every common window, and the forecast stays in the sky" 
 // The words over the canvas end above the horizon, and all the others are below the canvas.
 fn expect_clear_of_the_field(tab: BrowserTab, width: Int, height: Int, gaze: F64) {
   expect cut_off(tab, width, height) == []
+  expect_clear_corner(tab)
   in_sky = tab.bounding_boxes(css(".whereabouts, .tools, .bulletin > *"))
   expect in_sky.all(box => box.y + box.height < camera_of(tab).looking_up(gaze).horizon())
   below = tab.bounding_boxes(css(".outlook li, .effect, .hint, .dock button"))
@@ -64,13 +69,12 @@ fn expect_clear_of_the_field(tab: BrowserTab, width: Int, height: Int, gaze: F64
   }
 }
 
-test "a season's nights fit every common window, with no word or star over the field" {
+test "a season's nights fit every common window, with no word or star over the field or the moon" {
   set_time_limit(5m)
   (width, height) = each_window()
-  tab = open_with(twelfth_night(:meadow))
-  tab.set_reduced_motion(true)
-  tab.resize(width, height)
+  tab = open_on(each_device(), width, height, twelfth_night(:meadow))
   expect_clear_of_the_field(tab, width, height, 1.0)
+  expect_clear_moon(tab)
 
   for season in [
     night_after(Season(:meadow), "r46 r60 r72 r32 r33"),
@@ -82,7 +86,11 @@ test "a season's nights fit every common window, with no word or star over the f
   ] {
     tab.store(:local, "progress", saved_text(season))
     expect_clear_of_the_field(tab, width, height, 1.0)
+    expect_clear_moon(tab)
   }
+
+  tab.click("Next morning")
+  expect_clear_of_the_field(tab, width, height, 0.0)
 }
 
 test "if a dusk is skipped at once, the field is down before the night's words have appeared" {
@@ -106,9 +114,7 @@ test "a winter's day, nights, journal and cards fit every common window, over no
   set_time_limit(5m)
   (width, height) = each_window()
   season = wintering(:meadow, [:frost, :flood, :frost, :flood])
-  tab = open_with(season)
-  tab.set_reduced_motion(true)
-  tab.resize(width, height)
+  tab = open_on(each_device(), width, height, season)
   tab.click("Pasture")
 
   // The ringed starling's tile has the longest hint.
@@ -128,7 +134,7 @@ test "a winter's day, nights, journal and cards fit every common window, over no
   expect_clear_of_the_field(tab, width, height, 1.0)
 
   tab.click("Journal")
-  expect tab.bounding_box(css("table")).width <= tab.bounding_box(css("dialog h2")).width
+  expect_whole_journal(tab)
   for button in ["Back to the marsh", "Another field"] { tab.click(button) }
   expect cut_off(tab, width, height) == [] and not tab.overflows_horizontally(css(".site"))
 }
@@ -183,4 +189,28 @@ test "on an upright phone, the twelfth night's journal shows all five columns" {
   tab.tap("Journal")
   expect tab.texts(css("tbody tr"))[11] == "12 3,780 3,840 3,780 3"
   expect_whole_journal(tab)
+}
+
+test "in every common window, the journal shows all five columns, however it's sorted" {
+  set_time_limit(5m)
+  (width, height) = each_window()
+  tab = open_on(each_device(), width, height, twelfth_night(:meadow))
+  for season in [twelfth_night(:meadow), idled(wintering(:meadow, [:fog, :flood, :gale]), 3)] {
+    tab.store(:local, "progress", saved_text(season))
+    tab.click("Journal")
+    expect_whole_journal(tab)
+    for heading in headings {
+      tab.click(css("th span", text: heading))
+      expect tab.count(css("th[aria-sort]", showing: heading)) == 1
+      expect_whole_journal(tab)
+    }
+
+    // With Shift, it's sorted by all of them at once.
+    tab.key_down("shift")
+    for heading in headings[..4] { tab.click(css("th span", text: heading)) }
+    tab.key_up("shift")
+    expect tab.count(css("th[aria-sort]")) > 1
+    expect_whole_journal(tab)
+    tab.click("Back to the marsh")
+  }
 }
