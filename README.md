@@ -9,7 +9,8 @@ from a pasture, joins the cloud, and comes down on a reed. Then you can stay for
     stet prove
 
 It's written in Stet, whose pages are experimental. It has only been tried in Chromium. If the browser
-resets its graphics, the picture comes back by itself.
+resets its graphics, the picture comes back by itself. High contrast and very large text aren't
+supported.
 
 ## Playing
 
@@ -170,6 +171,8 @@ Besides the gaps above:
   a label keeps its color in each weather.
 - A recorded season wins three stars on each field.
 - The buttons and the field fit seven sizes of window, from 320 by 568 and 568 by 320 up.
+- In each of them, with touch or a mouse, the moon and the corner buttons are clear of all words and
+  earned stars, and the journal's five columns show without scrolling sideways, however it's sorted.
 - In each of those sizes a refusal shows alone, covers no tile or button, and leaves the notices of a
   damaged save and of catching up where they are.
 - In each of them a night's words and stars lie above the horizon, in a season and in a winter.

@@ -17,8 +17,19 @@ button:focus-visible { outline-color: currentColor }
   p { font-size: 0.72rem }
 }
 
-@media (width < 35rem), (width < 44rem) and (height >= 30rem) {
+@media (25rem <= width < 35rem), (25rem <= width < 44rem) and (height >= 30rem) {
   .whereabouts { min-width: 0 }
   p { display: inline; white-space: nowrap }
   .goal::before { content: " · " }
+}
+
+/* Beside the buttons, an upright phone has no room for the day and the goal on one line. */
+@media (width < 25rem) {
+  h1, p { line-height: 1.1 }
+}
+
+/* On a small phone's side, buttons as wide as a finger's would reach the forecast. */
+@media (35rem <= width < 42rem) and (height < 30rem) and (pointer: coarse) {
+  .tools { margin-inline-end: -1rem }
+  button { width: 2.25rem; min-width: 0 }
 }

@@ -28,6 +28,8 @@ p { margin: 0 }
   clip-path: polygon(50% 0, 100% 25%, 100% 75%, 50% 100%, 0 75%, 0 25%);
 }
 
+/* The pips shrink, or eight of them would push the dusk's button off a touch screen. */
+.tiles-left, .pips { min-width: 0 }
 .pips { display: flex; gap: 0.2rem }
 .pips span { width: 0.9rem; background: var(--gold); transition: background 0.3s }
 .pips .spent { background: rgb(255 255 255 / 0.15) }

@@ -42,7 +42,17 @@ fn draw_stars(pen: Pen, camera: Camera, brightness: F64, seconds: F64) {
   }
 }
 
-pub fn moon_middle(camera: Camera) -> Point { Point(camera.width * 0.2, camera.horizon() * 0.68) }
+// A night's words fill most of a phone's sky. On its side they leave a gap beside the heading, and
+// upright they leave a strip above the skyline.
+pub fn moon_middle(camera: Camera) -> Point {
+  if camera.width >= 560.0 and camera.height < 400.0 {
+    Point(camera.width / 2.0 - 125.0, 30.0)
+  } else if camera.width < 700.0 {
+    Point(camera.width * 0.3, camera.horizon() - 2.0 * moon_radius(camera))
+  } else {
+    Point(camera.width * 0.2, camera.horizon() * 0.68)
+  }
+}
 
 pub fn moon_radius(camera: Camera) -> F64 { 8.0 + camera.unit * 0.14 }
 
