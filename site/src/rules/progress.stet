@@ -3,10 +3,13 @@ import json { Json }
 import ./season { Season }
 import ./sites { Site }
 
+// A winter's eight flocks can add up to more than a Size holds.
+type Best = Int where it >= 0
+
 pub type Progress {
   pub readonly season: Season? = none,
-  records: Map<Site, Size> = Map(),
-  winter_records: Map<Site, Size> = Map(),
+  records: Map<Site, Best> = Map(),
+  winter_records: Map<Site, Best> = Map(),
 }
   // Nothing ever lowers a record.
   claim every method {
@@ -35,11 +38,11 @@ pub fn salvage(text: Str) -> Progress {
   }
 }
 
-fn salvage_records(saved: json.Node) -> Map<Site, Size> {
-  var sound = Map<Site, Size>()
+fn salvage_records(saved: json.Node) -> Map<Site, Best> {
+  var sound = Map<Site, Best>()
   records = saved.as_list() else return sound
   for record in records {
-    (site, birds) = record.decode<(Site, Size)>() catch _ { continue }
+    (site, birds) = record.decode<(Site, Best)>() catch _ { continue }
     sound[site] = birds
   }
 

@@ -18,7 +18,7 @@ test "a record rises with a better flock on its own site, and outlasts a worse o
   }
 }
 
-test "a sound save is read back whole" (records: Map<Site, Size>, winter_records: Map<Site, Size>) {
+test "a sound save is read back whole" (records: Map<Site, Best>, winter_records: Map<Site, Best>) {
   season: Season? = each(none, some(spoiled_season()))
   progress = Progress { season, records, winter_records }
   expect salvage(json.encode(progress)) == progress
@@ -87,4 +87,13 @@ test "records that are missing or too low are made good too, and saved with the 
   progress.keep(Season(:oaks))
   expect json.encode(progress)
     .ends_with(`"records":[["meadow",3780],["oaks",0]],"winter_records":[["meadow",7920]]}`)
+}
+
+test "a winter that's saved with the largest flocks can still be left for a new season" {
+  fog = `"food":3200,"perches":3780`
+  largest = `"food":72057594037927936,"perches":72057594037927936`
+  season = json.encode(idled(wintering(:meadow, []), 8)).replace(fog, largest)
+  var progress = json.decode<Progress>(`{"season":` + season + "}")
+  progress.keep(Season(:oaks))
+  expect progress.winter_record(:meadow) == (2 << 56) + 2 * (1600 + 2080 + 2640)
 }
