@@ -136,6 +136,7 @@ and that they go by the right marsh and weather. So are reloads, Undo, other tab
 | However large the flock, as many shapes are drawn as there are birds in sight. Only birds that are still feeding may be out of sight. | |
 | **The days** | |
 | A move changes only its own tile, and never an oak or the gate. A refused move changes nothing. A preview uses the marsh that the move would leave. | Which tile a click, a touch or a key means. |
+| A touch counts as a tap just if it lasts no more than half a second, and is only ever seen on one tile. | That the page sees each tile that a finger crosses, and that a finger lays nothing but by a tap. |
 | A day has five tiles, or two in winter, and one more for each volunteer. Its dusk comes once: when they're all laid, or in winter at any time. | |
 | No tile can be laid at night. The morning moves on one day, and changes no tile or past flock. A season ends on its twelfth night, and a winter on its eighth. | That only Next morning ends a night. |
 | **The winter** | |
@@ -176,7 +177,13 @@ Besides the gaps above:
 - In each of those sizes a refusal shows alone, covers no tile or button, and leaves the notices of a
   damaged save and of catching up where they are.
 - In each of them a night's words and stars lie above the horizon, in a season and in a winter.
-- In each of them a winter's forecast, outlook and reports cover no tile, and its journal and card fit.
+- In each of them a winter's forecast, outlook and reports cover no tile, and its card fits.
+- In each of them every label is on its own tile, whole or as just its sign, and touches neither
+  another label nor the ring, wherever that is. At 960 by 600 every change has its number.
+- Slides, holds, taps and second fingers are drawn at random, and only the taps lay a tile. Touch has
+  only been tried as Chromium emulates it.
+- test/graphics_reset.py restarts Chromium's graphics on the title screen, by day, at dusk, at night
+  and in a frost, and checks that the picture comes back the same.
 - A reload or a marsh's card opens where it was left, and an older save opens as it did. After every
   event in the page's tests, day or night on the screen is checked against the season that's kept.
 - The watchers' faces and the volunteers' flags are read back from every tile of six marshes.
@@ -199,7 +206,7 @@ its flocks or her tile were come by fairly.
 | In site/src | |
 |-|-|
 | rules/ | The game, as plain functions and types. Start with survey.stet and roosting.stet, and then weather.stet, winter.stet and ringed.stet. |
-| scene/ | The drawing. flight.stet plans the display, and murmuration.stet moves the birds. |
+| scene/ | The drawing. flight.stet plans the display, murmuration.stet moves the birds, and badges.stet lays out the labels. |
 | game.stet | The state, and what the player can do to it. |
 | The rest | The views, their words and their tests. |
 

@@ -1,5 +1,8 @@
 # Reviews
 
+Bugs 1 to 3 have since been fixed, and the owner has answered the questions. README.md says what
+holds now.
+
 ## 2027-01-08, of 7c7bdcd
 
 Two bugs, both in phone-sized windows. Neither loses a save or miscounts a flock. A tile's number is
