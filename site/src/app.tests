@@ -1,7 +1,9 @@
 import test_tabs { css, wait }
+import ./rules/samples { played, winning_moves, wintering }
+import ./rules/weather { Weather }
 import ./scene/space { center_of }
 import ./player {
-  camera_of, canvas, figures, ground_color, lay, open_meadow, point_at_tile, text_of,
+  camera_of, canvas, figures, ground_color, lay, open_meadow, open_with, point_at_tile, text_of,
 }
 
 with test_tabs
@@ -74,6 +76,44 @@ test "pointing at a tile says what it is, and what a move there would do" {
   expect figures(tab) == ["60 starlings", "160", "60"]
   lay(tab, "Pasture", [60])
   expect figures(tab) == ["60 starlings", "240", "60"]
+}
+
+test "pointing at a path says how many volunteers a move there would cost" {
+  set_time_limit(120s)
+  tab = open_with(played(:meadow, winning_moves(:meadow).lines()[..11]))
+  tab.click("Pasture")
+  for (tile, hint) in [
+    (100, "A path with a view of the roost. Pasture here: +160 food, −3 volunteers."),
+    (75, "A path with a view of the roost. Pasture here: +160 food, −1 volunteer."),
+    (114, "The gate, where visitors come in."),
+  ] {
+    point_at_tile(tab, tile)
+    expect text_of(tab, ".hint") == hint
+  }
+}
+
+test "with nothing pointed at, the tip follows the weather" {
+  set_time_limit(120s)
+  (weather, piece, tip) = each(
+    (
+      Weather.frost,
+      "Reeds",
+      "Reeds have perches once they're ringed by reeds or open water. Ice won't do.",
+    ),
+    (
+      Weather.flood,
+      "Pasture",
+      "Pasture near a roost feeds 80 birds, or 160 beside one tile of water. Two flood it.",
+    ),
+    (
+      Weather.gale,
+      "Path",
+      "In a gale, no path can come near enough to a roost to bring volunteers.",
+    ),
+  )
+  tab = open_with(wintering(:meadow, [weather]))
+  tab.click(piece)
+  expect text_of(tab, ".hint") == tip
 }
 
 test "on a phone a tap lays a tile, an interrupted touch doesn't, and nothing is cut off" {

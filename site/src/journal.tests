@@ -27,3 +27,21 @@ test "the journal adds a winter's evenings with their weather, and scales its ba
   expect tab.bounding_boxes(css(".flock span"))[11..].map(bar => bar.width.round())
     == [124.0, 128.0]
 }
+
+test "the journal sorts a winter's evenings among the season's by flock, and after them by day" {
+  set_time_limit(120s)
+  tab = open_with(idled(wintering(:meadow, [:fog, :flood, :gale]), 3))
+  tab.click("Journal")
+  for _ in 0..2 { tab.click(css("th span", text: "Starlings")) }
+  expect tab.texts(css("tbody tr"))[..5] == [
+    "12 3,780 3,840 3,780 3",
+    "Winter 1 Fog 3,200 3,200 3,780 3",
+    "Winter 3 Gale 2,640 3,200 2,640 0",
+    "Winter 2 Flood 2,080 2,080 4,320 0",
+    "11 1,620 3,040 1,620 3",
+  ]
+
+  tab.click(css("th span", text: "Day"))
+  expect tab.texts(css("tbody tr > :first-child"))
+    == List.filled_by(12, day => "{day + 1}") + ["Winter 1 Fog", "Winter 2 Flood", "Winter 3 Gale"]
+}

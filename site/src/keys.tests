@@ -1,5 +1,6 @@
 import test_tabs
-import ./player { figures, open_meadow, point_at_tile, text_of }
+import ./player { figures, open_meadow, point_at_tile, saved_text, text_of }
+import ./rules/season { Season }
 
 with test_tabs
 
@@ -24,6 +25,22 @@ test "a whole day can be played from the keyboard" {
   for key in ["ctrl+z", "enter", "up"] { tab.press(key) }
   expect tab.is_visible("Day 2 of 12") and tab.is_visible("5 tiles until dusk")
   expect tab.is_focused("The marsh")
+}
+
+test "the cursor stops at the fence" {
+  set_time_limit(120s)
+  tab = open_meadow()
+  tab.resize(960, 600)
+  tab.click("Path")
+  for _ in 0..4 { tab.press("shift+tab") }
+  expect tab.is_focused("The marsh")
+  for _ in 0..7 { tab.press("up") }
+  for _ in 0..9 { tab.press("left") }
+  tab.press("enter")
+
+  var season = Season(:meadow)
+  season.lay(:path, 0)
+  expect tab.stored(:local, "progress") == saved_text(season)
 }
 
 test "the arrows follow the screen when the field is turned" {

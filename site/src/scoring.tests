@@ -2,7 +2,7 @@
 import json
 import test_tabs { css, wait }
 import ./player { figures, lay, open_with, saved_text, text_of }
-import ./rules/samples { idled, twelfth_night, wintering }
+import ./rules/samples { idled, night_after, played, twelfth_night, winning_moves, wintering }
 import ./words
 
 with test_tabs
@@ -102,4 +102,42 @@ test "a save from before there were winters has one, which can be played from th
 
   expect tab.is_visible("The winter is over. Its eight flocks came to 14,400.")
   expect tab.count(css(".won")) == 2 and tab.is_visible("Third snowflake at 19,500")
+}
+
+test "a night shows the stars that are won, and the goal for the next" {
+  set_time_limit(120s)
+  days = winning_moves(:dike).lines()
+  tab = open_with(night_after(played(:dike, days[..10]), days[10]))
+  expect figures(tab)[0] == "1,740 starlings" and tab.name_of(css(".stars")) == "2 of 3 stars"
+  expect tab.count(css(".earned")) == 2 and tab.has_text(css(".closing"), "Third star at 2,400")
+}
+
+test "a whole winter at Six Oaks wins one snowflake by its second night, and three by its eighth" {
+  set_time_limit(5m)
+  tab = open_with(wintering(:oaks, [:fog, :flood, :gale, :frost, :flood, :frost, :fog, :gale]))
+  lay(tab, "Reeds", [54, 69])
+  lay(tab, "Pasture", [44, 27])
+  for button in ["Watch the dusk", "Skip to nightfall", "Next morning"] { tab.click(button) }
+  wait(2s)
+  lay(tab, "Reeds", [90, 102])
+  lay(tab, "Water", [85])
+  lay(tab, "Pasture", [105])
+  for button in ["Watch the dusk", "Skip to nightfall"] { tab.click(button) }
+  expect tab.name_of(css(".snowflakes")) == "1 of 3 snowflakes" and tab.count(css(".won")) == 1
+  expect tab.is_visible("Second snowflake at 10,000")
+
+  for _ in 3..=8 {
+    for button in ["Next morning", "Watch the dusk", "Watch", "Skip to nightfall"] {
+      tab.click(button)
+    }
+  }
+
+  expect text_of(tab, ".flocks strong")
+    == "2,460 | 2,640 | 1,260 | 1,200 | 2,640 | 1,200 | 2,460 | 1,260"
+  expect figures(tab) == ["15,120 starlings"] and tab.is_visible("All three snowflakes won")
+  expect tab.name_of(css(".snowflakes")) == "3 of 3 snowflakes" and tab.count(css(".won")) == 3
+  tab.click("Another winter")
+  expect tab.is_visible(
+    "Six Oaks will go back to its twelfth night. Your best winter total is kept."
+  )
 }

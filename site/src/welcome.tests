@@ -13,6 +13,14 @@ test "a first visit offers the sites, and choosing one starts its season" {
   expect tab.is_visible("Choose a tile below, and then a place for it in the field.")
 }
 
+test "a season with no tile laid keeps its card's summary, and is given up without asking" {
+  tab = open_with(none)
+  for button in ["Long Meadow", "Choose a field"] { tab.click(button) }
+  expect text_of(tab, "#about-meadow") == "Open ground, and one last tuft of the old marsh."
+  tab.click("Six Oaks")
+  expect text_of(tab, "h1") == "Six Oaks" and tab.count(css("dialog")) == 0
+}
+
 test "a season that's under way is only given up after asking" {
   tab = open_meadow()
   lay(tab, "Reeds", [46])
