@@ -205,7 +205,7 @@ its flocks or her tile were come by fairly.
 
 | In site/src | |
 |-|-|
-| rules/ | The game, as plain functions and types. Start with survey.stet and roosting.stet, and then weather.stet, winter.stet and ringed.stet. |
+| rules/ | The game, as plain functions and types. Start with survey.stet and roosting.stet, and then stretch.stet, weather.stet and ringed.stet. |
 | scene/ | The drawing. flight.stet plans the display, murmuration.stet moves the birds, and badges.stet lays out the labels. |
 | game.stet | The state, and what the player can do to it. |
 | The rest | The views, their words and their tests. |

@@ -19,21 +19,22 @@ claim never uses Storage except [Storage.get, game.save_over]
 
 // Once a tile has been laid, a season is only given up if the player agrees to lose that very one.
 claim before game.start(_, replaced) {
-  if replaced is some(season) and season.laid_today + season.evenings.size > 0 {
+  if replaced is some(season)
+      and season.twelve_days().laid_today + season.twelve_days().evenings.size > 0 {
     welcome.agrees_to_lose(season) returned true
   }
 }
 
 // Unlaid tiles are only lost if the player agrees to that, on that very day.
 claim before game.end_day(seen) {
-  if seen.tiles_left() > 0 { game.agrees_to_lose_tiles(seen) returned true }
+  if seen.current.tiles_left() > 0 { game.agrees_to_lose_tiles(seen) returned true }
 }
 
 // The weather is only drawn as a winter starts, and that only replaces one if the player agrees.
 claim never uses Season.begin_winter except [game.start_winter]
 
 claim before game.start_winter(seen) {
-  if seen.winter is not none { game.agrees_to_lose_winter(seen) returned true }
+  if seen.winter() is not none { game.agrees_to_lose_winter(seen) returned true }
 }
 
 view Page() {

@@ -3,8 +3,6 @@ import icons { Icon }
 import ./game
 import ./help { Help }
 import ./journal { Journal }
-import ./rules/season { season_length }
-import ./rules/winter { winter_length }
 import ./welcome
 import ./words
 
@@ -15,12 +13,11 @@ pub view Banner() {
   <header>
     <div class="whereabouts">
       <h1>{game.season.site.title}</h1>
-      if game.season.winter is none {
-        <p>"Day {game.day} of {season_length}"</p>
-        <p class="goal">{words.goal(game.season)}</p>
+      <p>"Day {game.day} of {game.current.term.days}"</p>
+      if game.season.winter() is some(winter) {
+        <p class="goal">"Winter total {winter.total().with_commas()}"</p>
       } else {
-        <p>"Day {game.day} of {winter_length}"</p>
-        <p class="goal">"Winter total {game.season.winter_total().with_commas()}"</p>
+        <p class="goal">{words.goal(game.season)}</p>
       }
     </div>
     <div class="tools">

@@ -1,7 +1,8 @@
 // The controls below the marsh.
 import icons { Icon }
 import ./game
-import ./rules/season { Piece, forecast }
+import ./rules/evening { forecast }
+import ./rules/marsh { Piece }
 import ./welcome { SitePicker }
 import ./words
 
@@ -30,7 +31,7 @@ view DayControls() {
     <button class="ghost" disabled={not game.can_undo} on.click={game.take_back()}>
       <Icon name={icons.undo_2}/>"Undo"
     </button>
-    <button class="primary" disabled={not game.season.can_end_day()} on.click={game.call_dusk()}>
+    <button class="primary" disabled={not game.current.can_end_day()} on.click={game.call_dusk()}>
       <Icon name={icons.sunset}/>"Watch the dusk"
     </button>
   </div>
@@ -52,18 +53,18 @@ view DuskControls() {
 }
 
 view NightControls() {
-  <p class="hint" role="status">{words.tomorrow(game.season)}</p>
+  <p class="hint" role="status">{words.tomorrow(game.current)}</p>
   <button class="ghost again" on.click={game.enter(:dusk)}>
     <Icon name={icons.rotate_ccw}/>"Watch again"
   </button>
   <div class="actions">
-    if game.season.is_last_night() {
+    if game.current.is_last_night() {
       <button class="ghost leave" on.click={game.enter(:welcome)}>
         <Icon name={icons.map}/>"Another field"
       </button>
       <button class="primary" autofocus on.click={game.call_winter()}>
         <Icon name={icons.snowflake}/>
-        if game.season.winter is none { "Stay for the winter" } else { "Another winter" }
+        if game.season.winter() is none { "Stay for the winter" } else { "Another winter" }
       </button>
     } else {
       <button class="primary" autofocus on.click={game.call_morning()}>
@@ -85,11 +86,11 @@ fn hint() -> Text {
 }
 
 view TilesLeft() {
-  left = game.season.tiles_left()
+  left = game.current.tiles_left()
 
   <div class="tiles-left">
     <div class="pips" aria-hidden="true">
-      for pip in 0..game.season.tiles_today() {
+      for pip in 0..game.current.tiles_today() {
         <span class="hexagon" class.spent={pip >= left}></span>
       }
     </div>

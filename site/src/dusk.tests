@@ -81,7 +81,7 @@ test "a path to the bed brings a volunteer, who lays a sixth tile" {
 
 // Where the first evening's birds should be at this time, and where the ringed one should be.
 fn birds_at(tab: BrowserTab, time: F64) -> (List<Point>, Point) {
-  survey = Survey(played(:meadow, ["r46 r60 r72 r32 r33"]).marsh)
+  survey = Survey(played(:meadow, ["r46 r60 r72 r32 r33"]).current.marsh)
   flight = Flight(survey, ringed_roost: 45)
   air = Airspace(flight, camera_of(tab).looking_up(1.0), time, 0.0)
   spots = flight.birds.map(bird => air.position(bird, survey))

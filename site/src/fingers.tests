@@ -163,7 +163,7 @@ test "whatever a finger does, only a tap lays a tile, and only the one that it t
 
     tiles = pixels.map(pixel => tile_under(try camera.ground_at(pixel)))
     is_tap = ending == :lifted and lasting <= 500ms and tiles.all(tile => tile == tiles[0])
-    if is_tap and tiles[0] is some(tile) and season.refusal(:path, tile) is none {
+    if is_tap and tiles[0] is some(tile) and season.current.refusal(:path, tile) is none {
       expect saved(tab) == save_with_path(season, tile)
       tab.tap("Undo")
       taps += 1
@@ -173,7 +173,7 @@ test "whatever a finger does, only a tap lays a tile, and only the one that it t
 
     // Enter lays the tile that's pointed at.
     if not is_tap and ending == :lifted and tiles.last() is some(some(tile)) {
-      if season.refusal(:path, tile) is not none { continue }
+      if season.current.refusal(:path, tile) is not none { continue }
       tab.press_in(canvas(), "enter")
       expect saved(tab) == save_with_path(season, tile)
       tab.tap("Undo")

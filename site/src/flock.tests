@@ -46,7 +46,7 @@ test "every bird of a great flock is drawn as it climbs, swirls and drops" {
   tab.click("Watch again")
   wait(1s * seconds)
 
-  survey = Survey(season.marsh)
+  survey = Survey(season.current.marsh)
   flight = Flight(survey)
   air = Airspace(flight, camera_of(tab).looking_up(1.0), F64(seconds), 0.0)
   expect_all_drawn(tab, survey, flight.birds.map(bird => air.position(bird, survey)), 3780)
@@ -57,7 +57,7 @@ test "every bird of a great flock is drawn on its perch at night, and none while
   season = won_season()
   tab = open_large_and_still(season)
   wait(1s)
-  (survey, camera) = (Survey(season.marsh), camera_of(tab).looking_up(1.0))
+  (survey, camera) = (Survey(season.current.marsh), camera_of(tab).looking_up(1.0))
   perches = settle(survey).map(perch => perch_point(camera, survey, perch, 0.0))
   expect figures(tab)[0] == "3,780 starlings"
   expect_all_drawn(tab, survey, perches, 3780)
@@ -74,7 +74,7 @@ test "no weather hides a bird, on its perch or in the air" {
   season = idled(wintering(:meadow, [weather]), 1)
   tab = open_large_and_still(season)
   wait(1s)
-  (survey, camera) = (Survey(season.marsh, weather), camera_of(tab).looking_up(1.0))
+  (survey, camera) = (Survey(season.current.marsh, weather), camera_of(tab).looking_up(1.0))
   perches = settle(survey).map(perch => perch_point(camera, survey, perch, 0.0))
   expect_all_drawn(tab, survey, perches, flock)
 

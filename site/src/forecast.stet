@@ -1,6 +1,6 @@
 // The figures in the sky, which show what tonight's flock will be and why.
 import ./game
-import ./rules/season { Evening }
+import ./rules/evening { Evening }
 import ./words
 
 pub view Forecast() {

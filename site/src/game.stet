@@ -4,10 +4,13 @@ import storage
 import extra/undo
 import widgets/dialog
 import widgets/toasts
+import ./rules/evening { forecast }
 import ./rules/grid { Tile }
+import ./rules/marsh { Piece }
 import ./rules/progress { Progress, salvage }
-import ./rules/season { Piece, Refusal, Season, forecast }
+import ./rules/season { Season }
 import ./rules/sites { Site, restored_marsh }
+import ./rules/stretch { Refusal }
 import ./rules/survey { Survey }
 import ./rules/visitors
 import ./scene/flight { Flight, merge_ends }
@@ -31,6 +34,7 @@ live saved =
 
 pub live progress = @saved.value
 pub live season = @progress.season else Season(:meadow)
+pub live current = @season.current
 
 pub var phase = resting_phase()
 pub var piece = Piece.reeds
@@ -44,19 +48,19 @@ tested claim if @phase != :welcome { (@phase == :day) == (resting_phase() == :da
 var time_in_phase = 0.0
 var history = undo.History<Season>.new()
 
-pub live day = @season.day()
+pub live day = @current.day()
 pub live can_undo = @history.can_undo()
 
-pub live marsh = if @phase == :welcome { restored_marsh } else { @season.latest_marsh() }
-pub live weather = if @phase == :welcome { none } else { @season.weather() }
+pub live marsh = if @phase == :welcome { restored_marsh } else { @current.marsh }
+pub live weather = if @phase == :welcome { none } else { @current.weather() }
 pub live survey = Survey(@marsh, @weather)
 pub live tonight = forecast(@marsh, @weather)
 pub live watchers = visitors.watchers(@survey)
 
 // By day, the tile where the ringed starling last slept.
-pub live ringed_tile = if @phase == :day { @season.latest_ringed()?.tile } else { none }
+pub live ringed_tile = if @phase == :day { @current.ringed?.tile } else { none }
 
-live ringed_roost = if @phase == :welcome { none } else { @season.ringed_tonight()?.tile }
+live ringed_roost = if @phase == :welcome { none } else { @current.ringed_tonight()?.tile }
 
 pub live flight = Flight(
   @survey,
@@ -73,7 +77,7 @@ pub live display_time = match @phase {
 
 // The marsh as it would be with the chosen piece at the cursor, if it can be laid there.
 pub live planned_marsh = if @cursor is some(tile) {
-  @season.marsh_after(@piece, tile)
+  @current.marsh_after(@piece, tile)
 } else {
   none
 }
@@ -106,7 +110,7 @@ fn follow_other_tab() {
 }
 
 fn resting_phase() -> Phase {
-  if @progress.season is none { :welcome } else if @season.is_night() { :night } else { :day }
+  if @progress.season is none { :welcome } else if @current.is_night { :night } else { :day }
 }
 
 pub fn resume() { enter(resting_phase()) }
@@ -156,8 +160,8 @@ pub action call_dusk() {
 
   // Another tab may save while the question is open, and the answer is only about this day.
   seen = copy @season
-  if not seen.can_end_day() { return }
-  if seen.tiles_left() > 0 and not await agrees_to_lose_tiles(seen) { return }
+  if not seen.current.can_end_day() { return }
+  if seen.current.tiles_left() > 0 and not await agrees_to_lose_tiles(seen) { return }
   end_day(seen)
 }
 
@@ -166,7 +170,7 @@ pub fn agrees_to_lose_tiles(season: Season) -> Bool {
 
   await dialog.confirm(
     "Watch the dusk now?",
-    detail: "{season.tiles_left().with_noun("unlaid tile", "unlaid tiles")} will be lost.",
+    detail: "{season.current.tiles_left().with_noun("unlaid tile", "unlaid tiles")} will be lost.",
     accept: "Watch",
   )
 }
@@ -188,7 +192,7 @@ pub action call_winter() {
   skip if running
 
   seen = copy @season
-  if seen.winter is not none and not await agrees_to_lose_winter(seen) { return }
+  if seen.winter() is not none and not await agrees_to_lose_winter(seen) { return }
   start_winter(seen)
 }
 

@@ -2,18 +2,18 @@
 import widgets/dialog
 import widgets/shortcuts
 import ./keys
-import ./rules/season { season_length, tiles_per_day }
 import ./rules/sites { Site, birds_per_snowflake }
+import ./rules/stretch { Term }
 import ./rules/survey { damp_pasture_food, dry_pasture_food, feeding_range, perches_at_depth }
 import ./rules/visitors { birds_per_volunteer, most_volunteers, viewing_range }
-import ./rules/winter { winter_length, winter_tiles_per_day }
 
 pub view Help(on.close) {
   <dialog.Dialog class="roomy" aria-label="How to play" on.close={on.close()}>
     <h2 tabindex="-1" autofocus>"How to play"</h2>
     <p>
-      "Lay {tiles_per_day} tiles a day for {season_length} days, over anything but an oak or the gate. "
-      "Each evening's flock is " <strong>"the smaller of the food and the perches"</strong> "."
+      "Lay {Term.twelve_days.tiles_per_day} tiles a day for {Term.twelve_days.days} days, over anything "
+      "but an oak or the gate. Each evening's flock is "
+      <strong>"the smaller of the food and the perches"</strong> "."
     </p>
     <p>
       "Click or tap a tile to lay it. To see first what a move would change, point at the tile, or "
@@ -67,10 +67,10 @@ view WinterRules() {
 
   <h3>"The winter"</h3>
   <p>
-    "On the twelfth night you can stay for {winter_length} more days. Each has "
-    "{winter_tiles_per_day} tiles, and one more for each of last night's volunteers. You can watch "
-    "its dusk with tiles unlaid, but they're lost. Each weather comes twice, never two days running, "
-    "and the outlook shows today's and the next two days'."
+    "On the twelfth night you can stay for {Term.winter.days} more days. Each has "
+    "{Term.winter.tiles_per_day} tiles, and one more for each of last night's volunteers. You can "
+    "watch its dusk with tiles unlaid, but they're lost. Each weather comes twice, never two days "
+    "running, and the outlook shows today's and the next two days'."
   </p>
   <ul>
     <li>

@@ -3,7 +3,7 @@ import fields
 import extra/data_table { column }
 import widgets/dialog
 import ./game
-import ./rules/season { season_length }
+import ./rules/stretch { Term }
 import ./words
 
 data Entry { day: Int, birds: Int, food: Int, perches: Int, volunteers: Int }
@@ -57,8 +57,9 @@ pub view Journal(on.close) {
 }
 
 view Day(day: Int) {
-  if game.season.winter is some(winter) and day > season_length {
-    winter_day = day - season_length
+  winter_day = day - Term.twelve_days.days
+
+  if game.season.winter() is some(winter) and winter_day > 0 {
     <span class="winter-day">"Winter {winter_day}"</span>
     " " <span class="weather">{words.weather_name(winter.order[winter_day - 1])}</span>
   } else {

@@ -2,7 +2,7 @@
 import widgets/shortcuts { Command, Listener }
 import ./game
 import ./rules/grid { column_of, row_of, tile_at, tile_count }
-import ./rules/season { Piece }
+import ./rules/marsh { Piece }
 
 pub type Shortcut = choose(Piece) | undo | dusk
 

@@ -5,7 +5,8 @@ import ./rules/weather { Weather }
 import ./words
 
 pub view Outlook() {
-  winter = game.season.winter else return
+  winter = game.season.winter() else return
+  today = winter.weather() else return
 
   <section class="outlook" aria-label="Outlook">
     <ol>
@@ -18,7 +19,7 @@ pub view Outlook() {
         </li>
       }
     </ol>
-    <p class="effect">{words.weather_effect(winter.weather())}</p>
+    <p class="effect">{words.weather_effect(today)}</p>
   </section>
 }
 

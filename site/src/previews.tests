@@ -17,7 +17,7 @@ fn color_at(tab: BrowserTab, pixel: Point) -> TestColor { tab.color_at(canvas(),
 
 // The tiles that pasture on 58 would change.
 fn changed_in_gale() -> List<Tile> {
-  var marsh = wintering(:meadow, [:gale]).marsh
+  var marsh = wintering(:meadow, [:gale]).current.marsh
   now = Survey(marsh, :gale)
   marsh.ground[58] = :pasture
   planned = Survey(marsh, :gale)
@@ -59,7 +59,7 @@ test "with nothing pointed at, every roost and feeding pasture shows all three o
   tab = open_on(:mouse, width, height, season)
   tab.resize(width, height, pixel_ratio: 2.0)
   wait(1s)
-  survey = Survey(season.marsh, :gale)
+  survey = Survey(season.current.marsh, :gale)
   badges = badges_for(camera_of(tab), labels_for(survey, survey), 58)
   expect badges.sum(badge => badge.label.text.to_int() else 0) == 2640 + 3200
   for badge in badges {

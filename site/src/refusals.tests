@@ -2,7 +2,8 @@
 import test_tabs { BoundingBox, BrowserTab, css, wait }
 import ./player { camera_of, canvas, each_window, open_meadow, saved_text }
 import ./rules/grid
-import ./rules/season { Refusal, Season }
+import ./rules/season { Season }
+import ./rules/stretch { Refusal }
 import ./scene/ground { outline }
 import ./scene/space { center_of }
 import ./words

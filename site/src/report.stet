@@ -2,12 +2,12 @@
 import ./forecast { Balance }
 import ./game
 import ./outlook { WeatherName }
-import ./rules/winter { Winter }
+import ./rules/stretch { Stretch }
 import ./welcome { Snowflakes, Stars }
 import ./words
 
 pub view Report() {
-  if game.season.winter is some(winter) and winter.is_over() {
+  if game.season.winter() is some(winter) and winter.is_last_night() {
     <WinterReport winter={winter}/>
   } else {
     <EveningReport/>
@@ -27,7 +27,7 @@ view EveningReport() {
   </section>
 }
 
-view WinterReport(winter: Winter) {
+view WinterReport(winter: Stretch) {
   <section class="bulletin" aria-label="This winter's flocks">
     <p class="eyebrow">"The whole winter"</p>
     <h2>{words.starlings(winter.total())}</h2>
@@ -45,7 +45,7 @@ view WinterReport(winter: Winter) {
 
 view Closing() {
   <div class="closing">
-    if game.season.ringed_tonight()?.arrival is some(how) {
+    if game.current.ringed_tonight()?.arrival is some(how) {
       <p class="ringed">{words.arrival(how)}</p>
     }
     <Award/>
@@ -55,14 +55,14 @@ view Closing() {
 view Award() {
   site = game.season.site
 
-  if game.season.winter is some(winter) {
+  if game.season.winter() is some(winter) {
     <div class="winter-award">
       <p class="award"><Snowflakes count={site.snowflakes(winter.total())}/></p>
       <p>{words.winter_goal(game.season)}</p>
     </div>
   } else {
     <div class="season-award">
-      <p class="award"><Stars count={site.stars(game.season.best_flock())}/></p>
+      <p class="award"><Stars count={site.stars(game.current.best_flock())}/></p>
       <p>{words.goal(game.season)}</p>
     </div>
   }

@@ -54,7 +54,7 @@ fn is_bright(tab: BrowserTab, spot: Point) -> Bool {
 // The roosts of this season's night whose first perch has a ring round it.
 fn ringed_roosts(tab: BrowserTab, season: Season) -> List<Tile> {
   (survey, camera) =
-    (Survey(season.latest_marsh(), season.weather()), camera_of(tab).looking_up(1.0))
+    (Survey(season.current.marsh, season.current.weather()), camera_of(tab).looking_up(1.0))
   grid.all_tiles.filter(tile => {
     perch = perch_point(camera, survey, Perch { tile, seat: 0 }, 0.0)
     survey.perches[tile] > 0 and shows(tab, ring_round_bird(camera, perch))
@@ -177,7 +177,8 @@ test "in any weather, the ring follows her from the pasture to her perch, in the
 
   tab = open_still(season)
   tab.resize(568, 320, pixel_ratio: 2.0)
-  (survey, camera) = (Survey(season.marsh, season.weather()), camera_of(tab).looking_up(1.0))
+  (survey, camera) =
+    (Survey(season.current.marsh, season.current.weather()), camera_of(tab).looking_up(1.0))
   flight = Flight(survey, ringed_roost: 58)
   her = flight.birds[flight.ringed else panic("she isn't in the flock")]
   tab.click("Watch again")

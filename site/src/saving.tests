@@ -43,7 +43,7 @@ test "a save that breaks the rules is set aside" {
 const damage_notice = "Some of your saved game couldn't be read, and has been set aside."
 
 test "a save from before nights were kept opens on the morning, with nothing set aside" {
-  marsh = json.encode(played(:meadow, ["=87 =73 =72 =60 =61"]).marsh)
+  marsh = json.encode(played(:meadow, ["=87 =73 =72 =60 =61"]).current.marsh)
   older_save = `{"season":{"site":"meadow","marsh":`
     + marsh
     + `,"laid_today":0,"evenings":[{"food":160,"perches":60,"volunteers":0}]},`

@@ -59,14 +59,14 @@ test "another winter asks first, begins from the twelfth night, and keeps the be
   for button in ["Another winter", "Start"] { tab.click(button) }
   expect text_of(tab, ".whereabouts p") == "Day 1 of 8 | Winter total 0"
   expect tab.is_visible("5 tiles until dusk") and tab.is_focused("The marsh")
-  old_order = json.encode(season.winter?.order)
+  old_order = json.encode(season.current.order)
   expect tab.stored(:local, "progress") is some(save) and not save.contains(old_order)
   wait(2s)
   lay(tab, "Water", [48])
   expect tab.is_visible("That's there already.")
 
   tab.click("Choose a field")
-  expect text_of(tab, ".best-winter") == "Best winter {season.winter_total().with_commas()}"
+  expect text_of(tab, ".best-winter") == "Best winter {season.current.total().with_commas()}"
 }
 
 test "a card names the winter's day, and opens just what a reload does" {
@@ -88,9 +88,9 @@ test "a save from before there were winters has one, which can be played from th
   set_time_limit(5m)
   season = twelfth_night(:dike)
   older_save = `{"season":{"site":"dike","marsh":`
-    + json.encode(season.marsh)
+    + json.encode(season.current.marsh)
     + `,"laid_today":0,"evenings":`
-    + json.encode(season.evenings)
+    + json.encode(season.current.evenings)
     + `,"awaits_morning":false},"records":[["dike",2900]]}`
   tab = open_with(none)
   tab.store(:local, "progress", older_save)

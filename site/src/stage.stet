@@ -22,7 +22,7 @@ fn wanted_mood() -> Mood {
     :welcome => sunset
     // The sun sinks a little with each tile that's laid.
     :day =>
-      morning.toward(afternoon, F64(game.season.tiles_laid()) / F64(game.season.tiles_today()))
+      morning.toward(afternoon, F64(game.current.laid_today) / F64(game.current.tiles_today()))
     :dusk => sunset.toward(afterglow, game.display_time / game.flight.ends)
     :night => night
   }

@@ -78,9 +78,9 @@ fn with_wandering_paths(site: Site, days: Int) -> Season {
   for _ in 0..5 {
     _ = season.begin_day()
     while not season.end_day() {
-      paths = joined_paths(season.marsh)
+      paths = joined_paths(season.current.marsh)
       tile = grid.neighbor(paths[rng.below(paths.size)], rng.below(6)) else continue
-      if season.marsh.ground[tile] is :drained | :water { season.lay(:path, tile) }
+      if season.current.marsh.ground[tile] is :drained | :water { season.lay(:path, tile) }
     }
   }
 
@@ -94,8 +94,8 @@ test "wherever paths lead, just the lookouts show a watcher, and just the volunt
   (site, days, volunteers) =
     each((Site.meadow, 5, 2), (Site.dike, 4, 0), (Site.oaks, 2, 0), (Site.oaks, 6, 1))
   season = with_wandering_paths(site, days)
-  wanted = lookouts(Survey(season.marsh)).sorted()
-  expect season.tiles_today() == 5 + volunteers
+  wanted = lookouts(Survey(season.current.marsh)).sorted()
+  expect season.current.tiles_today() == 5 + volunteers
 
   tab = open_with(season)
   for hour in [Hour.night, Hour.morning] {

@@ -2,8 +2,9 @@
 import icons { Icon }
 import widgets/dialog
 import ./game
-import ./rules/season { Season, season_length }
+import ./rules/season { Season }
 import ./rules/sites { Site, most_snowflakes, most_stars }
+import ./rules/stretch { Term }
 
 pub view Title() {
   <hgroup>
@@ -14,7 +15,7 @@ pub view Title() {
 
 pub view SitePicker() {
   <nav aria-label="Sites">
-    <p>"Choose a field. You have {season_length} days."</p>
+    <p>"Choose a field. You have {Term.twelve_days.days} days."</p>
     for site in Site.all { <SiteCard site={site}/> }
   </nav>
 }
@@ -23,7 +24,7 @@ view SiteCard(site: Site) {
   record = game.progress.record(site)
   has_marsh = game.season.has_begun() and game.season.site == site
   winter_record = game.progress.winter_record(site)
-  (stretch, day) = if game.season.winter is none {
+  (stretch, day) = if game.season.winter() is none {
     ("Season", "day")
   } else {
     ("Winter", "winter day")
@@ -43,9 +44,9 @@ view SiteCard(site: Site) {
     <strong>{site.title}</strong>
     <Stars count={site.stars(record)}/>
     <small id="about-{site.name}">
-      if has_marsh and game.season.is_last_night() {
+      if has_marsh and game.current.is_last_night() {
         "{stretch} finished. Your best is {record.with_commas()} starlings."
-      } else if has_marsh and game.season.is_night() {
+      } else if has_marsh and game.current.is_night {
         "Go back to the evening of {day} {game.day}."
       } else if has_marsh {
         "Carry on from {day} {game.day}."

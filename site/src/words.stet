@@ -1,9 +1,11 @@
 // What the page says about the marsh.
+import ./rules/evening { Evening }
 import ./rules/grid { Tile }
-import ./rules/marsh { Marsh }
+import ./rules/marsh { Marsh, Piece }
 import ./rules/ringed { Arrival }
-import ./rules/season { Evening, Piece, Refusal, Season }
+import ./rules/season { Season }
 import ./rules/sites { birds_per_snowflake }
+import ./rules/stretch { Refusal, Stretch }
 import ./rules/survey { Survey }
 import ./rules/visitors { birds_per_volunteer, joined_paths, lookouts }
 import ./rules/weather { Weather, cover_on }
@@ -210,37 +212,37 @@ pub fn trend(evenings: [Evening]) -> Text {
 }
 
 // Says who will come to help, or why nobody will.
-pub fn tomorrow(season: Season) -> Text {
-  if season.winter is some(winter) and winter.is_over() {
-    return "The winter is over. Its eight flocks came to {winter.total().with_commas()}."
+pub fn tomorrow(stretch: Stretch) -> Text {
+  if stretch.is_last_night() {
+    return match stretch.term {
+      :twelve_days =>
+        "The season is over. Its largest flock was {stretch.best_flock().with_commas()}."
+      :winter => "The winter is over. Its eight flocks came to {stretch.total().with_commas()}."
+    }
   }
 
-  if season.is_last_night() {
-    return "The season is over. Its largest flock was {season.best_flock().with_commas()}."
-  }
-
-  marsh = season.latest_marsh()
-  volunteers = season.all_evenings().last()?.volunteers else 0
-  if volunteers > 0 {
-    helpers = volunteers.with_noun("volunteer", "volunteers")
-    "With {helpers}, you can lay {season.tiles_today()} tiles tomorrow."
-  } else if not lookouts(Survey(marsh, weather: season.weather())).is_empty() {
+  (marsh, tiles) = (stretch.marsh, stretch.tiles_today())
+  if stretch.volunteers() > 0 {
+    helpers = stretch.volunteers().with_noun("volunteer", "volunteers")
+    "With {helpers}, you can lay {tiles} tiles tomorrow."
+  } else if not lookouts(Survey(marsh, weather: stretch.weather())).is_empty() {
     "The path is ready, but it takes {birds_per_volunteer} starlings to bring a volunteer."
-  } else if season.weather() is some(weather) and not lookouts(Survey(marsh)).is_empty() {
-    "Nobody came to watch in the {weather.name}. You can lay {season.tiles_today()} tiles tomorrow."
+  } else if stretch.weather() is some(weather) and not lookouts(Survey(marsh)).is_empty() {
+    "Nobody came to watch in the {weather.name}. You can lay {tiles} tiles tomorrow."
   } else {
     "Nobody came to watch. Lay a path from the gate to the bed, and volunteers will help."
   }
 }
 
 pub fn goal(season: Season) -> Text {
-  wanted = season.site.next_goal(season.best_flock()) else return "All three stars won"
-  ordinal = ["First", "Second", "Third"][season.site.stars(season.best_flock())]
+  wanted =
+    season.site.next_goal(season.twelve_days().best_flock()) else return "All three stars won"
+  ordinal = ["First", "Second", "Third"][season.site.stars(season.twelve_days().best_flock())]
   "{ordinal} star at {wanted.with_commas()}"
 }
 
 pub fn winter_goal(season: Season) -> Text {
-  won = season.site.snowflakes(season.winter_total())
+  won = season.site.snowflakes(season.winter()?.total() else 0)
   ordinal = ["First", "Second", "Third"].get(won) else return "All three snowflakes won"
   "{ordinal} snowflake at {((won + 1) * birds_per_snowflake(season.site)).with_commas()}"
 }

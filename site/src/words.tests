@@ -14,7 +14,7 @@ test advice_for {
 }
 
 test "a tile that gives nothing says why" {
-  marsh = played(:meadow, ["g0 =1 =87 =73 ~2"]).marsh
+  marsh = played(:meadow, ["g0 =1 =87 =73 ~2"]).current.marsh
   expect [0, 1, 59, 73, 87].map(tile => describe_tile(marsh, Survey(marsh), tile)) == [
     "Pasture, too far from any roost.",
     "A path that isn't joined to the gate.",
@@ -26,8 +26,10 @@ test "a tile that gives nothing says why" {
 
 test "a lookout with too small a flock brings nobody, and says why" {
   season = played(:meadow, ["=87 =73 =72 =0 =1"])
-  expect describe_tile(season.marsh, Survey(season.marsh), 72) == "A path with a view of the roost."
-  expect tomorrow(season) == "The path is ready, but it takes 200 starlings to bring a volunteer."
+  expect describe_tile(season.current.marsh, Survey(season.current.marsh), 72)
+    == "A path with a view of the roost."
+  expect tomorrow(season.current)
+    == "The path is ready, but it takes 200 starlings to bring a volunteer."
 }
 
 fn winter_advice(food: Size, perches: Size, weather: Weather) -> Text {
@@ -42,7 +44,7 @@ test winter_advice {
 }
 
 fn meadow_tile(weather: Weather, tile: Tile) -> Text {
-  marsh = twelfth_night(:meadow).marsh
+  marsh = twelfth_night(:meadow).current.marsh
   describe_tile(marsh, Survey(marsh, weather), tile)
 }
 
@@ -60,7 +62,7 @@ test meadow_tile {
 }
 
 test "just the tiles that are covered, or have lost perches or food, name the weather" {
-  marsh = twelfth_night(each(Site.meadow, Site.dike, Site.oaks)).marsh
+  marsh = twelfth_night(each(Site.meadow, Site.dike, Site.oaks)).current.marsh
   mild = Survey(marsh)
   for weather in Weather.all {
     survey = Survey(marsh, weather)
@@ -78,7 +80,9 @@ test "a dry path beyond a flooded one says what has cut it off" {
     == "A path that's cut off by the flood."
 }
 
-fn after_evening_of(weather: Weather) -> Text { tomorrow(idled(wintering(:meadow, [weather]), 1)) }
+fn after_evening_of(weather: Weather) -> Text {
+  tomorrow(idled(wintering(:meadow, [weather]), 1).current)
+}
 
 test after_evening_of {
   :gale => "Nobody came to watch in the gale. You can lay 2 tiles tomorrow."

@@ -18,6 +18,16 @@ pub Ground is Json
 claim every ground: Ground { ground.is_wet == (ground is :reeds | :water) }
 claim every ground: Ground { ground.is_fixed == (ground is :gate | :oak) }
 
+// What the player can lay.
+pub table Piece | ground: Ground {
+  reeds         | :reeds
+  water         | :water
+  pasture       | :pasture
+  path          | :path
+}
+
+claim every piece: Piece { piece.ground.name == piece.name }
+
 pub type PerTile<T> = List<T> where it.size == tile_count
 
 pub data Marsh { ground: PerTile<Ground> }

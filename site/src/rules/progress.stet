@@ -60,20 +60,20 @@ fn salvage_season(saved: json.Node) -> Season? {
 pub fn Progress.record(self, site: Site) -> Int {
   // Whatever a save held, no flock of the season that's kept is larger.
   claim if @season is some(kept) and kept.site == site {
-    every evening in kept.evenings { result >= evening.birds() }
+    every evening in kept.twelve_days().evenings { result >= evening.birds() }
   }
 
-  max(@records.get(site) else 0, @season_at(site)?.best_flock() else 0)
+  max(@records.get(site) else 0, @season_at(site)?.twelve_days().best_flock() else 0)
 }
 
 // The largest total that any winter has reached on a site, finished or not.
 pub fn Progress.winter_record(self, site: Site) -> Int {
   // Whatever a save held, the winter that's kept has no more.
-  claim if @season is some(kept) and kept.site == site and kept.winter is some(winter) {
+  claim if @season is some(kept) and kept.site == site and kept.winter() is some(winter) {
     result >= winter.total()
   }
 
-  max(@winter_records.get(site) else 0, @season_at(site)?.winter_total() else 0)
+  max(@winter_records.get(site) else 0, @season_at(site)?.winter()?.total() else 0)
 }
 
 fn Progress.season_at(self, site: Site) -> read Season? {
@@ -84,7 +84,7 @@ pub fn Progress.keep(edit self, take season: Season) {
   claim @season == season
 
   // The season's best flock becomes its site's record if it beats it, and no other record changes.
-  claim @record(season.site) == max(old @record(season.site), season.best_flock())
+  claim @record(season.site) == max(old @record(season.site), season.twelve_days().best_flock())
   claim every site: Site {
     if site != season.site { @record(site) == old @record(site) }
   }
@@ -106,7 +106,7 @@ fn Progress.write_records(edit self) {
 // The same goes for a winter's total, and the winter records.
 spec fn has_kept_winter(earlier: Progress, later: Progress, season: Season) -> Bool {
   every site: Site {
-    total = if site == season.site { season.winter_total() } else { 0 }
+    total = if site == season.site { season.winter()?.total() else 0 } else { 0 }
     later.winter_record(site) == max(earlier.winter_record(site), total)
   }
 }
@@ -116,7 +116,8 @@ pub fn Progress.keep_if_current(edit self, seen: Season?, take season: Season) -
   claim result == (old @season == seen)
   claim if not result { identical(self, old self) }
   claim if result {
-    @season == season and @record(season.site) == max(old @record(season.site), season.best_flock())
+    @season == season
+      and @record(season.site) == max(old @record(season.site), season.twelve_days().best_flock())
   }
 
   claim every site: Site {

@@ -35,6 +35,27 @@ test "a season that's saved at a night it can't have reached is set aside" {
   expect salvage(sound.replace(`"awaits_morning":false`, `"awaits_morning":true`)).season is none
 }
 
+test "a season is set aside if its day has too many tiles, or its days or winter can't have come" {
+  (night, morning) = (`"awaits_morning":true`, `"awaits_morning":false`)
+  (fourth_morning, twelfth) = (json.encode(spoiled_season()), json.encode(twelfth_night(:meadow)))
+  first_evening = `{"food":160,"perches":60,"volunteers":0},`
+  winter = json.encode(wintering(:meadow, []))
+  for (season, is_sound) in [
+    (fourth_morning.replace(`"laid_today":0`, `"laid_today":5`), true),
+    (fourth_morning.replace(`"laid_today":0`, `"laid_today":6`), false),
+    (fourth_morning.replace(morning, night), true),
+    (fourth_morning.replace(morning, night).replace(`"laid_today":0`, `"laid_today":1`), false),
+    (twelfth.replace(`"laid_today":0`, `"laid_today":8`), true),
+    (twelfth.replace(`"laid_today":0`, `"laid_today":9`), false),
+    (twelfth.replace(morning, night), false),
+    (twelfth.replace(first_evening, first_evening.repeat(2)), false),
+    (winter, true),
+    (winter.replace(first_evening, ""), false),
+  ] {
+    expect (json.try_decode<Season>(season) is not none) == is_sound
+  }
+}
+
 test "a winter flock counts toward the winter's record, and never the season's" {
   var season = wintering(:oaks, [:fog]), progress = Progress()
   for tile in [85, 98] { season.lay(:reeds, tile) }
@@ -51,9 +72,11 @@ fn after_first_frost() -> Progress {
   progress
 }
 
+fn winter_text(season: Season?) -> Text { json.parse(json.encode(season)).at("winter").json() }
+
 test "however a winter is damaged, the twelfth night and the records are kept" {
   progress = after_first_frost()
-  winter = json.encode(progress.season?.winter)
+  winter = winter_text(progress.season)
   for damaged in [
     "-1",
     `{}`,
@@ -66,7 +89,7 @@ test "however a winter is damaged, the twelfth night and the records are kept" {
     winter.replace(`"laid_today":0`, `"laid_today":1`),
     winter.replace(`"laid_today":0`, `"laid_today":3`).replace("true", "false"),
     winter.replace(`{"food":1600,"perches":1680,"volunteers":0}`, ""),
-    json.encode(idled(wintering(:meadow, []), 8).winter).replace("true", "false"),
+    winter_text(idled(wintering(:meadow, []), 8)).replace("true", "false"),
   ] {
     save = json.encode(progress).replace(winter, damaged)
     expect salvage(save) == Progress { ..progress, season: twelfth_night(:meadow) }

@@ -73,7 +73,7 @@ test "in any weather, and from any tile, she chooses as a slow model does" {
 
 // The size of the latest flock, and where she is in it.
 fn tonight(season: Season) -> (Int, Ringed?) {
-  (season.all_evenings().last()?.birds() else 0, season.ringed_tonight())
+  (season.all_evenings().last()?.birds() else 0, season.current.ringed_tonight())
 }
 
 test "at Long Meadow she joins on 58, and is back there on the other eleven nights" {
@@ -82,7 +82,7 @@ test "at Long Meadow she joins on 58, and is back there on the other eleven nigh
   expect tonight(season) == (60, sleeping(58, :joined))
   for day in days[1..] {
     season = night_after(season, day)
-    expect season.ringed_tonight() == sleeping(58, :back)
+    expect season.current.ringed_tonight() == sleeping(58, :back)
   }
 
   expect tonight(season).0 == 3780
@@ -91,10 +91,10 @@ test "at Long Meadow she joins on 58, and is back there on the other eleven nigh
 test "at Miller's Dike she waits for the first flock, and takes 58 and not 70, which is as deep" {
   days = winning_moves(:dike).lines()
   var season = night_after(Season(:dike), days[0])
-  expect tonight(season) == (0, none) and season.latest_ringed() is none
+  expect tonight(season) == (0, none) and season.current.ringed is none
   season = night_after(season, days[1])
   expect tonight(season) == (120, sleeping(58, :joined))
-  expect season.marsh.depth(70) == season.marsh.depth(58)
+  expect season.current.marsh.depth(70) == season.current.marsh.depth(58)
 }
 
 test "she moves when a path spoils her roost" {
@@ -107,42 +107,42 @@ test "she moves when a path spoils her roost" {
 
 test "at Six Oaks she comes back to 61 after a night away" {
   var season = played(:oaks, winning_moves(:oaks).lines()[..3])
-  expect season.latest_ringed()?.tile == 61 and season.ringed_tonight() is none
+  expect season.current.ringed?.tile == 61 and season.current.ringed_tonight() is none
   season = night_after(season, "=32 =71 =0 =1 =2 =3")
-  expect tonight(season) == (0, none) and season.latest_ringed()?.tile == 61
+  expect tonight(season) == (0, none) and season.current.ringed?.tile == 61
   expect tonight(night_after(season, "g32 g71 g0 g1 g2")) == (240, sleeping(61, :back))
 }
 
 test "of two roosts that are as near, she moves to the deeper" {
   season = wintering(:oaks, [:fog])
-  expect season.latest_ringed()?.tile == 61
+  expect season.current.ringed?.tile == 61
   expect tonight(night_after(season, "~61")) == (2340, sleeping(48, :moved))
 }
 
 test "in a gale she moves to the nearest roost, and not to a deeper one that's farther" {
   season = wintering(:dike, [:gale])
-  expect season.latest_ringed()?.tile == 58
+  expect season.current.ringed?.tile == 58
   expect tonight(night_after(season, "=72")) == (480, sleeping(44, :moved))
 }
 
 test "she keeps a new roost all winter, and another winter takes her back to the twelfth night's" {
   var season = night_after(wintering(:meadow, [Weather.all[each(0..4)]]), "~58")
-  expect season.ringed_tonight() == sleeping(44, :moved)
+  expect season.current.ringed_tonight() == sleeping(44, :moved)
   for _ in 0..7 {
     season = idled(season, 1)
-    expect season.ringed_tonight() == sleeping(44, :back)
+    expect season.current.ringed_tonight() == sleeping(44, :back)
   }
 
-  expect season.begin_winter(1) and season.latest_ringed()?.tile == 58
-  expect idled(season, 1).ringed_tonight() == sleeping(58, :back)
+  expect season.begin_winter(1) and season.current.ringed?.tile == 58
+  expect idled(season, 1).current.ringed_tonight() == sleeping(58, :back)
 }
 
 test "in an older save she joins at the next dusk, and afresh in each winter" {
   (weather, tile) =
     each((Weather.frost, 33), (Weather.flood, 43), (Weather.gale, 43), (Weather.fog, 43))
   var season = idled(samples.without_ring(wintering(:meadow, [weather])), 1)
-  expect season.ringed_tonight() == sleeping(tile, :joined)
+  expect season.current.ringed_tonight() == sleeping(tile, :joined)
 
   season = idled(season, 7)
-  expect season.begin_winter(1) and season.latest_ringed() is none
+  expect season.begin_winter(1) and season.current.ringed is none
 }

@@ -2,8 +2,8 @@
 import json
 import random
 import ./grid { tile_count }
-import ./marsh { Ground, Marsh }
-import ./season { Piece, Season }
+import ./marsh { Ground, Marsh, Piece }
+import ./season { Season }
 import ./sites { Site }
 import ./weather { Weather }
 import ./winter { draw_order }
@@ -61,7 +61,7 @@ pub fn played(site: Site, days: [Str]) -> Season {
   var season = Season(site)
   for day in days {
     season = night_after(season, day)
-    expect season.begin_day() or season.is_over()
+    expect season.begin_day() or season.current.is_last_night()
   }
 
   season
@@ -95,7 +95,7 @@ pub fn idled(take season: Season, evenings: Int) -> Season {
 // The same season, as it would have been saved before any starling had a ring.
 pub fn saved_without_ring(season: Season) -> Text {
   var text = json.encode(season)
-  for ringed in [season.ringed, season.latest_ringed()] {
+  for ringed in [season.twelve_days().ringed, season.current.ringed] {
     text = text.replace(`,"ringed":` + json.encode(ringed), "")
   }
 

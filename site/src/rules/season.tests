@@ -1,4 +1,6 @@
+import ./evening { forecast }
 import ./samples { played, spoiled_season, winning_moves }
+import ./stretch { Refusal }
 
 test "dusk comes after five tiles, and only once" {
   var season = Season(:meadow)
@@ -9,19 +11,19 @@ test "dusk comes after five tiles, and only once" {
   expect season.lay(:reeds, 0) fails Refusal.out_of_tiles
   expect season.end_day()
   expect not season.end_day()
-  expect season.evenings == [Evening { food: 320, perches: 120, volunteers: 0 }]
-  expect season.tiles_left() == 5
+  expect season.current.evenings == [Evening { food: 320, perches: 120, volunteers: 0 }]
+  expect season.current.tiles_left() == 5
 }
 
 test "a night lasts until its morning is asked for, and no tile is laid in it" {
   var season = Season(:meadow)
   for tile in [87, 73, 72, 60, 61] { season.lay(:path, tile) }
   expect not season.begin_day()
-  expect season.end_day() and season.is_night() and season.day() == 1
+  expect season.end_day() and season.current.is_night and season.current.day() == 1
   expect season.lay(:reeds, 0) fails Refusal.night
 
-  expect season.begin_day() and not season.is_night()
-  expect not season.begin_day() and season.day() == 2
+  expect season.begin_day() and not season.current.is_night
+  expect not season.begin_day() and season.current.day() == 2
 }
 
 test "a tile that's refused isn't spent" {
@@ -34,9 +36,9 @@ test "a tile that's refused isn't spent" {
 
 test "the best flock is the largest, and needn't be the first or the last" {
   season = spoiled_season()
-  expect season.evenings.map(evening => evening.birds()) == [160, 240, 60]
-  expect season.best_flock() == 240
-  expect Season(:meadow).best_flock() == 0
+  expect season.current.evenings.map(evening => evening.birds()) == [160, 240, 60]
+  expect season.current.best_flock() == 240
+  expect Season(:meadow).current.best_flock() == 0
 }
 
 test "a star is earned by reaching its goal exactly" {
@@ -46,17 +48,17 @@ test "a star is earned by reaching its goal exactly" {
 
 test "each site has its own goals, and starts with one gate and no stars" {
   expect Site.all.map(site => site.next_goal(0)) == [1000, 800, 700]
-  expect Site.all.map(site => forecast(Season(site).marsh).birds()) == [60, 0, 0]
+  expect Site.all.map(site => forecast(Season(site).current.marsh).birds()) == [60, 0, 0]
   for site in Site.all {
-    expect Season(site).marsh.ground.count(it => it == :gate) == 1
+    expect Season(site).current.marsh.ground.count(it => it == :gate) == 1
   }
 }
 
 test "three stars can be won on every site, and then the season is over" {
   site = each(Site.meadow, Site.dike, Site.oaks)
   var season = played(site, winning_moves(site).lines())
-  expect site.stars(season.best_flock()) == 3
+  expect site.stars(season.current.best_flock()) == 3
   expect season.lay(:path, 0) fails Refusal.season_over
   expect not season.end_day()
-  expect not season.begin_day() and season.is_night() and season.day() == 12
+  expect not season.begin_day() and season.current.is_night and season.current.day() == 12
 }

@@ -5,7 +5,7 @@ import ./visitors { watchers }
 
 // Long Meadow's winning marsh, with these tiles laid on it.
 fn meadow(moves: [(Ground, Tile)] = []) -> Marsh {
-  var marsh = twelfth_night(:meadow).marsh
+  var marsh = twelfth_night(:meadow).current.marsh
   for (ground, tile) in moves { marsh.ground[tile] = ground }
   marsh
 }
@@ -51,7 +51,7 @@ test "a flood covers the land that touches two tiles of water, and follows each 
 }
 
 test "oaks and the gate stay dry in a flood" {
-  land = weathered(twelfth_night(:dike).marsh, :flood)
+  land = weathered(twelfth_night(:dike).current.marsh, :flood)
   expect [2, 53, 86].all(tile => land.ground[tile] == :oak)
   expect covered(Marsh.from_map("~ H ~ T ~ = ~"), :flood) == [5]
 }

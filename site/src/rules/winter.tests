@@ -1,8 +1,6 @@
 import ./samples { idled, played, twelfth_night, winning_moves, wintering }
-import ./season { Refusal, Season }
 import ./sites { Site }
-
-fn winter_of(season: Season) -> Winter { season.winter else panic("it isn't winter") }
+import ./stretch { Refusal }
 
 test "each of the 864 fair orders can be drawn, but never twice running" {
   var drawn = Set<List<Weather>>()
@@ -24,13 +22,13 @@ test "a winter begins only on the twelfth night, or another's eighth" {
 
 test "a winter's day has two tiles and one for each volunteer, and those left unlaid are lost" {
   var season = wintering(:meadow, [:gale, :flood, :fog])
-  expect season.day() == 1 and season.tiles_left() == 5
+  expect season.current.day() == 1 and season.current.tiles_left() == 5
   expect season.end_day() and not season.end_day()
   expect season.lay(:reeds, 87) fails Refusal.night
-  expect season.begin_day() and season.tiles_left() == 2
+  expect season.begin_day() and season.current.tiles_left() == 2
 
   season.lay(:reeds, 87)
-  expect season.end_day() and season.begin_day() and season.tiles_left() == 4
+  expect season.end_day() and season.begin_day() and season.current.tiles_left() == 4
   for tile in [0, 1, 12, 25] { season.lay(:path, tile) }
   expect season.lay(:path, 104) fails Refusal.out_of_tiles
 }
@@ -47,12 +45,12 @@ test "the outlook shows three days at most, by day and by night, and they come t
   order: List<Weather> = [:frost, :fog, :flood, :fog, :gale, :flood, :gale, :frost]
   var season = wintering(:meadow, order)
   for day, shown in [3, 3, 3, 3, 3, 3, 2, 1] {
-    expect winter_of(season).outlook() == order[day..day + shown]
-    expect season.end_day() and winter_of(season).outlook() == order[day..day + shown]
-    expect season.begin_day() == (day < 7) and season.latest_marsh() == season.marsh
+    expect season.current.outlook() == order[day..day + shown]
+    expect season.end_day() and season.current.outlook() == order[day..day + shown]
+    expect season.begin_day() == (day < 7) and season.current.marsh == season.twelve_days().marsh
   }
 
-  expect winter_of(season).evenings.map(it => it.birds())
+  expect season.current.evenings.map(it => it.birds())
     == [1600, 3200, 2080, 3200, 2640, 2080, 2640, 1600]
   expect season.lay(:reeds, 0) fails Refusal.season_over
 }
@@ -60,11 +58,11 @@ test "the outlook shows three days at most, by day and by night, and they come t
 test "with no tile laid, Long Meadow's total is the same in any order of weather" {
   var season = twelfth_night(:meadow)
   expect season.begin_winter(each(0..6))
-  expect idled(season, 8).winter_total() == 19_040
+  expect idled(season, 8).current.total() == 19_040
 }
 
 test "Miller's Dike has flocks of its own in each weather" {
-  winter = winter_of(idled(wintering(:dike, [:frost, :flood, :gale, :fog]), 8))
+  winter = idled(wintering(:dike, [:frost, :flood, :gale, :fog]), 8).current
   expect winter.evenings[..4].map(it => it.birds()) == [1200, 2160, 1120, 2720]
   expect winter.total() == 14_400
 }
@@ -74,11 +72,13 @@ test "another winter begins from the twelfth night, with its weather in a differ
   expect season.begin_winter(7)
   season.lay(:reeds, 48)
   season = idled(season, 8)
-  first = winter_of(season)
+  first = copy season.current
 
-  expect season.begin_winter(7) and winter_of(season).order != first.order
-  expect season.day() == 1 and season.tiles_left() == 5 and season.winter_total() == 0
-  expect first.marsh.ground[48] == :reeds and season.latest_marsh().ground[48] == :water
+  expect season.begin_winter(7) and season.current.order != first.order
+  expect season.current.day() == 1
+    and season.current.tiles_left() == 5
+    and season.current.total() == 0
+  expect first.marsh.ground[48] == :reeds and season.current.marsh.ground[48] == :water
 }
 
 test "a snowflake is earned by reaching its goal exactly, and three is the most" {

@@ -1,5 +1,5 @@
 import ../rules/samples { patchy_marsh }
-import ../rules/season { Piece }
+import ../rules/marsh { Piece }
 import ../rules/survey { Survey }
 import ../rules/weather { Weather }
 import ./labels { labels_for }

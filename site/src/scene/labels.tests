@@ -1,6 +1,5 @@
-import ../rules/marsh { Ground }
+import ../rules/marsh { Ground, Piece }
 import ../rules/samples { patchy_marsh, round_bed }
-import ../rules/season { Piece }
 import ../rules/sites { Site }
 
 fn shown(tile: Tile, ground: Ground) -> List<Text> {

@@ -1,7 +1,7 @@
 // Draws the marks that help with planning: the tiles' labels, the cursor, and the ring on a tile.
 import browser
 import ../rules/grid { Tile }
-import ../rules/season { Piece }
+import ../rules/marsh { Piece }
 import ./badges { Badge, badges_for }
 import ./camera { Camera }
 import ./ground { outline }

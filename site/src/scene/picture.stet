@@ -1,6 +1,5 @@
 import ../rules/grid { Tile }
-import ../rules/marsh { Marsh }
-import ../rules/season { Piece }
+import ../rules/marsh { Marsh, Piece }
 import ../rules/survey { Survey }
 import ../rules/visitors { Watcher }
 import ./camera { Camera }
