@@ -1,10 +1,10 @@
-import test_tabs { css, wait }
-import ./rules/samples { played, winning_moves, wintering }
-import ./rules/weather { Weather }
-import ./scene/space { center_of }
+import test_tabs { css }
 import ./player {
   camera_of, canvas, figures, ground_color, lay, open_meadow, open_with, point_at_tile, text_of,
 }
+import ./rules/samples { twelfth_morning, wintering }
+import ./rules/weather { Weather }
+import ./scene/space { center_of }
 
 with test_tabs
 
@@ -80,7 +80,7 @@ test "pointing at a tile says what it is, and what a move there would do" {
 
 test "pointing at a path says how many volunteers a move there would cost" {
   set_time_limit(120s)
-  tab = open_with(played(:meadow, winning_moves(:meadow).lines()[..11]))
+  tab = open_with(twelfth_morning(:meadow))
   tab.click("Pasture")
   for (tile, hint) in [
     (100, "A path with a view of the roost. Pasture here: +160 food, −3 volunteers."),

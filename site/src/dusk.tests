@@ -1,7 +1,8 @@
 import test_tabs { BrowserTab, css, wait }
-import ./player { camera_of, canvas, clear_of_ring, click_tile, figures, lay, open_meadow }
-import ./player { open_with, text_of }
-import ./rules/samples { played, winning_moves }
+import ./player {
+  camera_of, canvas, clear_of_ring, click_tile, figures, lay, open_meadow, open_with, text_of,
+}
+import ./rules/samples { played, twelfth_morning }
 import ./rules/survey { Survey }
 import ./scene/flight { Flight }
 import ./scene/murmuration { Airspace }
@@ -121,7 +122,7 @@ test "a dusk with no birds is short, and says so" {
 
 test "the twelfth dusk ends the season" {
   set_time_limit(120s)
-  tab = open_with(played(:meadow, winning_moves(:meadow).lines()[..11]))
+  tab = open_with(twelfth_morning(:meadow))
   lay(tab, "Path", [0, 1, 12, 25, 104, 105, 115, 116])
   tab.click("Watch the dusk")
   tab.click("Skip to nightfall")

@@ -1,19 +1,19 @@
 // What a finger does on the field.
 import random
 import test_tabs { BrowserTab, css, wait }
-import ./player { camera_of, canvas, figures, open_on, point_at_tile, text_of }
+import ./player {
+  camera_of, canvas, figures, open_still, point_at_tile, save_of, saved_text, text_of,
+}
 import ./rules/grid { Tile }
-import ./rules/samples { played, winning_moves, wintering }
+import ./rules/samples { twelfth_morning, wintering }
 import ./rules/season { Season }
 import ./scene/space { Point, center_of, tile_under }
 import ./words
 
 with test_tabs
 
-fn twelfth_morning() -> Season { played(:meadow, winning_moves(:meadow).lines()[..11]) }
-
 fn with_path_chosen(season: Season, width: Int = 320, height: Int = 568) -> BrowserTab {
-  tab = open_on(:touch_screen, width, height, season)
+  tab = open_still(season, width, height, device: :touch_screen)
   tab.tap("Path")
   tab
 }
@@ -31,11 +31,9 @@ fn touch(tab: BrowserTab, pixels: [Point], lasting: Duration = 0s) {
 
 fn slide(tab: BrowserTab, tiles: [Tile]) { touch(tab, tiles.map(tile => middle(tab, tile))) }
 
-fn saved(tab: BrowserTab) -> Text? { tab.stored(:local, "progress") }
-
 fn save_with_path(take season: Season, tile: Tile) -> Text {
   season.lay(:path, tile)
-  player.saved_text(season)
+  saved_text(season)
 }
 
 test "a short slide in winter lays nothing, and leaves its last tile's preview" {
@@ -61,19 +59,19 @@ test "a held finger lays nothing, though a tap that wobbles does, and so does a 
   expect text_of(tab, ".hint").ends_with("Path here: −1,980 perches.")
 
   touch(tab, [middle(tab, 58), middle(tab, 58).moved(0.0, 2.0)])
-  expect tab.is_visible("4 tiles until dusk") and saved(tab) == save_with_path(season, 58)
+  expect tab.is_visible("4 tiles until dusk") and save_of(tab) == save_with_path(season, 58)
 
   tab.tap("Undo")
   point_at_tile(tab, 57)
   tab.pointer_down()
   wait(1.5s)
   tab.pointer_up()
-  expect saved(tab) == save_with_path(season, 57)
+  expect save_of(tab) == save_with_path(season, 57)
 }
 
 test "before winter a slide or a hold only looks too, and a tap leaves the tips showing" {
   set_time_limit(120s)
-  tab = with_path_chosen(twelfth_morning())
+  tab = with_path_chosen(twelfth_morning(:meadow))
   slide(tab, [53, 54])
   expect tab.is_visible("8 tiles until dusk")
   touch(tab, [middle(tab, 58)], lasting: 1.5s)
@@ -141,9 +139,9 @@ fn drawn_stroke(tab: BrowserTab, edit rng: random.Rng) -> List<Point> {
 test "whatever a finger does, only a tap lays a tile, and only the one that it touched" {
   set_time_limit(5m)
   (width, height, seed) = each((320, 568, 1), (568, 320, 2))
-  season = if each(true, false) { wintering(:meadow, [:fog]) } else { twelfth_morning() }
+  season = if each(true, false) { wintering(:meadow, [:fog]) } else { twelfth_morning(:meadow) }
   tab = with_path_chosen(season, width, height)
-  (camera, untouched) = (camera_of(tab), saved(tab))
+  (camera, untouched) = (camera_of(tab), save_of(tab))
   var rng = random.new(seed), taps = 0
   for _ in 0..30 {
     pixels = drawn_stroke(tab, edit rng)
@@ -164,18 +162,18 @@ test "whatever a finger does, only a tap lays a tile, and only the one that it t
     tiles = pixels.map(pixel => tile_under(try camera.ground_at(pixel)))
     is_tap = ending == :lifted and lasting <= 500ms and tiles.all(tile => tile == tiles[0])
     if is_tap and tiles[0] is some(tile) and season.current.refusal(:path, tile) is none {
-      expect saved(tab) == save_with_path(season, tile)
+      expect save_of(tab) == save_with_path(season, tile)
       tab.tap("Undo")
       taps += 1
     }
 
-    expect saved(tab) == untouched
+    expect save_of(tab) == untouched
 
     // Enter lays the tile that's pointed at.
     if not is_tap and ending == :lifted and tiles.last() is some(some(tile)) {
       if season.current.refusal(:path, tile) is not none { continue }
       tab.press_in(canvas(), "enter")
-      expect saved(tab) == save_with_path(season, tile)
+      expect save_of(tab) == save_with_path(season, tile)
       tab.tap("Undo")
     }
   }

@@ -1,8 +1,7 @@
-import test_tabs { BrowserTab, TestColor, wait }
-import ./player { camera_of, canvas, clear_of_ring, figures, open_with }
+import test_tabs { BrowserTab, wait }
+import ./player { camera_of, canvas, clear_of_ring, figures, open_still }
 import ./rules/roosting { settle }
-import ./rules/samples { idled, played, winning_moves, wintering }
-import ./rules/season { Season }
+import ./rules/samples { idled, twelfth_night, wintering }
 import ./rules/survey { Survey }
 import ./rules/weather { Weather }
 import ./scene/flight { Flight }
@@ -11,17 +10,6 @@ import ./scene/reedbed { perch_point }
 import ./scene/space { Point }
 
 with test_tabs
-
-// Its last evening has 3,780 birds.
-fn won_season() -> Season { played(:meadow, winning_moves(:meadow).lines()) }
-
-// On so fine a screen even a speck covers a whole pixel, and with no wind each reed stays put.
-fn open_large_and_still(season: Season) -> BrowserTab {
-  tab = open_with(season)
-  tab.set_reduced_motion(true)
-  tab.resize(1920, 1200, pixel_ratio: 2.0)
-  tab
-}
 
 // How many of these spots have the birds' color. It's rounded off a little wherever one bird's soft
 // edge is drawn over another.
@@ -41,8 +29,8 @@ fn expect_all_drawn(tab: BrowserTab, survey: Survey, spots: [Point], flock: Int)
 
 test "every bird of a great flock is drawn as it climbs, swirls and drops" {
   set_time_limit(5m)
-  (season, seconds) = (won_season(), each(2, 10, 22))
-  tab = open_large_and_still(season)
+  (season, seconds) = (twelfth_night(:meadow), each(2, 10, 22))
+  tab = open_still(season, 1920, 1200, pixel_ratio: 2.0)
   tab.click("Watch again")
   wait(1s * seconds)
 
@@ -54,9 +42,8 @@ test "every bird of a great flock is drawn as it climbs, swirls and drops" {
 
 test "every bird of a great flock is drawn on its perch at night, and none while it's flying" {
   set_time_limit(5m)
-  season = won_season()
-  tab = open_large_and_still(season)
-  wait(1s)
+  season = twelfth_night(:meadow)
+  tab = open_still(season, 1920, 1200, pixel_ratio: 2.0)
   (survey, camera) = (Survey(season.current.marsh), camera_of(tab).looking_up(1.0))
   perches = settle(survey).map(perch => perch_point(camera, survey, perch, 0.0))
   expect figures(tab)[0] == "3,780 starlings"
@@ -72,8 +59,7 @@ test "no weather hides a bird, on its perch or in the air" {
   (weather, flock) =
     each((Weather.frost, 1600), (Weather.flood, 2080), (Weather.gale, 2640), (Weather.fog, 3200))
   season = idled(wintering(:meadow, [weather]), 1)
-  tab = open_large_and_still(season)
-  wait(1s)
+  tab = open_still(season, 1920, 1200, pixel_ratio: 2.0)
   (survey, camera) = (Survey(season.current.marsh, weather), camera_of(tab).looking_up(1.0))
   perches = settle(survey).map(perch => perch_point(camera, survey, perch, 0.0))
   expect_all_drawn(tab, survey, perches, flock)

@@ -1,5 +1,5 @@
-import test_tabs
-import ./player { figures, open_meadow, point_at_tile, saved_text, text_of }
+import test_tabs { wait }
+import ./player { figures, open_meadow, point_at_tile, press_keys, save_of, saved_text, text_of }
 import ./rules/season { Season }
 
 with test_tabs
@@ -7,22 +7,18 @@ with test_tabs
 test "a whole day can be played from the keyboard" {
   set_time_limit(120s)
   tab = open_meadow()
-  for key in [
+  press_keys(tab, [
     "right", "right", "right", "enter", "up", "left", "enter", "down", "down", "2", "space",
-  ] {
-    tab.press(key)
-  }
+  ])
 
   expect figures(tab) == ["120 starlings", "160", "120"]
   tab.press("d")
   expect tab.is_visible("2 tiles until dusk")
 
-  for key in ["3", "right", "enter", "ctrl+z", "enter", "right", "enter", "d", "enter"] {
-    tab.press(key)
-  }
+  press_keys(tab, ["3", "right", "enter", "ctrl+z", "enter", "right", "enter", "d", "enter"])
 
   expect figures(tab) == ["120 starlings", "400", "120"]
-  for key in ["ctrl+z", "enter", "up"] { tab.press(key) }
+  press_keys(tab, ["ctrl+z", "enter", "up"])
   expect tab.is_visible("Day 2 of 12") and tab.is_visible("5 tiles until dusk")
   expect tab.is_focused("The marsh")
 }
@@ -40,14 +36,14 @@ test "the cursor stops at the fence" {
 
   var season = Season(:meadow)
   season.lay(:path, 0)
-  expect tab.stored(:local, "progress") == saved_text(season)
+  expect save_of(tab) == saved_text(season)
 }
 
 test "the arrows follow the screen when the field is turned" {
   tab = open_meadow()
   tab.resize(390, 800)
-  test_tabs.wait(1s)
-  for key in ["left", "left"] { tab.press(key) }
+  wait(1s)
+  press_keys(tab, ["left", "left"])
   expect text_of(tab, ".hint") == "Open water. Reeds here: no change yet."
 }
 
@@ -55,18 +51,18 @@ test "the arrows take the cursor from a resting pointer, and one that leaves tak
   tab = open_meadow()
   point_at_tile(tab, 58)
   tab.press("right")
-  test_tabs.wait(1s)
+  wait(1s)
   expect text_of(tab, ".hint") == "Reeds, too near dry land to sleep in."
 
   point_at_tile(tab, 58)
   tab.hover("Water")
-  test_tabs.wait(1s)
+  wait(1s)
   expect text_of(tab, ".hint") == "Choose a tile below, and then a place for it in the field."
 }
 
 test "the help can be read and closed, and keys pressed over it make no moves" {
   tab = open_meadow()
-  for key in ["up", "2", "enter"] { tab.press(key) }
+  press_keys(tab, ["up", "2", "enter"])
   tab.click("How to play")
   expect text_of(tab, ".slice span") == "dry | 0 | 60 | 120 | 180 | 120 | 60 | 0 | dry"
   tab.press("ctrl+z")

@@ -1,8 +1,9 @@
 import test_tabs { BoundingBox, BrowserTab, css, wait }
 import ./player {
-  Device, camera_of, canvas, each_window, open_on, open_with, point_at_tile, saved_text,
+  Device, camera_of, canvas, each_window, open_still, open_with, point_at_tile, press, put_save,
+  saved_text,
 }
-import ./rules/samples { idled, night_after, played, twelfth_night, winning_moves, wintering }
+import ./rules/samples { idled, night_after, recorded, twelfth_morning, twelfth_night, wintering }
 import ./rules/season { Season }
 import ./scene/sky { moon_middle, moon_radius }
 
@@ -10,7 +11,7 @@ with test_tabs
 
 // This day has the most tiles, the longest figures and the longest journal.
 fn open_last_day(width: Int, height: Int) -> BrowserTab {
-  tab = open_with(played(:meadow, winning_moves(:meadow).lines()[..11]))
+  tab = open_with(twelfth_morning(:meadow))
   tab.resize(width, height)
   tab
 }
@@ -47,7 +48,7 @@ test "every screen fits every common window, and the forecast stays in the sky" 
   forecast = tab.bounding_box(css(".bulletin"))
   expect forecast.y + forecast.height < camera_of(tab).horizon()
 
-  tab.store(:local, "progress", saved_text(played(:meadow, winning_moves(:meadow).lines())))
+  put_save(tab, saved_text(twelfth_night(:meadow)))
   for button in ["Watch again", "Skip to nightfall", "Another field"] {
     tab.click(button)
     expect cut_off(tab, width, height) == []
@@ -72,19 +73,16 @@ fn expect_clear_of_the_field(tab: BrowserTab, width: Int, height: Int, gaze: F64
 test "a season's nights fit every common window, with no word or star over the field or the moon" {
   set_time_limit(5m)
   (width, height) = each_window()
-  tab = open_on(each_device(), width, height, twelfth_night(:meadow))
+  tab = open_still(twelfth_night(:meadow), width, height, device: each_device())
   expect_clear_of_the_field(tab, width, height, 1.0)
   expect_clear_moon(tab)
 
   for season in [
     night_after(Season(:meadow), "r46 r60 r72 r32 r33"),
     night_after(Season(:dike), "=0 =1 =3 =4 =5"),
-    night_after(
-      played(:meadow, winning_moves(:meadow).lines()[..10]),
-      "=58 =0 =1 =12 =25 =104 =105 =116",
-    ),
+    night_after(recorded(:meadow, 10), "=58 =0 =1 =12 =25 =104 =105 =116"),
   ] {
-    tab.store(:local, "progress", saved_text(season))
+    put_save(tab, saved_text(season))
     expect_clear_of_the_field(tab, width, height, 1.0)
     expect_clear_moon(tab)
   }
@@ -102,7 +100,7 @@ test "if a dusk is skipped at once, the field is down before the night's words h
   wait(1s)
   low_sky = camera_of(tab).looking_up(0.5).horizon()
   by_day = tab.color_at(canvas(), 5.0, low_sky)
-  for button in ["Watch the dusk", "Skip to nightfall"] { tab.click(button) }
+  press(tab, ["Watch the dusk", "Skip to nightfall"])
   wait(500ms)
   by_night = tab.color_at(canvas(), 5.0, low_sky)
 
@@ -114,7 +112,7 @@ test "a winter's day, nights, journal and cards fit every common window, over no
   set_time_limit(5m)
   (width, height) = each_window()
   season = wintering(:meadow, [:frost, :flood, :frost, :flood])
-  tab = open_on(each_device(), width, height, season)
+  tab = open_still(season, width, height, device: each_device())
   tab.click("Pasture")
 
   // The ringed starling's tile has the longest hint.
@@ -124,18 +122,18 @@ test "a winter's day, nights, journal and cards fit every common window, over no
   }
 
   for evenings in [2, 8] {
-    tab.store(:local, "progress", saved_text(idled(season, evenings)))
+    put_save(tab, saved_text(idled(season, evenings)))
     expect_clear_of_the_field(tab, width, height, 1.0)
   }
 
   // Her longest line comes on the fullest night.
-  tab.store(:local, "progress", saved_text(night_after(idled(season, 7), "=58")))
+  put_save(tab, saved_text(night_after(idled(season, 7), "=58")))
   expect tab.is_visible("The ringed starling has moved to a new roost.")
   expect_clear_of_the_field(tab, width, height, 1.0)
 
   tab.click("Journal")
   expect_whole_journal(tab)
-  for button in ["Back to the marsh", "Another field"] { tab.click(button) }
+  press(tab, ["Back to the marsh", "Another field"])
   expect cut_off(tab, width, height) == [] and not tab.overflows_horizontally(css(".site"))
 }
 
@@ -176,7 +174,7 @@ fn expect_whole_journal(tab: BrowserTab) {
 test "on an upright phone, neither the moon nor the corner buttons touch the twelfth night's words" {
   set_time_limit(120s)
   (width, height) = each((320, 568), (360, 640))
-  tab = open_on(:touch_screen, width, height, twelfth_night(:meadow))
+  tab = open_still(twelfth_night(:meadow), width, height, device: :touch_screen)
   wait(1s)
   expect_clear_moon(tab)
   expect_clear_corner(tab)
@@ -185,7 +183,7 @@ test "on an upright phone, neither the moon nor the corner buttons touch the twe
 test "on an upright phone, the twelfth night's journal shows all five columns" {
   set_time_limit(120s)
   (width, height) = each((320, 568), (360, 640))
-  tab = open_on(:touch_screen, width, height, twelfth_night(:meadow))
+  tab = open_still(twelfth_night(:meadow), width, height, device: :touch_screen)
   tab.tap("Journal")
   expect tab.texts(css("tbody tr"))[11] == "12 3,780 3,840 3,780 3"
   expect_whole_journal(tab)
@@ -194,9 +192,9 @@ test "on an upright phone, the twelfth night's journal shows all five columns" {
 test "in every common window, the journal shows all five columns, however it's sorted" {
   set_time_limit(5m)
   (width, height) = each_window()
-  tab = open_on(each_device(), width, height, twelfth_night(:meadow))
+  tab = open_still(twelfth_night(:meadow), width, height, device: each_device())
   for season in [twelfth_night(:meadow), idled(wintering(:meadow, [:fog, :flood, :gale]), 3)] {
-    tab.store(:local, "progress", saved_text(season))
+    put_save(tab, saved_text(season))
     tab.click("Journal")
     expect_whole_journal(tab)
     for heading in headings {

@@ -19,32 +19,60 @@ pub fn each_window() -> (Int, Int) {
 pub fn open_meadow() -> BrowserTab { open_with(Season(:meadow)) }
 
 // Opens the page with a season saved already, or else as it's found.
-pub fn open_with(season: Season?) -> BrowserTab {
-  tab = open_blank_tab()
-  if season is some(saved) { tab.store(:local, "progress", saved_text(saved)) }
+pub fn open_with(season: Season?) -> BrowserTab { visit(open_blank_tab(), season.map(saved_text)) }
+
+// Opens the page on a save that may be old or damaged.
+pub fn open_with_text(save: Str) -> BrowserTab { visit(open_blank_tab(), "{save}") }
+
+pub type Device = mouse | touch_screen
+
+// Opens a page that asks for less motion, so the light and the view change at once, and no wind
+// moves the reeds. At a pixel ratio of 2, even a speck or a thin line covers a whole pixel.
+pub fn open_still(
+  season: Season?,
+  width: Int = 960,
+  height: Int = 600,
+  pixel_ratio: F64 = 1.0,
+  device: Device = :mouse,
+) -> BrowserTab {
+  blank = open_blank_tab()
+  if device == :touch_screen { blank.add_touch_screen() }
+  blank.set_reduced_motion(true)
+  blank.resize(width, height, pixel_ratio)
+  tab = visit(blank, season.map(saved_text))
+  wait(1s)
+  tab
+}
+
+fn visit(tab: BrowserTab, save: Text?) -> BrowserTab {
+  if save is some(text) { put_save(tab, text) }
   tab.set_frame_rate(2)
   tab.visit("/")
   tab
 }
 
-pub type Device = mouse | touch_screen
+// It's written out again here, so that the tests would notice if the game's changed.
+const save_key = "progress"
 
-// Opens a season in a window of this size, where the view never has to settle.
-pub fn open_on(device: Device, width: Int, height: Int, season: Season) -> BrowserTab {
-  tab = open_blank_tab()
-  if device == :touch_screen { tab.add_touch_screen() }
-  tab.store(:local, "progress", saved_text(season))
-  tab.set_frame_rate(2)
-  tab.set_reduced_motion(true)
-  tab.resize(width, height)
-  tab.visit("/")
-  tab
+pub fn save_of(tab: BrowserTab) -> Text? { tab.stored(:local, save_key) }
+
+// Saves as another tab would. A frozen tab doesn't hear of it.
+pub fn put_save(tab: BrowserTab, save: Str, is_heard: Bool = true) {
+  tab.store(:local, save_key, save, is_heard)
 }
 
 pub fn saved_text(season: Season) -> Text {
   var progress = Progress()
   progress.keep(season)
   json.encode(progress)
+}
+
+pub fn press(tab: BrowserTab, buttons: [Str]) {
+  for button in buttons { tab.click(button) }
+}
+
+pub fn press_keys(tab: BrowserTab, keys: [Str]) {
+  for key in keys { tab.press(key) }
 }
 
 pub fn camera_of(tab: BrowserTab) -> Camera {

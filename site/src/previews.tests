@@ -1,6 +1,6 @@
 // Reading the labels back from the canvas.
 import test_tabs { BrowserTab, TestColor, wait }
-import ./player { camera_of, canvas, each_window, open_on, point_at_tile, text_of }
+import ./player { camera_of, canvas, each_window, open_still, point_at_tile, text_of }
 import ./rules/grid { Tile }
 import ./rules/samples { wintering }
 import ./rules/survey { Survey }
@@ -29,8 +29,7 @@ fn changed_in_gale() -> List<Tile> {
 test "in every window, each tile shows its change, and no label runs into the next tile's" {
   set_time_limit(5m)
   (width, height) = each_window()
-  tab = open_on(:mouse, width, height, wintering(:meadow, [:gale]))
-  tab.resize(width, height, pixel_ratio: 2.0)
+  tab = open_still(wintering(:meadow, [:gale]), width, height, pixel_ratio: 2.0)
   tab.click("Pasture")
   point_at_tile(tab, 58)
   wait(1s)
@@ -56,9 +55,7 @@ test "with nothing pointed at, every roost and feeding pasture shows all three o
   set_time_limit(5m)
   (width, height) = each_window()
   season = wintering(:meadow, [:gale])
-  tab = open_on(:mouse, width, height, season)
-  tab.resize(width, height, pixel_ratio: 2.0)
-  wait(1s)
+  tab = open_still(season, width, height, pixel_ratio: 2.0)
   survey = Survey(season.current.marsh, :gale)
   badges = badges_for(camera_of(tab), labels_for(survey, survey), 58)
   expect badges.sum(badge => badge.label.text.to_int() else 0) == 2640 + 3200

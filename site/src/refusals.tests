@@ -1,6 +1,6 @@
 // What the page says when a tile can't be laid, and where.
 import test_tabs { BoundingBox, BrowserTab, css, wait }
-import ./player { camera_of, canvas, each_window, open_meadow, saved_text }
+import ./player { camera_of, canvas, each_window, open_meadow, put_save, saved_text }
 import ./rules/grid
 import ./rules/season { Season }
 import ./rules/stretch { Refusal }
@@ -61,12 +61,12 @@ fn with_both_notices(width: Int, height: Int) -> BrowserTab {
   tab = open_meadow()
   tab.resize(width, height)
   var season = Season(:meadow)
-  tab.store(:local, "progress", saved_text(season).replace(`["meadow",0]`, "null"))
+  put_save(tab, saved_text(season).replace(`["meadow",0]`, "null"))
   tab.reload()
   tab.press("4")
 
   for tile in 110..=113 { season.lay(:path, tile) }
-  tab.store(:local, "progress", saved_text(season), is_heard: false)
+  put_save(tab, saved_text(season), is_heard: false)
   tap_tiles(tab, [115])
   tab
 }

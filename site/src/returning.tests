@@ -1,7 +1,7 @@
 // Leaving the marsh, and coming back to it.
 import test_tabs { BrowserTab, css, wait }
-import ./player { figures, lay, open_meadow, open_with, saved_text, text_of }
-import ./rules/samples { played, winning_moves }
+import ./player { figures, lay, open_meadow, open_with, press, save_of, saved_text, text_of }
+import ./rules/samples { played, twelfth_morning, twelfth_night }
 import ./rules/season { Season }
 import ./rules/sites { Site }
 
@@ -50,11 +50,11 @@ test "a field's card names the evening that was left, and opens its night" {
 
 test "a finished marsh's card says so, and opens its last night without asking" {
   set_time_limit(120s)
-  tab = open_with(played(:meadow, winning_moves(:meadow).lines()))
+  tab = open_with(twelfth_night(:meadow))
   tab.click("Another field")
   expect text_of(tab, "#about-meadow") == "Season finished. Your best is 3,780 starlings."
   expect tab.count(css(".earned")) == 3
-  for button in ["Six Oaks", "Cancel", "Long Meadow"] { tab.click(button) }
+  press(tab, ["Six Oaks", "Cancel", "Long Meadow"])
   expect tab.is_visible("Day 12 of 12") and figures(tab)[0] == "3,780 starlings"
   tab.click("Watch again")
   expect tab.is_visible("0 of 3,780 have landed")
@@ -76,14 +76,14 @@ type WayBack = reload | card
 
 // Coming back shows this day and these buttons, and leaves the save as it was.
 fn expect_back_at(tab: BrowserTab, way: WayBack, day: Int, buttons: Str) {
-  saved = tab.stored(:local, "progress")
+  saved = save_of(tab)
   match way {
     :reload => tab.reload()
-    :card => for button in ["Choose a field", "Long Meadow"] { tab.click(button) }
+    :card => press(tab, ["Choose a field", "Long Meadow"])
   }
 
   expect tab.is_visible("Day {day} of 12") and text_of(tab, ".again, .actions button") == buttons
-  expect tab.stored(:local, "progress") == saved
+  expect save_of(tab) == saved
 }
 
 test "wherever in a day the marsh is left, and however, it's found as it was" {
@@ -115,12 +115,11 @@ test "on any field, and however far on, a marsh's own card opens just what a rel
   site = each(Site.meadow, Site.dike, Site.oaks)
   var barely_begun = Season(site)
   barely_begun.lay(:water, 0)
-  days = winning_moves(site).lines()
-  for season in [barely_begun, played(site, days[..11]), played(site, days)] {
+  for season in [barely_begun, twelfth_morning(site), twelfth_night(site)] {
     tab = open_with(season)
     opened = tab.screen()
-    for button in ["Choose a field", site.title] { tab.click(button) }
-    expect tab.screen() == opened and tab.stored(:local, "progress") == saved_text(season)
+    press(tab, ["Choose a field", site.title])
+    expect tab.screen() == opened and save_of(tab) == saved_text(season)
     tab.close()
   }
 }

@@ -1,10 +1,14 @@
 // What the page says and shows of the ringed starling.
 import test_tabs { BrowserTab, css, wait }
-import ./player { camera_of, canvas, figures, lay, open_with, point_at_tile, text_of }
+import ./player {
+  camera_of, canvas, figures, lay, open_still, open_with, point_at_tile, press, put_save, text_of,
+}
 import ./rules/grid { Tile }
 import ./rules/roosting { Perch }
-import ./rules/samples { idled, night_after, played, spoiled_season, twelfth_night }
-import ./rules/samples { winning_moves, wintering }
+import ./rules/samples {
+  idled, night_after, recorded, saved_without_ring, spoiled_season, twelfth_night, winning_moves,
+  wintering,
+}
 import ./rules/season { Season }
 import ./rules/sites { restored_marsh }
 import ./rules/survey { Survey }
@@ -22,22 +26,6 @@ const joined = "A ringed starling has joined the flock."
 const back = "The ringed starling is back in her old roost."
 const moved = "The ringed starling has moved to a new roost."
 
-// With no wind each reed stays put, and on a fine screen a thin line covers whole pixels.
-fn open_still(season: Season?) -> BrowserTab {
-  tab = open_with(season)
-  tab.set_reduced_motion(true)
-  tab.resize(960, 600, pixel_ratio: 2.0)
-  wait(1s)
-  tab
-}
-
-fn press(tab: BrowserTab, buttons: [Str]) {
-  for button in buttons {
-    tab.click(button)
-    wait(1s)
-  }
-}
-
 fn line(tab: BrowserTab) -> Text { text_of(tab, ".ringed") }
 
 // Whether the ring's color goes all the way round, and isn't in the middle.
@@ -53,6 +41,7 @@ fn is_bright(tab: BrowserTab, spot: Point) -> Bool {
 
 // The roosts of this season's night whose first perch has a ring round it.
 fn ringed_roosts(tab: BrowserTab, season: Season) -> List<Tile> {
+  wait(1s)
   (survey, camera) =
     (Survey(season.current.marsh, season.current.weather()), camera_of(tab).looking_up(1.0))
   grid.all_tiles.filter(tile => {
@@ -69,18 +58,19 @@ fn ringed_tiles(tab: BrowserTab) -> List<Tile> {
 }
 
 fn hint_at(tab: BrowserTab, tile: Tile) -> Text {
+  wait(1s)
   point_at_tile(tab, tile)
   text_of(tab, ".hint")
 }
 
 test "she joins, comes back and moves, and each viewing of a night says the same" {
   set_time_limit(5m)
-  tab = open_still(Season(:meadow))
+  tab = open_still(Season(:meadow), pixel_ratio: 2.0)
   lay(tab, "Reeds", [46, 60, 72, 32, 33])
   press(tab, ["Watch the dusk", "Skip to nightfall"])
   expect (figures(tab)[0], line(tab)) == ("160 starlings", joined)
 
-  press(tab, ["Next morning"])
+  tab.click("Next morning")
   expect hint_at(tab, 45)
     == "Reeds 2 steps from dry land, with 60 perches. The ringed starling last slept here."
   expect hint_at(tab, 58) == "Reeds 2 steps from dry land, with 60 perches."
@@ -90,7 +80,8 @@ test "she joins, comes back and moves, and each viewing of a night says the same
   press(tab, ["Watch the dusk", "Skip to nightfall"])
   expect (figures(tab)[0], line(tab)) == ("240 starlings", back)
 
-  press(tab, ["Next morning"])
+  tab.click("Next morning")
+  wait(1s)
   lay(tab, "Path", [46, 0, 1, 2, 3, 4])
   press(tab, ["Watch the dusk", "Skip to nightfall"])
   expect (figures(tab)[0], line(tab)) == ("60 starlings", moved)
@@ -98,29 +89,30 @@ test "she joins, comes back and moves, and each viewing of a night says the same
   press(tab, ["Watch again", "Skip to nightfall"])
   expect line(tab) == moved and ringed_roosts(tab, spoiled_season()) == [58]
   tab.reload()
-  for shown in [tab, open_still(none)] {
+  for shown in [tab, open_still(none, pixel_ratio: 2.0)] {
     expect line(shown) == moved and ringed_roosts(shown, spoiled_season()) == [58]
   }
 
-  press(tab, ["Next morning"])
+  tab.click("Next morning")
   expect hint_at(tab, 58).contains(words.last_slept_here)
   expect not hint_at(tab, 45).contains(words.last_slept_here) and ringed_tiles(tab) == [58]
 }
 
 test "there's no sign of her before the first flock" {
   set_time_limit(120s)
-  tab = open_still(night_after(Season(:dike), winning_moves(:dike).lines()[0]))
+  first_night = night_after(Season(:dike), winning_moves(:dike).lines()[0])
+  tab = open_still(first_night, pixel_ratio: 2.0)
   expect (figures(tab)[0], line(tab)) == ("No starlings", "")
-  press(tab, ["Next morning"])
+  tab.click("Next morning")
   expect not hint_at(tab, 58).contains(words.last_slept_here) and ringed_tiles(tab) == []
 }
 
 test "a night with no starlings says nothing of her, and her tile is still hers" {
   set_time_limit(120s)
-  three_days = played(:oaks, winning_moves(:oaks).lines()[..3])
-  tab = open_still(night_after(three_days, "=32 =71 =0 =1 =2 =3"))
+  empty_night = night_after(recorded(:oaks, 3), "=32 =71 =0 =1 =2 =3")
+  tab = open_still(empty_night, pixel_ratio: 2.0)
   expect (figures(tab)[0], line(tab)) == ("No starlings", "")
-  press(tab, ["Next morning"])
+  tab.click("Next morning")
   expect hint_at(tab, 61).contains(words.last_slept_here) and ringed_tiles(tab) == [61]
   lay(tab, "Pasture", [32, 71, 0, 1, 2])
   press(tab, ["Watch the dusk", "Skip to nightfall"])
@@ -129,7 +121,7 @@ test "a night with no starlings says nothing of her, and her tile is still hers"
 
 test "her tile says so whatever has been laid on it, and whatever the weather has done" {
   set_time_limit(120s)
-  tab = open_still(wintering(:dike, [:gale]))
+  tab = open_still(wintering(:dike, [:gale]), pixel_ratio: 2.0)
   lay(tab, "Path", [72])
   expect hint_at(tab, 58).starts_with(
     "Reeds with no perches in the gale. The ringed starling last slept here. Path here:"
@@ -141,7 +133,8 @@ test "her tile says so whatever has been laid on it, and whatever the weather ha
 
 test "another winter takes her back to the twelfth night's tile, and a new season forgets her" {
   set_time_limit(5m)
-  tab = open_still(idled(night_after(wintering(:meadow, []), "~58"), 7))
+  eighth_night = idled(night_after(wintering(:meadow, []), "~58"), 7)
+  tab = open_still(eighth_night, pixel_ratio: 2.0)
   expect line(tab) == back
   press(tab, ["Another winter", "Start"])
   expect hint_at(tab, 58).contains(words.last_slept_here) and ringed_tiles(tab) == [58]
@@ -154,12 +147,8 @@ test "another winter takes her back to the twelfth night's tile, and a new seaso
 
 test "an older save opens without her, and she joins its next flock" {
   set_time_limit(5m)
-  tab = open_still(none)
-  tab.store(
-    :local,
-    "progress",
-    `{"season":` + samples.saved_without_ring(twelfth_night(:meadow)) + `}`,
-  )
+  tab = open_still(none, pixel_ratio: 2.0)
+  put_save(tab, `{"season":` + saved_without_ring(twelfth_night(:meadow)) + `}`)
   tab.reload()
   expect (figures(tab)[0], line(tab)) == ("3,780 starlings", "")
   expect not tab.is_visible(words.damaged_save) and ringed_roosts(tab, twelfth_night(:meadow)) == []
@@ -175,8 +164,7 @@ test "in any weather, the ring follows her from the pasture to her perch, in the
     twelfth_night(:meadow)
   }
 
-  tab = open_still(season)
-  tab.resize(568, 320, pixel_ratio: 2.0)
+  tab = open_still(season, 568, 320, pixel_ratio: 2.0)
   (survey, camera) =
     (Survey(season.current.marsh, season.current.weather()), camera_of(tab).looking_up(1.0))
   flight = Flight(survey, ringed_roost: 58)
@@ -194,8 +182,9 @@ test "in any weather, the ring follows her from the pasture to her perch, in the
 
 test "the title screen has no ring, whatever is saved" {
   set_time_limit(120s)
-  tab = open_still(twelfth_night(:meadow))
-  press(tab, ["Another field"])
+  tab = open_still(twelfth_night(:meadow), pixel_ratio: 2.0)
+  tab.click("Another field")
+  wait(1s)
 
   // Its cloud stands still, just as it has merged.
   (survey, camera) = (Survey(restored_marsh), camera_of(tab).looking_up(1.0))

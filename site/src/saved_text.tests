@@ -1,6 +1,6 @@
 // The exact text of a save. Players have it in their browsers, so it mustn't change.
 import test_tabs
-import ./player { figures, open_with, text_of }
+import ./player { figures, open_with, open_with_text, press, save_of, text_of }
 import ./rules/samples { wintering }
 import ./words
 
@@ -50,17 +50,15 @@ test "a winter's third night is saved as just this text" {
   tab = open_with(wintering(:meadow, [:fog, :flood, :gale]))
   for day in 1..=3 {
     if day > 1 { tab.click("Next morning") }
-    for button in ["Watch the dusk", "Watch", "Skip to nightfall"] { tab.click(button) }
+    press(tab, ["Watch the dusk", "Watch", "Skip to nightfall"])
   }
 
-  expect tab.stored(:local, "progress") == third_winter_night
+  expect save_of(tab) == third_winter_night
 }
 
 test "that text opens on its night, with no notice" {
   set_time_limit(120s)
-  tab = open_with(none)
-  tab.store(:local, "progress", third_winter_night)
-  tab.reload()
+  tab = open_with_text(third_winter_night)
   expect text_of(tab, ".whereabouts > *") == "Long Meadow | Day 3 of 8 | Winter total 7,920"
   expect figures(tab) == ["2,640 starlings", "3,200", "2,640"] and tab.is_visible("Next morning")
   expect not tab.is_visible(words.damaged_save) and text_of(tab, ".toast") == ""

@@ -1,8 +1,12 @@
 import json
 import test_tabs { BrowserTab, css, wait }
-import ./player { figures, lay, open_meadow, open_with, saved_text, text_of }
-import ./rules/samples { idled, played, spoiled_season, twelfth_night, winning_moves, wintering }
+import ./player {
+  figures, lay, open_meadow, open_with, open_with_text, press, press_keys, put_save, save_of,
+  saved_text, text_of,
+}
+import ./rules/samples { idled, played, recorded, spoiled_season, twelfth_night, wintering }
 import ./rules/sites { Site }
+import ./words
 
 with test_tabs
 
@@ -32,15 +36,13 @@ test "two tabs share the day's tiles, and neither can undo the other's" {
 test "a save that breaks the rules is set aside" {
   tab = open_meadow()
   lay(tab, "Reeds", [46])
-  saved = tab.stored(:local, "progress") else panic("nothing was saved")
+  saved = save_of(tab) else panic("nothing was saved")
   expect saved.contains(`"laid_today":1`)
-  tab.store(:local, "progress", saved.replace(`"laid_today":1`, `"laid_today":-50`))
+  put_save(tab, saved.replace(`"laid_today":1`, `"laid_today":-50`))
   tab.reload()
   tab.click("Long Meadow")
   expect tab.is_visible("5 tiles until dusk")
 }
-
-const damage_notice = "Some of your saved game couldn't be read, and has been set aside."
 
 test "a save from before nights were kept opens on the morning, with nothing set aside" {
   marsh = json.encode(played(:meadow, ["=87 =73 =72 =60 =61"]).current.marsh)
@@ -48,11 +50,9 @@ test "a save from before nights were kept opens on the morning, with nothing set
     + marsh
     + `,"laid_today":0,"evenings":[{"food":160,"perches":60,"volunteers":0}]},`
     + `"records":[["meadow",1200],["dike",500]]}`
-  tab = open_with(none)
-  tab.store(:local, "progress", older_save)
-  tab.reload()
+  tab = open_with_text(older_save)
   expect tab.is_visible("Day 2 of 12") and tab.is_visible("5 tiles until dusk")
-  expect not tab.is_visible(damage_notice)
+  expect not tab.is_visible(words.damaged_save)
 
   tab.click("Choose a field")
   expect text_of(tab, "#about-dike") == "Your best is 500 starlings."
@@ -61,18 +61,18 @@ test "a save from before nights were kept opens on the morning, with nothing set
 
 test "a damaged season doesn't take the records with it, and the player is told" {
   tab = open_with(spoiled_season())
-  expect not tab.is_visible(damage_notice)
+  expect not tab.is_visible(words.damaged_save)
   damaged = saved_text(spoiled_season()).replace(`"laid_today":0`, `"laid_today":9`)
-  tab.store(:local, "progress", damaged)
+  put_save(tab, damaged)
   tab.reload()
   expect text_of(tab, "#about-meadow") == "Your best is 240 starlings."
-  expect tab.is_visible(damage_notice)
+  expect tab.is_visible(words.damaged_save)
 
   tab.click("Six Oaks")
   tab.reload()
   tab.click("Choose a field")
   expect text_of(tab, "#about-meadow") == "Your best is 240 starlings."
-  expect not tab.is_visible(damage_notice)
+  expect not tab.is_visible(words.damaged_save)
   expect tab.stored_keys(:local).any(key => tab.stored(:local, key) == damaged)
 }
 
@@ -90,7 +90,7 @@ test "whichever part of a save is damaged, and however, all its other parts are 
   ] {
     expected = cards.join(" | ").replace(cards[card], without_it)
     for damage in ["null", "-1", `{}`, `["fen",5]`, `["dike",-1]`, season.replace("oak", "elm")] {
-      tab.store(:local, "progress", whole.replace(part, damage))
+      put_save(tab, whole.replace(part, damage))
       tab.reload()
       if part != season { tab.click("Choose a field") }
       expect text_of(tab, ".site small") == expected
@@ -99,16 +99,14 @@ test "whichever part of a save is damaged, and however, all its other parts are 
 }
 
 fn reopened_on_cards(save: Str) -> BrowserTab {
-  tab = open_with(none)
-  tab.store(:local, "progress", save)
-  tab.reload()
-  expect tab.is_visible(damage_notice)
+  tab = open_with_text(save)
+  expect tab.is_visible(words.damaged_save)
   tab.click("Choose a field")
   tab
 }
 
 fn start_at_six_oaks_and_come_back(tab: BrowserTab) {
-  for button in ["Six Oaks", "Start"] { tab.click(button) }
+  press(tab, ["Six Oaks", "Start"])
   tab.reload()
   tab.click("Choose a field")
 }
@@ -139,7 +137,7 @@ test "a damaged best winter is made good from the winter that's kept" {
 test "a best winter that was made good outlasts another winter" {
   set_time_limit(120s)
   tab = reopened_on_cards(saved_text(idled(wintering(:meadow, []), 8)).replace("19040", `"x"`))
-  for button in ["Long Meadow", "Another winter", "Start"] { tab.click(button) }
+  press(tab, ["Long Meadow", "Another winter", "Start"])
   tab.reload()
   tab.click("Choose a field")
   expect text_of(tab, "#winter-meadow") == "Best winter 19,040"
@@ -147,7 +145,7 @@ test "a best winter that was made good outlasts another winter" {
 
 test "an open tab keeps its season if the save is damaged under it" {
   tab = open_with(spoiled_season())
-  tab.store(:local, "progress", saved_text(spoiled_season()).replace("oak", "elm"))
+  put_save(tab, saved_text(spoiled_season()).replace("oak", "elm"))
   lay(tab, "Water", [80])
   tab.reload()
   expect tab.is_visible("Day 4 of 12") and tab.is_visible("4 tiles until dusk")
@@ -175,7 +173,7 @@ test "a dusk that's called in one tab can't be called again, or undone, in anoth
   (first, second) = (open_meadow(), open_meadow())
   lay(first, "Reeds", [46, 60, 72, 32, 33])
   second.click("Watch the dusk")
-  for key in ["d", "ctrl+z"] { first.press(key) }
+  press_keys(first, ["d", "ctrl+z"])
   expect first.is_visible("Day 1 of 12")
     and first.is_visible("That was the season's first evening.")
 
@@ -190,9 +188,8 @@ test "a dusk that's called in one tab can't be called again, or undone, in anoth
   expect not second.is_visible("Skip to nightfall") and second.is_visible("4 tiles until dusk")
 }
 
-// A frozen tab doesn't hear of what another one saves.
 fn sleep_through_three_days(tab: BrowserTab) {
-  tab.store(:local, "progress", saved_text(spoiled_season()), is_heard: false)
+  put_save(tab, saved_text(spoiled_season()), is_heard: false)
 }
 
 type StaleMove = lay | undo | dusk | morning
@@ -203,9 +200,7 @@ test "a tab that slept through another's days catches up, and doesn't save over 
   tab = open_meadow()
   lay(tab, "Water", [0, 1, 2, 3])
   if move is :dusk | :morning { lay(tab, "Water", [4]) }
-  if move == :morning {
-    for button in ["Watch the dusk", "Skip to nightfall"] { tab.click(button) }
-  }
+  if move == :morning { press(tab, ["Watch the dusk", "Skip to nightfall"]) }
 
   sleep_through_three_days(tab)
   match move {
@@ -215,7 +210,7 @@ test "a tab that slept through another's days catches up, and doesn't save over 
     :morning => tab.click("Next morning")
   }
 
-  expect tab.stored(:local, "progress") == saved_text(spoiled_season())
+  expect save_of(tab) == saved_text(spoiled_season())
   expect tab.is_visible("The game has moved on in another tab, and this one has caught up.")
   expect tab.is_visible("Day 4 of 12") and tab.is_visible("5 tiles until dusk")
   expect tab.is_disabled("Undo")
@@ -239,11 +234,11 @@ test "agreeing to lose one marsh doesn't lose another that was saved while the q
   tab = open_meadow()
   lay(tab, "Reeds", [46])
   tab.click("Start again")
-  nine_days = saved_text(played(:oaks, winning_moves(:oaks).lines()[..9]))
-  tab.store(:local, "progress", nine_days, is_heard: each(true, false))
+  nine_days = saved_text(recorded(:oaks, 9))
+  put_save(tab, nine_days, is_heard: each(true, false))
   expect tab.is_visible("Your marsh at Long Meadow will be lost. Your best flocks are kept.")
   tab.click("Start")
 
-  expect text_of(tab, "h1") == "Six Oaks" and tab.stored(:local, "progress") == nine_days
+  expect text_of(tab, "h1") == "Six Oaks" and save_of(tab) == nine_days
   expect tab.is_visible("The game has moved on in another tab, and this one has caught up.")
 }

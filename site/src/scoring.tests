@@ -1,8 +1,10 @@
 // A winter's total, its end, and its field's card.
 import json
 import test_tabs { css, wait }
-import ./player { figures, lay, open_with, saved_text, text_of }
-import ./rules/samples { idled, night_after, played, twelfth_night, winning_moves, wintering }
+import ./player {
+  figures, lay, open_with, open_with_text, press, press_keys, save_of, saved_text, text_of,
+}
+import ./rules/samples { idled, night_after, recorded, twelfth_night, winning_moves, wintering }
 import ./words
 
 with test_tabs
@@ -12,12 +14,12 @@ test "the total grows with each dusk, and a winter flock leaves the season's rec
   tab = open_with(wintering(:oaks, [:fog]))
   lay(tab, "Reeds", [85, 98])
   expect text_of(tab, ".goal") == "Winter total 0"
-  for button in ["Watch the dusk", "Watch", "Skip to nightfall"] { tab.click(button) }
+  press(tab, ["Watch the dusk", "Watch", "Skip to nightfall"])
   expect figures(tab)[0] == "2,520 starlings" and tab.is_visible("That's 60 more than last night.")
   expect text_of(tab, ".goal") == "Winter total 2,520"
     and tab.is_visible("First snowflake at 5,000")
 
-  for button in ["Start again", "Start", "Choose a field"] { tab.click(button) }
+  press(tab, ["Start again", "Start", "Choose a field"])
   expect text_of(tab, "#about-oaks") == "Your best is 2,460 starlings."
   expect text_of(tab, ".best-winter") == "Best winter 2,520"
 }
@@ -53,14 +55,14 @@ test "another winter asks first, begins from the twelfth night, and keeps the be
   season.lay(:reeds, 48)
   season = idled(season, 8)
   tab = open_with(season)
-  for button in ["Another winter", "Cancel"] { tab.click(button) }
-  expect tab.stored(:local, "progress") == saved_text(season)
+  press(tab, ["Another winter", "Cancel"])
+  expect save_of(tab) == saved_text(season)
 
-  for button in ["Another winter", "Start"] { tab.click(button) }
+  press(tab, ["Another winter", "Start"])
   expect text_of(tab, ".whereabouts p") == "Day 1 of 8 | Winter total 0"
   expect tab.is_visible("5 tiles until dusk") and tab.is_focused("The marsh")
   old_order = json.encode(season.current.order)
-  expect tab.stored(:local, "progress") is some(save) and not save.contains(old_order)
+  expect save_of(tab) is some(save) and not save.contains(old_order)
   wait(2s)
   lay(tab, "Water", [48])
   expect tab.is_visible("That's there already.")
@@ -78,7 +80,7 @@ test "a card names the winter's day, and opens just what a reload does" {
     tab.click("Choose a field")
     expect text_of(tab, "#about-dike") == card and tab.count(css(".outlook")) == 0
     tab.click("Miller's Dike")
-    expect tab.screen() == opened and tab.stored(:local, "progress") == saved_text(season)
+    expect tab.screen() == opened and save_of(tab) == saved_text(season)
     tab.close()
     _ = season.begin_day()
   }
@@ -92,13 +94,9 @@ test "a save from before there were winters has one, which can be played from th
     + `,"laid_today":0,"evenings":`
     + json.encode(season.current.evenings)
     + `,"awaits_morning":false},"records":[["dike",2900]]}`
-  tab = open_with(none)
-  tab.store(:local, "progress", older_save)
-  tab.reload()
+  tab = open_with_text(older_save)
   expect not tab.is_visible(words.damaged_save)
-  for _ in 0..8 {
-    for key in ["enter", "d", "tab", "enter", "enter"] { tab.press(key) }
-  }
+  for _ in 0..8 { press_keys(tab, ["enter", "d", "tab", "enter", "enter"]) }
 
   expect tab.is_visible("The winter is over. Its eight flocks came to 14,400.")
   expect tab.count(css(".won")) == 2 and tab.is_visible("Third snowflake at 19,500")
@@ -106,8 +104,7 @@ test "a save from before there were winters has one, which can be played from th
 
 test "a night shows the stars that are won, and the goal for the next" {
   set_time_limit(120s)
-  days = winning_moves(:dike).lines()
-  tab = open_with(night_after(played(:dike, days[..10]), days[10]))
+  tab = open_with(night_after(recorded(:dike, 10), winning_moves(:dike).lines()[10]))
   expect figures(tab)[0] == "1,740 starlings" and tab.name_of(css(".stars")) == "2 of 3 stars"
   expect tab.count(css(".earned")) == 2 and tab.has_text(css(".closing"), "Third star at 2,400")
 }
@@ -117,19 +114,17 @@ test "a whole winter at Six Oaks wins one snowflake by its second night, and thr
   tab = open_with(wintering(:oaks, [:fog, :flood, :gale, :frost, :flood, :frost, :fog, :gale]))
   lay(tab, "Reeds", [54, 69])
   lay(tab, "Pasture", [44, 27])
-  for button in ["Watch the dusk", "Skip to nightfall", "Next morning"] { tab.click(button) }
+  press(tab, ["Watch the dusk", "Skip to nightfall", "Next morning"])
   wait(2s)
   lay(tab, "Reeds", [90, 102])
   lay(tab, "Water", [85])
   lay(tab, "Pasture", [105])
-  for button in ["Watch the dusk", "Skip to nightfall"] { tab.click(button) }
+  press(tab, ["Watch the dusk", "Skip to nightfall"])
   expect tab.name_of(css(".snowflakes")) == "1 of 3 snowflakes" and tab.count(css(".won")) == 1
   expect tab.is_visible("Second snowflake at 10,000")
 
   for _ in 3..=8 {
-    for button in ["Next morning", "Watch the dusk", "Watch", "Skip to nightfall"] {
-      tab.click(button)
-    }
+    press(tab, ["Next morning", "Watch the dusk", "Watch", "Skip to nightfall"])
   }
 
   expect text_of(tab, ".flocks strong")

@@ -1,7 +1,11 @@
 import test_tabs { BrowserTab, TestColor, wait }
-import ./player { camera_of, figures, lay, open_meadow, open_with, point_at_tile, text_of }
-import ./rules/samples { played, winning_moves, wintering }
+import ./player {
+  camera_of, canvas, figures, lay, open_meadow, open_still, open_with, point_at_tile, save_of,
+  text_of,
+}
 import ./rules/roosting { settle }
+import ./rules/samples { played, twelfth_morning, wintering }
+import ./rules/season { Season }
 import ./rules/sites { Site }
 import ./rules/survey { Survey }
 import ./rules/weather { Weather }
@@ -15,7 +19,7 @@ fn color_near(tab: BrowserTab, tile: Tile, right: F64, up: F64) -> TestColor {
   camera = camera_of(tab)
   scale = camera.scale_at(center_of(tile))
   pixel = camera.project(center_of(tile)).moved(right * scale, -up * scale)
-  tab.color_at(player.canvas(), pixel.x, pixel.y)
+  tab.color_at(canvas(), pixel.x, pixel.y)
 }
 
 fn is_golden(tab: BrowserTab, tile: Tile) -> Bool {
@@ -34,14 +38,11 @@ test "reeds turn golden once they're safe" {
 
 // Long Meadow's one roost has only green reeds and open water round it.
 test "a golden reed is drawn at every perch" {
-  tab = open_meadow()
-  tab.resize(1280, 800, pixel_ratio: 2.0)
-  tab.set_reduced_motion(true)
-  wait(1s)
+  tab = open_still(Season(:meadow), 1280, 800, pixel_ratio: 2.0)
   (survey, camera) = (Survey(Site.meadow.first_marsh()), camera_of(tab))
   colors = settle(survey).map(perch => {
     point = perch_point(camera, survey, perch, 0.0)
-    tab.color_at(player.canvas(), point.x, point.y)
+    tab.color_at(canvas(), point.x, point.y)
   })
 
   expect colors.count(color => color.r > color.g > color.b) == 60
@@ -59,7 +60,7 @@ test "a move's gains are labeled in white, and its losses in red" {
 }
 
 test "a tile that both loses and gains shows both labels" {
-  tab = open_with(played(:meadow, winning_moves(:meadow).lines()[..11]))
+  tab = open_with(twelfth_morning(:meadow))
   tab.click("Pasture")
   point_at_tile(tab, 60)
   wait(1s)
@@ -126,7 +127,7 @@ test "the preview follows the field as it tilts under a resting pointer" {
 // The save that a move leaves. The move is then undone.
 fn save_after(tab: BrowserTab, move: fn()) -> Text? {
   move()
-  saved = tab.stored(:local, "progress")
+  saved = save_of(tab)
   tab.press("ctrl+z")
   saved
 }

@@ -1,9 +1,9 @@
 // Who is drawn on the paths, as it's read back from the canvas.
 import random
 import test_tabs { BrowserTab, css, wait }
-import ./player { camera_of, canvas, lay, open_with }
+import ./player { camera_of, canvas, lay, open_still, open_with, press }
 import ./rules/grid { Tile }
-import ./rules/samples { played, winning_moves }
+import ./rules/samples { played, recorded }
 import ./rules/season { Season }
 import ./rules/sites { Site }
 import ./rules/survey { Survey }
@@ -18,13 +18,6 @@ table Hour | gaze: F64 | shade: Int | opacity: F64 {
   morning  | 0.0       | 0x2b1230   | 0.0
   sunset   | 1.0       | 0x2b1230   | 0.365
   night    | 1.0       | 0x101446   | 0.58
-}
-
-// On so fine a screen a face covers whole pixels, and with less motion the light changes at once.
-fn look_closely(tab: BrowserTab, width: Int = 960, height: Int = 600) {
-  tab.set_reduced_motion(true)
-  tab.resize(width, height, pixel_ratio: 2.0)
-  wait(1s)
 }
 
 // The tiles that have this color at this spot, which is measured in tiles from their middle.
@@ -50,30 +43,31 @@ fn flags(tab: BrowserTab, hour: Hour) -> List<Tile> {
 
 test "each lookout has a watcher, though the flock is too small to bring a volunteer" {
   set_time_limit(120s)
-  tab = open_with(Season(:meadow))
+  tab = open_still(Season(:meadow), pixel_ratio: 2.0)
   lay(tab, "Path", [87, 73, 72, 60, 61])
   tab.click("Watch the dusk")
-  look_closely(tab)
+  wait(1s)
   expect faces(tab, :sunset) == [60, 72] and flags(tab, :sunset) == []
 }
 
 test "one of six watchers looks like a volunteer, and nobody is on a path that isn't joined" {
   set_time_limit(120s)
-  tab = open_with(played(:meadow, ["r46 r60 r72 r32 r33", "=87 =73 ~34 ~47 g35"]))
+  third_morning = played(:meadow, ["r46 r60 r72 r32 r33", "=87 =73 ~34 ~47 g35"])
+  tab = open_still(third_morning, pixel_ratio: 2.0)
   lay(tab, "Path", [61, 86, 85, 84, 48, 31])
   tab.click("Watch the dusk")
-  look_closely(tab)
+  wait(1s)
   expect tab.is_visible("0 of 240 have landed")
   expect faces(tab, :sunset) == [48, 61, 73, 84, 85, 86] and flags(tab, :sunset).size == 1
 
-  for button in ["Skip to nightfall", "Next morning"] { tab.click(button) }
+  press(tab, ["Skip to nightfall", "Next morning"])
   expect tab.is_visible("Day 4 of 12") and tab.is_visible("6 tiles until dusk")
 }
 
 // A marsh that has grown for some days, and then had paths wander round its reeds for five more.
 // It's left at night.
 fn with_wandering_paths(site: Site, days: Int) -> Season {
-  var season = played(site, winning_moves(site).lines()[..days])
+  var season = recorded(site, days)
   var rng = random.new(days)
   for _ in 0..5 {
     _ = season.begin_day()
@@ -97,11 +91,12 @@ test "wherever paths lead, just the lookouts show a watcher, and just the volunt
   wanted = lookouts(Survey(season.current.marsh)).sorted()
   expect season.current.tiles_today() == 5 + volunteers
 
-  tab = open_with(season)
+  tab = open_still(season)
   for hour in [Hour.night, Hour.morning] {
     if hour == :morning { tab.click("Next morning") }
     for (width, height) in [(960, 600), (600, 900)] {
-      look_closely(tab, width, height)
+      tab.resize(width, height, pixel_ratio: 2.0)
+      wait(1s)
       flagged = flags(tab, hour)
       expect faces(tab, hour) == wanted
       expect flagged.size == volunteers and flagged.all(tile => wanted.has(tile))

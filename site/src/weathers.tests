@@ -1,17 +1,10 @@
 // How each weather looks, as it's read back from the canvas.
 import test_tabs { BrowserTab, TestColor, wait }
-import ./player { camera_of, canvas, ground_color, lay, open_with, saved_text }
+import ./player { camera_of, canvas, ground_color, lay, open_still, press, put_save, saved_text }
 import ./rules/samples { wintering }
-import ./rules/season { Season }
 import ./rules/weather { Weather }
 
 with test_tabs
-
-fn open_still(season: Season) -> BrowserTab {
-  tab = open_with(season)
-  tab.set_reduced_motion(true)
-  tab
-}
 
 fn is_ice(color: TestColor) -> Bool { color.b > color.g > color.r > 190 }
 
@@ -21,11 +14,11 @@ test "ice is pale beside open water, and is gone with the frost" {
   set_time_limit(120s)
   var season = wintering(:meadow, [:frost, :gale])
   for tile in [100, 112, 113] { season.lay(:water, tile) }
-  tab = open_still(season)
+  tab = open_still(season, 1280, 800)
   expect is_ice(ground_color(tab, 112)) and is_water(ground_color(tab, 99))
 
   expect season.end_day() and season.begin_day()
-  tab.store(:local, "progress", saved_text(season))
+  put_save(tab, saved_text(season))
   expect is_water(ground_color(tab, 112))
 }
 
@@ -36,7 +29,7 @@ fn greenness(tab: BrowserTab, tile: Int) -> Int {
 
 test "a flooded pasture shows through its water, and dries out as soon as a move drains it" {
   set_time_limit(120s)
-  tab = open_still(wintering(:meadow, [:flood]))
+  tab = open_still(wintering(:meadow, [:flood]), 1280, 800)
   (water, pasture) = (greenness(tab, 99), greenness(tab, 109))
   expect water + 25 < greenness(tab, 112) < pasture - 25
   lay(tab, "Path", [99])
@@ -57,9 +50,9 @@ test "no two weathers look alike, by day or at dusk" {
   set_time_limit(5m)
   var days = List<List<Int>>(), dusks = List<List<Int>>()
   for weather in Weather.all {
-    tab = open_still(wintering(:meadow, [weather]))
+    tab = open_still(wintering(:meadow, [weather]), 1280, 800)
     days.push(backdrop(tab, 0.0))
-    for button in ["Watch the dusk", "Watch"] { tab.click(button) }
+    press(tab, ["Watch the dusk", "Watch"])
     dusks.push(backdrop(tab, 1.0))
     tab.close()
   }

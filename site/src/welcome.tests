@@ -1,6 +1,8 @@
 import test_tabs { BrowserTab, TestColor, css, wait }
-import ./player { figures, lay, open_meadow, open_with, saved_text, text_of }
-import ./rules/samples { played, winning_moves }
+import ./player {
+  figures, lay, open_meadow, open_with, press, put_save, save_of, saved_text, text_of,
+}
+import ./rules/samples { night_after, twelfth_morning, twelfth_night }
 
 with test_tabs
 
@@ -15,7 +17,7 @@ test "a first visit offers the sites, and choosing one starts its season" {
 
 test "a season with no tile laid keeps its card's summary, and is given up without asking" {
   tab = open_with(none)
-  for button in ["Long Meadow", "Choose a field"] { tab.click(button) }
+  press(tab, ["Long Meadow", "Choose a field"])
   expect text_of(tab, "#about-meadow") == "Open ground, and one last tuft of the old marsh."
   tab.click("Six Oaks")
   expect text_of(tab, "h1") == "Six Oaks" and tab.count(css("dialog")) == 0
@@ -37,18 +39,18 @@ test "a season that's under way is only given up after asking" {
 }
 
 test "a finished marsh is only given up after asking" {
-  season = played(:meadow, winning_moves(:meadow).lines())
+  season = twelfth_night(:meadow)
   tab = open_with(season)
   button = each("Start again", "Miller's Dike", "Six Oaks")
   if button != "Start again" { tab.click("Choose a field") }
   tab.click(button)
   expect tab.is_visible("Your marsh at Long Meadow will be lost. Your best flocks are kept.")
   tab.click("Cancel")
-  expect tab.stored(:local, "progress") == saved_text(season)
+  expect save_of(tab) == saved_text(season)
 }
 
 test "a finished season shows its stars, and its record outlasts the next season" {
-  tab = open_with(played(:meadow, winning_moves(:meadow).lines()))
+  tab = open_with(twelfth_night(:meadow))
   expect text_of(tab, ".whereabouts p") == "Day 12 of 12 | All three stars won"
   expect tab.is_visible("The season is over. Its largest flock was 3,780.")
   expect tab.name_of(css(".stars")) == "3 of 3 stars"
@@ -63,9 +65,12 @@ test "a finished season shows its stars, and its record outlasts the next season
   expect tab.count(css(".earned")) == 3
 }
 
+fn ruined_on_last_day() -> Season {
+  night_after(twelfth_morning(:meadow), "=29 =31 =33 =55 =57 =59 =61 =85")
+}
+
 test "stars and the record go by the largest flock, though the last was smaller" {
-  days = winning_moves(:meadow).lines()[..11] + ["=29 =31 =33 =55 =57 =59 =61 =85"]
-  tab = open_with(played(:meadow, days))
+  tab = open_with(ruined_on_last_day())
   expect figures(tab)[0] == "120 starlings"
   expect tab.is_visible("That's 1,500 fewer than last night.")
   expect tab.is_visible("The season is over. Its largest flock was 1,620.")
@@ -78,10 +83,9 @@ test "stars and the record go by the largest flock, though the last was smaller"
 }
 
 test "a finished marsh's card gives the field's record, though an earlier season set it" {
-  days = winning_moves(:meadow).lines()[..11] + ["=29 =31 =33 =55 =57 =59 =61 =85"]
-  saved = saved_text(played(:meadow, days)).replace(`["meadow",1620]`, `["meadow",2400]`)
+  saved = saved_text(ruined_on_last_day()).replace(`["meadow",1620]`, `["meadow",2400]`)
   tab = open_with(none)
-  tab.store(:local, "progress", saved)
+  put_save(tab, saved)
   expect text_of(tab, "#about-meadow") == "Season finished. Your best is 2,400 starlings."
   expect tab.count(css(".earned")) == 2
 }

@@ -1,6 +1,9 @@
 // Playing the days of a winter.
 import test_tabs { BrowserTab, css, wait }
-import ./player { camera_of, canvas, figures, lay, open_with, point_at_tile, saved_text, text_of }
+import ./player {
+  camera_of, canvas, figures, lay, open_with, open_with_text, point_at_tile, press, put_save,
+  save_of, saved_text, text_of,
+}
 import ./rules/samples { idled, twelfth_night, wintering }
 import ./scene/space { center_of }
 import ./words
@@ -10,9 +13,7 @@ with test_tabs
 fn outlook(tab: BrowserTab) -> Text { text_of(tab, ".outlook li") }
 
 fn pass_the_night(tab: BrowserTab) {
-  for button in ["Watch the dusk", "Watch", "Skip to nightfall", "Next morning"] {
-    tab.click(button)
-  }
+  press(tab, ["Watch the dusk", "Watch", "Skip to nightfall", "Next morning"])
 }
 
 test "staying for the winter draws its weather once, for every reload and every tab" {
@@ -38,9 +39,9 @@ test "a tab that slept through the start of a winter can't draw its weather agai
   set_time_limit(120s)
   tab = open_with(twelfth_night(:meadow))
   begun = saved_text(wintering(:meadow, [:gale, :fog, :gale]))
-  tab.store(:local, "progress", begun, is_heard: false)
+  put_save(tab, begun, is_heard: false)
   tab.click("Stay for the winter")
-  expect tab.stored(:local, "progress") == begun and tab.is_visible(words.caught_up)
+  expect save_of(tab) == begun and tab.is_visible(words.caught_up)
   expect outlook(tab) == "Today Gale | Day 2 Fog | Day 3 Gale"
 }
 
@@ -49,11 +50,11 @@ test "a dusk asks before it loses tiles, and Cancel leaves the day as it was" {
   tab = open_with(wintering(:meadow, [:fog]))
   lay(tab, "Path", [0])
   tab.hover("Watch the dusk")
-  before = (tab.screen(), tab.stored(:local, "progress"))
+  before = (tab.screen(), save_of(tab))
   tab.click("Watch the dusk")
   expect tab.is_visible("4 unlaid tiles will be lost.")
   tab.click("Cancel")
-  expect (tab.screen(), tab.stored(:local, "progress")) == before
+  expect (tab.screen(), save_of(tab)) == before
 
   lay(tab, "Path", [1, 12, 25])
   tab.press("d")
@@ -70,9 +71,9 @@ test "agreeing to end one day doesn't end another that was saved while the quest
   tab = open_with(season)
   tab.click("Watch the dusk")
   expect season.end_day() and season.begin_day()
-  tab.store(:local, "progress", saved_text(season), is_heard: each(true, false))
+  put_save(tab, saved_text(season), is_heard: each(true, false))
   tab.click("Watch")
-  expect tab.stored(:local, "progress") == saved_text(season)
+  expect save_of(tab) == saved_text(season)
   expect tab.is_visible("Day 2 of 8") and tab.is_visible(words.caught_up)
 }
 
@@ -122,13 +123,7 @@ test "a preview follows the gale" {
 
 test "a damaged winter is set aside with the usual notice, and leaves the twelfth night" {
   set_time_limit(120s)
-  tab = open_with(none)
-  tab.store(
-    :local,
-    "progress",
-    saved_text(idled(wintering(:meadow, []), 3)).replace("gale", "hail"),
-  )
-  tab.reload()
+  tab = open_with_text(saved_text(idled(wintering(:meadow, []), 3)).replace("gale", "hail"))
   expect tab.is_visible(words.damaged_save) and tab.is_visible("Day 12 of 12")
   expect figures(tab)[0] == "3,780 starlings"
 

@@ -1,6 +1,9 @@
 import ./rules/samples { idled, played, twelfth_night, wintering }
 import ./rules/sites { Site }
 
+// The page's tests look for this notice by its name.
+expect damaged_save == "Some of your saved game couldn't be read, and has been set aside."
+
 fn advice_for(food: Size, perches: Size) -> Text {
   advice(Evening { food, perches, volunteers: 0 }, none)
 }

@@ -1,4 +1,4 @@
-import ./samples { idled, night_after, patchy_marsh, played, round_bed, thinly_filled_marsh }
+import ./samples { idled, night_after, patchy_marsh, recorded, round_bed, thinly_filled_marsh }
 import ./samples { twelfth_night, winning_moves, wintering }
 import ./season { Season }
 import ./weather { Weather }
@@ -106,7 +106,7 @@ test "she moves when a path spoils her roost" {
 }
 
 test "at Six Oaks she comes back to 61 after a night away" {
-  var season = played(:oaks, winning_moves(:oaks).lines()[..3])
+  var season = recorded(:oaks, 3)
   expect season.current.ringed?.tile == 61 and season.current.ringed_tonight() is none
   season = night_after(season, "=32 =71 =0 =1 =2 =3")
   expect tonight(season) == (0, none) and season.current.ringed?.tile == 61

@@ -72,7 +72,14 @@ pub fn spoiled_season() -> Season {
   played(:meadow, ["r46 r60 r72 r32 r33", "=87 =73 ~34 ~47 g35", "=46 =0 =1 =2 =3 =4"])
 }
 
-pub fn twelfth_night(site: Site) -> Season { played(site, winning_moves(site).lines()) }
+// The first days of a site's recorded season.
+pub fn recorded(site: Site, days: Int) -> Season {
+  played(site, winning_moves(site).lines()[..days])
+}
+
+pub fn twelfth_morning(site: Site) -> Season { recorded(site, 11) }
+
+pub fn twelfth_night(site: Site) -> Season { recorded(site, 12) }
 
 // The first morning of a winter whose weather begins like this.
 pub fn wintering(site: Site, first_days: [Weather]) -> Season {

@@ -1,5 +1,5 @@
 import ./evening { forecast }
-import ./samples { played, spoiled_season, winning_moves }
+import ./samples { spoiled_season, twelfth_night }
 import ./stretch { Refusal }
 
 test "dusk comes after five tiles, and only once" {
@@ -56,7 +56,7 @@ test "each site has its own goals, and starts with one gate and no stars" {
 
 test "three stars can be won on every site, and then the season is over" {
   site = each(Site.meadow, Site.dike, Site.oaks)
-  var season = played(site, winning_moves(site).lines())
+  var season = twelfth_night(site)
   expect site.stars(season.current.best_flock()) == 3
   expect season.lay(:path, 0) fails Refusal.season_over
   expect not season.end_day()

@@ -1,4 +1,4 @@
-import ./samples { idled, played, twelfth_night, winning_moves, wintering }
+import ./samples { idled, twelfth_morning, twelfth_night, wintering }
 import ./sites { Site }
 import ./stretch { Refusal }
 
@@ -14,7 +14,7 @@ test "each of the 864 fair orders can be drawn, but never twice running" {
 }
 
 test "a winter begins only on the twelfth night, or another's eighth" {
-  var autumn = played(:meadow, winning_moves(:meadow).lines()[..11])
+  var autumn = twelfth_morning(:meadow)
   expect not autumn.begin_winter(1)
   var midwinter = idled(wintering(:meadow, []), each(0, 1, 7))
   expect not midwinter.begin_winter(1)
