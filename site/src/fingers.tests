@@ -2,7 +2,8 @@
 import random
 import test_tabs { BrowserTab, css, wait }
 import ./player {
-  camera_of, canvas, figures, open_still, point_at_tile, save_of, saved_text, text_of,
+  camera_of, canvas, figures, open_meadow, open_still, open_with, point_at_tile, save_of,
+  saved_text, text_of,
 }
 import ./rules/grid { Tile }
 import ./rules/samples { twelfth_morning, wintering }
@@ -116,11 +117,35 @@ test "a double tap on a dialog's button doesn't lay the tile behind it" {
   expect tab.is_visible("4 tiles until dusk")
 }
 
-test "How to play says that a slide or a hold lays nothing" {
+test "on a phone a tap lays a tile, an interrupted touch doesn't, and nothing is cut off" {
+  tab = open_meadow()
+  tab.resize(360, 700)
+  pixel = middle(tab, 60)
+  tab.tap("Pasture")
+  tab.finger_down(canvas(), pixel.x, pixel.y)
+  tab.cancel_touch()
+  expect tab.is_visible("5 tiles until dusk")
+  tab.finger_down(canvas(), pixel.x, pixel.y)
+  tab.finger_up()
+  expect figures(tab) == ["60 starlings", "240", "60"]
+
+  forecast = tab.bounding_box(css(".bulletin"))
+  expect forecast.y + forecast.height < camera_of(tab).horizon()
+  expect not tab.overflows_horizontally(css("html, .dock"))
+}
+
+test "a finger can ask what the fog has done, by sliding to a tile or tapping one" {
   set_time_limit(120s)
-  tab = with_path_chosen(Season(:meadow))
-  tab.tap("How to play")
-  expect tab.has_text(css("dialog"), "A slide or a hold lays nothing.")
+  tab = open_with(wintering(:meadow, [:fog]))
+  tab.resize(360, 640)
+  slide(tab, [49, 79])
+  expect tab.has_text(css(".hint"), "Pasture that feeds none in the fog.")
+    and tab.is_visible("5 tiles until dusk")
+
+  tab.tap("Pasture")
+  touch(tab, [middle(tab, 49)])
+  wait(2s)
+  expect text_of(tab, ".hint") == "Pasture that feeds 160."
 }
 
 type Ending = lifted | interrupted | joined_by_another

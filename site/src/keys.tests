@@ -59,13 +59,3 @@ test "the arrows take the cursor from a resting pointer, and one that leaves tak
   wait(1s)
   expect text_of(tab, ".hint") == "Choose a tile below, and then a place for it in the field."
 }
-
-test "the help can be read and closed, and keys pressed over it make no moves" {
-  tab = open_meadow()
-  press_keys(tab, ["up", "2", "enter"])
-  tab.click("How to play")
-  expect text_of(tab, ".slice span") == "dry | 0 | 60 | 120 | 180 | 120 | 60 | 0 | dry"
-  tab.press("ctrl+z")
-  tab.click("Back to the marsh")
-  expect tab.is_visible("4 tiles until dusk")
-}

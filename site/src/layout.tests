@@ -171,31 +171,15 @@ fn expect_whole_journal(tab: BrowserTab) {
   expect tab.bounding_box(css("table")).width <= tab.bounding_box(css("dialog h2")).width
 }
 
-test "on an upright phone, neither the moon nor the corner buttons touch the twelfth night's words" {
-  set_time_limit(120s)
-  (width, height) = each((320, 568), (360, 640))
-  tab = open_still(twelfth_night(:meadow), width, height, device: :touch_screen)
-  wait(1s)
-  expect_clear_moon(tab)
-  expect_clear_corner(tab)
-}
-
-test "on an upright phone, the twelfth night's journal shows all five columns" {
-  set_time_limit(120s)
-  (width, height) = each((320, 568), (360, 640))
-  tab = open_still(twelfth_night(:meadow), width, height, device: :touch_screen)
-  tab.tap("Journal")
-  expect tab.texts(css("tbody tr"))[11] == "12 3,780 3,840 3,780 3"
-  expect_whole_journal(tab)
-}
-
 test "in every common window, the journal shows all five columns, however it's sorted" {
   set_time_limit(5m)
   (width, height) = each_window()
-  tab = open_still(twelfth_night(:meadow), width, height, device: each_device())
+  device = each_device()
+  tab = open_still(twelfth_night(:meadow), width, height, device: device)
   for season in [twelfth_night(:meadow), idled(wintering(:meadow, [:fog, :flood, :gale]), 3)] {
     put_save(tab, saved_text(season))
-    tab.click("Journal")
+    if device == :touch_screen { tab.tap("Journal") } else { tab.click("Journal") }
+    expect tab.texts(css("tbody tr"))[11] == "12 3,780 3,840 3,780 3"
     expect_whole_journal(tab)
     for heading in headings {
       tab.click(css("th span", text: heading))

@@ -103,6 +103,14 @@ pub fn ground_color(tab: BrowserTab, tile: Tile) -> TestColor {
   tab.color_at(canvas(), pixel.x, pixel.y)
 }
 
+// The color at some distance from a tile's middle, on the screen, in widths of that tile.
+pub fn color_near(tab: BrowserTab, tile: Tile, right: F64, up: F64) -> TestColor {
+  camera = camera_of(tab)
+  scale = camera.scale_at(center_of(tile))
+  pixel = camera.project(center_of(tile)).moved(right * scale, -up * scale)
+  tab.color_at(canvas(), pixel.x, pixel.y)
+}
+
 // The birds that aren't behind the line of the ring round her. That's all but a few, and she's one.
 pub fn clear_of_ring(tab: BrowserTab, her: Point, birds: [Point]) -> List<Point> {
   ring = ring_round_bird(camera_of(tab), her)

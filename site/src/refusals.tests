@@ -1,6 +1,6 @@
 // What the page says when a tile can't be laid, and where.
 import test_tabs { BoundingBox, BrowserTab, css, wait }
-import ./player { camera_of, canvas, each_window, open_meadow, put_save, saved_text }
+import ./player { camera_of, canvas, each_window, figures, lay, open_meadow, put_save, saved_text }
 import ./rules/grid
 import ./rules/season { Season }
 import ./rules/stretch { Refusal }
@@ -112,4 +112,21 @@ test "a refusal goes three seconds after the latest, or as soon as the game move
   expect refusals_shown(tab) == [words.refusal(:out_of_tiles)]
   tab.click("Undo")
   expect refusals_shown(tab) == []
+}
+
+test "a mistake costs no tile, and is explained" {
+  set_time_limit(120s)
+  tab = open_meadow()
+  lay(tab, "Reeds", [13])
+  expect tab.is_visible("The oaks and the gate stay where they are.")
+  lay(tab, "Reeds", [58])
+  expect tab.is_visible("That's there already.")
+  tab.point_at(canvas(), 300.0, 180.0)
+  tab.pointer_down()
+  tab.pointer_up()
+  expect tab.is_visible("5 tiles until dusk")
+
+  lay(tab, "Path", [0, 1, 2, 3, 4, 58])
+  expect tab.is_visible("Today's tiles are all laid. Watch the dusk, or undo one.")
+  expect figures(tab) == ["60 starlings", "160", "60"]
 }

@@ -1,7 +1,7 @@
 // Leaving the marsh, and coming back to it.
 import test_tabs { BrowserTab, css, wait }
 import ./player { figures, lay, open_meadow, open_with, press, save_of, saved_text, text_of }
-import ./rules/samples { played, twelfth_morning, twelfth_night }
+import ./rules/samples { idled, played, twelfth_morning, twelfth_night, wintering }
 import ./rules/season { Season }
 import ./rules/sites { Site }
 
@@ -121,5 +121,20 @@ test "on any field, and however far on, a marsh's own card opens just what a rel
     press(tab, ["Choose a field", site.title])
     expect tab.screen() == opened and save_of(tab) == saved_text(season)
     tab.close()
+  }
+}
+
+test "a card names the winter's day, and opens just what a reload does" {
+  set_time_limit(120s)
+  var season = idled(wintering(:dike, []), 3)
+  for card in ["Go back to the evening of winter day 3.", "Carry on from winter day 4."] {
+    tab = open_with(season)
+    opened = tab.screen()
+    tab.click("Choose a field")
+    expect text_of(tab, "#about-dike") == card and tab.count(css(".outlook")) == 0
+    tab.click("Miller's Dike")
+    expect tab.screen() == opened and save_of(tab) == saved_text(season)
+    tab.close()
+    _ = season.begin_day()
   }
 }

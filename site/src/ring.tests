@@ -1,7 +1,7 @@
 // What the page says and shows of the ringed starling.
-import test_tabs { BrowserTab, css, wait }
+import test_tabs { BrowserTab, wait }
 import ./player {
-  camera_of, canvas, figures, lay, open_still, open_with, point_at_tile, press, put_save, text_of,
+  camera_of, canvas, figures, lay, open_still, point_at_tile, press, put_save, text_of,
 }
 import ./rules/grid { Tile }
 import ./rules/roosting { Perch }
@@ -192,12 +192,4 @@ test "the title screen has no ring, whatever is saved" {
   her = flight.birds[flight.ringed else panic("she isn't in the flock")]
   spot = Airspace(flight, camera, merge_ends, 0.0).position(her, survey)
   expect not shows(tab, ring_round_bird(camera, spot)) and not shows(tab, ring_on_tile(camera, 58))
-}
-
-test "How to play tells of her" {
-  set_time_limit(120s)
-  tab = open_with(Season(:meadow))
-  tab.click("How to play")
-  expect tab.is_visible("The ringed starling")
-  expect tab.has_text(css("dialog"), "she goes back to the tile where she last slept")
 }

@@ -242,3 +242,30 @@ test "agreeing to lose one marsh doesn't lose another that was saved while the q
   expect text_of(tab, "h1") == "Six Oaks" and save_of(tab) == nine_days
   expect tab.is_visible("The game has moved on in another tab, and this one has caught up.")
 }
+
+test "a damaged winter is set aside with the usual notice, and leaves the twelfth night" {
+  set_time_limit(120s)
+  tab = open_with_text(saved_text(idled(wintering(:meadow, []), 3)).replace("gale", "hail"))
+  expect tab.is_visible(words.damaged_save) and tab.is_visible("Day 12 of 12")
+  expect figures(tab)[0] == "3,780 starlings"
+
+  tab.click("Stay for the winter")
+  tab.reload()
+  expect tab.is_visible("Day 1 of 8") and not tab.is_visible(words.damaged_save)
+}
+
+test "a save from before there were winters has one, which can be played from the keyboard" {
+  set_time_limit(5m)
+  season = twelfth_night(:dike)
+  older_save = `{"season":{"site":"dike","marsh":`
+    + json.encode(season.current.marsh)
+    + `,"laid_today":0,"evenings":`
+    + json.encode(season.current.evenings)
+    + `,"awaits_morning":false},"records":[["dike",2900]]}`
+  tab = open_with_text(older_save)
+  expect not tab.is_visible(words.damaged_save)
+  for _ in 0..8 { press_keys(tab, ["enter", "d", "tab", "enter", "enter"]) }
+
+  expect tab.is_visible("The winter is over. Its eight flocks came to 14,400.")
+  expect tab.count(css(".won")) == 2 and tab.is_visible("Third snowflake at 19,500")
+}

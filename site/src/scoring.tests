@@ -1,13 +1,60 @@
-// A winter's total, its end, and its field's card.
-import json
+// Stars and snowflakes, and each field's bests.
 import test_tabs { css, wait }
-import ./player {
-  figures, lay, open_with, open_with_text, press, press_keys, save_of, saved_text, text_of,
+import ./player { figures, lay, open_with, press, put_save, saved_text, text_of }
+import ./rules/samples {
+  idled, night_after, recorded, twelfth_morning, twelfth_night, winning_moves, wintering,
 }
-import ./rules/samples { idled, night_after, recorded, twelfth_night, winning_moves, wintering }
-import ./words
+import ./rules/season { Season }
 
 with test_tabs
+
+test "a night shows the stars that are won, and the goal for the next" {
+  set_time_limit(120s)
+  tab = open_with(night_after(recorded(:dike, 10), winning_moves(:dike).lines()[10]))
+  expect figures(tab)[0] == "1,740 starlings" and tab.name_of(css(".stars")) == "2 of 3 stars"
+  expect tab.count(css(".earned")) == 2 and tab.has_text(css(".closing"), "Third star at 2,400")
+}
+
+test "a finished season shows its stars, and its record outlasts the next season" {
+  tab = open_with(twelfth_night(:meadow))
+  expect text_of(tab, ".whereabouts p") == "Day 12 of 12 | All three stars won"
+  expect tab.is_visible("The season is over. Its largest flock was 3,780.")
+  expect tab.name_of(css(".stars")) == "3 of 3 stars"
+
+  tab.double_click("Another field")
+  tab.click("Long Meadow")
+  tab.click("Start again")
+  tab.click("Start")
+  expect text_of(tab, ".whereabouts p") == "Day 1 of 12 | First star at 1,000"
+  tab.click("Choose a field")
+  expect text_of(tab, "#about-meadow") == "Your best is 3,780 starlings."
+  expect tab.count(css(".earned")) == 3
+}
+
+fn ruined_on_last_day() -> Season {
+  night_after(twelfth_morning(:meadow), "=29 =31 =33 =55 =57 =59 =61 =85")
+}
+
+test "stars and the record go by the largest flock, though the last was smaller" {
+  tab = open_with(ruined_on_last_day())
+  expect figures(tab)[0] == "120 starlings"
+  expect tab.is_visible("That's 1,500 fewer than last night.")
+  expect tab.is_visible("The season is over. Its largest flock was 1,620.")
+  expect tab.name_of(css(".stars")) == "1 of 3 stars"
+  expect text_of(tab, ".goal") == "Second star at 2,000"
+
+  tab.click("Another field")
+  expect text_of(tab, "#about-meadow") == "Season finished. Your best is 1,620 starlings."
+  expect tab.count(css(".earned")) == 1
+}
+
+test "a finished marsh's card gives the field's record, though an earlier season set it" {
+  saved = saved_text(ruined_on_last_day()).replace(`["meadow",1620]`, `["meadow",2400]`)
+  tab = open_with(none)
+  put_save(tab, saved)
+  expect text_of(tab, "#about-meadow") == "Season finished. Your best is 2,400 starlings."
+  expect tab.count(css(".earned")) == 2
+}
 
 test "the total grows with each dusk, and a winter flock leaves the season's record alone" {
   set_time_limit(120s)
@@ -47,66 +94,6 @@ test "the eighth night shows the whole winter, and so do the journal and the car
   tab.click("Journal")
   expect tab.count(css("tbody tr")) == 20
   expect tab.texts(css("tbody tr"))[18] == "Winter 7 Gale 2,640 3,200 2,640 0"
-}
-
-test "another winter asks first, begins from the twelfth night, and keeps the best total" {
-  set_time_limit(120s)
-  var season = wintering(:meadow, [])
-  season.lay(:reeds, 48)
-  season = idled(season, 8)
-  tab = open_with(season)
-  press(tab, ["Another winter", "Cancel"])
-  expect save_of(tab) == saved_text(season)
-
-  press(tab, ["Another winter", "Start"])
-  expect text_of(tab, ".whereabouts p") == "Day 1 of 8 | Winter total 0"
-  expect tab.is_visible("5 tiles until dusk") and tab.is_focused("The marsh")
-  old_order = json.encode(season.current.order)
-  expect save_of(tab) is some(save) and not save.contains(old_order)
-  wait(2s)
-  lay(tab, "Water", [48])
-  expect tab.is_visible("That's there already.")
-
-  tab.click("Choose a field")
-  expect text_of(tab, ".best-winter") == "Best winter {season.current.total().with_commas()}"
-}
-
-test "a card names the winter's day, and opens just what a reload does" {
-  set_time_limit(120s)
-  var season = idled(wintering(:dike, []), 3)
-  for card in ["Go back to the evening of winter day 3.", "Carry on from winter day 4."] {
-    tab = open_with(season)
-    opened = tab.screen()
-    tab.click("Choose a field")
-    expect text_of(tab, "#about-dike") == card and tab.count(css(".outlook")) == 0
-    tab.click("Miller's Dike")
-    expect tab.screen() == opened and save_of(tab) == saved_text(season)
-    tab.close()
-    _ = season.begin_day()
-  }
-}
-
-test "a save from before there were winters has one, which can be played from the keyboard" {
-  set_time_limit(5m)
-  season = twelfth_night(:dike)
-  older_save = `{"season":{"site":"dike","marsh":`
-    + json.encode(season.current.marsh)
-    + `,"laid_today":0,"evenings":`
-    + json.encode(season.current.evenings)
-    + `,"awaits_morning":false},"records":[["dike",2900]]}`
-  tab = open_with_text(older_save)
-  expect not tab.is_visible(words.damaged_save)
-  for _ in 0..8 { press_keys(tab, ["enter", "d", "tab", "enter", "enter"]) }
-
-  expect tab.is_visible("The winter is over. Its eight flocks came to 14,400.")
-  expect tab.count(css(".won")) == 2 and tab.is_visible("Third snowflake at 19,500")
-}
-
-test "a night shows the stars that are won, and the goal for the next" {
-  set_time_limit(120s)
-  tab = open_with(night_after(recorded(:dike, 10), winning_moves(:dike).lines()[10]))
-  expect figures(tab)[0] == "1,740 starlings" and tab.name_of(css(".stars")) == "2 of 3 stars"
-  expect tab.count(css(".earned")) == 2 and tab.has_text(css(".closing"), "Third star at 2,400")
 }
 
 test "a whole winter at Six Oaks wins one snowflake by its second night, and three by its eighth" {

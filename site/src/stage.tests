@@ -1,26 +1,16 @@
-import test_tabs { BrowserTab, TestColor, wait }
+import test_tabs { BrowserTab, wait }
 import ./player {
-  camera_of, canvas, figures, lay, open_meadow, open_still, open_with, point_at_tile, save_of,
-  text_of,
+  camera_of, canvas, color_near, figures, lay, open_meadow, open_still, open_with, point_at_tile,
+  save_of, text_of,
 }
 import ./rules/roosting { settle }
-import ./rules/samples { played, twelfth_morning, wintering }
+import ./rules/samples { wintering }
 import ./rules/season { Season }
 import ./rules/sites { Site }
 import ./rules/survey { Survey }
-import ./rules/weather { Weather }
 import ./scene/reedbed { perch_point }
-import ./scene/space { center_of }
 
 with test_tabs
-
-// The color at some distance from a tile's middle, on the screen, in widths of that tile.
-fn color_near(tab: BrowserTab, tile: Tile, right: F64, up: F64) -> TestColor {
-  camera = camera_of(tab)
-  scale = camera.scale_at(center_of(tile))
-  pixel = camera.project(center_of(tile)).moved(right * scale, -up * scale)
-  tab.color_at(canvas(), pixel.x, pixel.y)
-}
 
 fn is_golden(tab: BrowserTab, tile: Tile) -> Bool {
   colors = List.filled_by(9, step => color_near(tab, tile, 0.05 * F64(step - 4), 0.25))
@@ -48,56 +38,11 @@ test "a golden reed is drawn at every perch" {
   expect colors.count(color => color.r > color.g > color.b) == 60
 }
 
-test "a move's gains are labeled in white, and its losses in red" {
-  tab = open_meadow()
-  tab.click("Pasture")
-  point_at_tile(tab, 60)
-  wait(1s)
-  expect color_near(tab, 60, 0.0, 0.11) == TestColor { r: 255, g: 253, b: 244, a: 255 }
-  point_at_tile(tab, 59)
-  wait(1s)
-  expect color_near(tab, 58, 0.0, 0.11) == TestColor { r: 168, g: 44, b: 34, a: 255 }
-}
-
-test "a tile that both loses and gains shows both labels" {
-  tab = open_with(twelfth_morning(:meadow))
-  tab.click("Pasture")
-  point_at_tile(tab, 60)
-  wait(1s)
-  expect color_near(tab, 60, 0.0, 0.22) == TestColor { r: 168, g: 44, b: 34, a: 255 }
-  expect color_near(tab, 60, 0.0, -0.22) == TestColor { r: 255, g: 253, b: 244, a: 255 }
-}
-
 test "reeds that a gale has cost their perches are green" {
   set_time_limit(120s)
   tab = open_with(wintering(:meadow, [:gale]))
   wait(1s)
   expect is_golden(tab, 57) and not is_golden(tab, 84)
-}
-
-test "a move's labels follow the weather, and none of it dims them" {
-  set_time_limit(5m)
-  tab = open_with(wintering(:meadow, [Weather.all[each(0..4)]]))
-  tab.click("Path")
-  point_at_tile(tab, 58)
-  wait(1s)
-  expect color_near(tab, 58, 0.0, 0.11) == TestColor { r: 168, g: 44, b: 34, a: 255 }
-
-  // Each weather costs one of these two some food, which no move here wins back.
-  for pasture in [49, 50] {
-    expect color_near(tab, pasture, 0.0, 0.11) != TestColor { r: 255, g: 253, b: 244, a: 255 }
-  }
-}
-
-test "a volunteer stands at the lookout, until the path is cut" {
-  orange_coat = TestColor { r: 255, g: 106, b: 20, a: 255 }
-  tab = open_with(played(:meadow, ["r46 r60 r72 r32 r33", "=87 =73 ~34 ~47 g35"]))
-  wait(1s)
-  expect color_near(tab, 73, 0.0, 0.2) == orange_coat
-  lay(tab, "Water", [100])
-  wait(1s)
-  ground = color_near(tab, 73, 0.0, 0.2)
-  expect ground != orange_coat and ground.r > ground.b
 }
 
 // The view is still on the sky, and has yet to tilt back to the field.

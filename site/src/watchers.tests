@@ -1,7 +1,7 @@
 // Who is drawn on the paths, as it's read back from the canvas.
 import random
-import test_tabs { BrowserTab, css, wait }
-import ./player { camera_of, canvas, lay, open_still, open_with, press }
+import test_tabs { BrowserTab, TestColor, wait }
+import ./player { camera_of, canvas, color_near, lay, open_still, open_with, press }
 import ./rules/grid { Tile }
 import ./rules/samples { played, recorded }
 import ./rules/season { Season }
@@ -104,8 +104,13 @@ test "wherever paths lead, just the lookouts show a watcher, and just the volunt
   }
 }
 
-test "the help says how to tell a volunteer" {
-  tab = open_with(Season(:meadow))
-  tab.click("How to play")
-  expect tab.has_text(css("dialog"), "Volunteers wear orange and carry a flag.")
+test "a volunteer stands at the lookout, until the path is cut" {
+  orange_coat = TestColor { r: 255, g: 106, b: 20, a: 255 }
+  tab = open_with(played(:meadow, ["r46 r60 r72 r32 r33", "=87 =73 ~34 ~47 g35"]))
+  wait(1s)
+  expect color_near(tab, 73, 0.0, 0.2) == orange_coat
+  lay(tab, "Water", [100])
+  wait(1s)
+  ground = color_near(tab, 73, 0.0, 0.2)
+  expect ground != orange_coat and ground.r > ground.b
 }

@@ -1,8 +1,6 @@
 import test_tabs { BrowserTab, TestColor, css, wait }
-import ./player {
-  figures, lay, open_meadow, open_with, press, put_save, save_of, saved_text, text_of,
-}
-import ./rules/samples { night_after, twelfth_morning, twelfth_night }
+import ./player { figures, lay, open_meadow, open_with, press, save_of, saved_text, text_of }
+import ./rules/samples { twelfth_night }
 
 with test_tabs
 
@@ -47,47 +45,6 @@ test "a finished marsh is only given up after asking" {
   expect tab.is_visible("Your marsh at Long Meadow will be lost. Your best flocks are kept.")
   tab.click("Cancel")
   expect save_of(tab) == saved_text(season)
-}
-
-test "a finished season shows its stars, and its record outlasts the next season" {
-  tab = open_with(twelfth_night(:meadow))
-  expect text_of(tab, ".whereabouts p") == "Day 12 of 12 | All three stars won"
-  expect tab.is_visible("The season is over. Its largest flock was 3,780.")
-  expect tab.name_of(css(".stars")) == "3 of 3 stars"
-
-  tab.double_click("Another field")
-  tab.click("Long Meadow")
-  tab.click("Start again")
-  tab.click("Start")
-  expect text_of(tab, ".whereabouts p") == "Day 1 of 12 | First star at 1,000"
-  tab.click("Choose a field")
-  expect text_of(tab, "#about-meadow") == "Your best is 3,780 starlings."
-  expect tab.count(css(".earned")) == 3
-}
-
-fn ruined_on_last_day() -> Season {
-  night_after(twelfth_morning(:meadow), "=29 =31 =33 =55 =57 =59 =61 =85")
-}
-
-test "stars and the record go by the largest flock, though the last was smaller" {
-  tab = open_with(ruined_on_last_day())
-  expect figures(tab)[0] == "120 starlings"
-  expect tab.is_visible("That's 1,500 fewer than last night.")
-  expect tab.is_visible("The season is over. Its largest flock was 1,620.")
-  expect tab.name_of(css(".stars")) == "1 of 3 stars"
-  expect text_of(tab, ".goal") == "Second star at 2,000"
-
-  tab.click("Another field")
-  expect text_of(tab, "#about-meadow") == "Season finished. Your best is 1,620 starlings."
-  expect tab.count(css(".earned")) == 1
-}
-
-test "a finished marsh's card gives the field's record, though an earlier season set it" {
-  saved = saved_text(ruined_on_last_day()).replace(`["meadow",1620]`, `["meadow",2400]`)
-  tab = open_with(none)
-  put_save(tab, saved)
-  expect text_of(tab, "#about-meadow") == "Season finished. Your best is 2,400 starlings."
-  expect tab.count(css(".earned")) == 2
 }
 
 test "the cloud behind the title swirls, unless less motion is asked for" {

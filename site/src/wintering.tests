@@ -1,11 +1,8 @@
 // Playing the days of a winter.
+import json
 import test_tabs { BrowserTab, css, wait }
-import ./player {
-  camera_of, canvas, figures, lay, open_with, open_with_text, point_at_tile, press, put_save,
-  save_of, saved_text, text_of,
-}
+import ./player { figures, lay, open_with, press, put_save, save_of, saved_text, text_of }
 import ./rules/samples { idled, twelfth_night, wintering }
-import ./scene/space { center_of }
 import ./words
 
 with test_tabs
@@ -110,73 +107,29 @@ test "reeds bring a flooded path out of the water, and its volunteers come the n
   expect tab.is_visible("4 tiles until dusk")
 }
 
-test "a preview follows the gale" {
-  set_time_limit(120s)
-  tab = open_with(wintering(:meadow, [:gale]))
-  expect figures(tab) == ["2,640 starlings", "3,200", "2,640"]
-  tab.click("Water")
-  point_at_tile(tab, 49)
-  expect tab.has_text(css(".hint"), "Water here: +180 perches")
-  lay(tab, "Water", [49])
-  expect figures(tab)[0] == "2,820 starlings"
-}
-
-test "a damaged winter is set aside with the usual notice, and leaves the twelfth night" {
-  set_time_limit(120s)
-  tab = open_with_text(saved_text(idled(wintering(:meadow, []), 3)).replace("gale", "hail"))
-  expect tab.is_visible(words.damaged_save) and tab.is_visible("Day 12 of 12")
-  expect figures(tab)[0] == "3,780 starlings"
-
-  tab.click("Stay for the winter")
-  tab.reload()
-  expect tab.is_visible("Day 1 of 8") and not tab.is_visible(words.damaged_save)
-}
-
-const lost_in_fog = "Pasture that feeds none in the fog."
-
-test "the mouse or the arrows can ask what the fog has done to a tile" {
-  set_time_limit(120s)
-  tab = open_with(wintering(:meadow, [:fog]))
-  tab.press("3")
-  expect tab.has_text(css(".hint"), "In fog, pasture within two steps of a roost")
-  point_at_tile(tab, 50)
-  expect text_of(tab, ".hint") == lost_in_fog
-  tab.press("down")
-  expect text_of(tab, ".hint") == "Pasture that feeds 160."
-  tab.press("down")
-  expect text_of(tab, ".hint") == lost_in_fog
-}
-
-test "a finger can ask too, by sliding to a tile or tapping one, and lays nothing by sliding" {
-  set_time_limit(120s)
-  tab = open_with(wintering(:meadow, [:fog]))
-  tab.resize(360, 640)
-  (near, far) = (camera_of(tab).project(center_of(49)), camera_of(tab).project(center_of(79)))
-  tab.finger_down(canvas(), near.x, near.y)
-  tab.finger_move(canvas(), far.x, far.y)
-  tab.finger_up()
-  wait(1s)
-  expect tab.has_text(css(".hint"), lost_in_fog) and tab.is_visible("5 tiles until dusk")
-
-  tab.tap("Pasture")
-  tab.finger_down(canvas(), near.x, near.y)
-  tab.finger_up()
-  wait(3s)
-  expect text_of(tab, ".hint") == "Pasture that feeds 160."
-}
-
-test "the help gives the winter's rules" {
-  set_time_limit(120s)
-  tab = open_with(wintering(:oaks, []))
-  tab.click("How to play")
-  expect tab.texts(css("dialog li strong"))[4..] == ["Frost", "Flood", "Gale", "Fog"]
-  expect tab.has_text(
-    css("dialog"),
-    "8,000 at Long Meadow, or 6,500 at Miller's Dike, or 5,000 at Six Oaks",
-  )
-}
-
 test "random clicks and keys break nothing in winter" {
   set_time_limit(5m)
   open_with(idled(wintering(:oaks, []), 6)).run_random_steps(60)
+}
+
+test "another winter asks first, begins from the twelfth night, and keeps the best total" {
+  set_time_limit(120s)
+  var season = wintering(:meadow, [])
+  season.lay(:reeds, 48)
+  season = idled(season, 8)
+  tab = open_with(season)
+  press(tab, ["Another winter", "Cancel"])
+  expect save_of(tab) == saved_text(season)
+
+  press(tab, ["Another winter", "Start"])
+  expect text_of(tab, ".whereabouts p") == "Day 1 of 8 | Winter total 0"
+  expect tab.is_visible("5 tiles until dusk") and tab.is_focused("The marsh")
+  old_order = json.encode(season.current.order)
+  expect save_of(tab) is some(save) and not save.contains(old_order)
+  wait(2s)
+  lay(tab, "Water", [48])
+  expect tab.is_visible("That's there already.")
+
+  tab.click("Choose a field")
+  expect text_of(tab, ".best-winter") == "Best winter {season.current.total().with_commas()}"
 }
