@@ -1,13 +1,12 @@
 // Who is drawn on the paths, as it's read back from the canvas.
-import random
 import test_tabs { BrowserTab, TestColor, wait }
 import ./player { camera_of, canvas, color_near, lay, open_still, open_with, press }
 import ./rules/grid { Tile }
-import ./rules/samples { played, recorded }
+import ./rules/samples { night_after, played, recorded }
 import ./rules/season { Season }
 import ./rules/sites { Site }
 import ./rules/survey { Survey }
-import ./rules/visitors { joined_paths, lookouts }
+import ./rules/visitors { lookouts }
 import ./scene/light { Color }
 import ./scene/space { Point, center_of }
 
@@ -64,30 +63,51 @@ test "one of six watchers looks like a volunteer, and nobody is on a path that i
   expect tab.is_visible("Day 4 of 12") and tab.is_visible("6 tiles until dusk")
 }
 
-// A marsh that has grown for some days, and then had paths wander round its reeds for five more.
-// It's left at night.
-fn with_wandering_paths(site: Site, days: Int) -> Season {
-  var season = recorded(site, days)
-  var rng = random.new(days)
-  for _ in 0..5 {
-    _ = season.begin_day()
-    while not season.end_day() {
-      paths = joined_paths(season.current.marsh)
-      tile = grid.neighbor(paths[rng.below(paths.size)], rng.below(6)) else continue
-      if season.current.marsh.ground[tile] is :drained | :water { season.lay(:path, tile) }
-    }
-  }
+// Each is five days of paths that wander round a marsh's reeds.
+const meadow_paths = """
+  =99 =74 =89 =76 =62 =87 =90 =98
+  =48 =103 =101 =102 =111 =115 =116
+  =77 =64 =51 =38 =36 =22 =97
+  =10 =50 =37 =23 =9 =110 =24
+  =96 =109 =84 =25 =95 =12 =8
+  """
 
-  season
-}
+const dike_paths = """
+  =84 =85 =82 =109 =81 =68 =111
+  =69 =93 =55 =41 =67
+  =66 =54 =80 =42 =107
+  =79 =106 =91 =92 =65
+  =105 =57 =104 =29 =112
+  """
+
+const early_oaks_paths = """
+  =84 =70 =83 =69 =96
+  =109 =95 =82 =108 =68
+  =107 =56 =94 =111 =81
+  =57 =85 =106 =42 =44
+  =31 =30 =43 =67 =29
+  """
+
+const late_oaks_paths = """
+  =84 =112 =113 =114 =96 =83 =95
+  =111 =101 =94 =93 =99 =92 =108
+  =115 =109 =82 =102 =116 =107 =90
+  =76 =63 =64 =81 =49 =62 =106
+  =69 =105 =36 =48 =23 =68
+  """
 
 test "wherever paths lead, just the lookouts show a watcher, and just the volunteers a flag" {
   set_time_limit(5m)
 
   // At Miller's Dike two lookouts are behind an oak, and the first Six Oaks has none at all.
-  (site, days, volunteers) =
-    each((Site.meadow, 5, 2), (Site.dike, 4, 0), (Site.oaks, 2, 0), (Site.oaks, 6, 1))
-  season = with_wandering_paths(site, days)
+  (site, days, paths, volunteers) = each(
+    (Site.meadow, 5, meadow_paths, 2),
+    (Site.dike, 4, dike_paths, 0),
+    (Site.oaks, 2, early_oaks_paths, 0),
+    (Site.oaks, 6, late_oaks_paths, 1),
+  )
+  var season = recorded(site, days)
+  for day in paths.lines() { season = night_after(season, day) }
   wanted = lookouts(Survey(season.current.marsh)).sorted()
   expect season.current.tiles_today() == 5 + volunteers
 
