@@ -128,6 +128,6 @@ test "the twelfth dusk ends the season" {
   tab.click("Skip to nightfall")
   expect tab.is_visible("The season is over. Its largest flock was 1,620.")
   expect tab.is_visible("That's the same as last night.")
-  expect tab.count(css(".earned")) == 1 and text_of(tab, ".goal") == "Second star at 2,000"
+  expect tab.count(css(".stars .earned")) == 1 and text_of(tab, ".goal") == "Second star at 2,000"
   expect text_of(tab, ".actions button") == "Another field | Stay for the winter"
 }

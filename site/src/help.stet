@@ -2,7 +2,7 @@
 import widgets/dialog
 import widgets/shortcuts
 import ./keys
-import ./rules/sites { Site, birds_per_snowflake }
+import ./rules/sites { Site }
 import ./rules/stretch { Term }
 import ./rules/survey { damp_pasture_food, dry_pasture_food, feeding_range, perches_at_depth }
 import ./rules/visitors { birds_per_volunteer, most_volunteers, viewing_range }
@@ -63,7 +63,7 @@ view RingedRules() {
 }
 
 view WinterRules() {
-  goals = Site.all.map(site => "{birds_per_snowflake(site).with_commas()} at {site.title}")
+  goals = Site.all.map(site => "{site.birds_per_snowflake.with_commas()} at {site.title}")
 
   <h3>"The winter"</h3>
   <p>

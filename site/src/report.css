@@ -2,18 +2,18 @@
 .flocks li { display: grid; justify-items: center; margin: 0; padding: 0.3em 0.5em; border-radius: 0.5rem; background: rgb(16 20 50 / 0.45); line-height: 1.3 }
 .flocks strong { color: var(--ice) }
 
-.closing, .season-award { display: grid; gap: inherit; justify-items: center }
+.closing, .score-in-stars { display: grid; gap: inherit; justify-items: center }
 .ringed { color: #a8fff7; font-size: 0.88rem; text-shadow: 0 0 0.2em var(--night), 0 0 0.4em var(--night) }
 
 @media (width < 44rem) and (height < 44rem), (height < 36rem) {
   .ringed { font-size: 0.82rem }
-  .season-award { display: flex; gap: 0.5rem; align-items: center; font-size: 0.82rem }
-  .season-award .award { display: flex; padding: 0; font-size: 1.4rem }
+  .score-in-stars { display: flex; gap: 0.5rem; align-items: center; font-size: 0.82rem }
+  .score-in-stars .award { display: flex; padding: 0; font-size: 1.4rem }
 }
 
 @media (width < 44rem), (height < 44rem) {
-  .winter-award { display: flex; gap: 0.5rem; align-items: center; font-size: 0.82rem }
-  .winter-award .award { display: flex; padding: 0; font-size: 1.2rem }
+  .score-in-snowflakes { display: flex; gap: 0.5rem; align-items: center; font-size: 0.82rem }
+  .score-in-snowflakes .award { display: flex; padding: 0; font-size: 1.2rem }
 }
 
 @media (width < 44rem), (height < 38rem) {

@@ -1,9 +1,9 @@
 // What the sky says once the birds have settled.
+import ./awards { Awards }
 import ./forecast { Balance }
 import ./game
 import ./outlook { WeatherName }
 import ./rules/stretch { Stretch }
-import ./welcome { Snowflakes, Stars }
 import ./words
 
 pub view Report() {
@@ -44,26 +44,17 @@ view WinterReport(winter: Stretch) {
 }
 
 view Closing() {
+  term = game.current.term
+
   <div class="closing">
     if game.current.ringed_tonight()?.arrival is some(how) {
       <p class="ringed">{words.arrival(how)}</p>
     }
-    <Award/>
-  </div>
-}
-
-view Award() {
-  site = game.season.site
-
-  if game.season.winter() is some(winter) {
-    <div class="winter-award">
-      <p class="award"><Snowflakes count={site.snowflakes(winter.total())}/></p>
-      <p>{words.winter_goal(game.season)}</p>
-    </div>
-  } else {
-    <div class="season-award">
-      <p class="award"><Stars count={site.stars(game.current.best_flock())}/></p>
+    <div class="score-in-{term.award().name}s">
+      <p class="award">
+        <Awards site={game.season.site} award={term.award()} score={game.season.score(term)}/>
+      </p>
       <p>{words.goal(game.season)}</p>
     </div>
-  }
+  </div>
 }

@@ -53,7 +53,7 @@ test "a finished marsh's card says so, and opens its last night without asking" 
   tab = open_with(twelfth_night(:meadow))
   tab.click("Another field")
   expect text_of(tab, "#about-meadow") == "Season finished. Your best is 3,780 starlings."
-  expect tab.count(css(".earned")) == 3
+  expect tab.count(css(".stars .earned")) == 3
   press(tab, ["Six Oaks", "Cancel", "Long Meadow"])
   expect tab.is_visible("Day 12 of 12") and figures(tab)[0] == "3,780 starlings"
   tab.click("Watch again")

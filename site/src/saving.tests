@@ -56,7 +56,7 @@ test "a save from before nights were kept opens on the morning, with nothing set
 
   tab.click("Choose a field")
   expect text_of(tab, "#about-dike") == "Your best is 500 starlings."
-  expect tab.count(css(".current .earned")) == 1
+  expect tab.count(css(".current .stars .earned")) == 1
 }
 
 test "a damaged season doesn't take the records with it, and the player is told" {
@@ -116,21 +116,23 @@ test "a damaged record is made good from the season that's kept, and a sound one
   (records, best) = each((`["meadow","x"]`, "3,780"), (`["meadow",4000],["oaks","x"]`, "4,000"))
   tab = reopened_on_cards(saved_text(twelfth_night(:meadow)).replace(`["meadow",3780]`, records))
   expect text_of(tab, "#about-meadow") == "Season finished. Your best is {best} starlings."
-  expect tab.count(css(".site .earned")) == 3
+  expect tab.count(css(".site .stars .earned")) == 3
 
   start_at_six_oaks_and_come_back(tab)
   expect text_of(tab, "#about-meadow") == "Your best is {best} starlings."
-  expect tab.count(css(".site .earned")) == 3
+  expect tab.count(css(".site .stars .earned")) == 3
 }
 
 test "a damaged best winter is made good from the winter that's kept" {
   set_time_limit(120s)
   third_night = idled(wintering(:meadow, [:fog, :flood, :gale]), 3)
   tab = reopened_on_cards(saved_text(third_night).replace(`["meadow",7920]`, `["meadow","x"]`))
-  expect text_of(tab, "#winter-meadow") == "Best winter 7,920" and tab.count(css(".won")) == 0
+  expect text_of(tab, "#winter-meadow") == "Best winter 7,920"
+    and tab.count(css(".snowflakes .earned")) == 0
 
   start_at_six_oaks_and_come_back(tab)
-  expect text_of(tab, "#winter-meadow") == "Best winter 7,920" and tab.count(css(".won")) == 0
+  expect text_of(tab, "#winter-meadow") == "Best winter 7,920"
+    and tab.count(css(".snowflakes .earned")) == 0
   expect text_of(tab, "#about-meadow") == "Your best is 3,780 starlings."
 }
 
@@ -267,5 +269,5 @@ test "a save from before there were winters has one, which can be played from th
   for _ in 0..8 { press_keys(tab, ["enter", "d", "tab", "enter", "enter"]) }
 
   expect tab.is_visible("The winter is over. Its eight flocks came to 14,400.")
-  expect tab.count(css(".won")) == 2 and tab.is_visible("Third snowflake at 19,500")
+  expect tab.count(css(".snowflakes .earned")) == 2 and tab.is_visible("Third snowflake at 19,500")
 }

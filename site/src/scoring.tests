@@ -12,7 +12,8 @@ test "a night shows the stars that are won, and the goal for the next" {
   set_time_limit(120s)
   tab = open_with(night_after(recorded(:dike, 10), winning_moves(:dike).lines()[10]))
   expect figures(tab)[0] == "1,740 starlings" and tab.name_of(css(".stars")) == "2 of 3 stars"
-  expect tab.count(css(".earned")) == 2 and tab.has_text(css(".closing"), "Third star at 2,400")
+  expect tab.count(css(".stars .earned")) == 2
+    and tab.has_text(css(".closing"), "Third star at 2,400")
 }
 
 test "a finished season shows its stars, and its record outlasts the next season" {
@@ -28,7 +29,7 @@ test "a finished season shows its stars, and its record outlasts the next season
   expect text_of(tab, ".whereabouts p") == "Day 1 of 12 | First star at 1,000"
   tab.click("Choose a field")
   expect text_of(tab, "#about-meadow") == "Your best is 3,780 starlings."
-  expect tab.count(css(".earned")) == 3
+  expect tab.count(css(".stars .earned")) == 3
 }
 
 fn ruined_on_last_day() -> Season {
@@ -45,7 +46,7 @@ test "stars and the record go by the largest flock, though the last was smaller"
 
   tab.click("Another field")
   expect text_of(tab, "#about-meadow") == "Season finished. Your best is 1,620 starlings."
-  expect tab.count(css(".earned")) == 1
+  expect tab.count(css(".stars .earned")) == 1
 }
 
 test "a finished marsh's card gives the field's record, though an earlier season set it" {
@@ -53,7 +54,7 @@ test "a finished marsh's card gives the field's record, though an earlier season
   tab = open_with(none)
   put_save(tab, saved)
   expect text_of(tab, "#about-meadow") == "Season finished. Your best is 2,400 starlings."
-  expect tab.count(css(".earned")) == 2
+  expect tab.count(css(".stars .earned")) == 2
 }
 
 test "the total grows with each dusk, and a winter flock leaves the season's record alone" {
@@ -78,7 +79,7 @@ test "the eighth night shows the whole winter, and so do the journal and the car
   tab.click("Another field")
   expect text_of(tab, ".current small")
     == "Winter finished. Your best is 3,780 starlings. | Best winter 19,040"
-  expect tab.count(css(".earned")) == 3 and tab.count(css(".won")) == 2
+  expect tab.count(css(".stars .earned")) == 3 and tab.count(css(".snowflakes .earned")) == 2
 
   tab.click("Long Meadow")
   expect figures(tab) == ["19,040 starlings"]
@@ -107,7 +108,8 @@ test "a whole winter at Six Oaks wins one snowflake by its second night, and thr
   lay(tab, "Water", [85])
   lay(tab, "Pasture", [105])
   press(tab, ["Watch the dusk", "Skip to nightfall"])
-  expect tab.name_of(css(".snowflakes")) == "1 of 3 snowflakes" and tab.count(css(".won")) == 1
+  expect tab.name_of(css(".snowflakes")) == "1 of 3 snowflakes"
+    and tab.count(css(".snowflakes .earned")) == 1
   expect tab.is_visible("Second snowflake at 10,000")
 
   for _ in 3..=8 {
@@ -117,7 +119,8 @@ test "a whole winter at Six Oaks wins one snowflake by its second night, and thr
   expect text_of(tab, ".flocks strong")
     == "2,460 | 2,640 | 1,260 | 1,200 | 2,640 | 1,200 | 2,460 | 1,260"
   expect figures(tab) == ["15,120 starlings"] and tab.is_visible("All three snowflakes won")
-  expect tab.name_of(css(".snowflakes")) == "3 of 3 snowflakes" and tab.count(css(".won")) == 3
+  expect tab.name_of(css(".snowflakes")) == "3 of 3 snowflakes"
+    and tab.count(css(".snowflakes .earned")) == 3
   tab.click("Another winter")
   expect tab.is_visible(
     "Six Oaks will go back to its twelfth night. Your best winter total is kept."

@@ -33,15 +33,7 @@ nav > p { grid-column: 1 / -1; margin: 0; font-size: 0.88rem; text-align: center
 .site strong { font: 500 1.3rem var(--font-heading) }
 .site small { grid-column: 1 / -1; color: inherit; font-size: 0.85rem; opacity: 0.8 }
 
-.stars { display: inline-flex; gap: 0.15em; color: var(--gold) }
-.stars span { display: flex }
-.stars span:not(.earned) { opacity: 0.45 }
-.earned :global(svg) { fill: currentColor }
-
 .best-winter { display: flex; gap: 0.25rem; align-items: center; justify-content: space-between }
-.snowflakes { display: inline-flex; gap: 0.15em; color: var(--ice) }
-.snowflakes span { display: flex; opacity: 0.28 }
-.snowflakes .won { color: white; opacity: 1; filter: drop-shadow(0 0 0.15em #7cc8f5) }
 
 @media (width < 35rem), (width < 44rem) and (height >= 30rem) {
   nav { grid-template-columns: 1fr }

@@ -1,9 +1,9 @@
 // The first screen: a title over a restored marsh, and the sites to choose from.
-import icons { Icon }
 import widgets/dialog
+import ./awards { Awards }
 import ./game
 import ./rules/season { Season }
-import ./rules/sites { Site, most_snowflakes, most_stars }
+import ./rules/sites { Site }
 import ./rules/stretch { Term }
 
 pub view Title() {
@@ -21,9 +21,9 @@ pub view SitePicker() {
 }
 
 view SiteCard(site: Site) {
-  record = game.progress.record(site)
+  best_flock = game.progress.best(site, :twelve_days)
   has_marsh = game.season.has_begun() and game.season.site == site
-  winter_record = game.progress.winter_record(site)
+  best_winter = game.progress.best(site, :winter)
   (stretch, day) = if game.season.winter() is none {
     ("Season", "day")
   } else {
@@ -42,43 +42,27 @@ view SiteCard(site: Site) {
     }
   >
     <strong>{site.title}</strong>
-    <Stars count={site.stars(record)}/>
+    <Awards site={site} award={:star} score={best_flock}/>
     <small id="about-{site.name}">
       if has_marsh and game.current.is_last_night() {
-        "{stretch} finished. Your best is {record.with_commas()} starlings."
+        "{stretch} finished. Your best is {best_flock.with_commas()} starlings."
       } else if has_marsh and game.current.is_night {
         "Go back to the evening of {day} {game.day}."
       } else if has_marsh {
         "Carry on from {day} {game.day}."
-      } else if record > 0 {
-        "Your best is {record.with_commas()} starlings."
+      } else if best_flock > 0 {
+        "Your best is {best_flock.with_commas()} starlings."
       } else {
         {site.summary}
       }
     </small>
-    if winter_record > 0 {
+    if best_winter > 0 {
       <small id="winter-{site.name}" class="best-winter">
-        "Best winter {winter_record.with_commas()}"
-        <Snowflakes count={site.snowflakes(winter_record)}/>
+        "Best winter {best_winter.with_commas()}"
+        <Awards site={site} award={:snowflake} score={best_winter}/>
       </small>
     }
   </button>
-}
-
-pub view Stars(count: Int) {
-  <span class="stars" role="img" aria-label="{count} of {most_stars} stars">
-    for star in 0..most_stars {
-      <span class.earned={star < count}><Icon name={icons.star}/></span>
-    }
-  </span>
-}
-
-pub view Snowflakes(count: Int) {
-  <span class="snowflakes" role="img" aria-label="{count} of {most_snowflakes} snowflakes">
-    for flake in 0..most_snowflakes {
-      <span class.won={flake < count}><Icon name={icons.snowflake}/></span>
-    }
-  </span>
 }
 
 pub action start_season(site: Site) {

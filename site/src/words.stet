@@ -4,7 +4,6 @@ import ./rules/grid { Tile }
 import ./rules/marsh { Marsh, Piece }
 import ./rules/ringed { Arrival }
 import ./rules/season { Season }
-import ./rules/sites { birds_per_snowflake }
 import ./rules/stretch { Refusal, Stretch }
 import ./rules/survey { Survey }
 import ./rules/visitors { birds_per_volunteer, joined_paths, lookouts }
@@ -234,15 +233,11 @@ pub fn tomorrow(stretch: Stretch) -> Text {
   }
 }
 
+// Says what the stretch that's being played has still to win.
 pub fn goal(season: Season) -> Text {
-  wanted =
-    season.site.next_goal(season.twelve_days().best_flock()) else return "All three stars won"
-  ordinal = ["First", "Second", "Third"][season.site.stars(season.twelve_days().best_flock())]
-  "{ordinal} star at {wanted.with_commas()}"
-}
-
-pub fn winter_goal(season: Season) -> Text {
-  won = season.site.snowflakes(season.winter()?.total() else 0)
-  ordinal = ["First", "Second", "Third"].get(won) else return "All three snowflakes won"
-  "{ordinal} snowflake at {((won + 1) * birds_per_snowflake(season.site)).with_commas()}"
+  term = season.current.term
+  (award, score) = (term.award(), season.score(term))
+  wanted = season.site.next_goal(award, score) else return "All three {award.name}s won"
+  ordinal = ["First", "Second", "Third"][season.site.awards(award, score)]
+  "{ordinal} {award.name} at {wanted.with_commas()}"
 }

@@ -2,6 +2,7 @@
 import json { Json }
 import ./season { Season }
 import ./sites { Site }
+import ./stretch { Term }
 
 // A winter's eight flocks can add up to more than a Size holds.
 type Best = Int where it >= 0
@@ -11,18 +12,20 @@ pub type Progress {
   records: Map<Site, Best> = Map(),
   winter_records: Map<Site, Best> = Map(),
 }
-  // Nothing ever lowers a record.
+  // Nothing ever lowers a best.
   claim every method {
     every site: Site {
-      @record(site) >= old @record(site) and @winter_record(site) >= old @winter_record(site)
+      every term: Term { @best(site, term) >= old @best(site, term) }
     }
   }
 
 pub Progress is Json
 
 pub fn Progress.new() -> Progress {
-  claim result.season is none and every site: Site { result.record(site) == 0 }
-  claim every site: Site { result.winter_record(site) == 0 }
+  claim result.season is none
+  claim every site: Site {
+    every term: Term { result.best(site, term) == 0 }
+  }
 
   Progress {}
 }
@@ -56,40 +59,35 @@ fn salvage_season(saved: json.Node) -> Season? {
   json.try_decode<Season>(fields.json())
 }
 
-// The largest flock that a site has had, in any season.
-pub fn Progress.record(self, site: Site) -> Int {
-  // Whatever a save held, no flock of the season that's kept is larger.
-  claim if @season is some(kept) and kept.site == site {
-    every evening in kept.twelve_days().evenings { result >= evening.birds() }
+// A site's best flock in any twelve days, or its best total in any winter, finished or not.
+pub fn Progress.best(self, site: Site, term: Term) -> Int {
+  // Whatever a save held, the season that's kept has scored no more.
+  claim if @season is some(kept) and kept.site == site { result >= kept.score(term) }
+
+  recorded = match term {
+    :twelve_days => @records.get(site)
+    :winter => @winter_records.get(site)
   }
 
-  max(@records.get(site) else 0, @season_at(site)?.twelve_days().best_flock() else 0)
-}
-
-// The largest total that any winter has reached on a site, finished or not.
-pub fn Progress.winter_record(self, site: Site) -> Int {
-  // Whatever a save held, the winter that's kept has no more.
-  claim if @season is some(kept) and kept.site == site and kept.winter() is some(winter) {
-    result >= winter.total()
-  }
-
-  max(@winter_records.get(site) else 0, @season_at(site)?.winter()?.total() else 0)
+  max(recorded else 0, @season_at(site)?.score(term) else 0)
 }
 
 fn Progress.season_at(self, site: Site) -> read Season? {
   if @season is some(kept) and kept.site == site { kept } else { none }
 }
 
-pub fn Progress.keep(edit self, take season: Season) {
-  claim @season == season
-
-  // The season's best flock becomes its site's record if it beats it, and no other record changes.
-  claim @record(season.site) == max(old @record(season.site), season.twelve_days().best_flock())
-  claim every site: Site {
-    if site != season.site { @record(site) == old @record(site) }
+// Each of the season's scores becomes its site's best if it beats it, and no other best changes.
+spec fn has_kept_bests(earlier: Progress, later: Progress, season: Season) -> Bool {
+  every site: Site {
+    every term: Term {
+      was = earlier.best(site, term)
+      later.best(site, term) == if site == season.site { max(was, season.score(term)) } else { was }
+    }
   }
+}
 
-  claim has_kept_winter(old self, self, season)
+pub fn Progress.keep(edit self, take season: Season) {
+  claim @season == season and has_kept_bests(old self, self, season)
 
   // If a record was damaged, the season that's about to go is all that shows it.
   @write_records()
@@ -99,32 +97,15 @@ pub fn Progress.keep(edit self, take season: Season) {
 
 fn Progress.write_records(edit self) {
   site = @season?.site else return
-  @records[site] = @record(site)
-  if @winter_record(site) > 0 { @winter_records[site] = @winter_record(site) }
-}
-
-// The same goes for a winter's total, and the winter records.
-spec fn has_kept_winter(earlier: Progress, later: Progress, season: Season) -> Bool {
-  every site: Site {
-    total = if site == season.site { season.winter()?.total() else 0 } else { 0 }
-    later.winter_record(site) == max(earlier.winter_record(site), total)
-  }
+  @records[site] = @best(site, :twelve_days)
+  if @best(site, :winter) > 0 { @winter_records[site] = @best(site, :winter) }
 }
 
 // A tab can miss what another one saves, so it says which season it last saw.
 pub fn Progress.keep_if_current(edit self, seen: Season?, take season: Season) -> Bool {
   claim result == (old @season == seen)
   claim if not result { identical(self, old self) }
-  claim if result {
-    @season == season
-      and @record(season.site) == max(old @record(season.site), season.twelve_days().best_flock())
-  }
-
-  claim every site: Site {
-    if site != season.site { @record(site) == old @record(site) }
-  }
-
-  claim if result { has_kept_winter(old self, self, season) }
+  claim if result { @season == season and has_kept_bests(old self, self, season) }
 
   if @season != seen { return false }
   @keep(season)

@@ -1,6 +1,8 @@
 import ./samples { idled, played, spoiled_season, twelfth_night, wintering }
 
-fn records_of(progress: Progress) -> List<Int> { Site.all.map(site => progress.record(site)) }
+fn records_of(progress: Progress) -> List<Int> {
+  Site.all.map(site => progress.best(site, :twelve_days))
+}
 
 test "a record rises with a better flock on its own site, and outlasts a worse one" {
   one_evening = played(:meadow, ["r46 r60 r72 r32 r33"])
@@ -60,10 +62,10 @@ test "a winter flock counts toward the winter's record, and never the season's" 
   var season = wintering(:oaks, [:fog]), progress = Progress()
   for tile in [85, 98] { season.lay(:reeds, tile) }
   progress.keep(idled(season, 1))
-  expect progress.winter_record(:oaks) == 2520 and progress.record(:oaks) == 2460
+  expect progress.best(:oaks, :winter) == 2520 and progress.best(:oaks, :twelve_days) == 2460
 
   for later in [season, Season(:oaks), idled(wintering(:dike, []), 8)] { progress.keep(later) }
-  expect Site.all.map(site => progress.winter_record(site)) == [0, 14_400, 2520]
+  expect Site.all.map(site => progress.best(site, :winter)) == [0, 14_400, 2520]
 }
 
 fn after_first_frost() -> Progress {
@@ -106,7 +108,7 @@ test "records that are missing or too low are made good too, and saved with the 
   season = json.encode(idled(wintering(:meadow, [:fog, :flood, :gale]), 3))
   records = each("", `,"records":[["meadow",60]],"winter_records":[["meadow",60]]`)
   var progress = json.decode<Progress>(`{"season":` + season + records + "}")
-  expect records_of(progress) == [3780, 0, 0] and progress.winter_record(:meadow) == 7920
+  expect records_of(progress) == [3780, 0, 0] and progress.best(:meadow, :winter) == 7920
   progress.keep(Season(:oaks))
   expect json.encode(progress)
     .ends_with(`"records":[["meadow",3780],["oaks",0]],"winter_records":[["meadow",7920]]}`)
@@ -118,5 +120,5 @@ test "a winter that's saved with the largest flocks can still be left for a new 
   season = json.encode(idled(wintering(:meadow, []), 8)).replace(fog, largest)
   var progress = json.decode<Progress>(`{"season":` + season + "}")
   progress.keep(Season(:oaks))
-  expect progress.winter_record(:meadow) == (2 << 56) + 2 * (1600 + 2080 + 2640)
+  expect progress.best(:meadow, :winter) == (2 << 56) + 2 * (1600 + 2080 + 2640)
 }

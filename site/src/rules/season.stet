@@ -6,7 +6,7 @@ import ./grid { Tile }
 import ./marsh { Piece }
 import ./saved { SavedSeason }
 import ./sites { Site }
-import ./stretch { Stretch }
+import ./stretch { Stretch, Term }
 import ./winter { draw_order }
 
 pub type Season {
@@ -74,6 +74,17 @@ pub fn Season.all_evenings(self) -> List<Evening> {
 
 pub fn Season.has_begun(self) -> Bool {
   @twelve_days().laid_today > 0 or not @twelve_days().evenings.is_empty()
+}
+
+// The twelve days score their largest flock, and a winter the sum of its flocks.
+pub fn Season.score(self, term: Term) -> Int {
+  claim if term == :twelve_days { result == @twelve_days().best_flock() }
+  claim if term == :winter { result == (@winter()?.total() else 0) }
+
+  match term {
+    :twelve_days => @twelve_days().best_flock()
+    :winter => @winter()?.total() else 0
+  }
 }
 
 pub fn Season.lay(edit self, piece: Piece, tile: Tile) {

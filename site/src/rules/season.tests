@@ -1,4 +1,3 @@
-import ./evening { forecast }
 import ./samples { spoiled_season, twelfth_night }
 import ./stretch { Refusal }
 
@@ -41,23 +40,10 @@ test "the best flock is the largest, and needn't be the first or the last" {
   expect Season(:meadow).current.best_flock() == 0
 }
 
-test "a star is earned by reaching its goal exactly" {
-  expect [999, 1000, 2999, 3000, 9000].map(birds => Site.meadow.stars(birds)) == [0, 1, 2, 3, 3]
-  expect [0, 1000, 3000].map(birds => Site.meadow.next_goal(birds)) == [1000, 2000, none]
-}
-
-test "each site has its own goals, and starts with one gate and no stars" {
-  expect Site.all.map(site => site.next_goal(0)) == [1000, 800, 700]
-  expect Site.all.map(site => forecast(Season(site).current.marsh).birds()) == [60, 0, 0]
-  for site in Site.all {
-    expect Season(site).current.marsh.ground.count(it => it == :gate) == 1
-  }
-}
-
 test "three stars can be won on every site, and then the season is over" {
   site = each(Site.meadow, Site.dike, Site.oaks)
   var season = twelfth_night(site)
-  expect site.stars(season.current.best_flock()) == 3
+  expect site.awards(:star, season.score(:twelve_days)) == 3
   expect season.lay(:path, 0) fails Refusal.season_over
   expect not season.end_day()
   expect not season.begin_day() and season.current.is_night and season.current.day() == 12

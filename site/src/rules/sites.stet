@@ -1,56 +1,47 @@
-// The fields that can be restored, and the flocks to aim for on each.
+// The fields that can be restored, and the scores to aim for on each.
 import json { Json }
 import ./marsh { Marsh }
 
-// A site gives one star for each `birds_per_star` in a single flock.
-pub table Site | title: Str      | birds_per_star: Int | summary: Str {
-  meadow       | "Long Meadow"   | 1000                | "Open ground, and one last tuft of the old marsh."
-  dike         | "Miller's Dike" | 800                 | "A drain cuts across it, and the water is free."
-  oaks         | "Six Oaks"      | 700                 | "An oak holds the middle. One bed, or two?"
+pub table Site | title: Str      | birds_per_star: Int | birds_per_snowflake: Int | summary: Str {
+  meadow       | "Long Meadow"   | 1000                | 8000                     | "Open ground, and one last tuft of the old marsh."
+  dike         | "Miller's Dike" | 800                 | 6500                     | "A drain cuts across it, and the water is free."
+  oaks         | "Six Oaks"      | 700                 | 5000                     | "An oak holds the middle. One bed, or two?"
 }
 
 pub Site is Json
 
-pub const most_stars = 3
+// The twelve days earn stars, and a winter earns snowflakes, by the same rule.
+pub type Award = star | snowflake
 
-pub fn Site.stars(self, birds: Int) -> Int {
-  claim every star in 0..=4 {
-    if birds >= 0 {
-      (result >= star) == (star <= 3 and birds >= star * @birds_per_star)
-    }
+pub const most_awards = 3
+
+fn Site.birds_per(self, award: Award) -> Int {
+  match award {
+    :star => @birds_per_star
+    :snowflake => @birds_per_snowflake
   }
-
-  min(birds / @birds_per_star, most_stars)
 }
 
-// The flock that would earn another star, unless they've all been earned.
-pub fn Site.next_goal(self, birds: Int) -> Int? {
-  claim (result is none) == (@stars(birds) == 3)
-  claim if birds >= 0 and result is some(goal) {
-    @stars(goal - 1) == @stars(birds) and @stars(goal) == @stars(birds) + 1
+// How many of this award a score earns.
+pub fn Site.awards(self, award: Award, score: Int) -> Int {
+  spec goal = if award == :star { @birds_per_star } else { @birds_per_snowflake }
+  claim every count in 0..=4 {
+    if score >= 0 { (result >= count) == (count <= 3 and score >= count * goal) }
   }
 
-  if @stars(birds) == most_stars { return none }
-  (@stars(birds) + 1) * @birds_per_star
+  min(score / @birds_per(award), most_awards)
 }
 
-pub const most_snowflakes = 3
-
-pub table birds_per_snowflake(site: Site) -> Int {
-  :meadow => 8000
-  :dike   => 6500
-  :oaks   => 5000
-}
-
-// The snowflakes that a winter's total earns.
-pub fn Site.snowflakes(self, total: Int) -> Int {
-  claim every flake in 0..=4 {
-    if total >= 0 {
-      (result >= flake) == (flake <= 3 and total >= flake * birds_per_snowflake(self))
-    }
+// The score that would earn another, unless they've all been earned.
+pub fn Site.next_goal(self, award: Award, score: Int) -> Int? {
+  spec earned = @awards(award, score)
+  claim (result is none) == (earned == 3)
+  claim if score >= 0 and result is some(goal) {
+    @awards(award, goal - 1) == earned and @awards(award, goal) == earned + 1
   }
 
-  min(total / birds_per_snowflake(self), most_snowflakes)
+  count = @awards(award, score)
+  if count == most_awards { none } else { (count + 1) * @birds_per(award) }
 }
 
 pub fn Site.first_marsh(self) -> Marsh {

@@ -4,15 +4,23 @@ import ./evening { Evening, forecast }
 import ./grid { Tile, tile_count }
 import ./marsh { Marsh, Piece }
 import ./ringed { Ringed, after_dusk }
+import ./sites { Award }
 import ./survey { Survey }
 import ./visitors { Volunteers }
 import ./weather { Weather }
 import ./winter { is_fair, winter_length }
 
-// Apart from its weather, this is all that sets a winter apart.
+// Which stretch it is. Besides the weather, these columns are all that differs in their days.
 pub table Term | days: Int     | tiles_per_day: Int | may_leave_tiles: Bool {
   twelve_days  | 12            | 5                  | false
   winter       | winter_length | 2                  | true
+}
+
+pub fn Term.award(self) -> Award {
+  match self {
+    :twelve_days => :star
+    :winter => :snowflake
+  }
 }
 
 // The outlook covers today and the next two days.

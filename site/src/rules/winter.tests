@@ -1,5 +1,4 @@
 import ./samples { idled, twelfth_morning, twelfth_night, wintering }
-import ./sites { Site }
 import ./stretch { Refusal }
 
 test "each of the 864 fair orders can be drawn, but never twice running" {
@@ -79,10 +78,4 @@ test "another winter begins from the twelfth night, with its weather in a differ
     and season.current.tiles_left() == 5
     and season.current.total() == 0
   expect first.marsh.ground[48] == :reeds and season.current.marsh.ground[48] == :water
-}
-
-test "a snowflake is earned by reaching its goal exactly, and three is the most" {
-  (site, goal) = each((Site.meadow, 8000), (Site.dike, 6500), (Site.oaks, 5000))
-  totals = [goal - 1, goal, 3 * goal - 1, 3 * goal, 5 * goal]
-  expect totals.map(total => site.snowflakes(total)) == [0, 1, 2, 3, 3]
 }
