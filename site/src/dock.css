@@ -43,13 +43,13 @@ p { margin: 0 }
 .pasture { background: #97c162 }
 .path { background: #e0d0a8 }
 
-@media (width < 60rem) {
+@variant compact {
   .refusal + .hint { display: none }
   .piece { flex: 1; flex-direction: column; gap: 0; padding: 0 0.7rem; font-size: 0.78rem }
   .piece .hexagon { width: 1.4rem }
 }
 
-@media (width < 44rem) {
+@variant narrow {
   .dock {
     grid-template: "hint hint" 2.2rem "pieces pieces" 3.1rem "left actions" 2.75rem / 1fr auto;
     column-gap: 0.25rem;
@@ -62,12 +62,13 @@ p { margin: 0 }
   .actions { gap: 0.1rem }
 }
 
+/* The smallest phones have no room for these icons beside the count of tiles. */
 @media (width < 22rem) {
   .actions :global(svg) { display: none }
 }
 
 /* A phone on its side has no height for a third row. */
-@media (35rem <= width < 44rem) and (height < 30rem) {
+@variant sideways-phone {
   .dock { grid-template: "hint hint hint" 1.1rem "left pieces actions" 3.1rem / 1fr auto 1fr; padding-block: 0.3rem }
   .pieces { gap: 0.2rem }
   .piece { padding-inline: 0.3rem }
@@ -75,7 +76,7 @@ p { margin: 0 }
 }
 
 /* An upright phone has no room for the last night's three buttons in one row. */
-@media (width < 35rem) {
+@variant upright-phone {
   .dock:has(.leave) .again { grid-area: pieces; justify-self: center }
   .actions:has(.leave) { grid-column: 1 / -1; justify-content: space-between }
 }

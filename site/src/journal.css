@@ -5,14 +5,14 @@
 .winter-day, .weather { display: block; font-size: 0.75rem; line-height: 1.2; white-space: nowrap }
 .weather { color: var(--ice) }
 
-@media (width < 44rem) {
+@variant narrow {
   .flock { grid-template-columns: 2.8rem }
   .flock span { display: none }
   .roomy { padding-inline: 0.75rem }
   .roomy :global(:is(th, td)) { padding-inline: 0.1rem }
 }
 
-/* On an upright phone the arrows go above the headings, so that sorting takes no more width. */
+/* Below this width the arrows go above the headings, so that sorting takes no more width. */
 @media (width < 30rem) {
   dialog.roomy { width: calc(100vw - 0.75rem); max-width: none }
   .roomy :global(th) { padding-top: 0.9rem; font-size: 0.75rem }

@@ -5,7 +5,7 @@ import ./player {
 }
 import ./rules/samples { idled, night_after, recorded, twelfth_morning, twelfth_night, wintering }
 import ./rules/season { Season }
-import ./scene/sky { moon_middle, moon_radius }
+import ./scene/moon { moon_middle, moon_radius }
 
 with test_tabs
 

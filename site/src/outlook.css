@@ -20,11 +20,13 @@ li { display: flex; gap: 0.4em; align-items: center; margin: 0; white-space: now
 .weather { display: inline-flex; gap: 0.25em; align-items: center }
 .weather :global(svg) { width: 1.1em; height: 1.1em }
 
-@media (width < 60rem) {
+@variant compact {
   .outlook { column-gap: 0.7rem; padding: 0.15rem 0.25rem; font-size: 0.72rem }
 }
 
 /* A phone on its side only has the height for one line. */
-@media (width < 40rem) and (height < 30rem) {
-  .outlook :global(svg) { display: none }
+@variant low {
+  @media (width < 40rem) {
+    .outlook :global(svg) { display: none }
+  }
 }

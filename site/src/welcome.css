@@ -1,4 +1,5 @@
 hgroup { padding: 1.5vmin; text-shadow: 0 1px 1.5rem rgb(40 36 90 / 0.6); animation: appear 1.5s both }
+hgroup * { margin: 0 }
 h1 { font-size: clamp(1.9rem, 4.4vw, 4rem); font-weight: 500; line-height: 1.15 }
 h1 em { font-size: 0.65em }
 hgroup p { color: inherit; font: 1.15rem / 1.35 var(--font-heading) }
@@ -35,12 +36,12 @@ nav > p { grid-column: 1 / -1; margin: 0; font-size: 0.88rem; text-align: center
 
 .best-winter { display: flex; gap: 0.25rem; align-items: center; justify-content: space-between }
 
-@media (width < 35rem), (width < 44rem) and (height >= 30rem) {
+@variant stacked {
   nav { grid-template-columns: 1fr }
   .site { padding-block: 0.4rem }
 }
 
-@media (height < 30rem) {
+@variant low {
   .site strong { font-size: 1rem }
 
   /* The cards close up to make room for a best winter. */

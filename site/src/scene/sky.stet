@@ -1,9 +1,9 @@
 // Draws the sky, the far skyline, and the reflection that shows through wherever there's water.
 import browser
-import math { pi }
 import ../rules/weather { Weather }
 import ./camera { Camera }
 import ./light { Color, Light }
+import ./moon { draw_moon }
 import ./pen { Pen, add_line, add_polygon, draw_at, fill_haze, fill_oval, fill_path, stroke_path }
 import ./space { Point, noise, ramp }
 
@@ -40,30 +40,6 @@ fn draw_stars(pen: Pen, camera: Camera, brightness: F64, seconds: F64) {
     radius = 0.5 + noise(star, 3) * 0.8
     fill_oval(pen, Color(0xfff8e6).css(brightness * twinkle), spot, radius, radius)
   }
-}
-
-// A night's words fill most of a phone's sky. On its side they leave a gap beside the heading, and
-// upright they leave a strip above the skyline.
-pub fn moon_middle(camera: Camera) -> Point {
-  if camera.width >= 560.0 and camera.height < 400.0 {
-    Point(camera.width / 2.0 - 125.0, 30.0)
-  } else if camera.width < 700.0 {
-    Point(camera.width * 0.3, camera.horizon() - 2.0 * moon_radius(camera))
-  } else {
-    Point(camera.width * 0.2, camera.horizon() * 0.68)
-  }
-}
-
-pub fn moon_radius(camera: Camera) -> F64 { 8.0 + camera.unit * 0.14 }
-
-// The moon is a thin crescent, lit from the side where the sun went down.
-fn draw_moon(pen: Pen, camera: Camera, brightness: F64) {
-  draw_at(pen, moon_middle(camera), moon_radius(camera), () => {
-    fill_path(pen, Color(0xfff3d0).css(brightness), () => {
-      pen.ellipse(0, 0, 1, 1, 0.5, -pi / 2.0, pi / 2.0)
-      pen.ellipse(0, 0, 0.55, 1, 0.5, pi / 2.0, -pi / 2.0, true)
-    })
-  })
 }
 
 fn draw_sun(pen: Pen, camera: Camera, light: Light) {
