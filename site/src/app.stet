@@ -21,7 +21,7 @@ claim never uses Storage except [Storage.get, game.save_over]
 claim before game.start(_, replaced) {
   if replaced is some(season)
       and season.twelve_days().laid_today + season.twelve_days().evenings.size > 0 {
-    welcome.agrees_to_lose(season) returned true
+    game.agrees_to_lose_marsh(season) returned true
   }
 }
 

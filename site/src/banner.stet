@@ -3,7 +3,6 @@ import icons { Icon }
 import ./game
 import ./help { Help }
 import ./journal { Journal }
-import ./welcome
 import ./words
 
 pub view Banner() {
@@ -25,7 +24,7 @@ pub view Banner() {
         <Icon name={icons.circle_question_mark}/>
       </Tool>
       <Tool label="Journal" on.click={@is_journal_open = true}><Icon name={icons.book_open}/></Tool>
-      <Tool label="Start again" on.click={welcome.start_season(game.season.site)}>
+      <Tool label="Start again" on.click={game.start_season(game.season.site)}>
         <Icon name={icons.refresh_cw}/>
       </Tool>
       <Tool label="Choose a field" on.click={game.enter(:welcome)}><Icon name={icons.map}/></Tool>

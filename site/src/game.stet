@@ -115,6 +115,29 @@ fn resting_phase() -> Phase {
 
 pub fn resume() { enter(resting_phase()) }
 
+pub action start_season(site: Site) {
+  skip if running
+
+  // Another tab may save while the question is open, and the answer is only about this season.
+  replaced = copy @progress.season
+  if replaced is some(season) and season.has_begun() {
+    if not await agrees_to_lose_marsh(season) { return }
+  }
+
+  start(site, replaced)
+}
+
+pub fn agrees_to_lose_marsh(season: Season) -> Bool {
+  claim if result { dialog.confirm returned true }
+
+  await dialog.confirm(
+    "Start a new season?",
+    detail: "Your marsh at {season.site.title} will be lost. Your best flocks are kept.",
+    accept: "Start",
+    is_destructive: true,
+  )
+}
+
 pub fn start(site: Site, replaced: Season?) {
   if not save_over(replaced, Season(site)) { return }
   @history.clear()

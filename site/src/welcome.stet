@@ -1,8 +1,6 @@
 // The first screen: a title over a restored marsh, and the sites to choose from.
-import widgets/dialog
 import ./awards { Awards }
 import ./game
-import ./rules/season { Season }
 import ./rules/sites { Site }
 import ./rules/stretch { Term }
 
@@ -38,7 +36,7 @@ view SiteCard(site: Site) {
     on.click={
       // The second half of a double click was meant for the button that brought us here.
       if event.click_count > 1 { return }
-      if has_marsh { game.resume() } else { start_season(site) }
+      if has_marsh { game.resume() } else { game.start_season(site) }
     }
   >
     <strong>{site.title}</strong>
@@ -63,27 +61,4 @@ view SiteCard(site: Site) {
       </small>
     }
   </button>
-}
-
-pub action start_season(site: Site) {
-  skip if running
-
-  // Another tab may save while the question is open, and the answer is only about this season.
-  replaced = copy game.progress.season
-  if replaced is some(season) and season.has_begun() {
-    if not await agrees_to_lose(season) { return }
-  }
-
-  game.start(site, replaced)
-}
-
-pub fn agrees_to_lose(season: Season) -> Bool {
-  claim if result { dialog.confirm returned true }
-
-  await dialog.confirm(
-    "Start a new season?",
-    detail: "Your marsh at {season.site.title} will be lost. Your best flocks are kept.",
-    accept: "Start",
-    is_destructive: true,
-  )
 }
