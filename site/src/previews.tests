@@ -10,7 +10,7 @@ import ./rules/survey { Survey }
 import ./rules/weather { Weather }
 import ./scene/badges { badges_for }
 import ./scene/labels { labels_for }
-import ./scene/space { Point, center_of, scattered }
+import ./scene/space { Point, center_of, golden_step, scattered }
 
 with test_tabs
 
@@ -181,8 +181,10 @@ test "with nothing pointed at, every roost and feeding pasture shows all three o
   for badge in badges {
     for digit in [-1.0, 0.0, 1.0] {
       middle = badge.middle.moved(digit * 0.6 * badge.size, 0.0)
-      spots =
-        List.filled_by(24, spot => middle.along(F64(spot) * 0.382, F64(spot) / 80.0 * badge.size))
+      spots = List.filled_by(
+        24,
+        spot => middle.along(F64(spot) * golden_step, F64(spot) / 80.0 * badge.size),
+      )
       expect spots.any(spot => is_pale(color_at(tab, spot)))
     }
   }

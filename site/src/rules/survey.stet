@@ -4,7 +4,7 @@ import ./marsh { Marsh, PerTile }
 import ./weather { Weather, weathered }
 
 // A stoat will go one step from dry land, so starlings sleep at least two steps in.
-pub const safe_depth = 2
+const safe_depth = 2
 
 // How many steps from a roost the starlings will go to feed.
 pub fn feeding_range(weather: Weather?) -> Int {
@@ -41,20 +41,6 @@ pub type Survey {
 pub fn Survey.new(marsh: Marsh, weather: Weather? = none) -> Survey {
   claim result.weather == weather and result.land == weathered(marsh, weather)
   claim every tile in 0..tile_count { result.depths[tile] == result.land.depth(tile) }
-
-  // The roosts are just those reeds that touch neither dry land nor the fence, and are out of a
-  // gale.
-  claim every tile in 0..tile_count {
-    (result.perches[tile] > 0) == is_roost(result.land, weather, tile)
-  }
-
-  // There's food on just those pastures that are in range of a roost.
-  claim every tile in 0..tile_count {
-    (result.food[tile] > 0)
-      == (result.land.ground[tile] == :pasture and any roost in 0..tile_count {
-        result.perches[roost] > 0 and steps(tile, roost) <= feeding_range(weather)
-      })
-  }
 
   claim every tile in 0..tile_count {
     result.perches[tile] == perches_due(result.land, weather, tile)
@@ -112,7 +98,7 @@ fn reachable_food(marsh: Marsh, perches: PerTile<Perches>, range: Int, tile: Til
   if is_beside_water(marsh, tile) { damp_pasture_food } else { dry_pasture_food }
 }
 
-pub fn is_beside_water(marsh: Marsh, tile: Tile) -> Bool {
+fn is_beside_water(marsh: Marsh, tile: Tile) -> Bool {
   grid.any_within(tile, 1, other => marsh.ground[other] == :water)
 }
 

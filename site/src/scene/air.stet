@@ -5,7 +5,7 @@ import ../rules/grid
 import ./light { Color }
 import ./pen { Pen, add_line, fill_haze, stroke_path }
 import ./picture { Picture }
-import ./space { Point, mix, noise, scattered }
+import ./space { Point, drifted, mix, noise, scattered }
 
 pub fn draw_air(pen: Pen, picture: Picture) {
   weather = picture.survey.weather else return
@@ -91,7 +91,7 @@ fn draw_mist(pen: Pen, picture: Picture, color: Color) {
   pen.fill_rect(0, top, camera.width, camera.height - top)
   for wisp in 0..10 {
     size = camera.width * (0.18 + 0.14 * noise(wisp, 40))
-    drift = (F64(wisp) * 0.382 + picture.sky_clock * 0.006 * (1.0 + noise(wisp, 41))).floor_mod(1.0)
+    drift = drifted(wisp, picture.sky_clock, 0.006, 41)
     middle =
       Point(mix(-size, camera.width + size, drift), camera.horizon() + land * 0.1 * F64(wisp))
     fill_haze(pen, color, 0.45, middle, size, land * 0.08)

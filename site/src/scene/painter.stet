@@ -18,17 +18,26 @@ import ./sky { draw_sky }
 import ./space { ramp }
 import ./standing { draw_standing }
 
+// Each hidden canvas remembers what it was drawn for, and is only drawn again when that changes.
+data GroundState {
+  camera: Camera,
+  pixel_ratio: F64,
+  marsh: Marsh,
+  weather: Weather?,
+  canvases_restored: Int,
+}
+
+// The land is drawn over the ground, so it's also drawn again whenever the ground is.
 data LandState { camera: Camera, wind_clock: F64, darkness: F64, fresh: FreshTile? }
 
-// A layer is only drawn again when what it was drawn for has changed. The land lies still during
-// the display, which leaves each frame's time to the birds.
+// The land lies still during the display, which leaves each frame's time to the birds.
 pub type Painter {
   screen: Pen,
   // The land has a layer of its own, so that nightfall can darken it and leave the water bright.
   land: Pen,
   land_drawn_for: LandState? = none,
   ground: Pen,
-  ground_drawn_for: (Camera, F64, Marsh, Weather?, Int)? = none,
+  ground_drawn_for: GroundState? = none,
   reeds: ReedSheet,
 }
 
@@ -51,14 +60,21 @@ pub fn Painter.paint(edit self, picture: Picture, flight: Flight) {
 
 fn Painter.refresh_ground(edit self, picture: Picture) {
   level = picture.camera.looking_up(0.0)
-  wanted =
-    (level, picture.pixel_ratio, picture.marsh, picture.survey.weather, hidden.canvases_restored)
+  wanted = GroundState {
+    camera: level,
+    pixel_ratio: picture.pixel_ratio,
+    marsh: picture.marsh,
+    weather: picture.survey.weather,
+    canvases_restored: hidden.canvases_restored,
+  }
+
   if @ground_drawn_for == wanted { return }
+  @ground_drawn_for = wanted
+  @land_drawn_for = none
+
   prepare(@ground, level.width, level.height, picture.pixel_ratio)
   draw_ground(@ground, level, picture.marsh)
   draw_covers(@ground, level, picture.marsh, picture.survey.weather)
-  @ground_drawn_for = wanted
-  @land_drawn_for = none
 }
 
 fn Painter.refresh_land(edit self, picture: Picture) {

@@ -14,16 +14,20 @@ pub table Tone | stem: Str | leaf: Str | plume: Str {
   rimed_golden | "#c79a45" | "#e6c884" | "#fffaf0"
 }
 
-pub type ReedSheet { pen: Pen, cell: F64 = 0.0, canvases_restored: Int = 0 }
+// Each clump is in a square cell, this many pixels wide.
+data SheetState { cell: F64, canvases_restored: Int }
+
+pub type ReedSheet { pen: Pen, drawn_for: SheetState? = none }
 
 pub fn ReedSheet.new() -> ReedSheet { ReedSheet { pen: hidden_pen() } }
 
 // Draws the sheet for clumps that are about this many of the screen's pixels tall.
 pub fn ReedSheet.fit(edit self, pixels: F64) {
   cell = pixels.ceil()
-  if cell == @cell and hidden.canvases_restored == @canvases_restored { return }
-  @cell = cell
-  @canvases_restored = hidden.canvases_restored
+  wanted = SheetState { cell, canvases_restored: hidden.canvases_restored }
+  if @drawn_for == wanted { return }
+  @drawn_for = wanted
+
   prepare(@pen, cell * F64(clump_shapes), cell * F64(Tone.all.size), 1.0)
   for tone in Tone.all {
     for shape in 0..clump_shapes {
@@ -51,6 +55,7 @@ fn draw_stem(pen: Pen, tone: Tone, shape: Int, stem: Int) {
 }
 
 pub fn ReedSheet.draw(self, pen: Pen, clump: Clump, tone: Tone) {
+  cell = @drawn_for?.cell else panic("the sheet hasn't been drawn")
   pen.save()
   pen.transform(
     clump.height,
@@ -60,7 +65,7 @@ pub fn ReedSheet.draw(self, pen: Pen, clump: Clump, tone: Tone) {
     clump.foot.x,
     clump.foot.y,
   )
-  (left, top) = (F64(clump.shape) * @cell, F64(Int(tone)) * @cell)
-  pen.draw_image(@pen.canvas, left, top, @cell, @cell, -0.5, -1, 1, 1)
+  (left, top) = (F64(clump.shape) * cell, F64(Int(tone)) * cell)
+  pen.draw_image(@pen.canvas, left, top, cell, cell, -0.5, -1, 1, 1)
   pen.restore()
 }

@@ -5,7 +5,7 @@ import ./camera { Camera }
 import ./light { Color, Light }
 import ./moon { draw_moon }
 import ./pen { Pen, add_line, add_polygon, draw_at, fill_haze, fill_oval, fill_path, stroke_path }
-import ./space { Point, noise, ramp }
+import ./space { Point, drifted, noise, ramp }
 
 pub fn draw_sky(pen: Pen, camera: Camera, light: Light, weather: Weather?, seconds: F64) {
   horizon = camera.horizon() / camera.height
@@ -61,7 +61,7 @@ fn draw_clouds(pen: Pen, camera: Camera, light: Light, seconds: F64) {
   color = Color(0xffffff).toward(light.low_sky, light.darkness).css(0.2 - 0.12 * light.darkness)
   for cloud in 0..7 {
     size = camera.unit * (0.9 + noise(cloud, 4))
-    drift = (F64(cloud) * 0.382 + seconds * 0.002 * (1.0 + noise(cloud, 5))).floor_mod(1.0)
+    drift = drifted(cloud, seconds, 0.002, 5)
     x = space.mix(-2.0 * size, camera.width + 2.0 * size, drift)
     middle = Point(x, camera.horizon() * (0.25 + 0.09 * F64(cloud)))
     for streak in 0..4 {
@@ -76,7 +76,7 @@ fn draw_rain_clouds(pen: Pen, camera: Camera, light: Light, seconds: F64) {
     (light.high_sky.toward(Color(0x39445a), 0.3), light.middle_sky.toward(light.low_sky, 0.6))
   for cloud in 0..12 {
     size = max(camera.width, camera.height) * (0.13 + 0.1 * noise(cloud, 4))
-    drift = (F64(cloud) * 0.382 + seconds * 0.006 * (1.0 + noise(cloud, 5))).floor_mod(1.0)
+    drift = drifted(cloud, seconds, 0.006, 5)
     middle =
       Point(space.mix(-size, camera.width + size, drift), camera.horizon() * 0.06 * F64(cloud))
     fill_haze(pen, if cloud % 3 == 2 { pale } else { dark }, 0.5, middle, size, size * 0.16)
@@ -90,7 +90,7 @@ fn draw_racing_clouds(pen: Pen, camera: Camera, light: Light, seconds: F64) {
     color =
       (if cloud % 2 == 0 { pale } else { light.high_sky.toward(Color(0x48506a), 0.3) }).css(0.16)
     size = max(camera.width, camera.height) * (0.05 + 0.05 * noise(cloud, 4))
-    drift = (F64(cloud) * 0.382 + seconds * 0.09 * (1.0 + noise(cloud, 5))).floor_mod(1.0)
+    drift = drifted(cloud, seconds, 0.09, 5)
     x = space.mix(-2.0 * size, camera.width + 3.0 * size, drift)
     head = Point(x, camera.horizon() * (0.08 + 0.068 * F64(cloud)))
     for streak in 0..6 {

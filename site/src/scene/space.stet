@@ -40,10 +40,20 @@ pub fn tile_under(spot: Point) -> Tile? {
   if center_of(nearest).distance(spot) <= corner_radius { nearest } else { none }
 }
 
+// Steps of this share of a circle or a loop never line up, so any number of things that are set
+// out by them are spread evenly. It's the golden angle, in turns.
+pub const golden_step = 0.382
+
 // One of `count` points that cover a tile evenly, as the seeds do a sunflower.
 pub fn scattered(tile: Tile, index: Int, count: Int) -> Point {
   radius = 0.46 * ((F64(index) + 0.5) / F64(count)).sqrt()
-  center_of(tile).along(noise(tile, count) + F64(index) * 0.382, radius)
+  center_of(tile).along(noise(tile, count) + F64(index) * golden_step, radius)
+}
+
+// How far across the sky one of several clouds or wisps has drifted, from 0 to 1 and round again.
+// They start spread out, and each makes from `pace` to twice that many crossings in a second.
+pub fn drifted(index: Int, seconds: F64, pace: F64, seed: Int) -> F64 {
+  (F64(index) * golden_step + seconds * pace * (1.0 + noise(index, seed))).floor_mod(1.0)
 }
 
 pub fn mix(from: F64, to: F64, share: F64) -> F64 { from + (to - from) * share }
