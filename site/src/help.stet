@@ -8,12 +8,13 @@ import ./rules/survey { damp_pasture_food, dry_pasture_food, feeding_range, perc
 import ./rules/visitors { birds_per_volunteer, most_volunteers, viewing_range }
 
 pub view Help(on.close) {
+  (tiles, days) = (Term.twelve_days.tiles_per_day, Term.twelve_days.days)
+
   <dialog.Dialog class="roomy" aria-label="How to play" on.close={on.close()}>
     <h2 tabindex="-1" autofocus>"How to play"</h2>
     <p>
-      "Lay {Term.twelve_days.tiles_per_day} tiles a day for {Term.twelve_days.days} days, over anything "
-      "but an oak or the gate. Each evening's flock is "
-      <strong>"the smaller of the food and the perches"</strong> "."
+      "Lay {tiles} tiles a day for {days} days, over anything but an oak or the gate. "
+      "Each evening's flock is " <strong>"the smaller of the food and the perches"</strong> "."
     </p>
     <p>
       "Click or tap a tile to lay it. To see first what a move would change, point at the tile, or "
@@ -63,14 +64,15 @@ view RingedRules() {
 }
 
 view WinterRules() {
+  (tiles, days) = (Term.winter.tiles_per_day, Term.winter.days)
   goals = Site.all.map(site => "{site.birds_per_snowflake.with_commas()} at {site.title}")
 
   <h3>"The winter"</h3>
   <p>
-    "On the twelfth night you can stay for {Term.winter.days} more days. Each has "
-    "{Term.winter.tiles_per_day} tiles, and one more for each of last night's volunteers. You can "
-    "watch its dusk with tiles unlaid, but they're lost. Each weather comes twice, never two days "
-    "running, and the outlook shows today's and the next two days'."
+    "On the twelfth night you can stay for {days} more days. Each has "
+    "{tiles} tiles, and one more for each of last night's volunteers. You can watch "
+    "its dusk with tiles unlaid, but they're lost. Each weather comes twice, never two days running, "
+    "and the outlook shows today's and the next two days'."
   </p>
   <ul>
     <li>
