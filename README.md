@@ -1,214 +1,236 @@
 # Reeds for the Starlings
 
-A small game in a web page. You give a drained field back to the birds, five tiles a day for twelve
-days, and each dusk the flock shows how well you did. Every starling in the count is drawn: it rises
-from a pasture, joins the cloud, and comes down on a reed. Then you can stay for the winter.
+This is a small game in a web page, in which you give a drained field back to the birds. You lay
+reeds, water, pasture and paths for twelve days, and each dusk the flock shows how well you did.
+Starlings feed on grass, but they only sleep in reeds that are well away from dry land. A tile where
+they can sleep is called a roost. Every starling in the count is drawn: it rises from a pasture,
+joins the cloud, and comes down on a reed. After the twelfth night you can stay for the winter.
 
-    stet run --watch    # serves it at http://127.0.0.1:8080, and needs Node 22.15 or later
-    stet test           # the page's tests need Chromium, and with --scripts, Python 3
-    stet prove
+## Running it
 
-It's written in Stet, whose pages are experimental. It has only been tried in Chromium. If the browser
-resets its graphics, the picture comes back by itself. High contrast and very large text aren't
-supported.
+    stet run --watch       # serves the game at http://127.0.0.1:8080
+    stet prove             # proves its claims
+    stet test --scripts    # runs its tests
 
-## Playing
+Serving it needs Node 22.15 or later. The tests need Chromium, and the script among them needs
+Python 3. The game is written in Stet, whose pages are experimental, and it has only been tried in
+Chromium.
 
-Choose one of three fields. Pick reeds, water, pasture or path, and click or tap the field to lay
-it. Pointing at a tile shows what the move would change. When the day's tiles are laid, watch the
-dusk. A season's largest flock earns up to three stars.
+## A first day
 
-**Looking at a tile never spends one.** A finger lays a tile only by a tap: it lifts within half a
-second, and never leaves the tile where it came down. It may wobble as far as the browser allows any
-tap to, which is 15 pixels in Chromium. A slide or a hold lays nothing, and leaves its last tile
-pointed at, even if it ends off the field. A tap leaves its tile pointed at in winter, and the tips
-showing before that.
+Open the game for the first time, in a window that's wider than it is tall, and choose Long Meadow.
+The sky says that 60 starlings will come tonight, since there's food for 160 but perches for only 60.
+The one golden tile in the middle is the only roost, because no other reeds are clear of dry land.
 
-**Every number on the field is whole and true.** Each label keeps to its own tile, clear of the others
-and of the ringed starling's ring. Where a change's number has no room, its tile shows just a plus or
-a minus, in its color, and the line below the field gives the totals.
+Reeds are chosen already. Click the tiles marked 1 to 5, in that order. Or keep the mouse off the
+field, and press the keys in the table.
 
-If a tile can't be laid, the line below the field says why, for three seconds or until the game moves
-on. Only the latest refusal shows. In a narrow window it takes the place of the hint.
+    . . . . . . . . . . . T .       r  reeds
+     T . . . . . . . . . . . .      R  the roost
+    . . . . . . 5 4 . . . . .       ~  water
+     . . . . . r r 1 . . . . .      g  pasture
+    . . . . . r R r 2 . . . .       =  path
+     . . . . g ~ ~ 3 . . . . .      H  the gate
+    . . . . . . . . . . . . .       T  an oak
+     . . . . . . . . . = . . .      .  drained field
+    . . . . . . . . . . H . .
 
-An evening lasts until you press Next morning. Until then, a reload or the field's card opens on its
-night, where you can watch it again. It's counted once, as its dusk begins. A save from before
-evenings were kept opens on the next morning, or on the last night if its season is finished. A
-finished marsh's card says so, and opens that last night.
+| Tile | Keys | Starlings | Food | Perches |
+|-|-|-|-|-|
+| 1 | Up, Up, Right, Enter | 60 | 160 | 60 |
+| 2 | Down, Right, Enter | 60 | 160 | 60 |
+| 3 | Down, Left, Enter | 120 | 160 | 120 |
+| 4 | Up, Up, Up, Enter | 120 | 160 | 120 |
+| 5 | Left, Enter | 160 | 160 | 180 |
 
-On the keyboard, 1 to 4 pick a tile, the arrows move, Enter lays it, Ctrl+Z undoes, and D calls the
-dusk. The browser keeps one season with its winter, and each field's best flock and best winter. Undo
-reaches back to the morning, or to the last reload. A new season asks before it replaces a marsh that
-has had a tile laid in it, finished or not.
+There are now three roosts, and the sky says "There's room for 20 more. Add pasture." Press Watch
+the dusk, and 160 starlings come home. One of them has a ring. Next morning takes you to day 2.
+
+## The rules
+
+A season is twelve days on one of three fields. Each day you lay five tiles, and then you watch the
+dusk. A tile can be laid over anything but an oak, the gate or its own kind.
+
+- Reeds and water are wet. Everything else is dry, and so is the land round the field.
+- Reeds that touch dry land have no perches. Two steps in they have 60, three steps in 120, and
+  farther in 180. Any tile that has perches is a roost.
+- Pasture within three steps of a roost feeds 80 birds, or 160 if it's beside open water.
+- **The evening's flock is the smaller of the food and the perches.** Both are totals for the whole
+  marsh, since the flocks merge before they land.
+- **Birds fill the perches farthest from dry land first.**
+- **Every bird in the display lands on a perch of its own.**
+- A path that's joined to the gate, and within two steps of a roost, is a lookout, and has a watcher
+  on it. It takes a lookout and 200 birds to make each watcher a volunteer, up to three. A volunteer
+  wears orange, carries a flag, and lays one more tile the next day.
+
+### The winter
+
+The twelfth night offers Stay for the winter, which is eight more days on that marsh. A winter's day
+has two tiles in place of five, and you may call its dusk with tiles unlaid. They're lost, so the game
+asks first.
+
+Each of four weathers comes twice, never two days running, in an order that's drawn as the winter
+begins. All the rules above apply to what the weather leaves.
+
+- In frost, water that touches dry land or the fence is ice. Ice is dry land, and doesn't make
+  pasture feed more.
+- In a flood, drained field, pasture and path that touch two or more tiles of water count as open
+  water. Oaks and the gate stay dry.
+- In a gale, reeds just two steps in have no perches, so no path is near enough to be a lookout.
+- In fog, pasture feeds birds only within two steps of a roost.
+
+**Weather never changes what was laid.** Ice and floods don't spread, since they're worked out afresh
+from the laid tiles after every move. A move changes the tile underneath, and is refused or allowed
+by that tile.
+
+The outlook, below the field, shows the weather for today and the next two days, up to the eighth, and
+says what today's does. **The outlook comes true,** whatever you reload, undo or do in another tab.
+
+The eighth night shows all eight flocks, and offers Another winter. That asks first, and then begins
+again from the marsh and the volunteers of the twelfth night, with the weather in a different order.
+
+### Stars and snowflakes
+
+A season scores the largest flock of its twelve days, and a winter scores the sum of its flocks. Each
+earns up to three awards. A field keeps its best flock and its best winter, finished or not. Winter
+flocks never change its best flock or its stars.
+
+| Field | A star for each | A snowflake for each |
+|-|-|-|
+| Long Meadow | 1,000 | 8,000 |
+| Miller's Dike | 800 | 6,500 |
+| Six Oaks | 700 | 5,000 |
+
+### The ringed starling
+
+One bird has a bright ring, which follows her from the pasture to her perch. She comes with every
+flock, in winter too. **She's one of the birds counted, and changes no figure or score.**
+
+- A roost will take her unless the flock is so small that it all sleeps deeper.
+- On her first night she takes the deepest roost. From then on she goes back to the tile where she
+  last slept. If that won't take her, she moves to the nearest roost that will, by steps from that
+  tile. Ties go to the deeper roost, and then to the first in reading order.
+- On an evening with no starlings she stays away, and remembers her tile.
+- A new season starts her afresh. Another winter takes her back to her tile as of the twelfth night.
+
+### The controls
+
+Pick reeds, water, pasture or path, and click or tap the field to lay it. Pointing at a tile shows
+what the move would change. On a touch screen, slide a finger to the tile or hold one there. On the
+keyboard, 1 to 4 pick a tile, the arrows move, Enter lays it, Ctrl+Z undoes, and D calls the dusk.
+Undo reaches back to the morning, or to the last reload.
+
+## The fine points
+
+### Fingers
+
+**Looking at a tile never spends one.** A finger lays a tile only by a tap, which lifts within half a
+second and never leaves the tile where it came down. It may wobble as far as the browser allows any
+tap to, which is 15 pixels in Chromium. A slide or a hold leaves its last tile pointed at, even if it
+ends off the field. A tap leaves its tile pointed at in winter, and the tips showing before that.
+
+### What the page shows
+
+- **Every number on the field is whole and true.** Each label keeps to its own tile, clear of the
+  others and of the ring. Where a change's number has no room, its tile shows just a plus or a minus,
+  in its color, and the line below the field gives the totals.
+- If a tile can't be laid, that line says why, for three seconds or until the game moves on. Only the
+  latest refusal shows, and in a smaller window it takes the place of the hint.
+- Pointing at a tile names the weather if the tile is frozen or flooded, has lost any perches or
+  food, or is a path that has lost its view or its way to the gate.
+- **A night always shows the ringed starling on the same perch,** however and in whichever tab it's
+  seen. A line says whether she has joined the flock, is back or has moved. By day her tile has a
+  small ring at its right end, whatever has been laid there, and pointing at it says that it's hers.
+  The title screen has no ring.
+- If the browser resets its graphics, the picture comes back by itself.
+- High contrast and very large text aren't supported.
+
+### Saves and tabs
+
+The browser keeps one season with its winter, and each field's bests. A new season asks before it
+replaces a marsh that has had a tile laid in it, finished or not.
+
+An evening is counted once, as its dusk begins. Its night belongs to the day that it ends, and lasts
+until you press Next morning. Until then, a reload or the field's card opens on that night, where you
+can watch it again. A finished marsh's card says so, and opens its last night.
 
 Tabs share the season, and follow each other to the night and the morning. If one has missed what
 another saved, its next move is dropped, and it catches up and says so. Two tabs that move within
 milliseconds may lose one move, since the browser has no lock on the save.
 
-## The rules
+A save from before nights were kept opens on the next morning, or on the last night if its season is
+finished. In a save from before the ring, she joins the next flock.
 
-- Reeds and water are wet. Everything else is dry, and so is the land round the field.
-- Reeds that touch dry land have no perches. Two steps in they have 60, three steps in 120, and
-  farther in 180. A tile that has perches is a roost.
-- Pasture within three steps of a roost feeds 80 birds, or 160 if it's beside open water.
-- **The evening's flock is the smaller of the food and the perches.** Both are totals for the whole
-  marsh. Food only has to be near some roost, since the flocks merge before they land.
-- **Birds fill the perches farthest from dry land first.**
-- **Every bird in the display lands on a perch of its own.**
-- A tile of path that's joined to the gate, and within two steps of a roost, is a lookout, and has
-  a watcher on it. It takes a lookout and 200 birds to bring each volunteer, up to three. They're the
-  watchers who wear orange and carry a flag, and each lays one more tile the next day.
-- A tile can be laid over anything but an oak or the gate.
-
-## The winter
-
-The twelfth night offers Stay for the winter: eight more days on that marsh, in which every evening
-counts. Each day has 2 tiles, and one more for each of last night's volunteers. Its dusk may be called
-with tiles unlaid. They're lost, so it asks first.
-
-Frost, flood, gale and fog each come twice, never two days running, in an order that's drawn as the
-winter begins. The outlook, below the field, shows today's weather and the next two days', and says
-what today's does. A night belongs to the day that it ends, and nothing shows past the eighth day.
-
-- Frost: water that touches dry land or the fence is ice. Ice is dry land, and doesn't make pasture
-  feed more.
-- Flood: drained field, pasture and path that touch two or more tiles of water count as open water.
-  Oaks and the gate stay dry.
-- Gale: reeds just two steps in have no perches, so they aren't roosts.
-- Fog: pasture feeds birds only within two steps of a roost.
-
-Ice and floods don't spread. They're worked out from the tiles as they were laid, afresh after every
-move. A move changes the tile underneath, and is refused or allowed by that tile. All the rules above
-then apply to what the weather leaves. So no path is ever a lookout in a gale.
-
-Pointing at a tile names the weather if it's frozen or flooded, or has lost any perches or food, or
-is a path that has lost its view or its way to the gate.
-
-- **Weather never changes what was laid.**
-- **The outlook comes true.** No reload, Undo or other tab changes a winter's weather.
-- **In every weather, the flock is the smaller of food and perches, the deepest perches fill first,
-  and every bird lands on its own.**
-
-A winter scores the sum of its flocks. It earns up to three snowflakes, one for each 8,000 at Long
-Meadow, 6,500 at Miller's Dike and 5,000 at Six Oaks. Each field keeps its best winter total, finished
-or not. Winter flocks never change a season's record or stars.
-
-The eighth night shows all eight flocks, and offers Another winter. That asks first, and then begins
-again from the marsh and the volunteers of the twelfth night, with the weather in a different order.
-
-## The ringed starling
-
-One of the flock has a ring. She comes with a season's first flock, and with every flock after that,
-in winter too.
-
-- A roost will take her if it has perches that night, and the flock isn't so small that it all
-  sleeps deeper.
-- On her first night she takes the deepest roost. From then on she goes back to the tile where she
-  last slept. If that won't take her, she moves to the nearest roost that will, by steps from that
-  tile. Ties go to the deeper roost, and then to the lower tile number, in reading order.
-- On an evening with no starlings she stays away, and remembers her tile.
-- A new season starts her afresh, and so does the next dusk of a save from before she had a ring.
-  Another winter takes her back to where she'd last slept by the twelfth night.
-- **The ring changes no figure or score. She's one of the birds counted.**
-- **A night always shows her on the same perch,** after Watch again, Skip to nightfall or a reload,
-  and in another tab.
-
-A bright ring follows her from the pasture, through the cloud, to her perch. Each night that she
-comes, a line says whether she has joined the flock, is back or has moved. By day, the tile where she
-last slept has a small ring at its right end, whatever has been laid there since, and pointing at it
-says so. Labels move over if they'd touch it. The title screen has no ring.
+A save is checked as the page opens. A damaged record, season or winter is set aside, the rest is
+kept, and the player is told. A season counts as damaged if the ringed starling's tile is, if it has
+more tiles in a day or more evenings than the rules allow, or if its night follows no dusk. A winter
+is checked in the same ways, and for its order of weather, and is set aside by itself. A field's
+bests are never less than the kept season and its winter show. Nothing is kept of a save that's no
+longer JSON. Nothing checks that a marsh, its flocks or her tile were come by fairly.
 
 ## What's proved
 
-These rules are proved for every marsh, every season and every weather. One gap applies to them all:
-**what the page shows is only tested.** That means its figures, labels, previews, words and pictures,
-and that they go by the right marsh and weather. So are reloads, Undo, other tabs and reading a save.
+These hold for every marsh, season and weather. The proofs don't rule out a crash or a hang, and those
+about drawing and asking trust that Stet runs a page as its model says.
 
-| Proved | Also only tested |
-|-|-|
-| **The marsh** | |
-| Steps are counted by the shortest walk. A tile's depth is its steps from dry land, or from beyond the fence. Only reeds and water are wet. | |
-| Each tile has just the perches and food that the rules give it. The flock is the smaller of the two totals. | |
-| The lookouts are just the paths that are joined to the gate and within two steps of a roost. Each has one watcher. It takes a lookout and 200 birds to make one a volunteer, up to three. | |
-| **The dusk** | |
-| The display has just the birds that were counted. Each gets its own perch, in reeds that touch no dry land. No perch is left empty that's deeper than one that's taken. | That each perch is a separate spot on a reed, and that the deepest birds land first. |
-| Every bird takes off before the flocks merge, lands afterward, and is on its perch when the display ends. | Its way there, and that the display runs to its end. |
-| However large the flock, as many shapes are drawn as there are birds in sight. Only birds that are still feeding may be out of sight. | |
-| **The days** | |
-| A move changes only its own tile, and never an oak or the gate. A refused move changes nothing. A preview uses the marsh that the move would leave. | Which tile a click, a touch or a key means. |
-| A touch counts as a tap just if it lasts no more than half a second, and is only ever seen on one tile. | That the page sees each tile that a finger crosses, and that a finger lays nothing but by a tap. |
-| A day has five tiles, or two in winter, and one more for each volunteer. Its dusk comes once: when they're all laid, or in winter at any time. | |
-| No tile can be laid at night. The morning moves on one day, and changes no tile or past flock. A season ends on its twelfth night, and a winter on its eighth. | That only Next morning ends a night. |
-| **The winter** | |
-| Ice and floods cover just the tiles that the rules say, and never change what was laid. A move is allowed or refused by the tile underneath. Each evening is counted in that day's weather. | |
-| Each weather comes twice, never two days running. No move, dusk or morning changes the order. The outlook gives today's and the next two days', up to the eighth. | That any such order can come up. |
-| A winter begins only on a last night, from the twelfth night's marsh and volunteers. Another winter has a different order of weather. No winter changes the twelfth night, or the flocks that earn stars. | |
-| **The ringed starling** | |
-| She comes with every flock, and otherwise remembers her tile. Her first roost is the deepest. She never leaves one that will take her. If she must, she takes the nearest, with ties as above. Whether she joined, is back or has moved is recorded truly. | |
-| Only a dusk moves her, and she changes no count. A new season starts her afresh, and each winter starts from her twelfth night's tile. | |
-| Given her roost, the display makes her one of the birds counted, and lands her there. One ring is drawn if she's in the flock, and none if she isn't. | That it's given that night's roost, and that the ring is round her. |
-| **Scores and saving** | |
-| A season's best flock is its largest. A flock earns a star for each goal that it reaches, up to three. | The goals, and that the stars go by the best flock. |
-| A winter's total is the sum of its flocks. A total earns a snowflake for each goal that it reaches, up to three. | The goals, and that this total is the one used for the snowflakes and the best winter. |
-| Whatever a save held, a field's best flock is at least each flock of the season that's kept there, and its best winter is at least that winter's total. | Which parts of a damaged save are kept. |
-| The rule for saving raises a field's record to the season's best flock, if that's higher. It never lowers a record or a best winter, or changes another field's. It refuses to replace any season but the one that it's told to expect. | That the page always saves by this rule, and expects the season that the tab last saw. |
-| Starting a season needs the player's yes if the marsh to be lost has had a tile laid. So does Watch the dusk with tiles unlaid, and so does Another winter. | That what's lost is what was asked about, and that nothing else loses a marsh, a winter or a day's tiles. |
-
-The proofs don't rule out a crash or a hang. Those about drawing and asking also trust that Stet runs
-a page as its model says.
+- Each tile has just the perches, food, ice or flood that the rules give it, with steps counted by the
+  shortest walk. The flock, the lookouts and the volunteers follow their rules, in that day's weather.
+- The display has just the birds that were counted. Each takes off before the flocks merge, and ends
+  on its own perch, with no deeper perch left empty. As many shapes are drawn as there are birds in
+  sight, and only feeding birds may be out of sight.
+- A move changes only its own tile, and never an oak or the gate. A refused move changes nothing, and
+  a preview uses the marsh that the move would leave.
+- A touch counts as a tap just if it's quick enough, and is only seen on one tile.
+- A day has just its tiles and one dusk, and no tile is laid at night. A morning moves on one day,
+  changes no tile or past flock, and never follows a last night.
+- A winter begins only on a last night, from the twelfth night, and never changes the twelve days.
+  Its order of weather keeps the rules and never changes, and the outlook is taken from it.
+- The ringed starling keeps her rules, and her arrival is recorded truly. Given her roost, the
+  display lands her there, and draws one ring just if she's in the flock.
+- Both scores, the awards that a score earns and the next goal follow their rules.
+- A season's saved text reads back as the same season. A field's bests are at least the kept season's
+  scores. The rule for saving raises them to those scores, changes no other best, and replaces only
+  the season that it's told to expect.
+- Starting a season over a begun marsh, calling the dusk with tiles unlaid and Another winter each
+  need the player's yes.
 
 ## What's only tested
 
-Besides the gaps above:
+**All that the page shows is only tested,** and so is what it gives to the proved rules: the marsh,
+the weather, her roost, the score and goal for each award, and the tile that a click, a key or a
+finger means. These are only tested too:
 
-- The flight, for flocks from about 60 birds to 3,780: separate flocks become one cloud before any
-  bird dives, and a sample of the birds never jump or leave the screen.
-- Every bird's pixel is read back from the canvas, in the air and on its perch, for flocks of 160 and
-  of 3,780, and for one in each weather. The ring is drawn over the flock, so that leaves out the few
-  birds that are behind its line.
-- The ring is read back from the pasture to the perch, in each weather and in none, at 568 by 320.
-  The ringed starling's choice of roost is compared with a slow model's.
-- The four weathers' skies differ by day and at dusk, ice and a flooded pasture differ from water, and
-  a label keeps its color in each weather.
-- A recorded season wins three stars on each field.
-- The buttons and the field fit seven sizes of window, from 320 by 568 and 568 by 320 up.
-- In each of them, with touch or a mouse, the moon and the corner buttons are clear of all words and
-  earned stars, and the journal's five columns show without scrolling sideways, however it's sorted.
-- In each of those sizes a refusal shows alone, covers no tile or button, and leaves the notices of a
-  damaged save and of catching up where they are.
-- In each of them a night's words and stars lie above the horizon, in a season and in a winter.
-- In each of them a winter's forecast, outlook and reports cover no tile, and its card fits.
-- In each of them every label is on its own tile, whole or as just its sign, and touches neither
-  another label nor the ring, wherever that is. At 960 by 600 every change has its number.
-- Slides, holds, taps and second fingers are drawn at random, and only the taps lay a tile. Touch has
-  only been tried as Chromium emulates it.
-- test/graphics_reset.py restarts Chromium's graphics on the title screen, by day, at dusk, at night
-  and in a frost, and checks that the picture comes back the same.
-- A reload or a marsh's card opens where it was left, and an older save opens as it did. After every
-  event in the page's tests, day or night on the screen is checked against the season that's kept.
-- The watchers' faces and the volunteers' flags are read back from every tile of six marshes.
-- All else that the page shows and does. Its tests read back the figures and some of the canvas's
-  pixels, and try the keyboard, touch, double clicks, reloads, two tabs, a tab that missed a save,
-  full storage and a damaged save.
+- Only a tap lays a finger's tile, and only Next morning ends a night. What's lost is what the player
+  was asked about, and nothing else loses it.
+- The page always saves by its rule, and in the same text as before. Reloads, Undo, other tabs, full
+  storage, and old or damaged saves work as described above.
+- The display runs to its end, each perch is a separate spot on a reed, and the deepest birds land
+  first. In flocks of about 60 to 3,780, the birds become one cloud before any dives, and a sample of
+  them never jump or leave the screen. In six flocks, every bird is found in the canvas's pixels, but
+  for the few behind the ring's line.
+- Any allowed order of weather can come up, and a recorded season wins three stars on each field.
+- Every screen fits seven sizes of window, from 320 by 568 and 568 by 320 up, with no words over the
+  field, the moon or the corner buttons. At 960 by 600, every change's label has its number.
+- The first day above gives its figures, and the picture comes back after a graphics reset.
 
-## What's checked as it runs
-
-A save is checked as the page opens. A record that's damaged is set aside, and so is a season that's damaged
-or has more tiles in a day or more evenings than the rules allow, or a night that follows no dusk. A
-winter is checked in the same ways, and for the order of its weather, and is set aside by itself. The
-rest is kept, and the player is told. A field's best flock and best winter are never less than the
-kept season and its winter show, whatever became of its records. Nothing is kept of a save that's no
-longer JSON. The ringed starling's tile is part of its season or winter. Nothing checks that a marsh,
-its flocks or her tile were come by fairly.
+Touch has only been tried as Chromium emulates it.
 
 ## The code
 
-| In site/src | |
+The page is in site/src. A file's tests and styles are beside it, under the same name.
+
+| Where | What's there |
 |-|-|
-| rules/ | The game, as plain functions and types. Start with survey.stet and roosting.stet, and then stretch.stet, weather.stet and ringed.stet. |
-| scene/ | The drawing. flight.stet plans the display, murmuration.stet moves the birds, and badges.stet lays out the labels. |
-| game.stet | The state, and what the player can do to it. |
-| The rest | The views, their words and their tests. |
+| rules/ | This is the game, as plain functions and types. Start with survey.stet and roosting.stet. A day's rules are in stretch.stet, for both the twelve days and the winter. season.stet holds those two stretches, and saved.stet has the shape in which they're saved. |
+| game.stet | It has the state, and all that the player can do to it. keys.stet and pointer.stet call it for the keyboard, the mouse and fingers. |
+| stage.stet | It runs the canvas's frames, while mood.stet drifts the light and the view. |
+| scene/ | This is the drawing. flight.stet plans the display, murmuration.stet moves the birds, and badges.stet lays out the labels. |
+| app.stet | It puts the other views together. Most of their sentences are in words.stet. |
+| ../windows.css | It names the kinds of window that the styles use. ../style.css has the styles that several views share. |
+| player.tests | It has the steps that the page's tests share, and rules/samples.tests has their marshes and seasons. Tests that span several files are named for their subject, such as fingers.tests. |
+
+Stet compares the code that reads a save with its copy in saved/, so after a change to stretch.stet
+it may ask you to vouch for old saves. See that saved_text.tests and rules/progress.tests pass first.
 
 The page uses Stet's look, icons, dialogs, toasts, tooltips, shortcuts, undo and data table. It
 leaves out tabs, since choosing a tile shows no panel, and extra/zoomable, since the whole field and
