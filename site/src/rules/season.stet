@@ -60,15 +60,23 @@ pub fn Season.new(site: Site) -> Season {
 }
 
 pub fn Season.twelve_days(self) -> read Stretch {
+  claim result == @current or result == @twelfth_night
+  claim result.term == :twelve_days
+
   if @twelfth_night is some(night) { night } else { @current }
 }
 
 pub fn Season.winter(self) -> read Stretch? {
+  claim (result is none) == (@twelfth_night is none)
+  claim result is none or result == @current
+
   if @current.term == :winter { @current } else { none }
 }
 
 // The twelve days' evenings, and then the winter's.
 pub fn Season.all_evenings(self) -> List<Evening> {
+  claim result == @twelve_days().evenings + (@winter()?.evenings else [])
+
   (@twelfth_night?.evenings else []) + @current.evenings
 }
 
