@@ -58,6 +58,7 @@ pub fn Marsh.depth(self, tile: Tile) -> Int {
   claim result == steps_to_outside(tile)
     or any other in 0..tile_count { not @ground[other].is_wet and steps(tile, other) == result }
 
+  if not @ground[tile].is_wet { return 0 }
   var nearest = steps_to_outside(tile)
   for other in 0..tile_count {
     if not @ground[other].is_wet { nearest = min(nearest, steps(tile, other)) }
